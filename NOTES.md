@@ -1,0 +1,36 @@
+# Notes
+
+## Open questions
+The brief is silent on these. Each has the answer that the app gives today.
+
+- **Should a name that nobody tagged stop a release?** Only tagged children become “a friend”, so an untagged name reaches other families as it was typed. The writer and the supervisor are warned, but can go on, since a child may be called Will or Summer. A nickname isn't noticed at all.
+- **Is a brother or a sister “a friend” too?** Yes. A diary names one child, and reads the same for each of that child's guardians.
+- **What if nobody noted that a child left?** They count as in the group until the day ends. The supervisor is warned, but can release the day.
+
+## Rules that must always hold
+### Who may do what
+| | Guardian | Instructor | Supervisor |
+|-|-|-|-|
+| Read a diary | Their own children's, once the day is released | Any, at any time | Any, at any time |
+| See the groups' accounts, and which children are in the club | No | Yes | Yes |
+| Note that a child joined or left, and write moments | No | In any group | In any group |
+| Change or delete a moment | No | Their own | Anyone's |
+| Release a day, or take it back | No | No | Yes |
+| See and manage guardians, accounts, children and groups | No | No | Yes |
+
+Nobody gets an account without a supervisor's invitation, and a visitor sees nothing.
+
+### Diaries
+1. No child is in two groups at once.
+2. A diary never includes a moment from a group that the child wasn't in at that time, even one that tags them.
+3. A diary has every moment that the child was there for.
+4. Guardians see only their own children's diaries, and can't tell which other children are in the club.
+5. In a diary, every other tagged child is “a friend”, and nothing says which.
+6. Guardians see nothing of a day until a supervisor releases it.
+7. A released day's moments and times don't change, unless a supervisor takes the day back first.
+8. A supervisor never releases a day that has changed since they looked at it.
+9. Nobody writes a moment in someone else's name.
+
+## Other rules
+- Times are the club's wall clock, to the minute. A child is in a group from the minute that they join, up to but not including the minute that they leave. So a moment at the minute of a switch comes from the new group.
+- A child has a personal mention if they're tagged in a moment that they were there for. A tag from another group only hides their name.
