@@ -23,6 +23,9 @@
 .dot { display: inline-block; flex: none; width: .7em; height: .7em; border-radius: 50%; background: var(--bib) }
 .flag { display: grid; place-items: center; flex: none; width: 2.25rem; height: 2.25rem; border-radius: 50%; background: var(--bib); color: white }
 
+.pair { display: grid; grid-template-columns: 1fr 1fr; gap: 1rem }
+.tight { --gap: .4rem }
+
 /* Radio buttons or checkboxes, drawn as a row of pills. */
 .choices { display: flex; flex-flow: row wrap; gap: .4rem; padding: 0; border: 0 }
 .choices label { position: relative; display: inline-flex; align-items: center; gap: .4rem; margin: 0; padding: .35rem .75rem; border: 1px solid var(--border); border-radius: 2rem; font-weight: normal; cursor: pointer; text-transform: capitalize }

@@ -1,10 +1,30 @@
 // Who may see and do what. An export that takes `Staff` has already refused guardians. Every other
 // test of who the user is belongs here.
 import calls
+import server/backend { Staff }
+import server/private_rows { Private }
 import ./roles
+import ./state { Child, State }
 
 pub fn check_supervisor(rank: Int) {
   claim succeeds == (rank >= roles.Role.supervisor.rank())
 
   if not roles.is_supervisor(rank) { fail calls.forbidden("Only a supervisor can do that.") }
+}
+
+// ## For the staff
+// Only the server can make a `Staff`, and it does that only for an instructor or a supervisor.
+
+pub fn read_as_staff<T: Copy + Owned>(_staff: Staff, stored: Private<T>) -> T {
+  stored.read(private_rows.read_as(stored.owner)) else never
+}
+
+pub fn child(db: State, staff: Staff, id: Str) -> Child {
+  read_as_staff(staff, db.children.get(id) else fail calls.not_found("There's no such child."))
+}
+
+pub fn all_children(db: State, staff: Staff) -> Map<Text, Child> {
+  var children = Map<Text, Child>()
+  for row in db.children.all() { children[row.key()] = read_as_staff(staff, row.value()) }
+  children
 }

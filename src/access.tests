@@ -45,7 +45,7 @@ fn set_up_users(name: Str) -> Customer {
   Customer {
     people: [guardian],
     staff: [copy supervisor, copy instructor],  // They may see every family's data.
-    staff_only: ["/_calls/people/*", "/_calls/groups/*"],
+    staff_only: ["/_calls/people/*", "/_calls/groups/*", "/_calls/children/*"],
     refused: [(signed_out, "/_calls/account/me"), (instructor, only_for_supervisors)],
     leavers: [(leaver, supervisor.new_call(Server.people.set_disabled(leaver_id, true)))],
   }

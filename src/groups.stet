@@ -3,7 +3,7 @@ import calls { Edit }
 import unicode
 import server/backend { Staff, Tx }
 import ./access
-import ./state { Color, Group, Name, State }
+import ./state { Color, Group, Name, State, tidy_name }
 
 pub type BibColor = Color
 
@@ -41,7 +41,7 @@ export mutation update(
 }
 
 fn save(edit db: State, id: Str, typed: GroupDetails) -> GroupDetails {
-  name = Name.of(unicode.trim(typed.name)) else fail calls.invalid("Enter a name.", field: "name")
+  name = tidy_name(typed.name, field: "name")
   for row in db.groups.all() {
     if row.key() != id and unicode.name_key(row.value().name) == unicode.name_key(name) {
       fail calls.invalid("There's already a group called {name}.", field: "name")

@@ -10,6 +10,7 @@ import ./access
 import ./account
 import ./account { UserName }
 import ./account_mail
+import ./children
 import ./roles
 import ./roles { Role }
 import ./state { database, State }
@@ -79,6 +80,7 @@ export mutation withdraw(staff: Staff, edit db: State, edit tx: Tx, id: Text) {
   access.check_supervisor(tx.role)
   members.withdraw_invitation(edit tx, id, members.as_staff(staff), database)
   db.names.remove(id)
+  children.forget_guardian(staff, edit db, id)
 }
 
 export mutation set_role(staff: Staff, edit _db: State, edit tx: Tx, id: Text, role: Role) {

@@ -1,5 +1,8 @@
 // What the server saves, and the rules that every change has to follow.
+import calls
+import unicode
 import server/members
+import server/private_rows { Private }
 import server/saved_state
 import server/store
 import ./roles { Role }
@@ -11,16 +14,35 @@ pub type UserName = Text
 pub type Name = Text
   where not it.is_blank() and it.char_count() <= 40, "Enter a name of up to 40 characters."
 
+// Removes stray spaces, so that a name can be typed again just as it's shown.
+pub fn tidy_name(typed: Name, field: Str) -> Name {
+  Name.of(unicode.nfc(unicode.words(typed).join(" ")))
+    else fail calls.invalid("Enter a name of up to 40 characters.", field: field)
+}
+
 // The color of a group's bibs.
 pub type Color = blue | red | green | orange | purple | teal | pink | yellow
 
 // A group is retired and never removed, since old diaries name it.
 pub data Group { name: Name, color: Color, is_retired: Bool = false }
 
+// A child who leaves the club is kept too, since their diaries and tags stay.
+pub data Child {
+  first_name: Name,
+  last_name: Name,
+  usual_group_id: Text?,
+  guardian_ids: List<Text>,
+  has_left: Bool,
+}
+
+pub fn Child.full_name(self) -> Text { "{@first_name} {@last_name}" }
+
+// Only access.stet can look inside the private rows.
 pub type State {
   // By user id. Show these to others, and not email addresses.
   pub names: store.Table<Text, UserName> = store.Table(),
-  pub groups: store.Table<Text, Group> = store.Table(),  // by id
+  pub groups: store.Table<Text, Group> = store.Table(),             // by id
+  pub children: store.Table<Text, Private<Child>> = store.Table(),  // by id, which is the owner
 }
 
 pub State is store.Tables
@@ -43,7 +65,7 @@ pub State is saved_state.Stored {
 
   // This runs after every change, and nothing is saved if a rule is broken.
   fn rules(before: State, after: State, edit tx: saved_state.Tx) {
-    State { names, groups } = after
+    State { names, groups, children } = after
     is_supervisor = roles.is_supervisor(tx.role)
 
     only_own_name = names.all_changes(before.names, (member_id, _, _) => member_id == tx.user_id)
@@ -52,5 +74,10 @@ pub State is saved_state.Stored {
     groups_by_supervisor = groups.all_changes(before.groups, (_, _, _) => is_supervisor)
     kept_groups = tx.keeps_rule("only a supervisor changes the groups", groups_by_supervisor)
     proved require kept_groups
+
+    children_by_supervisor = children.all_changes(before.children, (_, _, _) => is_supervisor)
+    kept_children =
+      tx.keeps_rule("only a supervisor changes a child or their guardians", children_by_supervisor)
+    proved require kept_children
   }
 }

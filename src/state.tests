@@ -3,9 +3,18 @@
 
 const foxes = Group { name: "Foxes", color: :red }
 
+const mia = Child {
+  first_name: "Mia",
+  last_name: "Keller",
+  usual_group_id: none,
+  guardian_ids: [],
+  has_left: false,
+}
+
 fn sample_state() -> State {
   var sample = State {}
   sample.groups.insert("foxes", foxes)
+  sample.children.insert("mia", Private("mia", mia))
   sample
 }
 
@@ -29,4 +38,11 @@ test "only a supervisor changes the groups" {
   owls = Group { name: "Owls", color: :blue }
   expect is_allowed("sue", :supervisor, db => db.groups.put(id, owls))
   expect not is_allowed("ivo", :instructor, db => db.groups.put(id, owls))
+}
+
+test "only a supervisor changes a child or their guardians" {
+  id = each("mia", "new")
+  taken = Private(id, Child { ..mia, guardian_ids: ["mal"] })
+  expect is_allowed("sue", :supervisor, db => db.children.put(id, taken))
+  expect not is_allowed("mal", each(:guardian, :instructor), db => db.children.put(id, taken))
 }

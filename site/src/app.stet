@@ -4,6 +4,7 @@ import calls { CallError }
 import site
 import ./layout { Layout, Scenery }
 import ./account_screen
+import ./children_screen
 import ./groups_screen
 import ./home_screen
 import ./people_screen

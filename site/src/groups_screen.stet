@@ -3,7 +3,7 @@ import editing { Draft }
 import icons { Icon }
 import widgets/dialog
 import ../../src/groups { BibColor, GroupDetails, ListedGroup }
-import ./layout { Field, Shell }
+import ./layout { DialogButtons, Field, Shell }
 
 view GroupsScreen() at "/groups" in Shell {
   live all_groups = await Server.groups.list()
@@ -58,10 +58,7 @@ view NewGroupDialog(color: BibColor, on.close) {
     >
       <h2>"Add a group"</h2>
       <GroupFields group={edit @draft}/>
-      <footer>
-        <button type="button" on.click={on.close()}>"Cancel"</button>
-        <button class="primary">"Add"</button>
-      </footer>
+      <DialogButtons accept="Add" on.cancel={on.close()}/>
     </form>
   </dialog.Dialog>
 }
@@ -84,10 +81,7 @@ view EditGroupDialog(group: ListedGroup, on.close) {
       <label>
         <input type="checkbox" checked={edit @draft.is_retired}/>"This group no longer runs"
       </label>
-      <footer>
-        <button type="button" on.click={on.close()}>"Cancel"</button>
-        <button class="primary">"Save"</button>
-      </footer>
+      <DialogButtons accept="Save" on.cancel={on.close()}/>
     </form>
   </dialog.Dialog>
 }

@@ -34,6 +34,9 @@ pub view Shell(children: view()) in Layout {
       <a class="brand" href="/"><Icon name={icons.mountain_snow}/>"Ski Club Diaries"</a>
       if @me.role is :supervisor {
         <nav>
+          <a href="/children" aria-current={current("children")}>
+            <Icon name={icons.smile}/>"Children"
+          </a>
           <a href="/groups" aria-current={current("groups")}><Icon name={icons.flag}/>"Groups"</a>
           <a href="/people" aria-current={current("people")}><Icon name={icons.users}/>"People"</a>
         </nav>
@@ -71,3 +74,11 @@ pub view Scenery(children: view()) {
 // An input and its label. If what's typed is refused, Stet puts the reason after the label, inside
 // the div.
 pub view Field(label: Str, ...input) {<div><label>{label} <input .../></label></div>}
+
+// The end of a form that's in a dialog.
+pub view DialogButtons(accept: Str, on.cancel) {
+  <footer>
+    <button type="button" on.click={on.cancel()}>"Cancel"</button>
+    <button class="primary">{accept}</button>
+  </footer>
+}

@@ -1,0 +1,68 @@
+import test_tabs { css }
+import server/scenarios
+import ./account { signed_in }
+import ./groups { GroupDetails }
+import ./main { play }
+import ./people { invited }
+
+with scenarios
+
+const mia = ChildDetails { first_name: "Mia", last_name: "Keller" }
+
+test "a supervisor adds a child with a group and a guardian, and then edits them" with test_tabs {
+  play(() => {
+    (supervisor, _) = (signed_in("admin"), invited("ann"))
+    foxes = supervisor.send(Server.groups.add(GroupDetails { name: "Foxes", color: :red }))
+    tab = supervisor.open_tab("/children")
+    expect tab.is_visible("There are no children yet.")
+    tab.click("Add a child")
+    tab.type("First name", "Mia")
+    tab.type("Last name", "Keller")
+    tab.type("Usual group", foxes)
+    tab.type("Guardians", "ann")
+    tab.click("ann (ann@example.com)")
+    tab.click("Add")
+    expect tab.texts(css("tbody td")) == ["Mia Keller", "Foxes", "ann", "Edit"]
+
+    tab.click("Edit Mia Keller")
+    tab.click(css(".chip-remove"))
+    tab.click("Has left the club")
+    tab.click("Save")
+    expect tab.texts(css("tbody td"))
+      == ["Mia Keller Left the club", "Foxes", "No guardian", "Edit"]
+  })
+}
+
+test "two children can't share a full name, however it's typed" {
+  play(() => {
+    supervisor = signed_in("admin")
+    _ = supervisor.send(Server.children.add(mia))
+    _ = supervisor.send(Server.children.add(ChildDetails { ..mia, last_name: "Rossi" }))
+    expect supervisor.send(Server.children.add(ChildDetails { ..mia, first_name: " mia " })) fails e
+      and e.message.starts_with("There's already a child called mia Keller.")
+  })
+}
+
+test "a child's group and guardians have to exist" {
+  play(() => {
+    (supervisor, (_, ann)) = (signed_in("admin"), invited("ann"))
+    for wrong in [
+      ChildDetails { ..mia, usual_group_id: "nope" },
+      ChildDetails { ..mia, guardian_ids: ["nope"] },
+      ChildDetails { ..mia, guardian_ids: [ann, ann] },
+    ] {
+      expect supervisor.send(Server.children.add(wrong)) fails e and e.kind is :invalid
+    }
+  })
+}
+
+test "withdrawing a guardian's invitation unlinks them" {
+  play(() => {
+    supervisor = signed_in("admin")
+    supervisor.send(Server.people.invite("Ann", "ann@example.com", :guardian))
+    ann = supervisor.send(Server.people.list()).filter(person => person.is_invited)[0].id
+    _ = supervisor.send(Server.children.add(ChildDetails { ..mia, guardian_ids: [ann] }))
+    supervisor.send(Server.people.withdraw(ann))
+    expect supervisor.send(Server.children.list())[0].details == mia
+  })
+}
