@@ -1,0 +1,87 @@
+// Which group one child was in, through one day.
+import ./clock { ClockTime, clock_text }
+
+// A child's time in one group. `left` is none until someone notes it.
+pub data Stay { group_id: Text, joined: ClockTime, left: ClockTime? = none }
+  where left is not some(end) or joined < end, "A child has to leave after they join."
+
+// The minute of a switch belongs to the new group.
+pub fn Stay.covers(self, at: ClockTime) -> Bool {
+  claim result == (@joined <= at and if @left is some(left) { at < left })
+
+  @joined <= at and not @is_over_by(at)
+}
+
+fn Stay.is_over_by(self, at: ClockTime) -> Bool { @left is some(left) and left <= at }
+
+pub fn Stay.times(self) -> Text {
+  if @left is some(left) {
+    "{clock_text(@joined)}–{clock_text(left)}"
+  } else {
+    "from {clock_text(@joined)}"
+  }
+}
+
+// An itinerary whose stays overlap can't be made, saved or read back.
+pub data Itinerary { stays: List<Stay> = [] } where follow_each_other(stays)
+
+fn follow_each_other(stays: [Stay]) -> Bool {
+  claim result == every j in 0..stays.size {
+    every i in 0..j { stays[i].is_over_by(stays[j].joined) }
+  }
+
+  for j, later in stays {
+    if not stays[..j].all(earlier => earlier.is_over_by(later.joined)) { return false }
+  }
+
+  true
+}
+
+pub proof fn no_child_is_in_two_groups(itinerary: Itinerary, at: ClockTime) {
+  claim every first in itinerary.stays {
+    every second in itinerary.stays {
+      if first.covers(at) and second.covers(at) { first.group_id == second.group_id }
+    }
+  }
+}
+
+pub fn Itinerary.stay_at(self, at: ClockTime) -> Stay? {
+  @stays.first_where(stay => stay.covers(at))
+}
+
+pub fn Itinerary.group_at(self, at: ClockTime) -> Text? { @stay_at(at)?.group_id }
+
+// Joining a group takes over the rest of the stay that the child was in. Otherwise it lasts until
+// their next stay, which another instructor may have noted first.
+pub fn Itinerary.after_joining(self, group_id: Str, at: ClockTime) -> Itinerary {
+  earlier = @stays.filter(stay => stay.joined < at).map(stay => stay.ended_by(at))
+  later = @stays.filter(stay => stay.joined > at)
+  left = if @stay_at(at) is some(current) { current.left } else { later.first()?.joined }
+  Itinerary { stays: earlier + [Stay { group_id, joined: at, left }] + later }
+}
+
+// Ends the stay that's under way, if there is one. A stay that begins at that minute is kept.
+pub fn Itinerary.after_leaving(self, at: ClockTime) -> Itinerary {
+  Itinerary { stays: @stays.map(stay => stay.ended_by(at)) }
+}
+
+fn Stay.ended_by(self, at: ClockTime) -> Stay {
+  if @joined < at and @covers(at) { Stay { ..self, left: at } } else { self }
+}
+
+pub fn Itinerary.without(self, removed: Stay) -> Itinerary {
+  Itinerary { stays: @stays.filter(stay => stay != removed) }
+}
+
+pub data Overlap { other: Stay }
+
+// Adds a stay with exactly these times, and never shortens another to make room.
+pub fn Itinerary.including(self, added: Stay) -> Itinerary {
+  earlier = @stays.filter(stay => stay.is_over_by(added.joined))
+  later = @stays.filter(stay => not stay.is_over_by(added.joined))
+  if later.first() is some(next) and not added.is_over_by(next.joined) {
+    fail Overlap { other: next }
+  }
+
+  Itinerary { stays: earlier + [added] + later }
+}
