@@ -1,6 +1,6 @@
 // The club's children and their guardians, which a supervisor sets up.
 import calls { Edit }
-import unicode
+import text_search
 import server/backend { Staff, Tx }
 import server/private_rows { Private }
 import ./access
@@ -70,11 +70,11 @@ fn save(staff: Staff, edit db: State, id: Str, typed: ChildDetails) -> ChildDeta
   details_of(child)
 }
 
-// Instructors tag children by name, so no two may share one.
+// Instructors tag children by name, whatever its case or accents, so no two may share one.
 fn check_name_is_free(staff: Staff, db: State, id: Str, full_name: Str) {
-  key = unicode.name_key(full_name)
+  key = text_search.fold(full_name)
   for other_id, other in access.all_children(db, staff) {
-    if other_id != id and unicode.name_key(other.full_name()) == key {
+    if other_id != id and text_search.fold(other.full_name()) == key {
       fail calls.invalid(
         "There's already a child called {full_name}. Add a middle name or an initial.",
         field: "last_name",

@@ -1,0 +1,147 @@
+// An instructor tags a child by typing "@" and their name. A moment is saved with the child's id in
+// place of the name, so that each diary can name its own child and hide the rest.
+import text_search
+import unicode
+
+pub type Piece = words(Text) | tag(child_id: Text)
+
+pub data NamedChild { key id: Text, first_name: Text, last_name: Text }
+
+pub fn NamedChild.full_name(self) -> Text { "{@first_name} {@last_name}" }
+
+// A tag that fits nobody is refused, since a misspelled name would reach every family.
+pub type BadTag = unknown(Text) | ambiguous(Text)
+
+pub table BadTag.advice(self) -> Text {
+  :unknown(name)   => "No child is called {name}. Check the spelling, or remove the @."
+  :ambiguous(name) => "More than one child is called {name}. Add the last name."
+}
+
+// All of the club's children. The names that it looks up are folded, so case and accents don't
+// count.
+pub type Roster {
+  children: Map<Text, NamedChild> = Map(),
+  ids_by_full_name: Map<Text, Text> = Map(),
+  ids_by_opening: Map<Text, List<Text>> = Map(),  // "mia" and "mia rose" for Mia Rose Smith
+  first_name_words: Set<Text> = Set(),
+  last_name_words: Set<Text> = Set(),
+}
+
+pub fn Roster.new(children: [NamedChild]) -> Roster {
+  var roster = Roster {}
+  for child in children {
+    roster.children[child.id] = child
+    full_name = text_search.fold(child.full_name())
+    roster.ids_by_full_name[full_name] = child.id
+    for (at, c) in unicode.char_indices(full_name) {
+      if c == ' ' {
+        roster.ids_by_opening.get_or_insert(full_name[..at], []).push(child.id)
+      }
+    }
+
+    for word in words_in(child.first_name) { roster.first_name_words.add(text_search.fold(word)) }
+    for word in words_in(child.last_name) { roster.last_name_words.add(text_search.fold(word)) }
+  }
+
+  roster
+}
+
+fn Roster.ids_for(self, name: Str) -> List<Text> {
+  folded = text_search.fold(name)
+  if @ids_by_full_name.get(folded) is some(id) { return [id] }
+  @ids_by_opening.get(folded) else []
+}
+
+// A child's first name, or their full name if that could be someone else.
+pub fn Roster.short_name(self, id: Str) -> Text {
+  child = @children.get(id) else panic("a child is never removed")
+  if @ids_for(child.first_name) == [id] { child.first_name } else { child.full_name() }
+}
+
+// Gives the text that an instructor would type for these pieces.
+pub fn Roster.write(self, pieces: [Piece]) -> Text {
+  var text = ""
+  for piece in pieces {
+    match piece {
+      :words(words) => text.add(words)
+      :tag(id) => text.add("@{@short_name(id)}")
+    }
+  }
+
+  text
+}
+
+pub fn Roster.read(self, text: Str) -> List<Piece> {
+  var pieces = List<Piece>(), done = 0
+  for (at, c) in unicode.char_indices(text) {
+    if c != '@' or at < done { continue }
+    (id, size) = @tag_at_start(text[at + 1..]) else continue
+    if at > done { pieces.push(:words(text[done..at])) }
+    pieces.push(:tag(id))
+    done = at + 1 + size
+  }
+
+  if done < text.size { pieces.push(:words(text[done..])) }
+  pieces
+}
+
+// A full name has two parts of up to 40 characters, each of which may take four bytes.
+const max_name_bytes = 2 * 40 * 4 + 1
+
+// Returns the child with the longest name that `text` begins with, and that name's size. It's none
+// if no name was meant, as in "lunch @ noon".
+fn Roster.tag_at_start(self, text: Str) -> (Text, Size)? {
+  ends = word_ends(text).filter(end => end <= max_name_bytes)
+  for end in reverse ends {
+    ids = @ids_for(text[..end])
+    if ids.size > 1 { fail BadTag.ambiguous(text[..end]) }
+    if ids.first() is some(id) { return (id, end) }
+  }
+
+  if text.chars.first() is some(c) and unicode.is_letter(c) {
+    fail BadTag.unknown(text[..ends.first() else text.size])
+  }
+
+  none
+}
+
+// Where a name could end. That's not at a hyphen inside a word, or "@Anna-Lina" would tag Anna.
+fn word_ends(text: Str) -> List<Size> {
+  var ends = List<Size>()
+  for (at, c) in unicode.char_indices(text) {
+    is_inner_hyphen =
+      c == '-' and text[at + 1..].chars.first() is some(next) and unicode.is_letter(next)
+    if at > 0 and not unicode.is_word_char(c) and not is_inner_hyphen { ends.push(at) }
+  }
+
+  ends.push(text.size)
+  ends
+}
+
+// Returns the words that look like a child's name but aren't tagged, and so wouldn't be hidden. A
+// last name only counts with a capital, since many are ordinary words, such as Hill.
+pub fn Roster.untagged_names(self, pieces: [Piece]) -> List<Text> {
+  var found = Set<Text>()
+  for piece in pieces {
+    :words(words) = piece else continue
+    for word in words_in(words) {
+      folded = text_search.fold(word)
+      if @first_name_words.has(folded)
+          or (@last_name_words.has(folded) and word != unicode.lower(word)) {
+        found.add(word)
+      }
+    }
+  }
+
+  found.into_list()
+}
+
+// The runs of letters in a text, apart from initials.
+fn words_in(text: Str) -> List<Text> {
+  var spaced = ""
+  for c in text.chars {
+    spaced.push_char(if unicode.is_word_char(c) { c } else { ' ' })
+  }
+
+  spaced.words().list().filter(word => word.char_count() > 1).map(word => Text(word))
+}

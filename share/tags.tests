@@ -1,0 +1,61 @@
+const club: List<NamedChild> = [
+  NamedChild { id: "mia", first_name: "Mia", last_name: "Hill" },
+  NamedChild { id: "leo-b", first_name: "Leo", last_name: "Berg" },
+  NamedChild { id: "leo-r", first_name: "Leo", last_name: "Rossi" },
+  NamedChild { id: "zoe", first_name: "Zoë", last_name: "O'Neill" },
+  NamedChild { id: "anna", first_name: "Anna", last_name: "Marie" },
+  NamedChild { id: "anna-m", first_name: "Anna Marie", last_name: "Roth" },
+  NamedChild { id: "jo", first_name: "J.J.", last_name: "Park Jr." },
+]
+
+fn read(text: Str) -> List<Piece> { Roster(club).read(text) }
+fn untagged(text: Str) -> List<Text> { Roster(club).untagged_names(read(text)) }
+
+test "a tag takes the longest name that fits, in any case and with or without accents" {
+  expect read("@Mia's turn") == [:tag("mia"), :words("'s turn")]
+  expect read("Go @mia hill!") == [:words("Go "), :tag("mia"), :words("!")]
+  expect read("@Leo Berg/@zoe") == [:tag("leo-b"), :words("/"), :tag("zoe")]
+  expect read("@Anna Marie") == [:tag("anna")]
+  expect read("@Anna Marie Roth") == [:tag("anna-m")]
+  expect read("and@Mia") == [:words("and"), :tag("mia")]
+}
+
+test "a tag that fits nobody, or several children, is refused" {
+  expect read("@Miah fell") fails BadTag.unknown("Miah")
+  expect read("@Mia-Lou fell") fails BadTag.unknown("Mia-Lou")
+  expect read("@Leo fell") fails BadTag.ambiguous("Leo")
+  expect read("@Anna fell") fails BadTag.ambiguous("Anna")
+}
+
+test "an @ that begins no name is just text" {
+  text = each("lunch @ noon", "lunch @12", "@")
+  expect read(text) == [:words(text)]
+}
+
+test "names that aren't tagged are noticed" {
+  expect untagged("@Mia followed leo, and Zoe's hat flew off.") == ["leo", "Zoe"]
+  expect untagged("@Mia Hill went down the hill.") == []
+  expect untagged("The Rossi twins, from Miami.") == ["Rossi"]
+}
+
+type Position = Int where 0 <= it < 7
+
+table Filler | text: Str {
+  space      | " "
+  comma      | ", "
+  possessive | "'s hat "
+  emoji      | "⛷️ "
+}
+
+test "what's written for editing reads back as the same tags" (parts: List<(Position, Filler)>) {
+  var pieces = List<Piece>()
+  for (position, filler) in parts {
+    pieces.append([:tag(club[position].id), :words(filler.text)])
+  }
+
+  expect read(Roster(club).write(pieces)) == pieces
+}
+
+test "any text is either read or refused" (text: Text) {
+  _ = untagged("@{text}") catch _ { [] }
+}
