@@ -1,4 +1,5 @@
 // Which group one child was in, through one day.
+import json { Json }
 import ./clock { ClockTime, clock_text }
 
 // A child's time in one group. `left` is none until someone notes it.
@@ -24,6 +25,8 @@ pub fn Stay.times(self) -> Text {
 
 // An itinerary whose stays overlap can't be made, saved or read back.
 pub data Itinerary { stays: List<Stay> = [] } where follow_each_other(stays)
+
+pub Itinerary is Json
 
 fn follow_each_other(stays: [Stay]) -> Bool {
   claim result == every j in 0..stays.size {

@@ -1,8 +1,10 @@
 // Who may see and do what. An export that takes `Staff` has already refused guardians. Every other
 // test of who the user is belongs here.
 import calls
+import time { Date }
 import server/backend { Staff }
 import server/private_rows { Private }
+import ../share/itinerary { Itinerary }
 import ./roles
 import ./state { Child, State }
 
@@ -27,4 +29,8 @@ pub fn all_children(db: State, staff: Staff) -> Map<Text, Child> {
   var children = Map<Text, Child>()
   for row in db.children.all() { children[row.key()] = read_as_staff(staff, row.value()) }
   children
+}
+
+pub fn itinerary(db: State, staff: Staff, date: Date, child_id: Str) -> Itinerary {
+  read_as_staff(staff, db.itineraries.get((date, child_id)) else return Itinerary {})
 }

@@ -15,9 +15,17 @@ pub fn listed(id: Str, group: Group) -> ListedGroup {
 }
 
 // The groups come in the order that they were added.
+pub fn all(db: State) -> List<ListedGroup> {
+  db.groups.all().map(row => listed(row.key(), row.value()))
+}
+
+pub fn find(db: State, id: Str) -> Group {
+  db.groups.get(id) else fail calls.not_found("There's no such group.")
+}
+
 export query list(staff: Staff, db: State) -> List<ListedGroup> {
   access.check_supervisor(staff.role)
-  db.groups.all().map(row => listed(row.key(), row.value()))
+  all(db)
 }
 
 export mutation add(_: Staff, edit db: State, edit tx: Tx, details: GroupDetails) -> Text {
@@ -35,8 +43,7 @@ export mutation update(
   change: Edit<GroupDetails>,
 ) -> GroupDetails {
   access.check_supervisor(tx.role)
-  Group { name, color, is_retired } =
-    db.groups.get(id) else fail calls.not_found("There's no such group.")
+  Group { name, color, is_retired } = find(db, id)
   save(edit db, id, change.over(GroupDetails { name, color, is_retired }))
 }
 

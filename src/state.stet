@@ -1,10 +1,13 @@
 // What the server saves, and the rules that every change has to follow.
 import calls
+import time { Date }
 import unicode
 import server/members
 import server/private_rows { Private }
 import server/saved_state
 import server/store
+import ../share/itinerary { Itinerary }
+import ../share/tags { NamedChild }
 import ./roles { Role }
 
 // A form shows the message that follows each `where`.
@@ -37,15 +40,28 @@ pub data Child {
 
 pub fn Child.full_name(self) -> Text { "{@first_name} {@last_name}" }
 
+pub fn Child.named(self, id: Str) -> NamedChild {
+  NamedChild { id, first_name: @first_name, last_name: @last_name }
+}
+
+// `revision` goes up with each change to what happened that day.
+pub data Day { revision: Int = 0 }
+
 // Only access.stet can look inside the private rows.
 pub type State {
   // By user id. Show these to others, and not email addresses.
   pub names: store.Table<Text, UserName> = store.Table(),
   pub groups: store.Table<Text, Group> = store.Table(),             // by id
   pub children: store.Table<Text, Private<Child>> = store.Table(),  // by id, which is the owner
+  pub days: store.Table<Date, Day> = store.Table(),
+
+  // By date and child, who is the owner. A child who didn't come has none.
+  pub itineraries: store.Table<(Date, Text), Private<Itinerary>> = store.Table(),
 }
 
 pub State is store.Tables
+
+pub fn State.day(self, date: Date) -> Day { @days.get(date) else Day {} }
 
 pub const database = saved_state.Database<State>.new()
 
@@ -65,7 +81,7 @@ pub State is saved_state.Stored {
 
   // This runs after every change, and nothing is saved if a rule is broken.
   fn rules(before: State, after: State, edit tx: saved_state.Tx) {
-    State { names, groups, children } = after
+    State { names, groups, children, days: _, itineraries } = after
     is_supervisor = roles.is_supervisor(tx.role)
 
     only_own_name = names.all_changes(before.names, (member_id, _, _) => member_id == tx.user_id)
@@ -79,5 +95,10 @@ pub State is saved_state.Stored {
     kept_children =
       tx.keeps_rule("only a supervisor changes a child or their guardians", children_by_supervisor)
     proved require kept_children
+
+    times_by_staff =
+      itineraries.all_changes(before.itineraries, (_, _, _) => roles.is_staff(tx.role))
+    kept_times = tx.keeps_rule("only the staff note who joined and left", times_by_staff)
+    proved require kept_times
   }
 }

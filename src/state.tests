@@ -1,6 +1,9 @@
 // These tests break each rule on purpose. The mutations never do, so nothing else would notice if a
 // rule were weakened or removed.
+import ../share/clock { time_at }
+import ../share/itinerary { Stay }
 
+const monday = Date { year: 2027, month: 3, day: 1 }
 const foxes = Group { name: "Foxes", color: :red }
 
 const mia = Child {
@@ -45,4 +48,14 @@ test "only a supervisor changes a child or their guardians" {
   taken = Private(id, Child { ..mia, guardian_ids: ["mal"] })
   expect is_allowed("sue", :supervisor, db => db.children.put(id, taken))
   expect not is_allowed("mal", each(:guardian, :instructor), db => db.children.put(id, taken))
+}
+
+fn note_mia(edit db: State, date: Date) {
+  itinerary = Itinerary { stays: [Stay { group_id: "foxes", joined: time_at(9) }] }
+  db.itineraries.put((date, "mia"), Private("mia", itinerary))
+}
+
+test "only the staff note who joined and left" {
+  expect is_allowed("ivo", :instructor, db => note_mia(edit db, monday))
+  expect not is_allowed("ann", :guardian, db => note_mia(edit db, monday))
 }

@@ -1,0 +1,83 @@
+// A small club for scenes to start from. A scene begins on `today`, just after 09:00.
+import time { Date }
+import server/scenarios { TestClient }
+import ../share/clock { time_at }
+import ./account { signed_in }
+import ./attendance { Arrival }
+import ./children { ChildDetails }
+import ./days { ChildsDay, DaySheet }
+import ./groups { BibColor, GroupDetails }
+import ./people { invited }
+
+pub const today = Date { year: 2027, month: 3, day: 1 }
+
+// Mia and Leo are usually in Foxes, and Zoe in Owls. Ann is Mia's guardian, and Bob is Leo's.
+pub data Club {
+  supervisor: TestClient,
+  ivo: TestClient,  // an instructor
+  una: TestClient,  // another
+  ann: TestClient,
+  bob: TestClient,
+  foxes: Text,
+  owls: Text,
+  mia: Text,
+  leo: Text,
+  zoe: Text,
+}
+
+pub fn small_club() -> Club {
+  supervisor = signed_in("admin")
+  ((ivo, _), (una, _)) = (invited("ivo", :instructor), invited("una", :instructor))
+  ((ann, ann_id), (bob, bob_id)) = (invited("ann"), invited("bob"))
+  (foxes, owls) = (add_group(supervisor, "Foxes", :orange), add_group(supervisor, "Owls", :purple))
+  mia = add_child(supervisor, "Mia", "Keller", foxes, [ann_id])
+  leo = add_child(supervisor, "Leo", "Berg", foxes, [bob_id])
+  zoe = add_child(supervisor, "Zoe", "Rossi", owls, [])
+  Club { supervisor, ivo, una, ann, bob, foxes, owls, mia, leo, zoe }
+}
+
+pub fn add_group(supervisor: TestClient, name: Str, color: BibColor) -> Text {
+  supervisor.send(Server.groups.add(GroupDetails { name, color }))
+}
+
+pub fn add_child(
+  supervisor: TestClient,
+  first_name: Str,
+  last_name: Str,
+  group_id: Str,
+  guardian_ids: [Text],
+) -> Text {
+  details = ChildDetails { first_name, last_name, usual_group_id: group_id, guardian_ids }
+  supervisor.send(Server.children.add(details))
+}
+
+pub fn Club.sheet(self, date: Date = today) -> DaySheet {
+  @supervisor.send(Server.days.sheet(date))
+}
+
+pub fn Club.day_of(self, child_id: Str, date: Date = today) -> ChildsDay {
+  @sheet(date).children.first_where(child => child.id == child_id) else panic("no such child")
+}
+
+// Describes a child's stays, as in "Foxes 09:00–11:00, Owls from 11:00".
+pub fn Club.stays_of(self, child_id: Str) -> Text {
+  stays = @day_of(child_id).itinerary.stays
+  stays
+    .map(stay => "{if stay.group_id == @foxes { "Foxes" } else { "Owls" }} {stay.times()}")
+    .join(", ")
+}
+
+// Notes this as an instructor would whose screen is up to date.
+pub fn Club.join(self, group_id: Str, hour: Int, child_ids: [Text], date: Date = today) {
+  at = time_at(hour)
+  arrivals = child_ids.map(child_id => Arrival {
+    child_id,
+    from_group_id: @day_of(child_id, date).itinerary.group_at(at),
+  })
+
+  @ivo.send(Server.attendance.join(date, group_id, at, arrivals))
+}
+
+pub fn Club.leave(self, group_id: Str, hour: Int, child_ids: [Text], date: Date = today) {
+  @ivo.send(Server.attendance.leave(date, group_id, time_at(hour), child_ids))
+}
