@@ -35,7 +35,7 @@ test "only a supervisor can tell what a member's email address is" with scenario
 // What an instructor may use comes after `except`, so that a route that's added later is refused.
 const only_for_supervisors = """
   /_calls/* except /_calls/account/* /_calls/reset/* /_calls/session /_calls/sign_out
-  /_calls/attendance/* /_calls/days/sheet
+  /_calls/attendance/* /_calls/moments/* /_calls/days/sheet
   """
 
 // This is called for each of two families, on one server.
@@ -49,7 +49,7 @@ fn set_up_users(name: Str) -> Customer {
     staff: [copy supervisor, copy instructor],  // They may see every family's data.
     staff_only: [
       "/_calls/people/*", "/_calls/groups/*", "/_calls/children/*", "/_calls/attendance/*",
-      "/_calls/days/*",
+      "/_calls/days/*", "/_calls/moments/*",
     ],
     refused: [(signed_out, "/_calls/account/me"), (instructor, only_for_supervisors)],
     leavers: [(leaver, supervisor.new_call(Server.people.set_disabled(leaver_id, true)))],

@@ -3,6 +3,7 @@ import calls { Edit }
 import text_search
 import server/backend { Staff, Tx }
 import server/private_rows { Private }
+import ../share/tags { Roster }
 import ./access
 import ./state { Child, Name, State, tidy_name }
 
@@ -19,6 +20,10 @@ pub data ListedChild { key id: Text, details: ChildDetails }
 fn details_of(child: Child) -> ChildDetails {
   Child { first_name, last_name, usual_group_id, guardian_ids, has_left } = child
   ChildDetails { first_name, last_name, usual_group_id, guardian_ids, has_left }
+}
+
+pub fn roster(db: State, staff: Staff) -> Roster {
+  Roster(access.all_children(db, staff).map((id, child) => child.named(id)))
 }
 
 export query list(staff: Staff, db: State) -> List<ListedChild> {

@@ -7,6 +7,7 @@ import ./attendance { Arrival }
 import ./children { ChildDetails }
 import ./days { ChildsDay, DaySheet }
 import ./groups { BibColor, GroupDetails }
+import ./moments { Writing }
 import ./people { invited }
 
 pub const today = Date { year: 2027, month: 3, day: 1 }
@@ -80,4 +81,8 @@ pub fn Club.join(self, group_id: Str, hour: Int, child_ids: [Text], date: Date =
 
 pub fn Club.leave(self, group_id: Str, hour: Int, child_ids: [Text], date: Date = today) {
   @ivo.send(Server.attendance.leave(date, group_id, time_at(hour), child_ids))
+}
+
+pub fn Club.write(self, group_id: Str, hour: Int, text: Str, date: Date = today) {
+  @ivo.send(Server.moments.add(date, group_id, Writing { at: time_at(hour), text }))
 }

@@ -6,8 +6,11 @@ import server/backend { Staff }
 import ../share/itinerary { Itinerary }
 import ../share/tags { NamedChild }
 import ./access
+import ./children
 import ./groups
 import ./groups { ListedGroup }
+import ./moments
+import ./moments { ListedMoment }
 import ./state { Child, Day, State }
 
 // Every child in the club has one of these, whether they came or not.
@@ -19,14 +22,21 @@ pub data ChildsDay {
   itinerary: Itinerary,
 }
 
-pub data DaySheet { date: Date, groups: List<ListedGroup>, children: List<ChildsDay> }
+pub data DaySheet {
+  date: Date,
+  groups: List<ListedGroup>,
+  children: List<ChildsDay>,
+  moments: List<ListedMoment>,
+}
 
 export query sheet(staff: Staff, db: State, date: Date) -> DaySheet {
-  var children = access.all_children(db, staff)
+  var everyone = access.all_children(db, staff)
     .map((id, child) => { childs_day(id, child, access.itinerary(db, staff, date, id)) })
 
-  children.sort_by(child => text_search.fold(child.name.full_name()))
-  DaySheet { date, groups: groups.all(db), children }
+  everyone.sort_by(child => text_search.fold(child.name.full_name()))
+  roster = children.roster(db, staff)
+  listed = access.moments(db, staff, date).map(signed => moments.listed(db, staff, roster, signed))
+  DaySheet { date, groups: groups.all(db), children: everyone, moments: listed }
 }
 
 fn childs_day(id: Str, child: Child, itinerary: Itinerary) -> ChildsDay {

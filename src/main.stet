@@ -17,7 +17,7 @@ import ./people
 import ./routes
 import ./state { database }
 
-// Only these functions can look inside a saved child or itinerary.
+// Only these functions can look inside a saved child, itinerary or moment.
 claim never uses private_rows.read_as except [access.read_as_staff]
 
 fn main() {

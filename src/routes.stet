@@ -7,6 +7,7 @@ import ./attendance
 import ./children
 import ./days
 import ./groups
+import ./moments
 import ./people
 import ./reset
 import ./state { database }
@@ -24,6 +25,7 @@ pub fn add(edit router: backend.Router) {
   children.add_routes(edit router)
   days.add_routes(edit router)
   groups.add_routes(edit router)
+  moments.add_routes(edit router)
   people.add_routes(edit router)
   reset.add_routes(edit router)
   backend.add_sign_out(edit router, database)

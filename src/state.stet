@@ -6,8 +6,10 @@ import server/members
 import server/private_rows { Private }
 import server/saved_state
 import server/store
+import ../share/clock { ClockTime }
 import ../share/itinerary { Itinerary }
-import ../share/tags { NamedChild }
+import ../share/kinds { Kind }
+import ../share/tags { NamedChild, Piece }
 import ./roles { Role }
 
 // A form shows the message that follows each `where`.
@@ -44,6 +46,11 @@ pub fn Child.named(self, id: Str) -> NamedChild {
   NamedChild { id, first_name: @first_name, last_name: @last_name }
 }
 
+pub data GroupMoment { group_id: Text, at: ClockTime, kind: Kind, pieces: List<Piece> }
+
+// A moment, with what its row's key and owner say about it.
+pub data SignedMoment { id: Text, author_id: Text, moment: GroupMoment }
+
 // `revision` goes up with each change to what happened that day.
 pub data Day { revision: Int = 0 }
 
@@ -57,6 +64,9 @@ pub type State {
 
   // By date and child, who is the owner. A child who didn't come has none.
   pub itineraries: store.Table<(Date, Text), Private<Itinerary>> = store.Table(),
+
+  // By date and id. The owner is the moment's author.
+  pub moments: store.Table<(Date, Text), Private<GroupMoment>> = store.Table(),
 }
 
 pub State is store.Tables
@@ -81,7 +91,7 @@ pub State is saved_state.Stored {
 
   // This runs after every change, and nothing is saved if a rule is broken.
   fn rules(before: State, after: State, edit tx: saved_state.Tx) {
-    State { names, groups, children, days: _, itineraries } = after
+    State { names, groups, children, days: _, itineraries, moments } = after
     is_supervisor = roles.is_supervisor(tx.role)
 
     only_own_name = names.all_changes(before.names, (member_id, _, _) => member_id == tx.user_id)
@@ -100,5 +110,18 @@ pub State is saved_state.Stored {
       itineraries.all_changes(before.itineraries, (_, _, _) => roles.is_staff(tx.role))
     kept_times = tx.keeps_rule("only the staff note who joined and left", times_by_staff)
     proved require kept_times
+
+    moments_by_author = moments.all_changes(before.moments, (_, old_row, new_row) => {
+      author_id = old_row?.owner else tx.user_id
+      roles.is_staff(tx.role)
+        and (author_id == tx.user_id or is_supervisor)
+        and (new_row is none or new_row?.owner == author_id)
+    })
+
+    kept_moments = tx.keeps_rule(
+      "the staff write in their own names, and only a supervisor changes another's moment",
+      moments_by_author,
+    )
+    proved require kept_moments
   }
 }

@@ -18,6 +18,7 @@ fn sample_state() -> State {
   var sample = State {}
   sample.groups.insert("foxes", foxes)
   sample.children.insert("mia", Private("mia", mia))
+  write(edit sample, monday, "first", "ivo", "Cocoa.")
   sample
 }
 
@@ -58,4 +59,23 @@ fn note_mia(edit db: State, date: Date) {
 test "only the staff note who joined and left" {
   expect is_allowed("ivo", :instructor, db => note_mia(edit db, monday))
   expect not is_allowed("ann", :guardian, db => note_mia(edit db, monday))
+}
+
+fn write(edit db: State, date: Date, id: Str, author_id: Str, text: Str) {
+  moment = GroupMoment { group_id: "foxes", at: time_at(10), kind: :rest, pieces: [:words(text)] }
+  db.moments.put((date, id), Private(author_id, moment))
+}
+
+test "the staff write in their own names" {
+  expect is_allowed("una", :instructor, db => write(edit db, monday, "new", "una", "Tea."))
+  expect not is_allowed("ann", :guardian, db => write(edit db, monday, "new", "ann", "Tea."))
+  expect not is_allowed("sue", :supervisor, db => write(edit db, monday, "new", "una", "Tea."))
+  expect not is_allowed("sue", :supervisor, db => write(edit db, monday, "first", "una", "Tea."))
+}
+
+test "only a supervisor changes another's moment" {
+  expect is_allowed("ivo", :instructor, db => write(edit db, monday, "first", "ivo", "Tea."))
+  expect is_allowed("sue", :supervisor, db => write(edit db, monday, "first", "ivo", "Tea."))
+  expect not is_allowed("una", :instructor, db => write(edit db, monday, "first", "ivo", "Tea."))
+  expect not is_allowed("una", :instructor, db => db.moments.remove((monday, "first")))
 }

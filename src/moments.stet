@@ -1,0 +1,102 @@
+// The timed moments that make up a group's account of its day.
+import calls { Edit, Seen }
+import time { Date }
+import unicode
+import server/backend { Staff, Tx }
+import server/private_rows { Private }
+import ../share/clock { ClockTime }
+import ../share/kinds { Kind }
+import ../share/tags { Piece, Roster }
+import ./access
+import ./account
+import ./children
+import ./days
+import ./groups
+import ./state { GroupMoment, SignedMoment, State }
+
+const max_characters = 1_000
+
+// A moment as its writer types it, with "@" before each child's name.
+pub data Writing { at: ClockTime, kind: Kind = :skiing, text: Text }
+
+pub data ListedMoment {
+  key id: Text,
+  group_id: Text,
+  writing: Writing,
+  pieces: List<Piece>,
+  author: Text,
+  may_change: Bool,
+}
+
+pub fn listed(db: State, staff: Staff, roster: Roster, signed: SignedMoment) -> ListedMoment {
+  ListedMoment {
+    id: signed.id,
+    group_id: signed.moment.group_id,
+    writing: writing_of(signed.moment, roster),
+    pieces: signed.moment.pieces,
+    author: account.name_of(db, signed.author_id),
+    may_change: access.may_change_moment(staff.id, staff.role, signed.author_id),
+  }
+}
+
+export mutation add(
+  staff: Staff,
+  edit db: State,
+  edit tx: Tx,
+  date: Date,
+  group_id: Text,
+  writing: Writing,
+) {
+  _ = groups.find(db, group_id)
+  days.begin_change(edit db, date, tx.now)
+  moment = moment_from(writing, group_id, children.roster(db, staff))
+  db.moments.insert((date, tx.new_id()), Private(tx.user_id, moment))
+}
+
+// A moment that a supervisor corrects stays in its author's name.
+export mutation update(
+  staff: Staff,
+  edit db: State,
+  edit tx: Tx,
+  date: Date,
+  id: Text,
+  change: Edit<Writing>,
+) -> Writing {
+  saved = access.moment_to_change(db, staff, tx, date, id)
+  days.begin_change(edit db, date, tx.now)
+  roster = children.roster(db, staff)
+  moment = moment_from(change.over(writing_of(saved.moment, roster)), saved.moment.group_id, roster)
+  db.moments.put((date, id), Private(saved.author_id, moment))
+  writing_of(moment, roster)
+}
+
+export mutation delete(
+  staff: Staff,
+  edit db: State,
+  edit tx: Tx,
+  date: Date,
+  id: Text,
+  seen: Seen<Writing>,
+) {
+  saved = access.moment_to_change(db, staff, tx, date, id)
+  days.begin_change(edit db, date, tx.now)
+  seen.check_unchanged(writing_of(saved.moment, children.roster(db, staff)))
+  db.moments.remove((date, id))
+}
+
+fn writing_of(moment: GroupMoment, roster: Roster) -> Writing {
+  Writing { at: moment.at, kind: moment.kind, text: roster.write(moment.pieces) }
+}
+
+fn moment_from(writing: Writing, group_id: Str, roster: Roster) -> GroupMoment {
+  text = unicode.trim(writing.text)
+  if text.is_empty() or text.char_count() > max_characters {
+    fail calls.invalid(
+      "Say what happened, in up to {max_characters.with_commas()} characters.",
+      field: "text",
+    )
+  }
+
+  pieces = roster.read(text) catch bad_tag { fail calls.invalid(bad_tag.advice(), field: "text") }
+  GroupMoment { group_id, at: writing.at, kind: writing.kind, pieces }
+}

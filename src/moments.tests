@@ -1,0 +1,76 @@
+import server/scenarios { kill, start }
+import ../share/clock { time_at }
+import ./club { add_child, small_club, today }
+import ./main { play }
+
+with scenarios
+
+test "moments are listed in order of time, and are saved with their tags" {
+  play(() => {
+    club = small_club()
+    club.write(club.foxes, 11, "Cocoa.")
+    club.write(club.foxes, 10, " @mia keller led the way. ")
+    listed = club.sheet().moments
+    expect listed.map(moment => copy moment.writing.text) == ["@Mia led the way.", "Cocoa."]
+    expect listed[0].pieces == [:tag(club.mia), :words(" led the way.")]
+      and listed[0].author == "ivo"
+  })
+}
+
+test "a tag stays with its child when a namesake joins the club" {
+  play(() => {
+    club = small_club()
+    club.write(club.foxes, 10, "@Mia led the way.")
+    _ = add_child(club.supervisor, "Mia", "Frei", club.owls, [])
+    expect club.sheet().moments[0].writing.text == "@Mia Keller led the way."
+    expect club.write(club.foxes, 11, "@Mia fell.") fails e
+      and e.message == "More than one child is called Mia. Add the last name."
+  })
+}
+
+test "a moment can't be blank or too long, or tag someone unknown" {
+  play(() => {
+    club = small_club()
+    for text in [Text(" \n"), "é".repeat(1_001), "@Miah fell."] {
+      expect club.write(club.foxes, 10, text) fails e and e.field == "text"
+    }
+
+    club.write(club.foxes, 10, "é".repeat(1_000))
+    expect club.write("nope", 10, "Cocoa.") fails e and e.kind is :not_found
+  })
+}
+
+test "only its author or a supervisor can change a moment" {
+  play(() => {
+    club = small_club()
+    club.write(club.foxes, 10, "Cocoa.")
+    ListedMoment { id, writing, may_change, .. } =
+      copy club.una.send(Server.days.sheet(today)).moments[0]
+    tea = Writing { ..writing, text: "Tea." }
+    expect not may_change
+    expect club.una.send(Server.moments.update(today, id, Edit.of(writing, tea))) fails e
+      and e.kind is :forbidden
+    expect club.una.send(Server.moments.delete(today, id, Seen.of(writing))) fails e
+      and e.kind is :forbidden
+
+    _ = club.supervisor.send(Server.moments.update(today, id, Edit.of(writing, tea)))
+    expect club.sheet().moments[0].author == "ivo"
+    expect club.ivo.send(Server.moments.delete(today, id, Seen.of(writing))) fails e
+      and e.code == "changed_elsewhere"
+    club.ivo.send(Server.moments.delete(today, id, Seen.of(tea)))
+    expect club.sheet().moments.is_empty()
+  })
+}
+
+test "a moment is saved once, even if it's sent again after the server is killed" {
+  play(() => {
+    club = small_club()
+    same_call = club.ivo.with_header("idempotency-key", "k1")
+    adding = Server.moments.add(today, club.foxes, Writing { at: time_at(10), text: "Cocoa." })
+    same_call.send(adding)
+    kill()
+    start([])
+    same_call.send(adding)
+    expect club.sheet().moments.size == 1
+  })
+}
