@@ -11,7 +11,8 @@ import ./groups
 import ./groups { ListedGroup }
 import ./moments
 import ./moments { ListedMoment }
-import ./state { Child, Day, State }
+import ./state { Child, Day, SignedMoment, State }
+import ./story
 
 // Every child in the club has one of these, whether they came or not.
 pub data ChildsDay {
@@ -20,6 +21,8 @@ pub data ChildsDay {
   usual_group_id: Text?,
   has_left: Bool,
   itinerary: Itinerary,
+  moment_count: Int,
+  mention_count: Int,
 }
 
 pub data DaySheet {
@@ -30,22 +33,31 @@ pub data DaySheet {
 }
 
 export query sheet(staff: Staff, db: State, date: Date) -> DaySheet {
-  var everyone = access.all_children(db, staff)
-    .map((id, child) => { childs_day(id, child, access.itinerary(db, staff, date, id)) })
-
-  everyone.sort_by(child => text_search.fold(child.name.full_name()))
+  written = access.moments(db, staff, date)
   roster = children.roster(db, staff)
-  listed = access.moments(db, staff, date).map(signed => moments.listed(db, staff, roster, signed))
-  DaySheet { date, groups: groups.all(db), children: everyone, moments: listed }
+  everyone = access.all_children(db, staff).map((id, child) => {
+    childs_day(id, child, access.itinerary(db, staff, date, id), written)
+  })
+
+  DaySheet {
+    date,
+    groups: groups.all(db),
+    children: everyone.sorted_by(child => text_search.fold(child.name.full_name())),
+    moments: written.map(signed => moments.listed(db, staff, roster, signed)),
+  }
 }
 
-fn childs_day(id: Str, child: Child, itinerary: Itinerary) -> ChildsDay {
+// The counts come from the child's own story, so they agree with what their family will read.
+fn childs_day(id: Str, child: Child, itinerary: Itinerary, written: [SignedMoment]) -> ChildsDay {
+  entries = story.all_entries(story.chapters(id, itinerary, written))
   ChildsDay {
     id,
     name: child.named(id),
     usual_group_id: child.usual_group_id,
     has_left: child.has_left,
     itinerary,
+    moment_count: entries.size,
+    mention_count: entries.count(entry => entry.is_personal()),
   }
 }
 

@@ -74,3 +74,18 @@ test "a moment is saved once, even if it's sent again after the server is killed
     expect club.sheet().moments.size == 1
   })
 }
+
+test "a child's mentions are the moments that tag them while they're there" {
+  play(() => {
+    club = small_club()
+    club.join(club.foxes, 9, [club.mia, club.leo])
+    club.join(club.owls, 11, [club.mia])
+    club.write(club.foxes, 10, "@Mia fell, and @Mia got up.")
+    club.write(club.foxes, 12, "We waved at @Mia.")
+    club.write(club.owls, 12, "We waved back at @Leo.")
+    club.write(club.owls, 13, "Cocoa.")
+    counts = club.sheet().children
+      .map(child => (copy child.name.first_name, child.moment_count, child.mention_count))
+    expect counts == [("Leo", 2, 0), ("Mia", 3, 1), ("Zoe", 0, 0)]
+  })
+}
