@@ -49,7 +49,7 @@ fn set_up_users(name: Str) -> Customer {
     staff: [copy supervisor, copy instructor],  // They may see every family's data.
     staff_only: [
       "/_calls/people/*", "/_calls/groups/*", "/_calls/children/*", "/_calls/attendance/*",
-      "/_calls/days/*", "/_calls/moments/*",
+      "/_calls/days/*", "/_calls/releases/*", "/_calls/moments/*",
     ],
     refused: [(signed_out, "/_calls/account/me"), (instructor, only_for_supervisors)],
     leavers: [(leaver, supervisor.new_call(Server.people.set_disabled(leaver_id, true)))],

@@ -8,7 +8,7 @@ import ../share/itinerary { Itinerary, Stay }
 import ./access
 import ./days
 import ./groups
-import ./state { State }
+import ./state { Itineraries, State }
 
 // `from_group_id` is where the instructor's screen showed the child at that time. So a screen
 // that's out of date can't take a child from another group unawares.
@@ -30,6 +30,8 @@ export mutation join(
   days.begin_change(edit db, date, tx.now)
 
   for arrival in arrivals {
+    invariant differ_only_on(date, db.itineraries, old db.itineraries)
+
     child = access.child(db, staff, arrival.child_id)
     if child.has_left { fail calls.invalid("{child.full_name()} has left the club.") }
     itinerary = access.itinerary(db, staff, date, arrival.child_id)
@@ -42,7 +44,7 @@ export mutation join(
       )
     }
 
-    save(edit db, date, arrival.child_id, itinerary.after_joining(group_id, at))
+    save(edit db.itineraries, date, arrival.child_id, itinerary.after_joining(group_id, at))
   }
 }
 
@@ -60,6 +62,8 @@ export mutation leave(
   days.begin_change(edit db, date, tx.now)
 
   for child_id in child_ids {
+    invariant differ_only_on(date, db.itineraries, old db.itineraries)
+
     name = access.child(db, staff, child_id).full_name()
     itinerary = access.itinerary(db, staff, date, child_id)
     stay = itinerary.stay_at(at)
@@ -71,7 +75,7 @@ export mutation leave(
       fail calls.invalid("{name} only joined at {clock_text(at)}. Choose a later time.")
     }
 
-    save(edit db, date, child_id, itinerary.after_leaving(at))
+    save(edit db.itineraries, date, child_id, itinerary.after_leaving(at))
   }
 }
 
@@ -100,7 +104,7 @@ export mutation correct(
     )
   }
 
-  save(edit db, date, child_id, corrected)
+  save(edit db.itineraries, date, child_id, corrected)
 }
 
 // For a child who was never there.
@@ -114,7 +118,7 @@ export mutation remove(
 ) {
   days.begin_change(edit db, date, tx.now)
   others = other_stays(db, staff, date, child_id, seen)
-  save(edit db, date, child_id, others)
+  save(edit db.itineraries, date, child_id, others)
 }
 
 fn other_stays(db: State, staff: Staff, date: Date, child_id: Str, seen: Stay) -> Itinerary {
@@ -128,10 +132,15 @@ fn other_stays(db: State, staff: Staff, date: Date, child_id: Str, seen: Stay) -
   itinerary.without(seen)
 }
 
-fn save(edit db: State, date: Date, child_id: Str, itinerary: Itinerary) {
+fn save(edit itineraries: Itineraries, date: Date, child_id: Str, itinerary: Itinerary) {
   if itinerary.stays.is_empty() {
-    db.itineraries.remove((date, child_id))
+    itineraries.remove((date, child_id))
   } else {
-    db.itineraries.put((date, child_id), Private(child_id, itinerary))
+    itineraries.put((date, child_id), Private(child_id, itinerary))
   }
+}
+
+// The proof that a released day never changes has to know that a loop keeps to its own date.
+spec fn differ_only_on(date: Date, first: Itineraries, second: Itineraries) -> Bool {
+  every key: (Date, Text) { key.0 == date or identical(first.row(key), second.row(key)) }
 }

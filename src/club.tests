@@ -1,4 +1,5 @@
 // A small club for scenes to start from. A scene begins on `today`, just after 09:00.
+import calls { Seen }
 import time { Date }
 import server/scenarios { TestClient }
 import ../share/clock { time_at }
@@ -9,6 +10,7 @@ import ./days { ChildsDay, DaySheet }
 import ./groups { BibColor, GroupDetails }
 import ./moments { Writing }
 import ./people { invited }
+import ./releases
 
 pub const today = Date { year: 2027, month: 3, day: 1 }
 
@@ -85,4 +87,12 @@ pub fn Club.leave(self, group_id: Str, hour: Int, child_ids: [Text], date: Date 
 
 pub fn Club.write(self, group_id: Str, hour: Int, text: Str, date: Date = today) {
   @ivo.send(Server.moments.add(date, group_id, Writing { at: time_at(hour), text }))
+}
+
+pub fn Club.release(self, date: Date = today) {
+  @supervisor.send(Server.releases.release(date, Seen.of(@sheet(date).revision)))
+}
+
+pub fn Club.take_back(self, date: Date = today) {
+  @supervisor.send(Server.releases.take_back(date, Seen.of(@sheet(date).revision)))
 }

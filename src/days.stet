@@ -6,6 +6,7 @@ import server/backend { Staff }
 import ../share/itinerary { Itinerary }
 import ../share/tags { NamedChild }
 import ./access
+import ./account
 import ./children
 import ./groups
 import ./groups { ListedGroup }
@@ -27,12 +28,15 @@ pub data ChildsDay {
 
 pub data DaySheet {
   date: Date,
+  revision: Int,
+  released_by: Text?,  // a supervisor's name
   groups: List<ListedGroup>,
   children: List<ChildsDay>,
   moments: List<ListedMoment>,
 }
 
 export query sheet(staff: Staff, db: State, date: Date) -> DaySheet {
+  day = db.day(date)
   written = access.moments(db, staff, date)
   roster = children.roster(db, staff)
   everyone = access.all_children(db, staff).map((id, child) => {
@@ -41,9 +45,11 @@ export query sheet(staff: Staff, db: State, date: Date) -> DaySheet {
 
   DaySheet {
     date,
+    revision: day.revision,
+    released_by: day.released_by.map(id => account.name_of(db, id)),
     groups: groups.all(db),
     children: everyone.sorted_by(child => text_search.fold(child.name.full_name())),
-    moments: written.map(signed => moments.listed(db, staff, roster, signed)),
+    moments: written.map(signed => moments.listed(db, staff, date, roster, signed)),
   }
 }
 
@@ -67,5 +73,11 @@ const furthest_ahead = 14h
 // Each mutation calls this before it changes what happened on a day.
 pub fn begin_change(edit db: State, date: Date, now: Moment) {
   if date > time.date(now + furthest_ahead) { fail calls.invalid("That day hasn't begun yet.") }
+  if db.is_released(date) {
+    fail calls.invalid(
+      "This day has been released. A supervisor can take it back, so that it can be changed."
+    )
+  }
+
   db.days.put(date, Day { revision: db.day(date).revision + 1 })
 }

@@ -28,14 +28,21 @@ pub data ListedMoment {
   may_change: Bool,
 }
 
-pub fn listed(db: State, staff: Staff, roster: Roster, signed: SignedMoment) -> ListedMoment {
+pub fn listed(
+  db: State,
+  staff: Staff,
+  date: Date,
+  roster: Roster,
+  signed: SignedMoment,
+) -> ListedMoment {
   ListedMoment {
     id: signed.id,
     group_id: signed.moment.group_id,
     writing: writing_of(signed.moment, roster),
     pieces: signed.moment.pieces,
     author: account.name_of(db, signed.author_id),
-    may_change: access.may_change_moment(staff.id, staff.role, signed.author_id),
+    may_change: not db.is_released(date)
+      and access.may_change_moment(staff.id, staff.role, signed.author_id),
   }
 }
 

@@ -9,6 +9,7 @@ import ./days
 import ./groups
 import ./moments
 import ./people
+import ./releases
 import ./reset
 import ./state { database }
 
@@ -27,6 +28,7 @@ pub fn add(edit router: backend.Router) {
   groups.add_routes(edit router)
   moments.add_routes(edit router)
   people.add_routes(edit router)
+  releases.add_routes(edit router)
   reset.add_routes(edit router)
   backend.add_sign_out(edit router, database)
   router.background(() => account_mail.send_codes(database))

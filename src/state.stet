@@ -51,8 +51,11 @@ pub data GroupMoment { group_id: Text, at: ClockTime, kind: Kind, pieces: List<P
 // A moment, with what its row's key and owner say about it.
 pub data SignedMoment { id: Text, author_id: Text, moment: GroupMoment }
 
-// `revision` goes up with each change to what happened that day.
-pub data Day { revision: Int = 0 }
+// `revision` goes up with each change to the day, so that a supervisor releases only what they saw.
+pub data Day { revision: Int = 0, released_by: Text? = none }
+
+// By date and child, who is the owner. A child who didn't come has none.
+pub type Itineraries = store.Table<(Date, Text), Private<Itinerary>>
 
 // Only access.stet can look inside the private rows.
 pub type State {
@@ -61,9 +64,7 @@ pub type State {
   pub groups: store.Table<Text, Group> = store.Table(),             // by id
   pub children: store.Table<Text, Private<Child>> = store.Table(),  // by id, which is the owner
   pub days: store.Table<Date, Day> = store.Table(),
-
-  // By date and child, who is the owner. A child who didn't come has none.
-  pub itineraries: store.Table<(Date, Text), Private<Itinerary>> = store.Table(),
+  pub itineraries: Itineraries = store.Table(),
 
   // By date and id. The owner is the moment's author.
   pub moments: store.Table<(Date, Text), Private<GroupMoment>> = store.Table(),
@@ -72,6 +73,7 @@ pub type State {
 pub State is store.Tables
 
 pub fn State.day(self, date: Date) -> Day { @days.get(date) else Day {} }
+pub fn State.is_released(self, date: Date) -> Bool { @day(date).released_by is not none }
 
 pub const database = saved_state.Database<State>.new()
 
@@ -89,31 +91,36 @@ pub State is saved_state.Stored {
   keeps_jobs = true
   staff_role = Role.instructor.rank()
 
-  // This runs after every change, and nothing is saved if a rule is broken.
+  // This runs after every change, and nothing is saved if a rule is broken. Each `proved require`
+  // says that no mutation, even one that's added later, ever tries to break that rule.
   fn rules(before: State, after: State, edit tx: saved_state.Tx) {
-    State { names, groups, children, days: _, itineraries, moments } = after
-    is_supervisor = roles.is_supervisor(tx.role)
+    State { names, groups, children, days, itineraries, moments } = after
+    (is_staff, is_supervisor) = (roles.is_staff(tx.role), roles.is_supervisor(tx.role))
 
     only_own_name = names.all_changes(before.names, (member_id, _, _) => member_id == tx.user_id)
     tx.guard_rule("only a supervisor sets someone else's name", only_own_name or is_supervisor)
 
-    groups_by_supervisor = groups.all_changes(before.groups, (_, _, _) => is_supervisor)
-    kept_groups = tx.keeps_rule("only a supervisor changes the groups", groups_by_supervisor)
-    proved require kept_groups
+    club_by_supervisor = groups.all_changes(before.groups, (_, _, _) => is_supervisor)
+      and children.all_changes(before.children, (_, _, _) => is_supervisor)
+    kept_club =
+      tx.keeps_rule("only a supervisor changes groups, children and guardians", club_by_supervisor)
+    proved require kept_club
 
-    children_by_supervisor = children.all_changes(before.children, (_, _, _) => is_supervisor)
-    kept_children =
-      tx.keeps_rule("only a supervisor changes a child or their guardians", children_by_supervisor)
-    proved require kept_children
+    releases_by_supervisor = days.all_changes(before.days, (date, _, _) => {
+      is_supervisor or after.day(date).released_by == before.day(date).released_by
+    })
 
-    times_by_staff =
-      itineraries.all_changes(before.itineraries, (_, _, _) => roles.is_staff(tx.role))
+    kept_releases =
+      tx.keeps_rule("only a supervisor releases a day or takes it back", releases_by_supervisor)
+    proved require kept_releases
+
+    times_by_staff = itineraries.all_changes(before.itineraries, (_, _, _) => is_staff)
     kept_times = tx.keeps_rule("only the staff note who joined and left", times_by_staff)
     proved require kept_times
 
     moments_by_author = moments.all_changes(before.moments, (_, old_row, new_row) => {
       author_id = old_row?.owner else tx.user_id
-      roles.is_staff(tx.role)
+      is_staff
         and (author_id == tx.user_id or is_supervisor)
         and (new_row is none or new_row?.owner == author_id)
     })
@@ -123,5 +130,22 @@ pub State is saved_state.Stored {
       moments_by_author,
     )
     proved require kept_moments
+
+    only_open_days = itineraries.all_changes(
+      before.itineraries,
+      (key, _, _) => is_revised(before, after, key.0),
+    ) and moments.all_changes(before.moments, (key, _, _) => is_revised(before, after, key.0))
+    kept_days = tx.keeps_rule(
+      "a day only changes while it's not released, and gets a new revision",
+      only_open_days,
+    )
+    proved require kept_days
   }
+}
+
+fn is_revised(before: State, after: State, date: Date) -> Bool {
+  (old_day, new_day) = (before.day(date), after.day(date))
+  old_day.released_by is none
+    and new_day.released_by is none
+    and new_day.revision > old_day.revision
 }

@@ -4,6 +4,7 @@ import ../share/clock { time_at }
 import ../share/itinerary { Stay }
 
 const monday = Date { year: 2027, month: 3, day: 1 }
+const sunday = Date { year: 2027, month: 2, day: 28 }
 const foxes = Group { name: "Foxes", color: :red }
 
 const mia = Child {
@@ -14,11 +15,14 @@ const mia = Child {
   has_left: false,
 }
 
+// Ivo wrote a moment on each day, and Sunday has been released.
 fn sample_state() -> State {
   var sample = State {}
   sample.groups.insert("foxes", foxes)
   sample.children.insert("mia", Private("mia", mia))
   write(edit sample, monday, "first", "ivo", "Cocoa.")
+  write(edit sample, sunday, "first", "ivo", "Cocoa.")
+  sample.days.put(sunday, Day { revision: 5, released_by: "sue" })
   sample
 }
 
@@ -51,8 +55,13 @@ test "only a supervisor changes a child or their guardians" {
   expect not is_allowed("mal", each(:guardian, :instructor), db => db.children.put(id, taken))
 }
 
+fn revise(edit db: State, date: Date) {
+  db.days.put(date, Day { ..db.day(date), revision: db.day(date).revision + 1 })
+}
+
 fn note_mia(edit db: State, date: Date) {
   itinerary = Itinerary { stays: [Stay { group_id: "foxes", joined: time_at(9) }] }
+  revise(edit db, date)
   db.itineraries.put((date, "mia"), Private("mia", itinerary))
 }
 
@@ -63,7 +72,13 @@ test "only the staff note who joined and left" {
 
 fn write(edit db: State, date: Date, id: Str, author_id: Str, text: Str) {
   moment = GroupMoment { group_id: "foxes", at: time_at(10), kind: :rest, pieces: [:words(text)] }
+  revise(edit db, date)
   db.moments.put((date, id), Private(author_id, moment))
+}
+
+fn erase(edit db: State, date: Date) {
+  revise(edit db, date)
+  db.moments.remove((date, "first"))
 }
 
 test "the staff write in their own names" {
@@ -77,5 +92,23 @@ test "only a supervisor changes another's moment" {
   expect is_allowed("ivo", :instructor, db => write(edit db, monday, "first", "ivo", "Tea."))
   expect is_allowed("sue", :supervisor, db => write(edit db, monday, "first", "ivo", "Tea."))
   expect not is_allowed("una", :instructor, db => write(edit db, monday, "first", "ivo", "Tea."))
-  expect not is_allowed("una", :instructor, db => db.moments.remove((monday, "first")))
+  expect not is_allowed("una", :instructor, db => erase(edit db, monday))
+  expect is_allowed("ivo", :instructor, db => erase(edit db, monday))
+}
+
+test "only a supervisor releases a day or takes it back" {
+  (date, day) =
+    each((monday, Day { revision: 9, released_by: "sue" }), (sunday, Day { revision: 9 }))
+  expect is_allowed("sue", :supervisor, db => db.days.put(date, day))
+  expect not is_allowed("ivo", :instructor, db => db.days.put(date, day))
+}
+
+test "a day only changes while it's not released" {
+  expect not is_allowed("sue", :supervisor, db => note_mia(edit db, sunday))
+  expect not is_allowed("sue", :supervisor, db => write(edit db, sunday, "new", "sue", "Tea."))
+  expect not is_allowed("sue", :supervisor, db => erase(edit db, sunday))
+}
+
+test "a day that changes gets a new revision" {
+  expect not is_allowed("ivo", :instructor, db => db.moments.remove((monday, "first")))
 }
