@@ -1,12 +1,65 @@
 // Who may see and do what. An export that takes `Staff` has already refused guardians. Every other
-// test of who the user is belongs here.
+// test of who the user is belongs here, and so does every look inside a private row.
 import calls
 import time { Date }
-import server/backend { Staff, Tx }
+import server/backend { Staff, Tx, User }
 import server/private_rows { Private }
 import ../share/itinerary { Itinerary }
 import ./roles
 import ./state { Child, SignedMoment, State }
+import ./story { Chapter }
+
+// ## For families
+
+// The right to read one child's diaries. Only `diary_pass` makes one.
+pub check DiaryPass { pub readonly child_id: Text, pub readonly first_name: Text, is_staff: Bool }
+
+// Someone else's child gets the same answer as one who doesn't exist.
+pub fn diary_pass(db: State, user: User, child_id: Str) -> DiaryPass {
+  spec is_staff = user.role >= roles.Role.instructor.rank()
+  claim succeeds
+    == (db.children.row(child_id) is some(row)
+      and (is_staff or open(row).guardian_ids.has(user.id)))
+  claim if succeeds { result.child_id == child_id and result.is_staff == is_staff }
+
+  if db.children.get(child_id) is some(stored) {
+    Child { first_name, guardian_ids, .. } = open(stored)
+    if roles.is_staff(user.role) or guardian_ids.has(user.id) {
+      return DiaryPass { child_id, first_name, is_staff: roles.is_staff(user.role) }
+    }
+  }
+
+  fail calls.not_found("There's no such diary.")
+}
+
+// A pass for each child whose guardian the user is.
+pub fn own_passes(db: State, user: User) -> List<DiaryPass> {
+  var passes = List<DiaryPass>()
+  for row in db.children.all() {
+    if open(row.value()).guardian_ids.has(user.id) { passes.push(diary_pass(db, user, row.key())) }
+  }
+
+  passes
+}
+
+// The days on which the child came and whose diaries the pass opens, oldest first.
+pub fn diary_dates(db: State, pass: DiaryPass) -> List<Date> {
+  claim every date in result { pass.is_staff or db.is_released(date) }
+
+  attended = db.itineraries.all_with_key(it => it.child, pass.child_id).keys().map(key => key.0)
+  attended.filter(date => pass.is_staff or db.is_released(date))
+}
+
+// This is the only way that a moment reaches a guardian.
+pub fn chapters(db: State, pass: DiaryPass, date: Date) -> List<Chapter> {
+  claim if not pass.is_staff and not db.is_released(date) { result.is_empty() }
+
+  if not pass.is_staff and not db.is_released(date) { return [] }
+  story.chapters(pass.child_id, open_itinerary(db, date, pass.child_id), open_moments(db, date))
+}
+
+// ## For the staff
+// Only the server can make a `Staff`, and it does that only for an instructor or a supervisor.
 
 pub fn check_supervisor(rank: Int) {
   claim succeeds == (rank >= roles.Role.supervisor.rank())
@@ -14,46 +67,54 @@ pub fn check_supervisor(rank: Int) {
   if not roles.is_supervisor(rank) { fail calls.forbidden("Only a supervisor can do that.") }
 }
 
-// ## For the staff
-// Only the server can make a `Staff`, and it does that only for an instructor or a supervisor.
-
-pub fn read_as_staff<T: Copy + Owned>(_staff: Staff, stored: Private<T>) -> T {
-  stored.read(private_rows.read_as(stored.owner)) else never
+pub fn child(db: State, _staff: Staff, id: Str) -> Child {
+  open(db.children.get(id) else fail calls.not_found("There's no such child."))
 }
 
-pub fn child(db: State, staff: Staff, id: Str) -> Child {
-  read_as_staff(staff, db.children.get(id) else fail calls.not_found("There's no such child."))
-}
-
-pub fn all_children(db: State, staff: Staff) -> Map<Text, Child> {
+pub fn all_children(db: State, _staff: Staff) -> Map<Text, Child> {
   var children = Map<Text, Child>()
-  for row in db.children.all() { children[row.key()] = read_as_staff(staff, row.value()) }
+  for row in db.children.all() { children[row.key()] = open(row.value()) }
   children
 }
 
-pub fn itinerary(db: State, staff: Staff, date: Date, child_id: Str) -> Itinerary {
-  read_as_staff(staff, db.itineraries.get((date, child_id)) else return Itinerary {})
+pub fn itinerary(db: State, _staff: Staff, date: Date, child_id: Str) -> Itinerary {
+  open_itinerary(db, date, child_id)
 }
 
-// Every group's moments, in order of time. Those of one minute are in the order they were written.
-pub fn moments(db: State, staff: Staff, date: Date) -> List<SignedMoment> {
-  written = db.moments.all().under(date).map(row => {
-    stored = row.value()
-    SignedMoment { id: row.key().1, author_id: stored.owner, moment: read_as_staff(staff, stored) }
-  })
-
-  written.sorted_by(signed => signed.moment.at)
+pub fn moments(db: State, _staff: Staff, date: Date) -> List<SignedMoment> {
+  open_moments(db, date)
 }
 
 pub fn may_change_moment(user_id: Str, rank: Int, author_id: Str) -> Bool {
   user_id == author_id or roles.is_supervisor(rank)
 }
 
-pub fn moment_to_change(db: State, staff: Staff, tx: Tx, date: Date, id: Str) -> SignedMoment {
+pub fn moment_to_change(db: State, _staff: Staff, tx: Tx, date: Date, id: Str) -> SignedMoment {
   stored = db.moments.get((date, id)) else fail calls.not_found("That moment has been deleted.")
   if not may_change_moment(tx.user_id, tx.role, stored.owner) {
     fail calls.forbidden("Only its author or a supervisor can change that moment.")
   }
 
-  SignedMoment { id, author_id: stored.owner, moment: read_as_staff(staff, stored) }
+  SignedMoment { id, author_id: stored.owner, moment: open(stored) }
+}
+
+// ## Opening private rows
+// These test nothing, so they're only for the functions above.
+
+fn open<T: Copy + Owned>(stored: Private<T>) -> T {
+  stored.read(private_rows.read_as(stored.owner)) else never
+}
+
+fn open_itinerary(db: State, date: Date, child_id: Str) -> Itinerary {
+  open(db.itineraries.get((date, child_id)) else return Itinerary {})
+}
+
+// Every group's moments, in order of time. Those of one minute are in the order they were written.
+fn open_moments(db: State, date: Date) -> List<SignedMoment> {
+  written = db.moments.all().under(date).map(row => {
+    stored = row.value()
+    SignedMoment { id: row.key().1, author_id: stored.owner, moment: open(stored) }
+  })
+
+  written.sorted_by(signed => signed.moment.at)
 }

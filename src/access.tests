@@ -1,9 +1,17 @@
+import calls { ExportCall, Seen }
 import server/access_test { Customer }
-import server/scenarios { anonymous }
+import server/scenarios { TestClient, anonymous }
 import server/two_worlds
+import ../share/clock { time_at }
 import ./account { joined, signed_in }
+import ./attendance { Arrival }
+import ./club { add_child, add_group, small_club, today }
 import ./main { play }
+import ./moments { Writing }
 import ./people { invited }
+import ./diaries
+import ./releases
+import ./days
 
 // This fails if a user can see or change what's another's, or use what's only for staff. It finds
 // each export by itself, so keep it when you replace the example. If the app is meant to share
@@ -32,18 +40,63 @@ test "only a supervisor can tell what a member's email address is" with scenario
   })
 }
 
+test "a guardian can't tell which friend was tagged" with scenarios {
+  set_time_limit(5m)
+  two_worlds.run(play, worlds => {
+    club = small_club()
+    club.join(club.foxes, 9, [club.mia, club.leo, club.zoe])
+    _ = worlds.secretly_either(
+      owner: club.ivo,
+      outsiders: [club.ann],
+      () => club.ivo.post_call(adding(club.foxes, "@Mia raced @Leo.")),
+      () => club.ivo.post_call(adding(club.foxes, "@Mia raced @Zoe.")),
+    )
+    club.release()
+    expect club.ann.send(Server.diaries.read(club.mia, today)).is_released
+  })
+}
+
+test "a guardian can't tell what's written in another group, or before the release" with scenarios {
+  set_time_limit(5m)
+  two_worlds.run(play, worlds => {
+    (club, yesterday) = (small_club(), today.plus_days(-1) else never)
+    club.join(club.foxes, 9, [club.mia])
+    club.join(club.foxes, 9, [club.mia], date: yesterday)
+    _ = worlds.secretly_either(
+      owner: club.ivo,
+      outsiders: [club.ann],
+      () => {
+        club.write(club.foxes, 10, "@Mia flew.", date: yesterday)
+        club.ivo.post_call(adding(club.owls, "We waved at @Mia."))
+      },
+      () => {
+        club.write(club.foxes, 11, "Cocoa.", date: yesterday)
+        club.ivo.post_call(adding(club.owls, "@Zoe fell."))
+      },
+    )
+    club.release()
+    expect club.ann.send(Server.diaries.read(club.mia, today)).is_released
+  })
+}
+
+fn adding(group_id: Str, text: Str) -> ExportCall<()> {
+  Server.moments.add(today, group_id, Writing { at: time_at(10), text })
+}
+
 // What an instructor may use comes after `except`, so that a route that's added later is refused.
 const only_for_supervisors = """
   /_calls/* except /_calls/account/* /_calls/reset/* /_calls/session /_calls/sign_out
-  /_calls/attendance/* /_calls/moments/* /_calls/days/sheet
+  /_calls/attendance/* /_calls/moments/* /_calls/days/sheet /_calls/diaries/*
   """
 
 // This is called for each of two families, on one server.
 fn set_up_users(name: Str) -> Customer {
-  (guardian, signed_out, supervisor) = (joined(name), joined("old-{name}"), signed_in("admin"))
+  ((guardian, guardian_id), signed_out, supervisor) =
+    (invited(name), joined("old-{name}"), signed_in("admin"))
   expect signed_out.post("/_calls/sign_out", "").status() == 204
   (instructor, _) = invited("instructor-{name}", :instructor)
   (leaver, leaver_id) = invited("left-{name}", :instructor)
+  release_a_day(supervisor, name, [guardian_id, leaver_id])
   Customer {
     people: [guardian],
     staff: [copy supervisor, copy instructor],  // They may see every family's data.
@@ -54,4 +107,22 @@ fn set_up_users(name: Str) -> Customer {
     refused: [(signed_out, "/_calls/account/me"), (instructor, only_for_supervisors)],
     leavers: [(leaver, supervisor.new_call(Server.people.set_disabled(leaver_id, true)))],
   }
+}
+
+// Each family's child has a day and a group to themselves, since a group's moments are shared.
+fn release_a_day(supervisor: TestClient, name: Str, guardian_ids: [Text]) {
+  date = today.plus_days(-1 - (access_test.names.find(name) else never)) else never
+  group_id = add_group(supervisor, "Group {name}", :red)
+  child_id = add_child(supervisor, "Kid {name}", name, group_id, guardian_ids)
+  supervisor.send(Server.attendance.join(date, group_id, time_at(9), [Arrival { child_id }]))
+  supervisor.send(Server.attendance.leave(date, group_id, time_at(15), [child_id]))
+  supervisor.send(Server.moments.add(date, group_id, Writing {
+    at: time_at(10),
+    text: "@Kid {name} saw {name}.",
+  }))
+
+  supervisor.send(
+    Server.releases.release(date, Seen.of(supervisor.send(Server.days.sheet(date)).revision))
+  )
+  _ = supervisor.send(Server.diaries.read(child_id, date))
 }

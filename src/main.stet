@@ -17,8 +17,18 @@ import ./people
 import ./routes
 import ./state { database }
 
-// Only these functions can look inside a saved child, itinerary or moment.
-claim never uses private_rows.read_as except [access.read_as_staff]
+// Only these functions can look inside a saved child, itinerary or moment. The first three are
+// for families, and the rest take a `Staff`.
+claim never uses private_rows.read_as except [
+  access.diary_pass,
+  access.own_passes,
+  access.chapters,
+  access.child,
+  access.all_children,
+  access.itinerary,
+  access.moments,
+  access.moment_to_change,
+]
 
 fn main() {
   system.private_file_modes()  // so that this machine's other users can't read what it saves

@@ -6,6 +6,7 @@ import ./account_mail
 import ./attendance
 import ./children
 import ./days
+import ./diaries
 import ./groups
 import ./moments
 import ./people
@@ -25,6 +26,7 @@ pub fn add(edit router: backend.Router) {
   attendance.add_routes(edit router)
   children.add_routes(edit router)
   days.add_routes(edit router)
+  diaries.add_routes(edit router)
   groups.add_routes(edit router)
   moments.add_routes(edit router)
   people.add_routes(edit router)

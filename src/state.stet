@@ -54,8 +54,15 @@ pub data SignedMoment { id: Text, author_id: Text, moment: GroupMoment }
 // `revision` goes up with each change to the day, so that a supervisor releases only what they saw.
 pub data Day { revision: Int = 0, released_by: Text? = none }
 
+pub data ItineraryIndexes { child: store.Index<Text> }
+
+pub ItineraryIndexes is store.Indexes<(Date, Text), Private<Itinerary>> {
+  fn add_keys(edit self, key: (Date, Text), _row: Private<Itinerary>) { @child.add(key.1) }
+}
+
 // By date and child, who is the owner. A child who didn't come has none.
-pub type Itineraries = store.Table<(Date, Text), Private<Itinerary>>
+pub type Itineraries =
+  store.Table<(Date, Text), Private<Itinerary>, store.InMemory, ItineraryIndexes>
 
 // Only access.stet can look inside the private rows.
 pub type State {

@@ -1,0 +1,68 @@
+import calls { Edit }
+import server/scenarios { anonymous }
+import ./children { ChildDetails }
+import ./club { small_club, today }
+import ./main { play }
+
+with scenarios
+
+test "a guardian reads their own child's diary, and only while the day is released" {
+  play(() => {
+    club = small_club()
+    club.join(club.foxes, 9, [club.mia, club.leo])
+    club.write(club.foxes, 10, "@Mia raced @Leo")
+    reading = Server.diaries.read(club.mia, today)
+    expect not club.ivo.send(reading).is_released
+    expect club.ann.send(reading) fails e and e.kind is :not_found
+    expect club.ann.send(Server.diaries.mine())[0].covers.is_empty()
+
+    club.release()
+    expect club.ann.send(reading).chapters[0].chapter.entries[0].phrases
+      == [:own_name, :words(" raced "), :friend]
+    expect not club.ann.post_call(reading).contains(club.leo)
+    expect club.bob.send(reading) fails e and e.kind is :not_found
+    expect club.bob.send(Server.diaries.shelf(club.mia, none)) fails e and e.kind is :not_found
+    expect anonymous().send(reading) fails e and e.kind is :signed_out
+
+    club.take_back()
+    expect club.ann.send(reading) fails e and e.kind is :not_found
+  })
+}
+
+test "a guardian who is unlinked loses the child's old diaries too" {
+  play(() => {
+    club = small_club()
+    club.join(club.foxes, 9, [club.mia])
+    club.release()
+    mia = copy club.supervisor.send(Server.children.list())[0].details
+    _ = club.supervisor.send(Server.children.update(club.mia, Edit.of(mia, ChildDetails {
+      ..mia,
+      guardian_ids: [],
+    })))
+
+    expect club.ann.send(Server.diaries.mine()).is_empty()
+    expect club.ann.send(Server.diaries.read(club.mia, today)) fails e and e.kind is :not_found
+  })
+}
+
+fn in_february(day: Int) -> Date { Date { year: 2027, month: 2, day } }
+
+test "a shelf and a diary's neighbors skip days that aren't released" {
+  play(() => {
+    club = small_club()
+    for day in 1..=14 {
+      club.join(club.foxes, 9, [club.mia], date: in_february(day))
+      if day != 13 { club.release(in_february(day)) }
+    }
+
+    expect club.ann.send(Server.diaries.mine())[0].covers.map(cover => cover.date.day)
+      == [14, 12, 11]
+    first = club.ann.send(Server.diaries.shelf(club.mia, none))
+    second = club.ann.send(Server.diaries.shelf(club.mia, first.older))
+    expect first.covers.size == 12 and second.covers.map(cover => cover.date.day) == [1]
+    expect second.older is none
+
+    twelfth = club.ann.send(Server.diaries.read(club.mia, in_february(12)))
+    expect twelfth.earlier == in_february(11) and twelfth.later == in_february(14)
+  })
+}
