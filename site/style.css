@@ -33,6 +33,26 @@
 .choices label:has(:checked) { border-color: var(--bib, var(--primary)); box-shadow: inset 0 0 0 1px var(--bib, var(--primary)); background: color-mix(in srgb, var(--bib, var(--primary)) 12%, transparent) }
 .choices label:has(:focus-visible) { outline: 2px solid var(--ring); outline-offset: 2px }
 
+/* Cards in a grid. A card's first link covers all of it. */
+.tiles { display: grid; grid-template-columns: repeat(auto-fill, minmax(min(100%, 19rem), 1fr)); gap: 1rem; padding: 0; list-style: none }
+.tile { position: relative; display: grid; align-content: start; gap: .9rem; margin: 0; border-top: 4px solid var(--bib, var(--primary)) }
+.tile:hover { background: color-mix(in srgb, var(--bib, var(--primary)) 5%, var(--card)) }
+.tile h2 a, .tile h3 a { color: inherit; text-decoration: none }
+.tile h2 a::after, .tile h3 a::after { content: ""; position: absolute; inset: 0 }
+
+.day-picker, .day-picker form { display: flex; flex-flow: row nowrap; gap: .4rem }
+
+/* A group's account, beside its children. */
+.account { display: grid; gap: 2rem; align-items: start }
+@media (width > 56rem) { .account { grid-template-columns: minmax(0, 1fr) 20rem } }
+.roll { display: grid; gap: .5rem }
+
+.checklist { display: grid; justify-items: start }
+.checklist:empty { display: none }
+.checklist label { display: flex; align-items: center; gap: .6rem; width: 100%; padding-block: .55rem; border-bottom: 1px solid var(--border) }
+.checklist .badge { margin-inline-start: auto }
+.checklist .link { margin-top: .6rem }
+
 /* The screens that a visitor can open. */
 .scenery { display: grid; align-content: start; justify-items: center; gap: 2rem; min-height: 100dvh; padding: 10vh 1rem 2rem; background: url(./mountains.svg) bottom / max(100%, 60rem) auto no-repeat, var(--sky) }
 .scenery > hgroup, .scenery > hgroup p { color: white; text-align: center }

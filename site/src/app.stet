@@ -4,7 +4,9 @@ import calls { CallError }
 import site
 import ./layout { Layout, Scenery }
 import ./account_screen
+import ./board_screen
 import ./children_screen
+import ./group_screen
 import ./groups_screen
 import ./home_screen
 import ./people_screen

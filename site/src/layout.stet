@@ -6,6 +6,7 @@ import widgets/dialog
 import widgets/menus
 import widgets/toasts
 import ../../src/account
+import ./local_time
 import ./sign_in { SignInAgain }
 
 // Goes around every screen.
@@ -32,15 +33,7 @@ pub view Shell(children: view()) in Layout {
   <div class="shell">
     <header>
       <a class="brand" href="/"><Icon name={icons.mountain_snow}/>"Ski Club Diaries"</a>
-      if @me.role is :supervisor {
-        <nav>
-          <a href="/children" aria-current={current("children")}>
-            <Icon name={icons.smile}/>"Children"
-          </a>
-          <a href="/groups" aria-current={current("groups")}><Icon name={icons.flag}/>"Groups"</a>
-          <a href="/people" aria-current={current("people")}><Icon name={icons.users}/>"People"</a>
-        </nav>
-      }
+      if @me.role is not :guardian { <StaffNav is_supervisor={@me.role is :supervisor}/> }
       <menus.Menu aria-label="Account menu" class="ghost end">
         view label() {
           <Avatar name={@me.name}/>
@@ -52,6 +45,21 @@ pub view Shell(children: view()) in Layout {
     </header>
     <main class="flow">children()</main>
   </div>
+}
+
+view StaffNav(is_supervisor: Bool) {
+  <nav>
+    <a href="/days/{local_time.today}" aria-current={current("days")}>
+      <Icon name={icons.sun_snow}/>"Today"
+    </a>
+    if is_supervisor {
+      <a href="/children" aria-current={current("children")}>
+        <Icon name={icons.smile}/>"Children"
+      </a>
+      <a href="/groups" aria-current={current("groups")}><Icon name={icons.flag}/>"Groups"</a>
+      <a href="/people" aria-current={current("people")}><Icon name={icons.users}/>"People"</a>
+    }
+  </nav>
 }
 
 fn current(section: Str) -> Literal? {

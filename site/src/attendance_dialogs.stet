@@ -1,0 +1,154 @@
+// The forms that note children joining and leaving a group.
+import text_search
+import widgets/combobox
+import widgets/dialog
+import ../../share/clock { ClockTime, clock_text, time_at }
+import ../../src/attendance { Arrival }
+import ../../src/days { ChildsDay, DaySheet }
+import ../../src/groups { ListedGroup }
+import ./layout { DialogButtons, Field }
+import ./local_time
+import ./sheets
+
+pub view ArrivalsDialog(sheet: DaySheet, group: ListedGroup, on.close) {
+  var at = local_time.suggested_time(sheet.date, otherwise: time_at(9))
+  var chosen_ids = List<Text>()
+
+  // This doesn't follow the sheet. If another instructor notes one of these children meanwhile,
+  // the server then refuses, where it would otherwise move the child unnoticed.
+  var as_opened = copy sheet.children
+  live latest = sheet.children
+  live outside =
+    @as_opened.filter(child => not child.has_left and child.itinerary.group_at(@at) != group.id)
+  live listed =
+    @outside.filter(child => child.usual_group_id == group.id or @chosen_ids.has(child.id))
+
+  fn save(time: ClockTime) {
+    arrivals = @outside
+      .filter(child => @chosen_ids.has(child.id))
+      .map(child => Arrival { child_id: child.id, from_group_id: child.itinerary.group_at(time) })
+    await Server.attendance.join(sheet.date, group.id, time, arrivals) catch refusal {
+      @as_opened = @latest
+      fail refusal
+    }
+
+    await on.close()
+  }
+
+  <dialog.Dialog aria-label="Children join" on.close={on.close()}>
+    <form on.submit={await save(@at)}>
+      <h2>"Who joins {group.name}?"</h2>
+      <Field label="Time" type="time" value={edit @at} required/>
+      <Checklist
+        sheet={sheet}
+        children={@listed}
+        at={@at}
+        group_id={group.id}
+        chosen_ids={edit @chosen_ids}
+      />
+      <OtherChild
+        children={@outside.filter(child => not @listed.has(child))}
+        on.pick={@chosen_ids.push(value)}
+      />
+      <DialogButtons accept="Save" on.cancel={on.close()}/>
+    </form>
+  </dialog.Dialog>
+}
+
+pub view DeparturesDialog(sheet: DaySheet, group: ListedGroup, on.close) {
+  var at = local_time.suggested_time(sheet.date, otherwise: time_at(15))
+  var chosen_ids = List<Text>()
+  live present = sheets.children_at(sheet, group.id, @at)
+  live leaving_ids = @present.map(child => copy child.id).filter(id => @chosen_ids.has(id))
+
+  <dialog.Dialog aria-label="Children leave" on.close={on.close()}>
+    <form
+      on.submit={
+        await Server.attendance.leave(sheet.date, group.id, @at, @leaving_ids)
+        on.close()
+      }
+    >
+      <h2>"Who leaves {group.name}?"</h2>
+      <Field label="Time" type="time" value={edit @at} required/>
+      if @present.is_empty() {
+        <p class="muted">"Nobody is in {group.name} at {clock_text(@at)}."</p>
+      }
+      <Checklist
+        sheet={sheet}
+        children={@present}
+        at={@at}
+        group_id={group.id}
+        chosen_ids={edit @chosen_ids}
+      />
+      <p class="muted">
+        "A child who switches groups leaves this one as soon as they join the other."
+      </p>
+      <DialogButtons accept="Save" on.cancel={on.close()}/>
+    </form>
+  </dialog.Dialog>
+}
+
+view Checklist(
+  sheet: DaySheet,
+  children: [ChildsDay],
+  at: ClockTime,
+  group_id: Str,
+  edit chosen_ids: List<Text>,
+) {
+  fn choose(id: Str, is_chosen: Bool) {
+    @chosen_ids.retain(other => other != id)
+    if is_chosen { @chosen_ids.push(id) }
+  }
+
+  <div class="checklist">
+    for child in children {
+      <label>
+        <input
+          type="checkbox"
+          aria-label={child.name.full_name()}
+          checked={@chosen_ids.has(child.id)}
+          on.change={choose(child.id, checked)}
+        />
+        <span>{child.name.full_name()}</span>
+        if child.itinerary.group_at(at) is some(other_id) and other_id != group_id {
+          <span class="badge warning">
+            "Switches from {sheets.group_with_id(sheet, other_id).name}"
+          </span>
+        }
+      </label>
+    }
+    // Taking a child from another group is always a choice of its own.
+    unclaimed = children.filter(child => (child.itinerary.group_at(at) else group_id) == group_id)
+    if unclaimed.size > 1 {
+      <button
+        type="button"
+        class="link"
+        on.click={for child in unclaimed { choose(child.id, true) }}
+      >
+        "Select all"
+      </button>
+    }
+  </div>
+}
+
+view OtherChild(children: [ChildsDay], on.pick: Text) {
+  var search = ""
+  live matches = children
+    .map(child => copy child.name)
+    .filter(name => text_search.contains(name.full_name(), @search))
+
+  <combobox.Combobox
+    aria-label="Another child"
+    placeholder="Find another child…"
+    mode={:auto_highlight}
+    text={@search}
+    options={@matches[..min(@matches.size, 50)]}
+    on.input={@search = value}
+    on.pick={
+      @search = ""
+      on.pick(value.id)
+    }
+  >
+    view row(name) { "{name.full_name()}" }
+  </combobox.Combobox>
+}

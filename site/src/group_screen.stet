@@ -1,0 +1,65 @@
+// One group's account of one day.
+import icons { Icon }
+import locale
+import time { Date }
+import ../../src/days { DaySheet }
+import ../../src/groups { ListedGroup }
+import ./attendance_dialogs { ArrivalsDialog, DeparturesDialog }
+import ./board_screen { DayStatus }
+import ./layout { Shell }
+import ./roll { Roll }
+
+view GroupScreen(date: Date, group_id: Text) at "/days/{date}/groups/{group_id}" in Shell {
+  live sheet = await Server.days.sheet(date)
+
+  if @sheet.groups.first_where(group => group.id == group_id) is some(group) {
+    <title>"{group.name}, {locale.date(date)}"</title>
+    <GroupHeader sheet={@sheet} group={group}/>
+    <div class="account bib-{group.color.name}">
+      <Roll sheet={@sheet} group={group}/>
+    </div>
+  } else {
+    <h1>"There's no such group."</h1>
+  }
+}
+
+view GroupHeader(sheet: DaySheet, group: ListedGroup) {
+  var is_noting_arrivals = false
+  var is_noting_departures = false
+
+  <header class="bib-{group.color.name}">
+    <div class="row">
+      <span class="flag"><Icon name={icons.flag}/></span>
+      <hgroup>
+        <h1>{group.name}</h1>
+        <p>
+          <a href="/days/{sheet.date}">{locale.date(sheet.date, :full)}</a> " "
+          <DayStatus sheet={sheet}/>
+        </p>
+      </hgroup>
+    </div>
+    if sheet.released_by is none {
+      <div class="row">
+        if not group.is_retired {
+          <button on.click={@is_noting_arrivals = true}>
+            <Icon name={icons.log_in}/>"Children join"
+          </button>
+        }
+        <button on.click={@is_noting_departures = true}>
+          <Icon name={icons.log_out}/>"Children leave"
+        </button>
+      </div>
+    }
+  </header>
+  if sheet.released_by is some(name) {
+    <p class="alert">
+      "{name} has released this day. To change it, a supervisor has to take it back."
+    </p>
+  }
+  if @is_noting_arrivals {
+    <ArrivalsDialog sheet={sheet} group={group} on.close={@is_noting_arrivals = false}/>
+  }
+  if @is_noting_departures {
+    <DeparturesDialog sheet={sheet} group={group} on.close={@is_noting_departures = false}/>
+  }
+}

@@ -1,0 +1,34 @@
+// What the staff's screens work out from a day's sheet.
+import ../../share/clock { ClockTime }
+import ../../src/days { ChildsDay, DaySheet }
+import ../../src/groups { ListedGroup }
+import ../../src/moments { ListedMoment }
+
+pub fn group_with_id(sheet: DaySheet, id: Str) -> ListedGroup {
+  sheet.groups.first_where(group => group.id == id) else panic("a group is never removed")
+}
+
+// Everyone who was in the group at any time that day.
+pub fn children_in(sheet: DaySheet, group_id: Str) -> List<ChildsDay> {
+  sheet.children.filter(child => child.itinerary.stays.any(stay => stay.group_id == group_id))
+}
+
+pub fn children_at(sheet: DaySheet, group_id: Str, at: ClockTime) -> List<ChildsDay> {
+  sheet.children.filter(child => child.itinerary.group_at(at) == group_id)
+}
+
+pub fn moments_in(sheet: DaySheet, group_id: Str) -> List<ListedMoment> {
+  sheet.moments.filter(moment => moment.group_id == group_id)
+}
+
+pub fn attendees(sheet: DaySheet) -> List<ChildsDay> {
+  sheet.children.filter(child => not child.itinerary.stays.is_empty())
+}
+
+pub fn without_mention(children: [ChildsDay]) -> List<ChildsDay> {
+  children.filter(child => child.mention_count == 0)
+}
+
+pub fn full_names(children: [ChildsDay]) -> Text {
+  children.map(child => child.name.full_name()).join(", ")
+}

@@ -1,0 +1,78 @@
+import test_tabs { css }
+import server/scenarios { becomes_true }
+import ../club { small_club }
+import ../main { play }
+
+with scenarios, test_tabs
+
+test "an instructor notes the usual children, one who switches, and then the end of the day" {
+  play(() => {
+    club = small_club()
+    club.join(club.owls, 8, [club.zoe])
+    tab = club.ivo.open_tab("/")
+    tab.click("Foxes")
+    tab.click("Children join")
+    expect tab.texts(css(".checklist label")) == ["Leo Berg", "Mia Keller"]
+    tab.click("Save")
+    expect tab.is_visible("Choose at least one child.")
+    tab.click("Select all")
+    tab.click("Save")
+
+    tab.click("Children join")
+    tab.type("Time", "11:15")
+    tab.type("Another child", "ros")
+    tab.press("enter")
+    expect tab.texts(css(".checklist label")) == ["Zoe Rossi Switches from Owls"]
+    tab.click("Save")
+    expect club.stays_of(club.zoe) == "Owls 08:00–11:15, Foxes from 11:15"
+
+    tab.click("Children leave")
+    tab.type("Time", "15:00")
+    tab.click("Select all")
+    tab.click("Leo Berg")
+    tab.click("Save")
+    expect tab.texts(css(".roll li")) == [
+      "Leo Berg from 09:00 No mention",
+      "Mia Keller 09:00–15:00 No mention",
+      "Zoe Rossi 11:15–15:00 No mention",
+    ]
+  })
+}
+
+test "a child whom another instructor has just noted isn't taken from them unawares" {
+  play(() => {
+    club = small_club()
+    tab = club.una.open_tab("/days/2027-03-01/groups/{club.foxes}")
+    tab.click("Children join")
+    tab.click("Mia Keller")
+    club.join(club.owls, 8, [club.mia])
+    scenarios.wait(15s)
+    tab.click("Save")
+    expect tab.has_text(css("dialog"), "Someone has just noted that Mia Keller is in Owls")
+    expect tab.is_visible("Switches from Owls") and club.stays_of(club.mia) == "Owls from 08:00"
+    tab.click("Save")
+    expect club.stays_of(club.mia) == "Owls 08:00–09:00, Foxes from 09:00"
+  })
+}
+
+test "an instructor corrects a stay, is stopped at an overlap, and removes one" {
+  play(() => {
+    club = small_club()
+    club.join(club.foxes, 9, [club.mia, club.leo])
+    club.join(club.owls, 11, [club.mia])
+    tab = club.ivo.open_tab("/days/2027-03-01/groups/{club.foxes}")
+    tab.click("Correct Mia Keller, 09:00–11:00")
+    tab.type("Left", "11:30")
+    tab.click("Save")
+    expect tab.has_text(css("dialog"), "Mia Keller can't be in two groups at once.")
+    tab.type("Left", "10:45")
+    tab.click("Save")
+    tab.click("Correct Leo Berg, from 09:00")
+    tab.click("Wasn't here")
+    expect tab.texts(css(".roll li")) == ["Mia Keller 09:00–10:45 No mention"]
+
+    club.release()
+    expect becomes_true(15s, () => not tab.is_visible("Children join"))
+    expect tab.count(css(".roll button")) == 0
+  })
+}

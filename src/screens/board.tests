@@ -1,0 +1,42 @@
+import test_tabs { css }
+import server/scenarios
+import ../account { signed_in }
+import ../club { add_group, small_club }
+import ../main { play }
+
+with scenarios, test_tabs
+
+test "the staff start at today's groups, each with its own figures" {
+  play(() => {
+    club = small_club()
+    _ = add_group(club.supervisor, "Bears", :blue)
+    club.join(club.foxes, 9, [club.mia, club.leo])
+    club.join(club.owls, 11, [club.mia])
+    club.write(club.foxes, 10, "Cocoa.")
+    club.write(club.foxes, 12, "Lunch.")
+    club.write(club.owls, 12, "@Mia waved at @Leo.")
+
+    tab = club.ivo.open_tab("/")
+    expect tab.address() == "/days/2027-03-01"
+    expect tab.is_visible("Not released 2 children · 3 moments")
+    expect tab.texts(css(".tile")) == [
+      "Foxes 2 children · 2 moments No mention yet: Leo Berg",
+      "Owls 1 child · 1 moment Everyone has a mention",
+      "Bears 0 children · 0 moments Nobody has joined.",
+    ]
+
+    expect not tab.is_visible("Next day") and not tab.is_visible("People")
+    tab.click("Previous day")
+    expect tab.is_visible("Sunday, February 28, 2027")
+      and tab.is_visible("Not released 0 children · 0 moments")
+    tab.type("Day", "2027-02-14")
+    tab.click("Go")
+    expect tab.address() == "/days/2027-02-14"
+  })
+}
+
+test "a new club's supervisor is told how to begin" {
+  play(() => {
+    expect signed_in("admin").open_tab("/").has_text(css(".empty"), "To get started")
+  })
+}
