@@ -53,6 +53,27 @@
 .checklist .badge { margin-inline-start: auto }
 .checklist .link { margin-top: .6rem }
 
+.moment-form { margin: 0; max-width: none }
+.moment-form textarea { min-height: 4.5rem; font: 1.1rem/1.5 var(--font-story) }
+.when input[type=time] { width: auto }
+.when .choices { flex: 1 1 18rem }
+.tag-button { border-radius: 2rem }
+.tag-button.waiting::after { content: ""; width: .5rem; height: .5rem; border-radius: 50%; background: var(--warning) }
+.preview { display: flex; gap: .5rem; color: var(--muted-foreground) }
+.preview svg { flex: none; margin-top: .2em }
+
+/* A day's moments down a line, each with its time and its picture. */
+.timeline { padding: 0; list-style: none }
+.timeline > li { position: relative; display: grid; grid-template-columns: 2.8rem 2.25rem minmax(0, 1fr); gap: .7rem; margin: 0; padding-bottom: 1.1rem }
+.timeline > li:not(:last-child)::before { content: ""; position: absolute; inset-block: 1rem -1rem; inset-inline-start: calc(4.625rem - 1px); border-inline-start: 2px solid color-mix(in srgb, var(--bib) 30%, transparent) }
+.timeline time { padding-top: .45rem; color: var(--muted-foreground); font-size: .875rem; font-variant-numeric: tabular-nums }
+.marker { position: relative; display: grid; place-items: center; width: 2.25rem; height: 2.25rem; border-radius: 50%; background: color-mix(in srgb, var(--bib) 15%, var(--background)); color: color-mix(in srgb, var(--bib) 75%, var(--foreground)) }
+.marker.kind-milestone { background: #f6c344; color: #5a3d00 }
+.news .marker { width: .75rem; height: .75rem; margin: .7rem auto 0; background: var(--bib) }
+.news p { padding-top: .4rem; color: var(--muted-foreground) }
+.prose { padding-top: .25rem; font: 1.125rem/1.55 var(--font-story); white-space: pre-line; overflow-wrap: anywhere }
+.prose mark { padding-inline: .2em; border-radius: .3em; background: color-mix(in srgb, var(--bib, var(--primary)) 16%, transparent); color: inherit; font-weight: 600 }
+
 /* The screens that a visitor can open. */
 .scenery { display: grid; align-content: start; justify-items: center; gap: 2rem; min-height: 100dvh; padding: 10vh 1rem 2rem; background: url(./mountains.svg) bottom / max(100%, 60rem) auto no-repeat, var(--sky) }
 .scenery > hgroup, .scenery > hgroup p { color: white; text-align: center }

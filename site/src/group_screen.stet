@@ -7,7 +7,9 @@ import ../../src/groups { ListedGroup }
 import ./attendance_dialogs { ArrivalsDialog, DeparturesDialog }
 import ./board_screen { DayStatus }
 import ./layout { Shell }
+import ./moment_forms { NewMomentForm }
 import ./roll { Roll }
+import ./timeline { Timeline }
 
 view GroupScreen(date: Date, group_id: Text) at "/days/{date}/groups/{group_id}" in Shell {
   live sheet = await Server.days.sheet(date)
@@ -16,6 +18,10 @@ view GroupScreen(date: Date, group_id: Text) at "/days/{date}/groups/{group_id}"
     <title>"{group.name}, {locale.date(date)}"</title>
     <GroupHeader sheet={@sheet} group={group}/>
     <div class="account bib-{group.color.name}">
+      <div class="stack">
+        <NewMomentForm sheet={@sheet} group_id={group_id}/>
+        <Timeline sheet={@sheet} group_id={group_id}/>
+      </div>
       <Roll sheet={@sheet} group={group}/>
     </div>
   } else {

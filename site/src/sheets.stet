@@ -1,8 +1,11 @@
 // What the staff's screens work out from a day's sheet.
 import ../../share/clock { ClockTime }
+import ../../share/tags { Roster }
 import ../../src/days { ChildsDay, DaySheet }
 import ../../src/groups { ListedGroup }
 import ../../src/moments { ListedMoment }
+
+pub fn roster(sheet: DaySheet) -> Roster { Roster(sheet.children.map(child => copy child.name)) }
 
 pub fn group_with_id(sheet: DaySheet, id: Str) -> ListedGroup {
   sheet.groups.first_where(group => group.id == id) else panic("a group is never removed")

@@ -1,0 +1,101 @@
+// The forms that write a moment and correct one.
+import editing { Draft }
+import widgets/toasts
+import ../../share/clock { clock_text, time_at }
+import ../../share/kinds { Kind }
+import ../../src/days { DaySheet }
+import ../../src/moments { ListedMoment, Writing }
+import ./kind_icon { KindIcon }
+import ./layout { DialogButtons }
+import ./local_time
+import ./sheets
+import ./tag_field { TagField }
+
+pub view NewMomentForm(sheet: DaySheet, group_id: Text) {
+  live last_time = sheets.moments_in(sheet, group_id).last()?.writing.at else time_at(9)
+  live usual_time = local_time.suggested_time(sheet.date, otherwise: @last_time)
+  var draft = Draft<Writing>.blank().preset((edit new) => new.at.set(@usual_time))
+
+  // If the day is released while someone is writing, their words stay where they can see them.
+  if sheet.released_by is not none and @draft.text.text().is_blank() { return }
+
+  <form
+    class="card moment-form"
+    edits={edit @draft}
+    key={group_id}
+    on.submit={
+      await Server.moments.add(sheet.date, group_id, form)
+      form.reset()
+      toasts.show("Moment added", kind: :success)
+    }
+  >
+    <MomentFields
+      id="new-moment"
+      label="What happened?"
+      writing={edit @draft}
+      sheet={sheet}
+      group_id={group_id}
+    />
+    <footer><button class="primary">"Add moment"</button></footer>
+  </form>
+}
+
+pub view EditMomentForm(sheet: DaySheet, moment: ListedMoment, on.close) {
+  var draft = Draft.of(moment.writing)
+
+  <form
+    class="card moment-form"
+    edits={edit @draft}
+    key={moment.id}
+    on.submit={
+      await Server.moments.update(sheet.date, moment.id, form)
+      on.close()
+    }
+  >
+    <MomentFields
+      id="moment-{moment.id}"
+      label="Corrected text"
+      writing={edit @draft}
+      sheet={sheet}
+      group_id={moment.group_id}
+    />
+    <DialogButtons accept="Save" on.cancel={on.close()}/>
+  </form>
+}
+
+view MomentFields(
+  id: HtmlName,
+  label: Str,
+  edit writing: Draft<Writing>,
+  sheet: DaySheet,
+  group_id: Str,
+) {
+  live present = if @writing.at.value() is some(at) {
+    sheets.children_at(sheet, group_id, at)
+  } else {
+    []
+  }
+
+  <TagField id={id} label={label} text={edit @writing.text} sheet={sheet} present={@present}/>
+  <div class="row when">
+    <div>
+      <input type="time" aria-label="Time of the moment" value={edit @writing.at} required/>
+    </div>
+    <fieldset class="choices" aria-label="Kind of moment">
+      for kind in Kind.all {
+        <label>
+          <input type="radio" value={kind} checked={edit @writing.kind}/>
+          <KindIcon kind={kind}/>
+          {kind.label}
+        </label>
+      }
+    </fieldset>
+  </div>
+  if @present.is_empty()
+      and not @writing.text.text().is_blank()
+      and @writing.at.value() is some(at) {
+    <p class="alert warning">
+      "Nobody is in this group at {clock_text(at)}, so no diary would have this."
+    </p>
+  }
+}

@@ -1,0 +1,137 @@
+import calls { Edit }
+import test_tabs { BrowserTab, css }
+import server/scenarios { TestClient, becomes_true, wait }
+import ../club { Club, small_club, today }
+import ../main { play }
+import ../moments { ListedMoment, Writing }
+
+with scenarios, test_tabs
+
+fn open_foxes(club: Club, instructor: TestClient) -> BrowserTab {
+  instructor.open_tab("/days/2027-03-01/groups/{club.foxes}")
+}
+
+test "an instructor tags one child from the list and one by a button" {
+  play(() => {
+    club = small_club()
+    club.join(club.foxes, 9, [club.mia, club.leo])
+    tab = open_foxes(club, club.ivo)
+    expect tab.texts(css(".tag-button.waiting")) == ["@Leo", "@Mia"]
+    tab.type("What happened?", "@mi")
+    tab.click(css("[role=option]", text: "Mia Keller"))
+    expect tab.value("What happened?") == "@Mia "
+    tab.type("What happened?", "@Mia raced")
+    tab.click("Tag Leo")
+    expect tab.texts(css(".preview q")) == ["A friend raced a friend"]
+    tab.type("Time of the moment", "10:20")
+    tab.click("Milestone")
+    tab.click("Add moment")
+
+    expect tab.value("What happened?") == "" and tab.count(css(".tag-button.waiting")) == 0
+    expect tab.texts(css(".timeline mark")) == ["Mia", "Leo"]
+    expect club.sheet().moments[0].writing.kind is :milestone
+  })
+}
+
+test "the timeline has the group's own moments, between its comings and goings" {
+  play(() => {
+    club = small_club()
+    club.join(club.foxes, 9, [club.mia, club.leo])
+    club.join(club.owls, 9, [club.zoe])
+    club.join(club.owls, 11, [club.mia])
+    club.join(club.foxes, 13, [club.zoe])
+    club.leave(club.foxes, 15, [club.leo, club.zoe])
+    club.write(club.foxes, 11, "Cocoa.")
+    club.write(club.foxes, 10, "@Mia led.")
+    club.write(club.owls, 10, "Hoot.")
+    expect open_foxes(club, club.una).texts(css(".timeline > li")) == [
+      "09:00 Leo and Mia joined",
+      "10:00 Mia led. ivo · in 2 diaries",
+      "11:00 Mia switched to Owls",
+      "11:00 Cocoa. ivo · in 1 diary",
+      "13:00 Zoe came over from Owls",
+      "15:00 Leo and Zoe left",
+    ]
+  })
+}
+
+test "a writer is warned of an untagged name, an absent child, an empty group and a bad tag" {
+  play(() => {
+    club = small_club()
+    club.join(club.foxes, 9, [club.mia])
+    tab = open_foxes(club, club.ivo)
+    tab.type("What happened?", "Mia waved at @Zoe.")
+    expect tab.has_text(css(".moment-form"), "Not tagged: Mia.")
+    expect tab.has_text(css(".moment-form"), "Not in this group at that time: Zoe.")
+    tab.type("Time of the moment", "08:00")
+    expect tab.has_text(css(".moment-form"), "Nobody is in this group at 08:00")
+    tab.type("What happened?", "@Miah waved.")
+    tab.click("Add moment")
+    expect tab.is_visible("No child is called Miah. Check the spelling, or remove the @.")
+    expect tab.value("What happened?") == "@Miah waved."
+  })
+}
+
+test "a moment is added once, whatever the network does" {
+  play(() => {
+    club = small_club()
+    tab = open_foxes(club, club.ivo)
+    tab.type("What happened?", "Cocoa.")
+    tab.set_network(each(:lost_request(1), :lost_reply(1), :repeat(5s)))
+    tab.click("Add moment")
+    wait(45s)
+    expect club.sheet().moments.size == 1 and tab.value("What happened?") == ""
+  })
+}
+
+test "an author corrects a moment without undoing a supervisor's change" {
+  play(() => {
+    club = small_club()
+    club.write(club.foxes, 10, "@Mia led.")
+    expect not open_foxes(club, club.una).is_visible("Edit the moment at 10:00")
+    tab = club.ivo.open_tab("/days/2027-03-01/groups/{club.foxes}", browser: "phone")
+    tab.click("Edit the moment at 10:00")
+    expect tab.value("Corrected text") == "@Mia led."
+    tab.type("Corrected text", "@Leo led.")
+
+    ListedMoment { id, writing, .. } = copy club.sheet().moments[0]
+    _ = club.supervisor.send(Server.moments.update(today, id, Edit.of(writing, Writing {
+      ..writing,
+      text: "@Zoe led.",
+    })))
+
+    tab.click("Save")
+    expect club.sheet().moments[0].writing.text == "@Zoe led."
+    tab.click("Keep mine")
+    tab.click("Save")
+    expect tab.texts(css(".timeline .prose")) == ["Leo led."]
+  })
+}
+
+test "an author deletes a moment once they've confirmed" {
+  play(() => {
+    club = small_club()
+    club.write(club.foxes, 10, "Cocoa.")
+    tab = open_foxes(club, club.ivo)
+    tab.click("Delete the moment at 10:00")
+    tab.click("Cancel")
+    expect tab.is_visible("Cocoa.")
+    tab.click("Delete the moment at 10:00")
+    tab.click("Delete")
+    expect tab.is_visible("Nothing has been written yet.")
+  })
+}
+
+test "what's being written stays on the screen when the day is released" {
+  play(() => {
+    club = small_club()
+    club.join(club.foxes, 9, [club.mia])
+    tab = open_foxes(club, club.ivo)
+    tab.type("What happened?", "Nearly done.")
+    club.release()
+    expect becomes_true(15s, () => tab.is_visible("Released"))
+    tab.click("Add moment")
+    expect tab.has_text(css(".moment-form"), "This day has been released.")
+    expect tab.value("What happened?") == "Nearly done."
+  })
+}
