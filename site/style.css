@@ -3,11 +3,11 @@
 @palette { color: #1f63b5; gray: cool }
 
 :root {
-  --radius: 12px;
+  --radius: 10px;
+  --font-size: 15px;
   --font-story: "Iowan Old Style", Charter, Georgia, serif;
   --font-heading: var(--font-story);
-  --mountains: url(./mountains.svg) bottom / cover no-repeat;
-  --sky: linear-gradient(#143d75, #3d8bd4);
+  --sky: linear-gradient(#143d75, #2a70ba);
 }
 
 /* A group's color, for everything inside the element that has the class. */
@@ -33,10 +33,20 @@
 .choices label:has(:checked) { border-color: var(--bib, var(--primary)); box-shadow: inset 0 0 0 1px var(--bib, var(--primary)); background: color-mix(in srgb, var(--bib, var(--primary)) 12%, transparent) }
 .choices label:has(:focus-visible) { outline: 2px solid var(--ring); outline-offset: 2px }
 
+/* A screen's heading, against the sky. */
+.hero { min-height: 9rem; padding: 1.75rem; border-radius: calc(var(--radius) * 1.6); background: url(./mountains.svg) right bottom / auto 5.5rem repeat-x, var(--sky); align-items: start }
+.hero h1, .hero hgroup p { color: white }
+.hero h1 { font-size: clamp(1.6rem, 4vw, 2.2rem) }
+.hero .badge, .hero .button, .hero button, .hero input { background-color: var(--card); color: var(--foreground) }
+
 /* Cards in a grid. A card's first link covers all of it. */
 .tiles { display: grid; grid-template-columns: repeat(auto-fill, minmax(min(100%, 19rem), 1fr)); gap: 1rem; padding: 0; list-style: none }
-.tile { position: relative; display: grid; align-content: start; gap: .9rem; margin: 0; border-top: 4px solid var(--bib, var(--primary)) }
-.tile:hover { background: color-mix(in srgb, var(--bib, var(--primary)) 5%, var(--card)) }
+.tile { position: relative; display: flex; flex-direction: column; gap: .9rem; margin: 0 }
+.tile:hover { border-color: var(--bib, var(--primary)) }
+.tile > :last-child { margin-top: auto }
+.mentions { font-size: .9rem }
+.latest { margin: 0; padding: 0; border: 0 }
+.latest .prose { display: -webkit-box; -webkit-box-orient: vertical; -webkit-line-clamp: 3; overflow: hidden; padding: 0; font-size: 1rem }
 .tile h2 a, .tile h3 a { color: inherit; text-decoration: none }
 .tile h2 a::after, .tile h3 a::after { content: ""; position: absolute; inset: 0 }
 
@@ -53,7 +63,10 @@
 .checklist .badge { margin-inline-start: auto }
 .checklist .link { margin-top: .6rem }
 
-.moment-form { margin: 0; max-width: none }
+.moment-form { gap: .8rem; margin: 0; max-width: none }
+.moment-form > * { margin-block: 0 }
+.moment-form > footer { padding: 0; border: 0 }
+.account .alert { max-width: none; padding: .5rem .75rem; font-size: .9rem }
 .moment-form textarea { min-height: 4.5rem; font: 1.1rem/1.5 var(--font-story) }
 .when input[type=time] { width: auto }
 .when .choices { flex: 1 1 18rem }

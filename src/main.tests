@@ -1,6 +1,7 @@
 // Scenes run the real main on a simulated network, disk and clock.
+import test_tabs { css }
 import server/scenarios
-import ./account { joined }  // so that stet eval has it
+import ./screens/sample_day { sample_day }
 
 // Starts the server and runs a scene. Put any settings that the server needs here, as in "LIMIT=5".
 pub fn play(scene: fn()) {
@@ -13,4 +14,16 @@ pub fn play(scene: fn()) {
   ]
 
   scenarios.run(main, settings: settings, scene)
+}
+
+test "the sample day leaves four children without a mention" with scenarios, test_tabs {
+  play(() => {
+    tab = sample_day().ivo.open_tab("/")
+    expect tab.texts(css(".tile > p")) == [
+      "No mention yet: Jonas Frei",
+      "No mention yet: Chloé Martin, Noah Lindqvist",
+      "No mention yet: Yuki Mori",
+      "Nobody has joined.",
+    ]
+  })
 }

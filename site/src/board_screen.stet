@@ -9,6 +9,7 @@ import ../../src/groups { ListedGroup }
 import ./layout { Shell }
 import ./local_time
 import ./sheets
+import ./timeline { TaggedText }
 
 view BoardScreen(date: Date) at "/days/{date}" in Shell {
   live sheet = await Server.days.sheet(date)
@@ -16,7 +17,7 @@ view BoardScreen(date: Date) at "/days/{date}" in Shell {
   live running = @sheet.groups.filter(group => is_running(@sheet, group))
 
   <title>{locale.date(date)}</title>
-  <header>
+  <header class="hero">
     <hgroup>
       <h1>{locale.date(date, :full)}</h1>
       <p>
@@ -88,7 +89,7 @@ fn open_day(chosen: Date) { router.push("/days/{chosen}") }
 
 view GroupCard(sheet: DaySheet, group: ListedGroup) {
   live children = sheets.children_in(sheet, group.id)
-  live moment_count = sheets.moments_in(sheet, group.id).size
+  live written = sheets.moments_in(sheet, group.id)
   live unmentioned = sheets.without_mention(@children)
 
   <li class="card tile bib-{group.color.name}">
@@ -97,17 +98,20 @@ view GroupCard(sheet: DaySheet, group: ListedGroup) {
       <hgroup>
         <h2><a href="/days/{sheet.date}/groups/{group.id}">{group.name}</a></h2>
         <p>
-          "{@children.size.with_noun("child", "children")} · {@moment_count.with_noun("moment", "moments")}"
+          "{@children.size.with_noun("child", "children")} · {@written.size.with_noun("moment", "moments")}"
         </p>
       </hgroup>
     </div>
+    if @written.last() is some(latest) {
+      <blockquote class="latest"><TaggedText roster={sheets.roster(sheet)} moment={latest}/></blockquote>
+    }
     if @children.is_empty() {
       <p class="muted">"Nobody has joined."</p>
     } else if @unmentioned.is_empty() {
-      <p class="status success">"Everyone has a mention"</p>
+      <p class="mentions success">"Everyone has a mention"</p>
     } else {
-      <p>
-        <span class="status warning">"No mention yet:"</span> " {sheets.full_names(@unmentioned)}"
+      <p class="mentions">
+        <span class="warning">"No mention yet:"</span> " {sheets.full_names(@unmentioned)}"
       </p>
     }
   </li>

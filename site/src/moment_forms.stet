@@ -1,7 +1,7 @@
 // The forms that write a moment and correct one.
 import editing { Draft }
 import widgets/toasts
-import ../../share/clock { clock_text, time_at }
+import ../../share/clock { ClockTime, clock_text, time_at }
 import ../../share/kinds { Kind }
 import ../../src/days { DaySheet }
 import ../../src/moments { ListedMoment, Writing }
@@ -12,8 +12,7 @@ import ./sheets
 import ./tag_field { TagField }
 
 pub view NewMomentForm(sheet: DaySheet, group_id: Text) {
-  live last_time = sheets.moments_in(sheet, group_id).last()?.writing.at else time_at(9)
-  live usual_time = local_time.suggested_time(sheet.date, otherwise: @last_time)
+  live usual_time = likely_time(sheet, group_id)
   var draft = Draft<Writing>.blank().preset((edit new) => new.at.set(@usual_time))
 
   // If the day is released while someone is writing, their words stay where they can see them.
@@ -38,6 +37,13 @@ pub view NewMomentForm(sheet: DaySheet, group_id: Text) {
     />
     <footer><button class="primary">"Add moment"</button></footer>
   </form>
+}
+
+// That's now while the group is out, and otherwise where its account has got to.
+fn likely_time(sheet: DaySheet, group_id: Str) -> ClockTime {
+  last_time = sheets.moments_in(sheet, group_id).last()?.writing.at else time_at(9)
+  suggested = local_time.suggested_time(sheet.date, otherwise: last_time)
+  if sheets.children_at(sheet, group_id, suggested).is_empty() { last_time } else { suggested }
 }
 
 pub view EditMomentForm(sheet: DaySheet, moment: ListedMoment, on.close) {
@@ -76,7 +82,6 @@ view MomentFields(
     []
   }
 
-  <TagField id={id} label={label} text={edit @writing.text} sheet={sheet} present={@present}/>
   <div class="row when">
     <div>
       <input type="time" aria-label="Time of the moment" value={edit @writing.at} required/>
@@ -91,6 +96,7 @@ view MomentFields(
       }
     </fieldset>
   </div>
+  <TagField id={id} label={label} text={edit @writing.text} sheet={sheet} present={@present}/>
   if @present.is_empty()
       and not @writing.text.text().is_blank()
       and @writing.at.value() is some(at) {

@@ -20,8 +20,8 @@ test "the staff start at today's groups, each with its own figures" {
     expect tab.address() == "/days/2027-03-01"
     expect tab.is_visible("Not released 2 children · 3 moments")
     expect tab.texts(css(".tile")) == [
-      "Foxes 2 children · 2 moments No mention yet: Leo Berg",
-      "Owls 1 child · 1 moment Everyone has a mention",
+      "Foxes 2 children · 2 moments Lunch. No mention yet: Leo Berg",
+      "Owls 1 child · 1 moment Mia waved at Leo. Everyone has a mention",
       "Bears 0 children · 0 moments Nobody has joined.",
     ]
 
