@@ -87,6 +87,19 @@
 .prose { padding-top: .25rem; font: 1.125rem/1.55 var(--font-story); white-space: pre-line; overflow-wrap: anywhere }
 .prose mark { padding-inline: .2em; border-radius: .3em; background: color-mix(in srgb, var(--bib, var(--primary)) 16%, transparent); color: inherit; font-weight: 600 }
 
+/* What a family reads. */
+.diary { display: grid; gap: 1.75rem; width: 100%; max-width: 44rem; margin-inline: auto }
+.diary .hero { min-height: 12rem }
+.chapter { display: grid; gap: 1rem }
+.chapter h2, .shelf h2 { font: bold 1.4rem var(--font-story) }
+.chapter .prose { font-size: 1.2rem }
+.group-name { display: inline-flex; align-items: center; gap: .35rem; white-space: nowrap }
+.read-on { display: flex; align-items: center; gap: .3rem; color: var(--primary-text) }
+@media print {
+  .hero { print-color-adjust: exact }
+  .timeline > li { break-inside: avoid; print-color-adjust: exact }
+}
+
 /* The screens that a visitor can open. */
 .scenery { display: grid; align-content: start; justify-items: center; gap: 2rem; min-height: 100dvh; padding: 10vh 1rem 2rem; background: url(./mountains.svg) bottom / max(100%, 60rem) auto no-repeat, var(--sky) }
 .scenery > hgroup, .scenery > hgroup p { color: white; text-align: center }

@@ -2,6 +2,7 @@
 import calls
 import time { Date }
 import server/backend { User }
+import ../share/itinerary { Stay }
 import ./access
 import ./access { DiaryPass }
 import ./account
@@ -10,7 +11,7 @@ import ./groups { ListedGroup }
 import ./state { State }
 import ./story { Chapter, Entry }
 
-pub data DiaryChapter { chapter: Chapter, group: ListedGroup, authors: List<Text> }
+pub data DiaryChapter { stay: Stay, group: ListedGroup, entries: List<Entry>, authors: List<Text> }
 
 pub data Diary {
   first_name: Text,
@@ -40,8 +41,9 @@ fn diary_chapter(db: State, chapter: Chapter) -> DiaryChapter {
   group_id = chapter.stay.group_id
   author_ids = Set.of(chapter.entries.map(entry => copy entry.author_id)).into_list()
   DiaryChapter {
-    chapter,
+    stay: chapter.stay,
     group: groups.listed(group_id, groups.find(db, group_id)),
+    entries: chapter.entries,
     authors: author_ids.map(id => account.name_of(db, id)),
   }
 }

@@ -17,7 +17,7 @@ test "a guardian reads their own child's diary, and only while the day is releas
     expect club.ann.send(Server.diaries.mine())[0].covers.is_empty()
 
     club.release()
-    expect club.ann.send(reading).chapters[0].chapter.entries[0].phrases
+    expect club.ann.send(reading).chapters[0].entries[0].phrases
       == [:own_name, :words(" raced "), :friend]
     expect not club.ann.post_call(reading).contains(club.leo)
     expect club.bob.send(reading) fails e and e.kind is :not_found

@@ -6,6 +6,7 @@ import ./layout { Layout, Scenery }
 import ./account_screen
 import ./board_screen
 import ./children_screen
+import ./family_screens
 import ./group_screen
 import ./groups_screen
 import ./home_screen

@@ -103,7 +103,9 @@ view GroupCard(sheet: DaySheet, group: ListedGroup) {
       </hgroup>
     </div>
     if @written.last() is some(latest) {
-      <blockquote class="latest"><TaggedText roster={sheets.roster(sheet)} moment={latest}/></blockquote>
+      <blockquote class="latest">
+        <TaggedText roster={sheets.roster(sheet)} moment={latest}/>
+      </blockquote>
     }
     if @children.is_empty() {
       <p class="muted">"Nobody has joined."</p>

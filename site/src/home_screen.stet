@@ -1,4 +1,4 @@
-// The first screen, which sends the staff on to today's groups.
+// The first screen sends a guardian on to their diaries, and the staff to today's groups.
 import router
 import ../../src/account
 import ./layout { Shell }
@@ -7,11 +7,11 @@ import ./local_time
 view HomeScreen() at "/" in Shell {
   live me = await Server.account.me()
 
-  task open_today {
-    run while @me.role is not :guardian
-
-    router.replace("/days/{local_time.today}")
+  task move_on {
+    if @me.role is :guardian {
+      router.replace("/diaries")
+    } else {
+      router.replace("/days/{local_time.today}")
+    }
   }
-
-  <h1>"Welcome"</h1>
 }

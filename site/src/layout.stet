@@ -5,7 +5,7 @@ import router
 import widgets/dialog
 import widgets/menus
 import widgets/toasts
-import ../../src/account
+import ../../src/account { Me }
 import ./local_time
 import ./sign_in { SignInAgain }
 
@@ -33,7 +33,7 @@ pub view Shell(children: view()) in Layout {
   <div class="shell">
     <header>
       <a class="brand" href="/"><Icon name={icons.mountain_snow}/>"Ski Club Diaries"</a>
-      if @me.role is not :guardian { <StaffNav is_supervisor={@me.role is :supervisor}/> }
+      if @me.role is not :guardian { <StaffNav me={@me}/> }
       <menus.Menu aria-label="Account menu" class="ghost end">
         view label() {
           <Avatar name={@me.name}/>
@@ -47,17 +47,22 @@ pub view Shell(children: view()) in Layout {
   </div>
 }
 
-view StaffNav(is_supervisor: Bool) {
+view StaffNav(me: Me) {
   <nav>
     <a href="/days/{local_time.today}" aria-current={current("days")}>
-      <Icon name={icons.sun_snow}/>"Today"
+      <Icon name={icons.snowflake}/>"Today"
     </a>
-    if is_supervisor {
+    if me.role is :supervisor {
       <a href="/children" aria-current={current("children")}>
         <Icon name={icons.smile}/>"Children"
       </a>
       <a href="/groups" aria-current={current("groups")}><Icon name={icons.flag}/>"Groups"</a>
       <a href="/people" aria-current={current("people")}><Icon name={icons.users}/>"People"</a>
+    }
+    if me.has_children {
+      <a href="/diaries" aria-current={current("diaries")}>
+        <Icon name={icons.book_heart}/>"My family"
+      </a>
     }
   </nav>
 }

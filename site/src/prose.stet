@@ -1,32 +1,46 @@
 // Turns a moment into the sentences that a family reads.
 import unicode
 import ../../share/tags { Piece }
+import ../../src/story { Phrase }
 
-// What stands in for a hidden name that follows `before`. It has a capital if it begins a sentence.
-pub fn friend_after(before: Str) -> Text {
-  var begins_sentence = true
-  for c in before.chars {
-    if c is '.' | '!' | '?' | '\n' {
-      begins_sentence = true
-    } else if c is ',' | ';' | ':' or unicode.is_word_char(c) {
-      begins_sentence = false
-    }
-  }
-
-  if begins_sentence { "A friend" } else { "a friend" }
-}
-
-pub fn for_other_families(pieces: [Piece]) -> Text {
-  var text = ""
-  for piece in pieces {
-    text += match piece {
+// Gives the text of each phrase.
+pub fn spell_out(phrases: [Phrase], first_name: Str) -> List<Text> {
+  var texts = List<Text>()
+  for phrase in phrases {
+    text: Text = match phrase {
       :words(words) => words
-      :tag(_) => friend_after(text)
+      :own_name => first_name
+      :friend => if ends_sentence(texts.join("")) { "A friend" } else { "a friend" }
+    }
+
+    texts.push(text)
+  }
+
+  texts
+}
+
+// What a family reads whose child isn't tagged.
+pub fn for_other_families(pieces: [Piece]) -> Text {
+  phrases =
+    pieces.map(piece => if piece is :words(words) { Phrase.words(words) } else { Phrase.friend })
+  spell_out(phrases, "").join("")
+}
+
+// Spaces, quotation marks and emoji make no difference.
+fn ends_sentence(text: Str) -> Bool {
+  var is_ended = true
+  for c in text.chars {
+    if c is '.' | '!' | '?' | '\n' {
+      is_ended = true
+    } else if c is ',' | ';' | ':' or unicode.is_letter(c) or c.is_digit() {
+      is_ended = false
     }
   }
 
-  text
+  is_ended
 }
 
-expect friend_after("") == "A friend" and friend_after("Wow! “") == "A friend"
-expect friend_after("Mia raced ") == "a friend" and friend_after("“Go!”, said ") == "a friend"
+expect spell_out([:friend, :words(" and "), :friend], "Mia") == ["A friend", " and ", "a friend"]
+
+expect spell_out([:own_name, :words(" won! ⛷️ “"), :friend], "Mia")
+  == ["Mia", " won! ⛷️ “", "A friend"]

@@ -1,0 +1,83 @@
+import calls { Edit }
+import test_tabs { css }
+import server/scenarios { becomes_true }
+import ../children { ChildDetails }
+import ../club { add_child, small_club }
+import ../main { play }
+import ../people { invited }
+import ./sample_day { sample_day }
+
+with scenarios, test_tabs
+
+test "a diary arrives when the day is released, and follows the child who switched groups" {
+  play(() => {
+    club = sample_day()
+    tab = club.ann.open_tab("/")
+    expect tab.is_visible("Mia has no diaries yet.")
+    club.release()
+    expect becomes_true(15s, () => tab.is_visible("Monday, March 1, 2027"))
+    expect tab.texts(css(".tile .group-name")) == ["Foxes", "Owls"]
+      and tab.is_visible("Read 6 moments")
+    expect tab.has_text(css(".tile"), "Mia linked six parallel turns")
+
+    tab.click("Monday, March 1, 2027")
+    expect tab.texts(css(".chapter hgroup"))
+      == ["With Foxes 09:00–13:00 · told by ivo", "Over to Owls 13:00–15:00 · told by ivo"]
+    expect tab.texts(css(".chapter li")) == [
+      "09:15 Fresh snow overnight! We warmed up with penguin tag, and a friend was the last penguin standing.",
+      "10:05 First ride on the big chairlift. A friend was nervous, so Mia held her pole and sang all the way up.",
+      "11:20 Mia linked six parallel turns down the blue run. A friend cheered so hard that he sat down in the snow.",
+      "12:10 Soup and hot chocolate at the Marmot Hut, with mittens drying by the stove.",
+      "13:10 Mia joined us after lunch, and a friend showed her the secret path behind the pines.",
+      "14:40 We finished with a follow-the-leader snake, all the way to the village.",
+    ]
+  })
+}
+
+test "two families read the same moment, each with their own child's name" {
+  play(() => {
+    club = small_club()
+    club.join(club.foxes, 9, [club.mia, club.leo])
+    club.write(club.foxes, 10, "@Mia raced @Leo.")
+    club.release()
+    anns = club.ann.open_tab("/diaries/{club.mia}/2027-03-01")
+    bobs = club.bob.open_tab("/diaries/{club.leo}/2027-03-01")
+    expect anns.texts(css(".prose")) == ["Mia raced a friend."]
+    expect bobs.texts(css(".prose")) == ["A friend raced Leo."]
+
+    bobs.visit("/diaries/{club.mia}/2027-03-01")
+    expect bobs.is_visible("There's no such diary.")
+    bobs.visit("/days/2027-03-01")
+    expect not bobs.screen().contains("Mia")
+
+    club.take_back()
+    expect becomes_true(15s, () => not anns.screen().contains("raced"))
+  })
+}
+
+test "the staff preview a diary, in which a child comes back to their first group" {
+  play(() => {
+    club = small_club()
+    club.join(club.foxes, 9, [club.mia])
+    club.join(club.owls, 11, [club.mia])
+    club.join(club.foxes, 13, [club.mia])
+    tab = club.ivo.open_tab("/diaries/{club.mia}/2027-03-01")
+    expect tab.has_text(css(".diary"), "This is a preview.")
+    expect tab.texts(css(".chapter h2")) == ["With Foxes", "Over to Owls", "Back with Foxes"]
+  })
+}
+
+test "an instructor finds their own children's diaries, and nobody else's are listed" {
+  play(() => {
+    (club, (eva, eva_id)) = (small_club(), invited("eva", :instructor))
+    tab = eva.open_tab("/diaries")
+    expect tab.has_text(css(".empty"), "No child is linked to your account yet.")
+    for name in ["Tim", "Tom"] {
+      _ = add_child(club.supervisor, name, "Moser", club.owls, [eva_id])
+    }
+
+    tab.visit("/")
+    tab.click("My family")
+    expect tab.texts(css(".shelf h2")) == ["Tim", "Tom"]
+  })
+}
