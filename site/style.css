@@ -87,6 +87,16 @@
 .prose { padding-top: .25rem; font: 1.125rem/1.55 var(--font-story); white-space: pre-line; overflow-wrap: anywhere }
 .prose mark { padding-inline: .2em; border-radius: .3em; background: color-mix(in srgb, var(--bib, var(--primary)) 16%, transparent); color: inherit; font-weight: 600 }
 
+/* The review of a day. */
+.waiting-days { display: flex }
+.check { display: grid; grid-template-columns: auto minmax(0, 1fr); gap: .6rem .75rem; margin: 0; padding: 1rem }
+.check > svg { margin-top: .2rem; color: var(--warning) }
+.check ul { grid-column: -2; display: flex; flex-wrap: wrap; gap: .4rem; margin: 0; padding: 0; list-style: none }
+.check li { margin: 0 }
+@media (width > 56rem) { .check { grid-template-columns: auto 27rem minmax(0, 1fr) } }
+.track { position: relative; width: clamp(13rem, 42vw, 34rem); height: 1.6rem; border-radius: .4rem; background: var(--muted) }
+.track span { position: absolute; inset-block: 0; overflow: hidden; border-inline-end: 2px solid var(--background); border-radius: .4rem; background: color-mix(in srgb, var(--bib) 85%, black); color: white; font-size: .8rem; line-height: 1.6rem; text-indent: .5rem; text-align: start; text-overflow: ellipsis; white-space: nowrap }
+
 /* What a family reads. */
 .diary { display: grid; gap: 1.75rem; width: 100%; max-width: 44rem; margin-inline: auto }
 .diary .hero { min-height: 12rem }

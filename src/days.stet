@@ -21,6 +21,7 @@ pub data ChildsDay {
   name: NamedChild,
   usual_group_id: Text?,
   has_left: Bool,
+  has_guardian: Bool,
   itinerary: Itinerary,
   moment_count: Int,
   mention_count: Int,
@@ -33,6 +34,7 @@ pub data DaySheet {
   groups: List<ListedGroup>,
   children: List<ChildsDay>,
   moments: List<ListedMoment>,
+  waiting_days: List<Date>,  // earlier days whose diaries haven't been released
 }
 
 export query sheet(staff: Staff, db: State, date: Date) -> DaySheet {
@@ -50,7 +52,12 @@ export query sheet(staff: Staff, db: State, date: Date) -> DaySheet {
     groups: groups.all(db),
     children: everyone.sorted_by(child => text_search.fold(child.name.full_name())),
     moments: written.map(signed => moments.listed(db, staff, date, roster, signed)),
+    waiting_days: db.days.all().before(date).keys().filter(earlier => is_waiting(db, earlier)),
   }
+}
+
+fn is_waiting(db: State, date: Date) -> Bool {
+  not db.is_released(date) and db.itineraries.count_under(date) > 0
 }
 
 // The counts come from the child's own story, so they agree with what their family will read.
@@ -61,6 +68,7 @@ fn childs_day(id: Str, child: Child, itinerary: Itinerary, written: [SignedMomen
     name: child.named(id),
     usual_group_id: child.usual_group_id,
     has_left: child.has_left,
+    has_guardian: not child.guardian_ids.is_empty(),
     itinerary,
     moment_count: entries.size,
     mention_count: entries.count(entry => entry.is_personal()),

@@ -12,6 +12,7 @@ import ./groups_screen
 import ./home_screen
 import ./people_screen
 import ./reset_screens
+import ./review_screen
 import ./sign_in { SignInForm }
 
 const config = site.Config {}

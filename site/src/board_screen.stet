@@ -28,6 +28,15 @@ view BoardScreen(date: Date) at "/days/{date}" in Shell {
     </hgroup>
     <DayPicker date={date}/>
   </header>
+  if not @sheet.waiting_days.is_empty() { <WaitingDays dates={@sheet.waiting_days}/> }
+  <div class="row">
+    <h2>"Groups"</h2>
+    if @me.role is :supervisor and @sheet.released_by is none {
+      <a class="button primary end" href="/days/{date}/review">"Review and release"</a>
+    } else {
+      <a class="button end" href="/days/{date}/review">"See the diaries"</a>
+    }
+  </div>
   if @running.is_empty() {
     <p class="empty">
       if @me.role is :supervisor {
@@ -47,6 +56,13 @@ fn is_running(sheet: DaySheet, group: ListedGroup) -> Bool {
   not group.is_retired
     or not sheets.children_in(sheet, group.id).is_empty()
     or not sheets.moments_in(sheet, group.id).is_empty()
+}
+
+view WaitingDays(dates: [Date]) {
+  <div class="alert warning row waiting-days">
+    "Families are still waiting for:"
+    for date in dates { <a href="/days/{date}">{locale.date(date)}</a> }
+  </div>
 }
 
 view FirstSteps() {

@@ -32,6 +32,11 @@ pub fn without_mention(children: [ChildsDay]) -> List<ChildsDay> {
   children.filter(child => child.mention_count == 0)
 }
 
+pub fn with_untagged_names(sheet: DaySheet) -> List<ListedMoment> {
+  names = roster(sheet)
+  sheet.moments.filter(moment => not names.untagged_names(moment.pieces).is_empty())
+}
+
 pub fn full_names(children: [ChildsDay]) -> Text {
   children.map(child => child.name.full_name()).join(", ")
 }

@@ -1,0 +1,100 @@
+import test_tabs { css }
+import server/scenarios { wait }
+import ../club { small_club, today }
+import ../main { play }
+import ./sample_day { sample_day }
+
+with scenarios, test_tabs
+
+test "a supervisor sees the day's figures, and what needs a look" {
+  play(() => {
+    club = sample_day()
+    club.write(club.owls, 16, "Everyone had gone home.")
+    tab = club.supervisor.open_tab("/")
+    tab.click("Review and release")
+    expect tab.texts(css(".stats dd")) == ["12", "8", "1", "10"]
+    expect tab.texts(css(".check h2")) == [
+      "No personal mention yet",
+      "Names that aren't tagged",
+      "Not noted as leaving",
+      "Moments in no diary",
+    ]
+    expect tab.texts(css(".check ul")) == [
+      "Chloé Martin · Owls Jonas Frei · Foxes Noah Lindqvist · Owls Yuki Mori · Polar Bears",
+      "Jonas at 14:00 · Foxes",
+      "Ida Novak · Polar Bears Theo Brandt · Polar Bears Yuki Mori · Polar Bears",
+      "Skiing at 16:00 · Owls",
+    ]
+
+    tab.click("Release the day")
+    expect tab.has_text(
+      css("dialog"),
+      "4 children have no personal mention. 1 moment has a name that won't be hidden.",
+    )
+  })
+}
+
+test "each child's row draws their day, and those without a mention come first" {
+  play(() => {
+    club = small_club()
+    club.join(club.foxes, 9, [club.mia])
+    club.join(club.owls, 10, [club.mia, club.zoe])
+    club.leave(club.owls, 13, [club.mia])
+    club.write(club.foxes, 9, "@Mia waved at @Zoe.")
+    club.write(club.owls, 11, "Cocoa.")
+    tab = club.supervisor.open_tab("/days/2027-03-01/review")
+    expect tab.texts(css("tbody td")) == [
+      "Zoe Rossi", "Owls from 10:00", "1", "No mention",
+      "Mia Keller", "Foxes 09:00–10:00 Owls 10:00–13:00", "2", "1 mention",
+    ]
+    expect tab.attribute(css(".track span", text: "Foxes 09:00–10:00"), "style")
+      == "left: 0%; width: 25%;"
+    expect tab.attribute(css(".track span", text: "Owls from 10:00"), "style")
+      == "left: 25%; width: 75%;"
+    expect tab.is_visible("No guardian is linked yet to Zoe Rossi.")
+    tab.click("Mia Keller")
+    expect tab.is_visible("Mia's day on the snow")
+  })
+}
+
+test "a release is stopped by a moment that's written while the supervisor confirms" {
+  play(() => {
+    club = small_club()
+    club.join(club.foxes, 9, [club.mia])
+    tab = club.supervisor.open_tab("/days/2027-03-01/review")
+    tab.click("Release the day")
+    club.write(club.foxes, 10, "@Mia flew.")
+    wait(each(0s, 15s))
+    tab.click("Release")
+    expect tab.screen().contains("has changed since") and club.sheet().released_by is none
+
+    tab.click("Release the day")
+    tab.click("Release")
+    expect tab.is_visible("Released") and club.sheet().released_by == "Supervisor"
+    tab.click("Take the day back")
+    tab.click("Take back")
+    expect tab.is_visible("Not released")
+  })
+}
+
+test "an instructor sees the diaries, but no way to release them" {
+  play(() => {
+    club = small_club()
+    club.join(club.foxes, 9, [club.mia])
+    tab = club.ivo.open_tab("/")
+    tab.click("See the diaries")
+    expect tab.is_visible("Mia Keller") and not tab.is_visible("Release the day")
+  })
+}
+
+test "the board points to earlier days that nobody has released" {
+  play(() => {
+    club = small_club()
+    for days_ago in 0..=2 {
+      club.join(club.foxes, 9, [club.mia], date: today.plus_days(-days_ago) else never)
+    }
+
+    club.release(today.plus_days(-1) else never)
+    expect club.supervisor.open_tab("/").texts(css(".waiting-days a")) == ["Feb 27, 2027"]
+  })
+}
