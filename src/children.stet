@@ -88,6 +88,12 @@ fn check_name_is_free(staff: Staff, db: State, id: Str, full_name: Str) {
   }
 }
 
+pub fn add_guardian(staff: Staff, edit db: State, id: Str, guardian_id: Str) {
+  var child = access.child(db, staff, id)
+  if not child.guardian_ids.has(guardian_id) { child.guardian_ids.push(guardian_id) }
+  db.children.put(id, Private(id, child))
+}
+
 // For an account that's being removed.
 pub fn forget_guardian(staff: Staff, edit db: State, guardian_id: Str) {
   for id, child in access.all_children(db, staff) {

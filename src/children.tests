@@ -1,9 +1,12 @@
 import test_tabs { css }
-import server/scenarios
-import ./account { signed_in }
+import server/scenarios { anonymous, checkpoint }
+import ./account { mailed_code, signed_in }
+import ./club { small_club }
 import ./groups { GroupDetails }
 import ./main { play }
 import ./people { invited }
+import ./reset
+import ./diaries
 
 with scenarios
 
@@ -22,14 +25,13 @@ test "a supervisor adds a child with a group and a guardian, and then edits them
     tab.type("Guardians", "ann")
     tab.click("ann (ann@example.com)")
     tab.click("Add")
-    expect tab.texts(css("tbody td")) == ["Mia Keller", "Foxes", "ann", "Edit"]
+    expect tab.texts(css("tbody td")) == ["Mia Keller", "Foxes", "ann", ""]
 
     tab.click("Edit Mia Keller")
     tab.click(css(".chip-remove"))
     tab.click("Has left the club")
     tab.click("Save")
-    expect tab.texts(css("tbody td"))
-      == ["Mia Keller Left the club", "Foxes", "No guardian", "Edit"]
+    expect tab.texts(css("tbody td")) == ["Mia Keller Left the club", "Foxes", "No guardian", ""]
   })
 }
 
@@ -64,5 +66,36 @@ test "withdrawing a guardian's invitation unlinks them" {
     _ = supervisor.send(Server.children.add(ChildDetails { ..mia, guardian_ids: [ann] }))
     supervisor.send(Server.people.withdraw(ann))
     expect supervisor.send(Server.children.list())[0].details == mia
+  })
+}
+
+test "a guardian who is invited from a child's row finds that child waiting" with test_tabs {
+  play(() => {
+    (club, since) = (small_club(), checkpoint())
+    tab = club.supervisor.open_tab("/children")
+    tab.click("Invite a guardian for Zoe Rossi")
+    tab.type("Their name", "Cy")
+    tab.type("Their email", "cy@example.com")
+    tab.click("Invite")
+    anonymous().send(Server.reset.set_password(mailed_code("cy", since), "a-password"))
+    expect signed_in("cy").send(Server.diaries.mine()).map(shelf => copy shelf.first_name)
+      == ["Zoe"]
+  })
+}
+
+test "a guardian who has an account is linked once, and keeps their name and role" {
+  play(() => {
+    club = small_club()
+    club.supervisor.send(Server.people.invite("Eva", "eva@example.com", :instructor))
+    for email in ["Ivo@Example.com", "ivo@example.com", "eva@example.com"] {
+      club.supervisor.send(Server.people.invite_guardian(club.zoe, "Typo", email))
+    }
+
+    guardian_ids = copy club.supervisor.send(Server.children.list())[2].details.guardian_ids
+    linked =
+      club.supervisor.send(Server.people.list()).filter(person => guardian_ids.has(person.id))
+    expect guardian_ids.size == 2
+      and linked.map(person => "{person.name} {person.role.name}").sorted()
+        == ["Eva instructor", "ivo instructor"]
   })
 }

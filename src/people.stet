@@ -75,6 +75,33 @@ Invitation is backend.Change {
   }
 }
 
+// Makes someone a child's guardian, and invites them unless they have an account already.
+export mutation invite_guardian(
+  staff: Staff,
+  child_id: Text,
+  name: UserName,
+  email: Text,
+) -> After<NewGuardian, ()> {
+  access.check_supervisor(staff.role)
+  account_mail.check_can_send()
+  After(NewGuardian { child_id, name, email })
+}
+
+data NewGuardian { child_id: Text, name: UserName, email: Text }
+
+NewGuardian is backend.Change {
+  fn save(self, staff: Staff, edit db: State, edit tx: Tx) {
+    access.check_supervisor(tx.role)
+    if tx.members.by_name(@email) is some(known) {
+      return children.add_guardian(staff, edit db, @child_id, known.id)
+    }
+
+    member = password_reset.invite(edit tx, @email, members.as_staff(staff), database)
+    db.names.put(member.id, @name)
+    children.add_guardian(staff, edit db, @child_id, member.id)
+  }
+}
+
 // Removes someone who hasn't accepted, which ends their link and frees their address.
 export mutation withdraw(staff: Staff, edit db: State, edit tx: Tx, id: Text) {
   access.check_supervisor(tx.role)

@@ -93,3 +93,22 @@ view GuardianPicker(chosen_ids: List<Text>, everyone: [Person], on.change: List<
     />
   </div>
 }
+
+pub view InviteGuardianDialog(child: ListedChild, on.close) {
+  <dialog.Dialog aria-label="Invite a guardian" on.close={on.close()}>
+    <form
+      on.submit={
+        await Server.people.invite_guardian(child.id, form)
+        on.close()
+      }
+    >
+      <h2>"A guardian for {child.details.first_name} {child.details.last_name}"</h2>
+      <Field label="Their name" name="name" required autofocus autocomplete="off"/>
+      <Field label="Their email" name="email" type="email" required autocomplete="off"/>
+      <p class="muted">
+        "Check the address, since whoever has it can read all of {child.details.first_name}'s diaries. They're mailed an invitation, unless they have an account already."
+      </p>
+      <DialogButtons accept="Invite" on.cancel={on.close()}/>
+    </form>
+  </dialog.Dialog>
+}

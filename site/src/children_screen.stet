@@ -5,7 +5,7 @@ import extra/data_table { DataTable }
 import ../../src/children { ListedChild }
 import ../../src/groups { ListedGroup }
 import ../../src/people { Person }
-import ./child_dialogs { EditChildDialog, NewChildDialog }
+import ./child_dialogs { EditChildDialog, InviteGuardianDialog, NewChildDialog }
 import ./layout { Shell }
 
 data ChildRow { id: Text, name: Text, group: Text, guardians: Text, has_left: Bool }
@@ -16,7 +16,7 @@ const columns: List<data_table.Column> = [
   data_table.column("name", "Child"),
   data_table.column("group", "Usual group", filter: true),
   data_table.column("guardians", "Guardians", cell_class: "wrap"),
-  data_table.actions_column("Actions", width: 90),
+  data_table.actions_column("Actions", width: 104),
 ]
 
 view ChildrenScreen() at "/children" in Shell {
@@ -27,6 +27,7 @@ view ChildrenScreen() at "/children" in Shell {
   live table = data_table.table(@rows, row => row.id, columns, default_sort: "name")
   var is_adding = false
   var editing_id: Text? = none
+  var inviting_for_id: Text? = none
 
   <title>"Children"</title>
   <header>
@@ -42,7 +43,12 @@ view ChildrenScreen() at "/children" in Shell {
   } else {
     <DataTable table={@table} label="Children">
       view cell(row, field) {
-        <Cell row={row} field={field} on.edit={@editing_id = row.id}/>
+        <Cell
+          row={row}
+          field={field}
+          on.edit={@editing_id = row.id}
+          on.invite={@inviting_for_id = row.id}
+        />
       }
     </DataTable>
   }
@@ -56,6 +62,9 @@ view ChildrenScreen() at "/children" in Shell {
       everyone={@everyone}
       on.close={@editing_id = none}
     />
+  }
+  if @all_children.first_where(child => child.id == @inviting_for_id) is some(child) {
+    <InviteGuardianDialog child={child} on.close={@inviting_for_id = none}/>
   }
 }
 
@@ -71,10 +80,10 @@ fn row_for(child: ListedChild, all_groups: [ListedGroup], everyone: [Person]) ->
   }
 }
 
-view Cell(row: ChildRow, field: Str, on.edit) {
+view Cell(row: ChildRow, field: Str, on.edit, on.invite) {
   match field {
     "name" => {
-      <strong>{row.name}</strong>
+      <a href="/diaries/{row.id}">{row.name}</a>
       if row.has_left { " " <span class="badge">"Left the club"</span> }
     }
     "group" => "{row.group}"
@@ -83,6 +92,18 @@ view Cell(row: ChildRow, field: Str, on.edit) {
     } else {
       {row.guardians}
     }
-    else => <button class="small" aria-label="Edit {row.name}" on.click={on.edit()}>"Edit"</button>
+    else => {
+      <button
+        class="ghost icon"
+        title="Invite a guardian"
+        aria-label="Invite a guardian for {row.name}"
+        on.click={on.invite()}
+      >
+        <Icon name={icons.user_plus}/>
+      </button>
+      <button class="ghost icon" title="Edit" aria-label="Edit {row.name}" on.click={on.edit()}>
+        <Icon name={icons.pencil}/>
+      </button>
+    }
   }
 }
