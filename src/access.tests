@@ -86,7 +86,7 @@ fn adding(group_id: Str, text: Str) -> ExportCall<()> {
 // What an instructor may use comes after `except`, so that a route that's added later is refused.
 const only_for_supervisors = """
   /_calls/* except /_calls/account/* /_calls/reset/* /_calls/session /_calls/sign_out
-  /_calls/attendance/* /_calls/moments/* /_calls/days/sheet /_calls/diaries/*
+  /_calls/attendance/* /_calls/moments/* /_calls/days/sheet /_calls/diaries/* /_calls/notices/*
   """
 
 // This is called for each of two families, on one server.

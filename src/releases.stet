@@ -4,10 +4,11 @@ import calls { Seen }
 import time { Date }
 import server/backend { Staff, Tx }
 import ./access
+import ./notices
 import ./state { Day, State }
 
 export mutation release(
-  _: Staff,
+  staff: Staff,
   edit db: State,
   edit tx: Tx,
   date: Date,
@@ -21,6 +22,7 @@ export mutation release(
   }
 
   db.days.put(date, Day { revision: revision + 1, released_by: tx.user_id })
+  notices.queue(staff, db, edit tx, date)
 }
 
 export mutation take_back(

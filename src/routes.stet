@@ -9,6 +9,7 @@ import ./days
 import ./diaries
 import ./groups
 import ./moments
+import ./notices
 import ./people
 import ./releases
 import ./reset
@@ -29,12 +30,14 @@ pub fn add(edit router: backend.Router) {
   diaries.add_routes(edit router)
   groups.add_routes(edit router)
   moments.add_routes(edit router)
+  notices.add_routes(edit router)
   people.add_routes(edit router)
   releases.add_routes(edit router)
   reset.add_routes(edit router)
   backend.add_sign_out(edit router, database)
   router.background(() => account_mail.send_codes(database))
   router.background(() => account_mail.send_links(database))
+  router.background(() => notices.send_queued())
 }
 
 // Says who sent each request.

@@ -68,7 +68,8 @@ pub type Itineraries =
 pub type State {
   // By user id. Show these to others, and not email addresses.
   pub names: store.Table<Text, UserName> = store.Table(),
-  pub groups: store.Table<Text, Group> = store.Table(),             // by id
+  pub wants_notices: store.Table<Text, Bool> = store.Table(),  // by user id, once they've chosen
+  pub groups: store.Table<Text, Group> = store.Table(),  // by id
   pub children: store.Table<Text, Private<Child>> = store.Table(),  // by id, which is the owner
   pub days: store.Table<Date, Day> = store.Table(),
   pub itineraries: Itineraries = store.Table(),
@@ -101,11 +102,15 @@ pub State is saved_state.Stored {
   // This runs after every change, and nothing is saved if a rule is broken. Each `proved require`
   // says that no mutation, even one that's added later, ever tries to break that rule.
   fn rules(before: State, after: State, edit tx: saved_state.Tx) {
-    State { names, groups, children, days, itineraries, moments } = after
+    State { names, wants_notices, groups, children, days, itineraries, moments } = after
     (is_staff, is_supervisor) = (roles.is_staff(tx.role), roles.is_supervisor(tx.role))
 
     only_own_name = names.all_changes(before.names, (member_id, _, _) => member_id == tx.user_id)
     tx.guard_rule("only a supervisor sets someone else's name", only_own_name or is_supervisor)
+
+    only_own_choice =
+      wants_notices.all_changes(before.wants_notices, (id, _, _) => id == tx.user_id)
+    tx.guard_rule("each person chooses their own mail", only_own_choice)
 
     club_by_supervisor = groups.all_changes(before.groups, (_, _, _) => is_supervisor)
       and children.all_changes(before.children, (_, _, _) => is_supervisor)

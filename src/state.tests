@@ -41,6 +41,11 @@ test "only a supervisor sets someone else's name" {
   expect is_allowed("sue", :supervisor, db => db.names.put("ann", "Ann"))
 }
 
+test "each person chooses their own mail" {
+  expect is_allowed("ann", :guardian, db => db.wants_notices.put("ann", false))
+  expect not is_allowed("sue", :supervisor, db => db.wants_notices.put("ann", false))
+}
+
 test "only a supervisor changes the groups" {
   id = each("foxes", "new")
   owls = Group { name: "Owls", color: :blue }
