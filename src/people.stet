@@ -3,11 +3,11 @@
 //
 // Nothing here sets a password or an address, since whoever can do that can sign in as anyone, and
 // read what's private to them. People choose their own passwords, by a link that's mailed to them.
+import calls { Edit }
 import server/backend { After, Staff, Tx }
 import server/members
 import server/password_reset
 import ./access
-import ./account
 import ./account { UserName }
 import ./account_mail
 import ./children
@@ -29,7 +29,7 @@ pub fn add_first_supervisor() {
 
 pub data Person {
   key id: Text,
-  name: Text,
+  name: UserName,
   email: Text,
   role: Role,
   is_invited: Bool,
@@ -41,7 +41,7 @@ export query list(staff: Staff) -> List<Person> {
   access.check_supervisor(staff.role)
   database.members().list().items.map(member => Person {
     id: member.id,
-    name: account.name_of(database.state(), member.id),
+    name: database.state().names.get(member.id) else panic("an account is added with its name"),
     email: member.name,
     role: roles.with_rank(member.role),
     is_invited: member.invited,
@@ -108,6 +108,20 @@ export mutation withdraw(staff: Staff, edit db: State, edit tx: Tx, id: Text) {
   members.withdraw_invitation(edit tx, id, members.as_staff(staff), database)
   db.names.remove(id)
   children.forget_guardian(staff, edit db, id)
+}
+
+// Moments are signed with these names, so people can't change their own.
+export mutation rename(
+  _: Staff,
+  edit db: State,
+  edit tx: Tx,
+  id: Text,
+  name: Edit<UserName>,
+) -> UserName {
+  access.check_supervisor(tx.role)
+  new_name = name.over(db.names.get(id) else fail calls.not_found("That account has been removed."))
+  db.names.put(id, new_name)
+  new_name
 }
 
 export mutation set_role(staff: Staff, edit _db: State, edit tx: Tx, id: Text, role: Role) {

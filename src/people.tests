@@ -62,3 +62,16 @@ test "a supervisor can disable another, even the first, but not themselves" with
     expect ann.send(Server.people.set_disabled(ann_id, true)) fails e and e.kind is :forbidden
   })
 }
+
+test "the first supervisor puts in their real name, but can't change their own role"
+    with scenarios, test_tabs {
+  play(() => {
+    tab = signed_in("admin").open_tab("/people")
+    tab.click("Change admin@example.com")
+    expect tab.texts(css("[role=menuitem]")) == ["Rename"]
+    tab.click("Rename")
+    tab.type("Name for admin@example.com", "Sue Amsler")
+    tab.click("Save")
+    expect tab.texts(css("tbody tr")) == ["Sue Amsler admin@example.com Supervisor Active"]
+  })
+}
