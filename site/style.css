@@ -34,7 +34,7 @@
 .choices label:has(:focus-visible) { outline: 2px solid var(--ring); outline-offset: 2px }
 
 /* A screen's heading, against the sky. */
-.hero { min-height: 9rem; padding: 1.75rem; border-radius: calc(var(--radius) * 1.6); background: url(./mountains.svg) right bottom / auto 5.5rem repeat-x, var(--sky); align-items: start }
+.hero { padding: 1.5rem 1.5rem 4.75rem; border-radius: calc(var(--radius) * 1.6); background: url(./mountains.svg) right bottom / 25rem 5rem repeat-x, var(--sky); align-items: start }
 .hero h1, .hero hgroup p { color: white }
 .hero h1 { font-size: clamp(1.6rem, 4vw, 2.2rem) }
 .hero .badge, .hero .button, .hero button, .hero input { background-color: var(--card); color: var(--foreground) }
@@ -45,7 +45,7 @@
 .tile:hover { border-color: var(--bib, var(--primary)) }
 .tile > :last-child { margin-top: auto }
 .mentions { font-size: .9rem }
-.latest { margin: 0; padding: 0; border: 0 }
+.latest { margin: 0; padding: 0; border: 0; color: inherit }
 .latest .prose { display: -webkit-box; -webkit-box-orient: vertical; -webkit-line-clamp: 3; overflow: hidden; padding: 0; font-size: 1rem }
 .tile h2 a, .tile h3 a { color: inherit; text-decoration: none }
 .tile h2 a::after, .tile h3 a::after { content: ""; position: absolute; inset: 0 }
@@ -89,18 +89,21 @@
 
 /* The review of a day. */
 .waiting-days { display: flex }
+.checks { --gap: .6rem; margin-block: 1.5rem }
+.checks > p { max-width: none }
 .check { display: grid; grid-template-columns: auto minmax(0, 1fr); gap: .6rem .75rem; margin: 0; padding: 1rem }
 .check > svg { margin-top: .2rem; color: var(--warning) }
 .check ul { grid-column: -2; display: flex; flex-wrap: wrap; gap: .4rem; margin: 0; padding: 0; list-style: none }
 .check li { margin: 0 }
 @media (width > 56rem) { .check { grid-template-columns: auto 27rem minmax(0, 1fr) } }
-.track { position: relative; width: clamp(13rem, 42vw, 34rem); height: 1.6rem; border-radius: .4rem; background: var(--muted) }
-.track span { position: absolute; inset-block: 0; overflow: hidden; border-inline-end: 2px solid var(--background); border-radius: .4rem; background: color-mix(in srgb, var(--bib) 85%, black); color: white; font-size: .8rem; line-height: 1.6rem; text-indent: .5rem; text-align: start; text-overflow: ellipsis; white-space: nowrap }
+.track { position: relative; width: clamp(13rem, 48vw, 42rem); height: 1.6rem; border-radius: .4rem; background: var(--muted) }
+.track span { position: absolute; inset-block: 0; overflow: hidden; border-inline-end: 2px solid var(--background); border-radius: .4rem; box-shadow: inset 4px 0 var(--bib); background: color-mix(in srgb, var(--bib) 24%, var(--card)); font-size: .8rem; line-height: 1.6rem; text-indent: .7rem; text-align: start; text-overflow: ellipsis; white-space: nowrap }
 
 /* What a family reads. */
-.diary { display: grid; gap: 1.75rem; width: 100%; max-width: 44rem; margin-inline: auto }
-.diary .hero { min-height: 12rem }
-.chapter { display: grid; gap: 1rem }
+.diary { display: grid; gap: 1.75rem; line-height: 1.5; width: 100%; max-width: 44rem; margin-inline: auto }
+.diary .hero { padding-bottom: 8rem; background-size: 44rem 8.8rem, auto }
+.chapter { display: grid; gap: .5rem; margin: 0; padding: 0; border: 0 }
+.chapter > hgroup { padding-inline-start: .9rem; border-inline-start: 4px solid var(--bib) }
 .chapter h2, .shelf h2 { font: bold 1.4rem var(--font-story) }
 .chapter .prose { font-size: 1.2rem }
 .group-name { display: inline-flex; align-items: center; gap: .35rem; white-space: nowrap }

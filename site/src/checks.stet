@@ -15,7 +15,7 @@ pub view Checks(sheet: DaySheet) {
   live failed = checks_for(sheet).filter(check => not check.findings.is_empty())
   live unread = sheets.attendees(sheet).filter(child => not child.has_guardian)
 
-  <div class="stack tight checks">
+  <div class="stack checks">
     if @failed.is_empty() {
       <p class="alert success">
         "Every child has a personal mention, and nothing else needs a look."

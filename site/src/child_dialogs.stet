@@ -85,7 +85,7 @@ view GuardianPicker(chosen_ids: List<Text>, everyone: [Person], on.change: List<
     <label for="guardians">"Guardians"</label>
     <combobox.MultiSelect
       id="guardians"
-      placeholder="Search by name or email"
+      placeholder="Search…"
       chosen={@options.filter(option => chosen_ids.has(option.value))}
       options={@options.filter(option => text_search.contains(option.label, @search))}
       on.search={@search = value}
