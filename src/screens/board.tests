@@ -1,6 +1,6 @@
-import test_tabs { css }
-import server/scenarios
-import ../account { signed_in }
+import test_tabs { css, open_blank_tab }
+import server/scenarios { wait }
+import ../account { sign_in_by_form, signed_in }
 import ../club { add_group, small_club }
 import ../main { play }
 
@@ -38,5 +38,26 @@ test "the staff start at today's groups, each with its own figures" {
 test "a new club's supervisor is told how to begin" {
   play(() => {
     expect signed_in("admin").open_tab("/").has_text(css(".empty"), "To get started")
+  })
+}
+
+test "today is the date on the instructor's device, on either side of UTC" {
+  play(() => {
+    _ = small_club()
+    (delay, zone, date, time) = each(
+      (0h, "Pacific/Honolulu", "2027-02-28", "23:00"),
+      (13h, "Pacific/Auckland", "2027-03-02", "11:00"),
+    )
+    wait(delay)
+    tab = open_blank_tab()
+    tab.set_time_zone(zone)
+    tab.visit("/")
+    sign_in_by_form(tab, "ivo", "a-password")
+    expect tab.address() == "/days/{date}"
+    tab.click("Foxes")
+    tab.click("Children join")
+    tab.click("Mia Keller")
+    tab.click("Save")
+    expect tab.texts(css(".roll li")) == ["Mia Keller from {time} No mention"]
   })
 }

@@ -135,3 +135,16 @@ test "what's being written stays on the screen when the day is released" {
     expect tab.value("What happened?") == "Nearly done."
   })
 }
+
+test "a tag's button finishes that child's name, but doesn't replace another's" {
+  play(() => {
+    club = small_club()
+    club.join(club.foxes, 9, [club.mia, club.leo])
+    tab = open_foxes(club, club.ivo)
+    (typed, expected) = each(("@le", "@Leo "), ("@Mia,", "@Mia, @Leo "))
+    tab.type("What happened?", typed)
+    tab.press("escape")
+    tab.click("Tag Leo")
+    expect tab.value("What happened?") == expected
+  })
+}
