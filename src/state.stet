@@ -118,6 +118,11 @@ pub State is saved_state.Stored {
       tx.keeps_rule("only a supervisor changes groups, children and guardians", club_by_supervisor)
     proved require kept_club
 
+    all_kept = groups.all_changes(before.groups, (_, _, group) => group is not none)
+      and children.all_changes(before.children, (_, _, child) => child is not none)
+    kept_all = tx.keeps_rule("a group or a child is never removed", all_kept)
+    proved require kept_all
+
     releases_by_supervisor = days.all_changes(before.days, (date, _, _) => {
       is_supervisor or after.day(date).released_by == before.day(date).released_by
     })

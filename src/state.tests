@@ -60,6 +60,11 @@ test "only a supervisor changes a child or their guardians" {
   expect not is_allowed("mal", each(:guardian, :instructor), db => db.children.put(id, taken))
 }
 
+test "a group or a child is never removed" {
+  expect not is_allowed("sue", :supervisor, db => db.groups.remove("foxes"))
+  expect not is_allowed("sue", :supervisor, db => db.children.remove("mia"))
+}
+
 fn revise(edit db: State, date: Date) {
   db.days.put(date, Day { ..db.day(date), revision: db.day(date).revision + 1 })
 }

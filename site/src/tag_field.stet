@@ -32,7 +32,10 @@ pub view TagField(
 
   // A button finishes a tag that begins that child's name, and leaves any other tag alone.
   fn add_tag(child_id: Str) {
-    if @typed is some(tag) and begins_with(@roster.short_name(child_id), tag.word) { return finish_tag(child_id) }
+    if @typed is some(tag) and begins_with(@roster.short_name(child_id), tag.word) {
+      return finish_tag(child_id)
+    }
+
     before = @text.text()
     insert_tag(
       if before.is_empty() or before.ends_with(" ") { before } else { "{before} " },
@@ -91,17 +94,14 @@ fn suggestions(sheet: DaySheet, present: [ChildsDay], typed: Str) -> List<NamedC
   var matches = sheet.children.filter(
     child => not child.has_left and text_search.contains(child.name.full_name(), typed)
   )
-  matches.sort_by(
-    child => (
-      not present.has(child),
-      not begins_with(child.name.first_name, typed),
-    )
-  )
+  matches.sort_by(child => (not present.has(child), not begins_with(child.name.first_name, typed)))
   matches.truncate(max_suggestions)
   matches.map(child => copy child.name)
 }
 
-fn begins_with(name: Str, typed: Str) -> Bool { text_search.fold(name).starts_with(text_search.fold(typed)) }
+fn begins_with(name: Str, typed: Str) -> Bool {
+  text_search.fold(name).starts_with(text_search.fold(typed))
+}
 
 view TagButton(name: Str, is_waiting: Bool, ...button) {
   <button
