@@ -2,7 +2,7 @@ import test_tabs
 import server/scenarios { Checkpoint, checkpoint, last_as_reply, wait }
 import ./club { small_club }
 import ./main { play }
-import ./people
+import ./people { invited }
 
 with scenarios
 
@@ -37,5 +37,18 @@ test "a guardian can turn the mail off" with test_tabs {
     expect mails_to("ann", since) == 0 and mails_to("bob", since) == 1
     tab.reload()
     expect not tab.is_checked("Email me when a diary is ready")
+  })
+}
+
+test "a guardian whose account is disabled gets no mail" {
+  play(() => {
+    (club, (_, cy)) = (small_club(), invited("cy"))
+    club.supervisor.send(Server.people.invite_guardian(club.mia, "cy", "cy@example.com"))
+    club.supervisor.send(Server.people.set_disabled(cy, true))
+    club.join(club.foxes, 9, [club.mia])
+    since = checkpoint()
+    club.release()
+    wait(1m)
+    expect mails_to("cy", since) == 0 and mails_to("ann", since) == 1
   })
 }

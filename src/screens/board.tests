@@ -1,7 +1,9 @@
+import calls { Edit }
 import test_tabs { css, open_blank_tab }
 import server/scenarios { wait }
 import ../account { sign_in_by_form, signed_in }
 import ../club { add_group, small_club }
+import ../groups { GroupDetails }
 import ../main { play }
 
 with scenarios, test_tabs
@@ -59,5 +61,22 @@ test "today is the date on the instructor's device, on either side of UTC" {
     tab.click("Mia Keller")
     tab.click("Save")
     expect tab.texts(css(".roll li")) == ["Mia Keller from {time} No mention"]
+  })
+}
+
+test "a retired group shows only on the days that it ran" {
+  play(() => {
+    club = small_club()
+    club.join(club.owls, 9, [club.zoe])
+    owls = GroupDetails { name: "Owls", color: :purple }
+    _ = club.supervisor.send(Server.groups.update(club.owls, Edit.of(owls, GroupDetails {
+      ..owls,
+      is_retired: true,
+    })))
+
+    tab = club.ivo.open_tab("/")
+    expect tab.texts(css(".tile h2")) == ["Foxes", "Owls"]
+    tab.click("Previous day")
+    expect tab.texts(css(".tile h2")) == ["Foxes"]
   })
 }

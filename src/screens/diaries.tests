@@ -2,7 +2,7 @@ import calls { Edit }
 import test_tabs { css }
 import server/scenarios { becomes_true }
 import ../children { ChildDetails }
-import ../club { add_child, small_club }
+import ../club { add_child, small_club, today }
 import ../main { play }
 import ../people { invited }
 import ./sample_day { sample_day }
@@ -79,5 +79,24 @@ test "an instructor finds their own children's diaries, and nobody else's are li
     tab.visit("/")
     tab.click("My family")
     expect tab.texts(css(".shelf h2")) == ["Tim", "Tom"]
+  })
+}
+
+test "a guardian turns from one day to another, and each has only its own moments" {
+  play(() => {
+    club = small_club()
+    for (date, text) in [(today.plus_days(-2) else never, "Snow."), (today, "Sun.")] {
+      club.join(club.foxes, 9, [club.mia], date: date)
+      club.write(club.foxes, 10, text, date: date)
+      club.release(date)
+    }
+
+    tab = club.ann.open_tab("/diaries/{club.mia}/2027-03-01")
+    tab.click("Feb 27")
+    expect tab.texts(css(".prose")) == ["Snow."]
+    tab.click("Mar 1")
+    expect tab.texts(css(".prose")) == ["Sun."]
+    tab.click("All days")
+    expect tab.texts(css(".tile h3")) == ["Monday, March 1, 2027", "Saturday, February 27, 2027"]
   })
 }

@@ -148,3 +148,15 @@ test "a tag's button finishes that child's name, but doesn't replace another's" 
     expect tab.value("What happened?") == expected
   })
 }
+
+test "a moment is timed now while the group is out, and afterward where the account has got to" {
+  play(() => {
+    club = small_club()
+    club.join(club.foxes, 7, [club.mia])
+    club.write(club.foxes, 7, "First tracks.")
+    tab = open_foxes(club, club.ivo)
+    expect tab.value("Time of the moment") == "09:00"
+    club.leave(club.foxes, 8, [club.mia])
+    expect becomes_true(15s, () => tab.value("Time of the moment") == "07:00")
+  })
+}
