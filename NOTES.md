@@ -34,3 +34,13 @@ Nobody gets an account without a supervisor's invitation, and a visitor sees not
 ## Other rules
 - Times are the club's wall clock, to the minute. A child is in a group from the minute that they join, up to but not including the minute that they leave. So a moment at the minute of a switch comes from the new group.
 - A child has a personal mention if they're tagged in a moment that they were there for. A tag from another group only hides their name.
+- Joining a group ends the child's stay in any other at that minute, and takes over the rest of it. If they were in none, the new stay lasts until their next one. It's refused if the instructor's screen didn't show the child in that other group.
+- Correcting or removing a stay never changes another. So after a mistaken switch is removed, the first stay's end has to be corrected too.
+- Any past day can be written up. A day can't be changed until it has begun somewhere on Earth, and “today” is the date on the person's device.
+- A tag is @ and a child's first name, or their full name if two share the first. Case and accents don't count, and no two children may have the same full name. An @ directly before any other word is refused, even in an email address.
+- A moment has up to 1,000 characters.
+- Warnings never stop a release, but a day on which no child came can't be released.
+- Each release mails a link to the guardians of the children who came, unless they've turned that off, are disabled or haven't accepted their invitation. The mail names no child. Releasing a day again mails them again.
+- A child who leaves the club, and a group that's retired, can't be in a new stay. Their diaries stay, and nothing erases them.
+- A guardian who is linked to a child can read all of their released diaries, and loses them all when unlinked. Staff can be guardians too.
+- Diaries show the present names of children, groups and authors. Only a supervisor changes a name.
