@@ -15,6 +15,11 @@ pub fn Stay.covers(self, at: ClockTime) -> Bool {
 
 fn Stay.is_over_by(self, at: ClockTime) -> Bool { @left is some(left) and left <= at }
 
+// If two stays share any minute, they share the one at which the later began.
+pub spec fn Stay.overlaps(self, other: Stay) -> Bool {
+  @covers(other.joined) or other.covers(@joined)
+}
+
 pub fn Stay.times(self) -> Text {
   if @left is some(left) {
     "{clock_text(@joined)}–{clock_text(left)}"
@@ -49,22 +54,76 @@ pub proof fn no_child_is_in_two_groups(itinerary: Itinerary, at: ClockTime) {
 }
 
 pub fn Itinerary.stay_at(self, at: ClockTime) -> Stay? {
+  claim every stay in @stays { stay.covers(at) == (result == stay) }
+  claim if result is some(stay) { @stays.has(stay) }
+
   @stays.first_where(stay => stay.covers(at))
 }
 
-pub fn Itinerary.group_at(self, at: ClockTime) -> Text? { @stay_at(at)?.group_id }
+pub fn Itinerary.group_at(self, at: ClockTime) -> Text? {
+  claim every stay in @stays {
+    if stay.covers(at) { result == stay.group_id }
+  }
+
+  claim (result is none) == every stay in @stays { not stay.covers(at) }
+
+  @stay_at(at)?.group_id
+}
+
+// Whether `to` is in the rest of the stay, or of the gap between stays, that's under way at `from`.
+pub spec fn Itinerary.is_unbroken(self, from: ClockTime, to: ClockTime) -> Bool {
+  from <= to and every stay in @stays {
+    not (from < stay.joined <= to) and if stay.left is some(left) { not (from < left <= to) }
+  }
+}
 
 // Joining a group takes over the rest of the stay that the child was in. Otherwise it lasts until
 // their next stay, which another instructor may have noted first.
 pub fn Itinerary.after_joining(self, group_id: Str, at: ClockTime) -> Itinerary {
+  claim never panics
+  claim every time: ClockTime {
+    if @is_unbroken(at, time) {
+      result.group_at(time) == group_id
+    } else {
+      result.group_at(time) == @group_at(time)
+    }
+  }
+
+  // A switch never costs a child any of their day, or makes up any after they've gone home.
+  claim if @group_at(at) is not none {
+    every time: ClockTime { (result.group_at(time) is none) == (@group_at(time) is none) }
+  }
+
+  claim every stay in @stays {
+    if not stay.covers(at) { result.stays.has(stay) }
+  }
+
   earlier = @stays.filter(stay => stay.joined < at).map(stay => stay.ended_by(at))
   later = @stays.filter(stay => stay.joined > at)
   left = if @stay_at(at) is some(current) { current.left } else { later.first()?.joined }
+  prove every stay in earlier { stay.is_over_by(at) }
+  prove every stay in later { left is some(end) and end <= stay.joined }
+  prove follow_each_other(earlier)
+  prove follow_each_other(later)
+  prove left is not some(end) or at < end
   Itinerary { stays: earlier + [Stay { group_id, joined: at, left }] + later }
 }
 
 // Ends the stay that's under way, if there is one. A stay that begins at that minute is kept.
 pub fn Itinerary.after_leaving(self, at: ClockTime) -> Itinerary {
+  claim never panics
+  claim every time: ClockTime {
+    if @is_unbroken(at, time) and @stay_at(at)?.joined != at {
+      result.group_at(time) is none
+    } else {
+      result.group_at(time) == @group_at(time)
+    }
+  }
+
+  claim every stay in @stays {
+    if not stay.covers(at) { result.stays.has(stay) }
+  }
+
   Itinerary { stays: @stays.map(stay => stay.ended_by(at)) }
 }
 
@@ -73,6 +132,11 @@ fn Stay.ended_by(self, at: ClockTime) -> Stay {
 }
 
 pub fn Itinerary.without(self, removed: Stay) -> Itinerary {
+  claim never panics
+  claim every stay: Stay {
+    result.stays.has(stay) == (@stays.has(stay) and stay != removed)
+  }
+
   Itinerary { stays: @stays.filter(stay => stay != removed) }
 }
 
@@ -80,6 +144,14 @@ pub data Overlap { other: Stay }
 
 // Adds a stay with exactly these times, and never shortens another to make room.
 pub fn Itinerary.including(self, added: Stay) -> Itinerary {
+  claim never panics
+  claim fails == any stay in @stays { stay.overlaps(added) }
+  claim if succeeds {
+    every stay: Stay {
+      result.stays.has(stay) == (@stays.has(stay) or stay == added)
+    }
+  }
+
   earlier = @stays.filter(stay => stay.is_over_by(added.joined))
   later = @stays.filter(stay => not stay.is_over_by(added.joined))
   if later.first() is some(next) and not added.is_over_by(next.joined) {
