@@ -16,6 +16,16 @@ pub data Chapter { stay: Stay, entries: List<Entry> }
 pub fn chapters(child_id: Str, itinerary: Itinerary, moments: [SignedMoment]) -> List<Chapter> {
   claim result.map(chapter => chapter.stay) == itinerary.stays
 
+  // A chapter has its own stay's moments, once each, in the order that they were given.
+  claim every chapter in result {
+    chapter.entries == retold(child_id, moments.filter(signed => is_during(chapter.stay, signed)))
+  }
+
+  // Read from end to end, it's just the moments that they were there for, once each and in order.
+  claim if are_in_order(moments) {
+    all_entries(result) == retold(child_id, moments.filter(signed => was_there(itinerary, signed)))
+  }
+
   // Each entry retells a moment from the group that the child was in at that time.
   claim every chapter in result {
     every entry in chapter.entries {
@@ -33,7 +43,20 @@ pub fn chapters(child_id: Str, itinerary: Itinerary, moments: [SignedMoment]) ->
     }
   }
 
-  itinerary.stays.map(stay => Chapter { stay, entries: entries_during(child_id, stay, moments) })
+  story =
+    itinerary.stays.map(stay => Chapter { stay, entries: entries_during(child_id, stay, moments) })
+  prove if are_in_order(moments) {
+    all_entries(story) == retold(child_id, moments.filter(signed => was_there(itinerary, signed)))
+  } by {
+    chapters_join_up(child_id, itinerary, moments, story, story.size)
+    filter_same(
+      moments,
+      signed => is_during_any(itinerary.stays[..story.size], signed),
+      signed => was_there(itinerary, signed),
+    )
+  }
+
+  story
 }
 
 fn entries_during(child_id: Str, stay: Stay, moments: [SignedMoment]) -> List<Entry> {
@@ -44,6 +67,8 @@ fn entries_during(child_id: Str, stay: Stay, moments: [SignedMoment]) -> List<En
 
 fn retell(child_id: Str, signed: SignedMoment) -> Entry {
   claim result.at == signed.moment.at and result.phrases.size == signed.moment.pieces.size
+  claim result.kind == signed.moment.kind and result.author_id == signed.author_id
+  claim result.is_personal() == signed.moment.pieces.has(:tag(child_id))
 
   // Words are kept, and every tag but the child's own becomes the same "a friend".
   claim every i, piece in signed.moment.pieces {
@@ -73,4 +98,73 @@ pub fn Entry.is_personal(self) -> Bool { @phrases.has(:own_name) }
 
 pub fn all_entries(story: [Chapter]) -> List<Entry> {
   story.flat_map(chapter => copy chapter.entries)
+}
+
+// ## For the claims
+
+pub spec fn is_during(stay: Stay, signed: SignedMoment) -> Bool {
+  signed.moment.group_id == stay.group_id
+    and stay.joined <= signed.moment.at
+    and if stay.left is some(left) { signed.moment.at < left }
+}
+
+spec fn is_during_any(stays: [Stay], signed: SignedMoment) -> Bool {
+  any stay in stays { is_during(stay, signed) }
+}
+
+pub spec fn was_there(itinerary: Itinerary, signed: SignedMoment) -> Bool {
+  itinerary.group_at(signed.moment.at) == signed.moment.group_id
+}
+
+pub spec fn are_in_order(moments: [SignedMoment]) -> Bool {
+  every j in 0..moments.size {
+    every i in 0..j { moments[i].moment.at <= moments[j].moment.at }
+  }
+}
+
+pub spec fn retold(child_id: Str, moments: [SignedMoment]) -> [Entry] {
+  moments.map(signed => retell(child_id, signed))
+}
+
+// By induction on the first `count` chapters.
+proof fn chapters_join_up(
+  child_id: Str,
+  itinerary: Itinerary,
+  moments: [SignedMoment],
+  story: [Chapter],
+  count: Int,
+) {
+  require are_in_order(moments), 0 <= count <= story.size == itinerary.stays.size
+  require every i, chapter in story {
+    chapter.entries
+      == retold(child_id, moments.filter(signed => is_during(itinerary.stays[i], signed)))
+  }
+
+  claim story[..count].flat_map(chapter => copy chapter.entries)
+    == retold(child_id, moments.filter(signed => is_during_any(itinerary.stays[..count], signed)))
+
+  if count > 0 {
+    chapters_join_up(child_id, itinerary, moments, story, count - 1)
+    later_stay_follows(itinerary.stays[..count - 1], itinerary.stays[count - 1], moments)
+    filter_same(
+      moments,
+      signed => is_during_any(itinerary.stays[..count - 1], signed)
+        or is_during(itinerary.stays[count - 1], signed),
+      signed => is_during_any(itinerary.stays[..count], signed),
+    )
+  }
+}
+
+proof fn later_stay_follows(earlier: [Stay], later: Stay, moments: [SignedMoment]) {
+  require are_in_order(moments)
+  require every stay in earlier { stay.left is some(left) and left <= later.joined }
+  claim moments.filter(signed => is_during_any(earlier, signed) or is_during(later, signed))
+    == moments.filter(signed => is_during_any(earlier, signed))
+      + moments.filter(signed => is_during(later, signed))
+
+  if moments.last() is some(last) {
+    rest = moments[..moments.size - 1]
+    later_stay_follows(earlier, later, rest)
+    if is_during_any(earlier, last) { filter_none(rest, signed => is_during(later, signed)) }
+  }
 }
