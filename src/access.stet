@@ -1,5 +1,7 @@
 // Who may see and do what. An export that takes `Staff` has already refused guardians. Every other
 // test of who the user is belongs here, and so does every look inside a private row.
+part access_specs
+
 import calls
 import time { Date }
 import server/backend { Staff, Tx, User }
@@ -16,11 +18,8 @@ pub check DiaryPass { pub readonly child_id: Text, pub readonly first_name: Text
 
 // Someone else's child gets the same answer as one who doesn't exist.
 pub fn diary_pass(db: State, user: User, child_id: Str) -> DiaryPass {
-  spec is_staff = user.role >= roles.Role.instructor.rank()
-  claim succeeds
-    == (db.children.row(child_id) is some(row)
-      and (is_staff or open(row).guardian_ids.has(user.id)))
-  claim if succeeds { result.child_id == child_id and result.is_staff == is_staff }
+  claim succeeds == may_read_about(db, user, child_id)
+  claim if succeeds { result.child_id == child_id and result.is_for(db, user) }
 
   if db.children.get(child_id) is some(stored) {
     Child { first_name, guardian_ids, .. } = open(stored)
@@ -34,6 +33,14 @@ pub fn diary_pass(db: State, user: User, child_id: Str) -> DiaryPass {
 
 // A pass for each child whose guardian the user is.
 pub fn own_passes(db: State, user: User) -> List<DiaryPass> {
+  claim succeeds and every id: Text {
+    is_guardian(db, user, id) == any pass in result { pass.child_id == id }
+  }
+
+  claim if succeeds {
+    result.all(pass => pass.is_for(db, user)) and result.all_distinct(pass => copy pass.child_id)
+  }
+
   var passes = List<DiaryPass>()
   for row in db.children.all() {
     if open(row.value()).guardian_ids.has(user.id) { passes.push(diary_pass(db, user, row.key())) }
@@ -44,18 +51,53 @@ pub fn own_passes(db: State, user: User) -> List<DiaryPass> {
 
 // The days on which the child came and whose diaries the pass opens, oldest first.
 pub fn diary_dates(db: State, pass: DiaryPass) -> List<Date> {
-  claim every date in result { pass.is_staff or db.is_released(date) }
+  claim every date: Date {
+    result.has(date) == (came(db, date, pass.child_id) and pass.opens(db, date))
+  }
+
+  claim result.strictly_sorted((first, second) => first < second)
 
   attended = db.itineraries.all_with_key(it => it.child, pass.child_id).keys().map(key => key.0)
+  prove every date in attended { came(db, date, pass.child_id) }
+  prove every date: Date {
+    if came(db, date, pass.child_id) { attended.has(date) }
+  }
+
+  prove every j in 0..attended.size {
+    every i in 0..j { attended[i] < attended[j] }
+  }
+
   attended.filter(date => pass.is_staff or db.is_released(date))
 }
 
 // This is the only way that a moment reaches a guardian.
 pub fn chapters(db: State, pass: DiaryPass, date: Date) -> List<Chapter> {
-  claim if not pass.is_staff and not db.is_released(date) { result.is_empty() }
+  claim if pass.opens(db, date) {
+    is_story_of(db, date, pass.child_id, result)
+  } else {
+    result.is_empty()
+  }
 
   if not pass.is_staff and not db.is_released(date) { return [] }
-  story.chapters(pass.child_id, open_itinerary(db, date, pass.child_id), open_moments(db, date))
+  (itinerary, written) = (open_itinerary(db, date, pass.child_id), open_moments(db, date))
+  prove every stay in itinerary.stays {
+    retells(
+      pass.child_id,
+      written_during(db, date, stay),
+      story.retold(pass.child_id, written.filter(signed => story.is_during(stay, signed))),
+    )
+  } by {
+    sorting_keeps_story(db, date, pass.child_id, written, signed => story.is_during(stay, signed))
+  }
+
+  proof sorting_keeps_story(
+    db,
+    date,
+    pass.child_id,
+    written,
+    signed => story.was_there(itinerary, signed),
+  )
+  story.chapters(pass.child_id, itinerary, written)
 }
 
 // ## For the staff
@@ -68,20 +110,29 @@ pub fn check_supervisor(rank: Int) {
 }
 
 pub fn child(db: State, _staff: Staff, id: Str) -> Child {
+  claim succeeds == (saved_child(db, id) is not none)
+  claim if succeeds { saved_child(db, id) == result }
+
   open(db.children.get(id) else fail calls.not_found("There's no such child."))
 }
 
 pub fn all_children(db: State, _staff: Staff) -> Map<Text, Child> {
+  claim every id: Text { result.get(id) == saved_child(db, id) }
+
   var children = Map<Text, Child>()
   for row in db.children.all() { children[row.key()] = open(row.value()) }
   children
 }
 
 pub fn itinerary(db: State, _staff: Staff, date: Date, child_id: Str) -> Itinerary {
+  claim result == saved_itinerary(db, date, child_id)
+
   open_itinerary(db, date, child_id)
 }
 
 pub fn moments(db: State, _staff: Staff, date: Date) -> List<SignedMoment> {
+  claim is_permutation(result, written_on(db, date)) and story.are_in_order(result)
+
   open_moments(db, date)
 }
 
@@ -111,10 +162,22 @@ fn open_itinerary(db: State, date: Date, child_id: Str) -> Itinerary {
 
 // Every group's moments, in order of time. Those of one minute are in the order they were written.
 fn open_moments(db: State, date: Date) -> List<SignedMoment> {
-  written = db.moments.all().under(date).map(row => {
-    stored = row.value()
-    SignedMoment { id: row.key().1, author_id: stored.owner, moment: open(stored) }
+  claim is_permutation(result, written_on(db, date)) and story.are_in_order(result)
+
+  rows = db.moments.all().under(date).to_list()
+  prove every row in rows { row.0.0 == date }
+  prove every j in 0..rows.size {
+    every i in 0..j { rows[i].0 < rows[j].0 }
+  }
+
+  prove every j in 0..rows.size {
+    every i in 0..j { rows[i].0.1 < rows[j].0.1 }
+  }
+
+  written = rows.map(((key, stored)) => {
+    SignedMoment { id: key.1, author_id: stored.owner, moment: open(stored) }
   })
 
+  proof only_one_whole_day(db, date, written)
   written.sorted_by(signed => signed.moment.at)
 }

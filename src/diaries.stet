@@ -21,23 +21,61 @@ pub data Diary {
   later: Date?,
 }
 
+// A diary goes to exactly those who may read it, and has exactly what its child was there for.
 export query read(user: User, db: State, child_id: Text, date: Date) -> Diary {
+  spec may_read = access.may_read_about(db, user, child_id)
+    and access.came(db, date, child_id)
+    and (access.is_on_staff(user) or access.was_released(db, date))
+  spec itinerary = access.saved_itinerary(db, date, child_id)
+  claim succeeds
+    == (may_read and every stay in itinerary.stays { db.groups.row(stay.group_id) is not none })
+  claim if succeeds {
+    access.saved_child(db, child_id)?.first_name == result.first_name
+  }
+
+  claim if succeeds {
+    result.chapters.map(chapter => chapter.stay) == itinerary.stays
+  }
+
+  claim if succeeds {
+    every chapter in result.chapters {
+      chapter.group.id == chapter.stay.group_id
+        and access.retells(child_id, access.written_during(db, date, chapter.stay), chapter.entries)
+    }
+  }
+
   pass = access.diary_pass(db, user, child_id)
   dates = access.diary_dates(db, pass)
   if not dates.has(date) {
     fail calls.not_found("There's no diary for that day. It may not have been released yet.")
   }
 
+  told = access.chapters(db, pass, date)
+  chapters = told.map(chapter => diary_chapter(db, chapter))
+  prove every i in 0..told.size {
+    chapters[i].stay == told[i].stay
+      and chapters[i].group.id == told[i].stay.group_id
+      and chapters[i].entries == told[i].entries
+  }
+
+  prove every i in 0..told.size { db.groups.row(told[i].stay.group_id) is not none }
   Diary {
     first_name: pass.first_name,
     is_released: db.is_released(date),
-    chapters: access.chapters(db, pass, date).map(chapter => diary_chapter(db, chapter)),
+    chapters,
     earlier: dates.last_where(other => other < date),
     later: dates.first_where(other => other > date),
   }
 }
 
 fn diary_chapter(db: State, chapter: Chapter) -> DiaryChapter {
+  claim succeeds == (db.groups.row(chapter.stay.group_id) is not none)
+  claim if succeeds {
+    result.stay == chapter.stay
+      and result.group.id == chapter.stay.group_id
+      and result.entries == chapter.entries
+  }
+
   group_id = chapter.stay.group_id
   author_ids = Set.of(chapter.entries.map(entry => copy entry.author_id)).into_list()
   DiaryChapter {

@@ -23,7 +23,7 @@ pub fn chapters(child_id: Str, itinerary: Itinerary, moments: [SignedMoment]) ->
 
   // Read from end to end, it's just the moments that they were there for, once each and in order.
   claim if are_in_order(moments) {
-    all_entries(result) == retold(child_id, moments.filter(signed => was_there(itinerary, signed)))
+    end_to_end(result) == retold(child_id, moments.filter(signed => was_there(itinerary, signed)))
   }
 
   // Each entry retells a moment from the group that the child was in at that time.
@@ -46,7 +46,7 @@ pub fn chapters(child_id: Str, itinerary: Itinerary, moments: [SignedMoment]) ->
   story =
     itinerary.stays.map(stay => Chapter { stay, entries: entries_during(child_id, stay, moments) })
   prove if are_in_order(moments) {
-    all_entries(story) == retold(child_id, moments.filter(signed => was_there(itinerary, signed)))
+    end_to_end(story) == retold(child_id, moments.filter(signed => was_there(itinerary, signed)))
   } by {
     chapters_join_up(child_id, itinerary, moments, story, story.size)
     filter_same(
@@ -97,6 +97,8 @@ fn phrase_for(child_id: Str, piece: Piece) -> Phrase {
 pub fn Entry.is_personal(self) -> Bool { @phrases.has(:own_name) }
 
 pub fn all_entries(story: [Chapter]) -> List<Entry> {
+  claim result == end_to_end(story)
+
   story.flat_map(chapter => copy chapter.entries)
 }
 
@@ -126,6 +128,8 @@ pub spec fn retold(child_id: Str, moments: [SignedMoment]) -> [Entry] {
   moments.map(signed => retell(child_id, signed))
 }
 
+pub spec fn end_to_end(story: [Chapter]) -> [Entry] { story.flat_map(chapter => chapter.entries) }
+
 // By induction on the first `count` chapters.
 proof fn chapters_join_up(
   child_id: Str,
@@ -140,7 +144,7 @@ proof fn chapters_join_up(
       == retold(child_id, moments.filter(signed => is_during(itinerary.stays[i], signed)))
   }
 
-  claim story[..count].flat_map(chapter => copy chapter.entries)
+  claim end_to_end(story[..count])
     == retold(child_id, moments.filter(signed => is_during_any(itinerary.stays[..count], signed)))
 
   if count > 0 {

@@ -1,0 +1,120 @@
+// What the claims say about the saved rows. Each of these reads the tables for itself, so that a
+// slip in the code that fetches a row can't change the claim too. None of it is ever built.
+part of access
+
+import ../share/itinerary { Stay }
+import ./story { Entry }
+
+// ## Who may read
+
+pub spec fn saved_child(db: State, id: Str) -> Child? {
+  if db.children.row(id) is some(row) { some(open(row)) } else { none }
+}
+
+pub spec fn is_guardian(db: State, user: User, child_id: Str) -> Bool {
+  saved_child(db, child_id) is some(child) and child.guardian_ids.has(user.id)
+}
+
+pub spec fn is_on_staff(user: User) -> Bool { user.role >= roles.Role.instructor.rank() }
+
+pub spec fn may_read_about(db: State, user: User, child_id: Str) -> Bool {
+  is_guardian(db, user, child_id) or (is_on_staff(user) and saved_child(db, child_id) is not none)
+}
+
+pub spec fn was_released(db: State, date: Date) -> Bool {
+  db.days.row(date) is some(day) and day.released_by is not none
+}
+
+pub spec fn DiaryPass.is_for(self, db: State, user: User) -> Bool {
+  @is_staff == is_on_staff(user) and saved_child(db, @child_id)?.first_name == @first_name
+}
+
+pub spec fn DiaryPass.opens(self, db: State, date: Date) -> Bool {
+  @is_staff or was_released(db, date)
+}
+
+// ## What happened on a day
+
+pub spec fn came(db: State, date: Date, child_id: Str) -> Bool {
+  db.itineraries.row((date, child_id)) is not none
+}
+
+pub spec fn saved_itinerary(db: State, date: Date, child_id: Str) -> Itinerary {
+  if db.itineraries.row((date, child_id)) is some(row) { open(row) } else { Itinerary {} }
+}
+
+pub spec fn written_on(db: State, date: Date) -> [SignedMoment] {
+  db.moments.entries()
+    .filter(entry => entry.0.0 == date)
+    .map(entry => SignedMoment { id: entry.0.1, author_id: entry.1.owner, moment: open(entry.1) })
+}
+
+pub spec fn written_during(db: State, date: Date, stay: Stay) -> [SignedMoment] {
+  written_on(db, date).filter(signed => story.is_during(stay, signed))
+}
+
+// The moments that the child was there for.
+pub spec fn witnessed(db: State, date: Date, child_id: Str) -> [SignedMoment] {
+  written_on(db, date)
+    .filter(signed => story.was_there(saved_itinerary(db, date, child_id), signed))
+}
+
+// ## What a diary has to say
+
+// Whether `entries` tells the child just these moments, once each and in order of time.
+pub spec fn retells(child_id: Str, moments: [SignedMoment], entries: [Entry]) -> Bool {
+  is_permutation(entries, story.retold(child_id, moments)) and every j in 0..entries.size {
+    every i in 0..j { entries[i].at <= entries[j].at }
+  }
+}
+
+pub spec fn is_story_of(db: State, date: Date, child_id: Str, told: [Chapter]) -> Bool {
+  told.map(chapter => chapter.stay) == saved_itinerary(db, date, child_id).stays
+    and retells(child_id, witnessed(db, date, child_id), story.end_to_end(told))
+    and every chapter in told {
+      retells(child_id, written_during(db, date, chapter.stay), chapter.entries)
+    }
+}
+
+// ## Lemmas
+
+proof fn sorting_keeps_story(
+  db: State,
+  date: Date,
+  child_id: Str,
+  sorted: [SignedMoment],
+  is_kept: fn(SignedMoment) -> Bool,
+) {
+  require is_permutation(sorted, written_on(db, date)), story.are_in_order(sorted)
+  claim retells(
+    child_id,
+    written_on(db, date).filter(is_kept),
+    story.retold(child_id, sorted.filter(is_kept)),
+  )
+}
+
+// Whether `found` has each of the day's moments and no other, in the order of their ids.
+spec fn is_whole_day(db: State, date: Date, found: [SignedMoment]) -> Bool {
+  (every signed in found {
+    db.moments.row((date, signed.id)) is some(row)
+      and row.owner == signed.author_id
+      and open(row) == signed.moment
+  })
+    and (every id: Text {
+      if db.moments.row((date, id)) is not none {
+        any signed in found { signed.id == id }
+      }
+    })
+    and every j in 0..found.size {
+      every i in 0..j { found[i].id < found[j].id }
+    }
+}
+
+proof fn only_one_whole_day(db: State, date: Date, found: [SignedMoment]) {
+  require is_whole_day(db, date, found)
+  claim found == written_on(db, date)
+
+  prove is_whole_day(db, date, written_on(db, date))
+
+  same_members_sorted(found, written_on(db, date), (a, b) => a.id < b.id)
+}
