@@ -96,34 +96,116 @@ const covers_on_a_page = 12
 
 // The latest diaries of each of the user's own children.
 export query mine(user: User, db: State) -> List<Shelf> {
+  claim if succeeds {
+    every id: Text {
+      access.is_guardian(db, user, id) == any listed in result { listed.child_id == id }
+    }
+  }
+
+  claim if succeeds {
+    every listed in result { is_true_shelf(db, listed) and skips_no_day(db, listed, none) }
+  }
+
   access.own_passes(db, user).map(pass => shelf_for(db, pass, none, covers_at_home))
 }
 
 export query shelf(user: User, db: State, child_id: Text, before: Date?) -> Shelf {
+  claim if succeeds {
+    access.may_read_about(db, user, child_id)
+      and result.child_id == child_id
+      and is_true_shelf(db, result)
+      and skips_no_day(db, result, before)
+  }
+
   shelf_for(db, access.diary_pass(db, user, child_id), before, covers_on_a_page)
 }
 
 fn shelf_for(db: State, pass: DiaryPass, before: Date?, limit: Size) -> Shelf {
+  proved require limit > 0
+  claim if succeeds {
+    result.child_id == pass.child_id and result.first_name == pass.first_name
+  }
+
+  claim if succeeds {
+    every cover in result.covers { is_true_cover(db, pass.child_id, cover) }
+  }
+
+  claim if succeeds { skips_no_day(db, result, before) }
+
   var dates = access.diary_dates(db, pass).reversed()
   dates.retain(date => db.is_released(date) and (before is not some(end) or date < end))
+  spec due = dates
+  prove due.strictly_sorted((first, second) => first > second)
+  prove every date: Date {
+    if access.was_released(db, date)
+        and access.came(db, date, pass.child_id)
+        and (before is not some(end) or date < end) {
+      due.has(date)
+    }
+  }
+
   has_older = dates.size > limit
   dates.truncate(limit)
+  prove every date in due { dates.has(date) or (has_older and date < dates[limit - 1]) }
+  covers = dates.map(date => cover(db, pass, date))
+  prove every i, date in dates { covers[i].date == date }
   Shelf {
     child_id: pass.child_id,
     first_name: pass.first_name,
-    covers: dates.map(date => cover(db, date, access.chapters(db, pass, date))),
+    covers,
     older: if has_older { dates.last() } else { none },
   }
 }
 
 // The highlight is a moment about the child if there is one, and a milestone if there's a choice.
-fn cover(db: State, date: Date, chapters: [Chapter]) -> Cover {
+fn cover(db: State, pass: DiaryPass, date: Date) -> Cover {
+  proved require access.was_released(db, date) and access.came(db, date, pass.child_id)
+  claim if succeeds {
+    result.date == date and is_true_cover(db, pass.child_id, result)
+  }
+
+  chapters = access.chapters(db, pass, date)
   entries = story.all_entries(chapters)
+  proof permutation_has_same_items(
+    entries,
+    story.retold(pass.child_id, access.witnessed(db, date, pass.child_id)),
+  )
   group_ids = Set.of(chapters.map(chapter => copy chapter.stay.group_id)).into_list()
   Cover {
     date,
     groups: group_ids.map(id => groups.listed(id, groups.find(db, id))),
     moment_count: entries.size,
     highlight: entries.min_by(entry => (not entry.is_personal(), entry.kind is not :milestone)),
+  }
+}
+
+// ## For the claims
+
+spec fn is_true_shelf(db: State, listed: Shelf) -> Bool {
+  access.saved_child(db, listed.child_id)?.first_name == listed.first_name
+    and every cover in listed.covers { is_true_cover(db, listed.child_id, cover) }
+}
+
+// A cover is of a released day, and it counts and quotes only what the child was there for.
+spec fn is_true_cover(db: State, child_id: Str, cover: Cover) -> Bool {
+  witnessed = access.witnessed(db, cover.date, child_id)
+  stays = access.saved_itinerary(db, cover.date, child_id).stays
+  access.was_released(db, cover.date)
+    and access.came(db, cover.date, child_id)
+    and cover.moment_count == witnessed.size
+    and (if cover.highlight is some(entry) { story.retold(child_id, witnessed).has(entry) })
+    and every group in cover.groups {
+      any stay in stays { stay.group_id == group.id }
+    }
+}
+
+// Each released diary is on the shelf, unless it's on an earlier page or a later one.
+spec fn skips_no_day(db: State, listed: Shelf, before: Date?) -> Bool {
+  every date: Date {
+    if access.was_released(db, date) and access.came(db, date, listed.child_id) {
+      (before is some(end) and date >= end)
+        or (listed.older is some(oldest) and date < oldest)
+        or any cover in listed.covers { cover.date == date }
+    }
   }
 }
