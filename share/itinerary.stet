@@ -15,11 +15,6 @@ pub fn Stay.covers(self, at: ClockTime) -> Bool {
 
 fn Stay.is_over_by(self, at: ClockTime) -> Bool { @left is some(left) and left <= at }
 
-// If two stays share any minute, they share the one at which the later began.
-pub spec fn Stay.overlaps(self, other: Stay) -> Bool {
-  @covers(other.joined) or other.covers(@joined)
-}
-
 pub fn Stay.times(self) -> Text {
   if @left is some(left) {
     "{clock_text(@joined)}–{clock_text(left)}"
@@ -70,24 +65,11 @@ pub fn Itinerary.group_at(self, at: ClockTime) -> Text? {
   @stay_at(at)?.group_id
 }
 
-// Whether `to` is in the rest of the stay, or of the gap between stays, that's under way at `from`.
-pub spec fn Itinerary.is_unbroken(self, from: ClockTime, to: ClockTime) -> Bool {
-  from <= to and every stay in @stays {
-    not (from < stay.joined <= to) and if stay.left is some(left) { not (from < left <= to) }
-  }
-}
-
 // Joining a group takes over the rest of the stay that the child was in. Otherwise it lasts until
 // their next stay, which another instructor may have noted first.
 pub fn Itinerary.after_joining(self, group_id: Str, at: ClockTime) -> Itinerary {
   claim never panics
-  claim every time: ClockTime {
-    if @is_unbroken(at, time) {
-      result.group_at(time) == group_id
-    } else {
-      result.group_at(time) == @group_at(time)
-    }
-  }
+  claim result.is_after_joining(self, group_id, at)
 
   // A switch never costs a child any of their day, or makes up any after they've gone home.
   claim if @group_at(at) is not none {
@@ -112,14 +94,7 @@ pub fn Itinerary.after_joining(self, group_id: Str, at: ClockTime) -> Itinerary 
 // Ends the stay that's under way, if there is one. A stay that begins at that minute is kept.
 pub fn Itinerary.after_leaving(self, at: ClockTime) -> Itinerary {
   claim never panics
-  claim every time: ClockTime {
-    if @is_unbroken(at, time) and @stay_at(at)?.joined != at {
-      result.group_at(time) is none
-    } else {
-      result.group_at(time) == @group_at(time)
-    }
-  }
-
+  claim if @stay_at(at)?.joined == at { result == self } else { result.is_after_leaving(self, at) }
   claim every stay in @stays {
     if not stay.covers(at) { result.stays.has(stay) }
   }
@@ -159,4 +134,46 @@ pub fn Itinerary.including(self, added: Stay) -> Itinerary {
   }
 
   Itinerary { stays: earlier + [added] + later }
+}
+
+// ## For the claims
+
+// If two stays share any minute, they share the one at which the later began.
+pub spec fn Stay.overlaps(self, other: Stay) -> Bool {
+  @covers(other.joined) or other.covers(@joined)
+}
+
+// Whether `to` is in the rest of the stay, or of the gap between stays, that's under way at `from`.
+spec fn Itinerary.is_unbroken(self, from: ClockTime, to: ClockTime) -> Bool {
+  from <= to and every stay in @stays {
+    not (from < stay.joined <= to) and if stay.left is some(left) { not (from < left <= to) }
+  }
+}
+
+// Whether the child is in that group from `at` until the next change that `before` has, and at
+// every other minute is just where they were.
+pub spec fn Itinerary.is_after_joining(
+  self,
+  before: Itinerary,
+  group_id: Str,
+  at: ClockTime,
+) -> Bool {
+  every time: ClockTime {
+    if before.is_unbroken(at, time) {
+      @group_at(time) == group_id
+    } else {
+      @group_at(time) == before.group_at(time)
+    }
+  }
+}
+
+// The same, where they're in no group for that time.
+pub spec fn Itinerary.is_after_leaving(self, before: Itinerary, at: ClockTime) -> Bool {
+  every time: ClockTime {
+    if before.is_unbroken(at, time) {
+      @group_at(time) is none
+    } else {
+      @group_at(time) == before.group_at(time)
+    }
+  }
 }

@@ -6,6 +6,7 @@ import server/private_rows { Private }
 import ../share/clock { ClockTime, clock_text }
 import ../share/itinerary { Itinerary, Stay }
 import ./access
+import ./access { saved_itinerary }
 import ./days
 import ./groups
 import ./state { Itineraries, State }
@@ -24,13 +25,43 @@ export mutation join(
   at: ClockTime,
   arrivals: List<Arrival>,
 ) {
+  spec child_ids = arrivals.map(arrival => arrival.child_id)
+  spec is_possible = days.is_open(old db, date, old tx.now)
+    and (old db).groups.row(group_id)?.is_retired == false
+    and not arrivals.is_empty()
+    and every id in child_ids { access.saved_child(old db, id)?.has_left == false }
+  claim if is_possible
+      and every arrival in arrivals { is_as_shown(old db, date, group_id, at, arrival) } {
+    succeeds
+  }
+
+  claim if succeeds { is_possible and changes_only(date, child_ids, db, old db) }
+  claim if succeeds {
+    every id in child_ids {
+      saved_itinerary(db, date, id)
+          .is_after_joining(saved_itinerary(old db, date, id), group_id, at)
+        and any arrival in arrivals {
+          arrival.child_id == id and is_as_shown(old db, date, group_id, at, arrival)
+        }
+    }
+  }
+
   group = groups.find(db, group_id)
   if group.is_retired { fail calls.invalid("{group.name} no longer runs.") }
   if arrivals.is_empty() { fail calls.invalid("Choose at least one child.") }
   days.begin_change(edit db, date, tx.now)
 
-  for arrival in arrivals {
-    invariant differ_only_on(date, db.itineraries, old db.itineraries)
+  for done, arrival in arrivals {
+    invariant changes_only(date, child_ids[..done], db, old db)
+    invariant every id in child_ids[..done] {
+      access.saved_child(db, id)?.has_left == false
+        and saved_itinerary(db, date, id).group_at(at) == group_id
+        and saved_itinerary(db, date, id)
+          .is_after_joining(saved_itinerary(old db, date, id), group_id, at)
+        and any shown in arrivals {
+          shown.child_id == id and is_as_shown(old db, date, group_id, at, shown)
+        }
+    }
 
     child = access.child(db, staff, arrival.child_id)
     if child.has_left { fail calls.invalid("{child.full_name()} has left the club.") }
@@ -57,12 +88,29 @@ export mutation leave(
   at: ClockTime,
   child_ids: List<Text>,
 ) {
+  spec is_possible = days.is_open(old db, date, old tx.now)
+    and (old db).groups.row(group_id) is not none
+    and not child_ids.is_empty()
+    and every id in child_ids { can_leave(old db, date, id, group_id, at) }
+  claim if is_possible and child_ids.all_distinct(id => copy id) { succeeds }
+  claim if succeeds { is_possible and changes_only(date, child_ids, db, old db) }
+  claim if succeeds {
+    every id in child_ids {
+      saved_itinerary(db, date, id).is_after_leaving(saved_itinerary(old db, date, id), at)
+    }
+  }
+
   group = groups.find(db, group_id)
   if child_ids.is_empty() { fail calls.invalid("Choose at least one child.") }
   days.begin_change(edit db, date, tx.now)
 
-  for child_id in child_ids {
-    invariant differ_only_on(date, db.itineraries, old db.itineraries)
+  for done, child_id in child_ids {
+    invariant changes_only(date, child_ids[..done], db, old db)
+    invariant every id in child_ids[..done] {
+      can_leave(old db, date, id, group_id, at)
+        and saved_itinerary(db, date, id).group_at(at) is none
+        and saved_itinerary(db, date, id).is_after_leaving(saved_itinerary(old db, date, id), at)
+    }
 
     name = access.child(db, staff, child_id).full_name()
     itinerary = access.itinerary(db, staff, date, child_id)
@@ -90,6 +138,24 @@ export mutation correct(
   joined: ClockTime,
   left: ClockTime?,
 ) {
+  spec before = saved_itinerary(old db, date, child_id)
+  claim succeeds
+    == (days.is_open(old db, date, old tx.now)
+      and before.stays.has(seen)
+      and (left is not some(end) or joined < end)
+      and every other in before.stays {
+        other == seen or not other.overlaps(Stay { group_id: seen.group_id, joined, left })
+      })
+
+  claim if succeeds { changes_only(date, [child_id], db, old db) }
+  claim if succeeds {
+    every stay: Stay {
+      saved_itinerary(db, date, child_id).stays.has(stay)
+        == ((before.stays.has(stay) and stay != seen)
+          or (stay.group_id == seen.group_id and stay.joined == joined and stay.left == left))
+    }
+  }
+
   days.begin_change(edit db, date, tx.now)
   others = other_stays(db, staff, date, child_id, seen)
   if left is some(end) and end <= joined {
@@ -116,6 +182,19 @@ export mutation remove(
   child_id: Text,
   seen: Stay,
 ) {
+  spec before = saved_itinerary(old db, date, child_id)
+  claim succeeds == (days.is_open(old db, date, old tx.now) and before.stays.has(seen))
+  claim if succeeds { changes_only(date, [child_id], db, old db) }
+  claim if succeeds {
+    every stay: Stay {
+      saved_itinerary(db, date, child_id).stays.has(stay)
+        == (before.stays.has(stay) and stay != seen)
+    }
+  }
+
+  // A child who was never there has no diary, and their guardians get no mail.
+  claim if succeeds { access.came(db, date, child_id) == (before.stays.size > 1) }
+
   days.begin_change(edit db, date, tx.now)
   others = other_stays(db, staff, date, child_id, seen)
   save(edit db.itineraries, date, child_id, others)
@@ -140,7 +219,26 @@ fn save(edit itineraries: Itineraries, date: Date, child_id: Str, itinerary: Iti
   }
 }
 
-// The proof that a released day never changes has to know that a loop keeps to its own date.
-spec fn differ_only_on(date: Date, first: Itineraries, second: Itineraries) -> Bool {
-  every key: (Date, Text) { key.0 == date or identical(first.row(key), second.row(key)) }
+// ## For the claims
+
+// Whether every other child's times, and every other day's, are as they were.
+spec fn changes_only(date: Date, child_ids: [Text], db: State, before: State) -> Bool {
+  every key: (Date, Text) {
+    (key.0 == date and child_ids.has(key.1))
+      or identical(db.itineraries.row(key), before.itineraries.row(key))
+  }
+}
+
+// Whether the instructor knew of any other group that they're taking the child from.
+spec fn is_as_shown(db: State, date: Date, group_id: Str, at: ClockTime, arrival: Arrival) -> Bool {
+  if saved_itinerary(db, date, arrival.child_id).group_at(at) is some(current) {
+    current == group_id or current == arrival.from_group_id
+  }
+}
+
+spec fn can_leave(db: State, date: Date, child_id: Str, group_id: Str, at: ClockTime) -> Bool {
+  access.saved_child(db, child_id) is not none
+    and any stay in saved_itinerary(db, date, child_id).stays {
+      stay.group_id == group_id and stay.joined < at and stay.covers(at)
+    }
 }

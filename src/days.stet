@@ -80,6 +80,9 @@ const furthest_ahead = 14h
 
 // Each mutation calls this before it changes what happened on a day.
 pub fn begin_change(edit db: State, date: Date, now: Moment) {
+  claim succeeds == is_open(old db, date, now)
+  claim identical(db, State { ..old db, days: db.days })
+
   if date > time.date(now + furthest_ahead) { fail calls.invalid("That day hasn't begun yet.") }
   if db.is_released(date) {
     fail calls.invalid(
@@ -88,4 +91,9 @@ pub fn begin_change(edit db: State, date: Date, now: Moment) {
   }
 
   db.days.put(date, Day { revision: db.day(date).revision + 1 })
+}
+
+// Whether the day has begun somewhere on Earth, and hasn't been released.
+pub spec fn is_open(db: State, date: Date, now: Moment) -> Bool {
+  date <= time.date(now + 14h) and not access.was_released(db, date)
 }
