@@ -131,6 +131,14 @@ pub State is saved_state.Stored {
       tx.keeps_rule("only a supervisor releases a day or takes it back", releases_by_supervisor)
     proved require kept_releases
 
+    // Otherwise a day could come back to the revision that a supervisor saw, with other contents.
+    revisions_rise = days.all_changes(before.days, (date, _, _) => {
+      after.day(date).revision > before.day(date).revision
+    })
+
+    kept_revisions = tx.keeps_rule("a day's revision is never used again", revisions_rise)
+    proved require kept_revisions
+
     times_by_staff = itineraries.all_changes(before.itineraries, (_, _, _) => is_staff)
     kept_times = tx.keeps_rule("only the staff note who joined and left", times_by_staff)
     proved require kept_times

@@ -122,3 +122,10 @@ test "a day only changes while it's not released" {
 test "a day that changes gets a new revision" {
   expect not is_allowed("ivo", :instructor, db => db.moments.remove((monday, "first")))
 }
+
+test "a day's revision is never used again" {
+  expect is_allowed("ivo", :instructor, db => revise(edit db, monday))
+  expect not is_allowed("sue", :supervisor, db => db.days.put(monday, Day { revision: 0 }))
+  expect not is_allowed("sue", :supervisor, db => db.days.put(sunday, Day { revision: 5 }))
+  expect not is_allowed("sue", :supervisor, db => db.days.remove(each(monday, sunday)))
+}
