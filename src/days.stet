@@ -38,12 +38,18 @@ pub data DaySheet {
 }
 
 export query sheet(staff: Staff, db: State, date: Date) -> DaySheet {
+  claim succeeds and result.date == date and result.revision == (db.days.row(date)?.revision else 0)
+  claim succeeds and every id: Text {
+    (access.saved_child(db, id) is not none) == any child in result.children { child.id == id }
+  }
+
+  claim succeeds and every child in result.children { is_true_to(db, date, child) }
+
   day = db.day(date)
   written = access.moments(db, staff, date)
   roster = children.roster(db, staff)
-  everyone = access.all_children(db, staff).map((id, child) => {
-    childs_day(id, child, access.itinerary(db, staff, date, id), written)
-  })
+  everyone = access.all_children(db, staff)
+    .map((id, child) => { childs_day(db, staff, date, id, child, written) })
 
   DaySheet {
     date,
@@ -61,8 +67,25 @@ fn is_waiting(db: State, date: Date) -> Bool {
 }
 
 // The counts come from the child's own story, so they agree with what their family will read.
-fn childs_day(id: Str, child: Child, itinerary: Itinerary, written: [SignedMoment]) -> ChildsDay {
+fn childs_day(
+  db: State,
+  staff: Staff,
+  date: Date,
+  id: Str,
+  child: Child,
+  written: [SignedMoment],
+) -> ChildsDay {
+  proved require access.saved_child(db, id) == child
+  proved require is_permutation(written, access.written_on(db, date))
+    and story.are_in_order(written)
+  claim result.id == id and is_true_to(db, date, result)
+
+  itinerary = access.itinerary(db, staff, date, id)
   entries = story.all_entries(story.chapters(id, itinerary, written))
+  spec witnessed = written.filter(signed => story.was_there(itinerary, signed))
+  prove is_permutation(witnessed, access.witnessed(db, date, id))
+  prove entries.count(entry => entry.is_personal())
+    == witnessed.count(signed => signed.moment.pieces.has(:tag(id)))
   ChildsDay {
     id,
     name: child.named(id),
@@ -93,7 +116,20 @@ pub fn begin_change(edit db: State, date: Date, now: Moment) {
   db.days.put(date, Day { revision: db.day(date).revision + 1 })
 }
 
+// ## For the claims
+
 // Whether the day has begun somewhere on Earth, and hasn't been released.
 pub spec fn is_open(db: State, date: Date, now: Moment) -> Bool {
   date <= time.date(now + 14h) and not access.was_released(db, date)
+}
+
+// A personal mention is a moment that tags the child, and that they were there for.
+spec fn is_true_to(db: State, date: Date, shown: ChildsDay) -> Bool {
+  witnessed = access.witnessed(db, date, shown.id)
+  access.saved_child(db, shown.id) is some(child)
+    and shown.name
+      == NamedChild { id: shown.id, first_name: child.first_name, last_name: child.last_name }
+    and shown.itinerary == access.saved_itinerary(db, date, shown.id)
+    and shown.moment_count == witnessed.size
+    and shown.mention_count == witnessed.count(signed => signed.moment.pieces.has(:tag(shown.id)))
 }

@@ -25,10 +25,18 @@ pub fn moments_in(sheet: DaySheet, group_id: Str) -> List<ListedMoment> {
 }
 
 pub fn attendees(sheet: DaySheet) -> List<ChildsDay> {
+  claim every child: ChildsDay {
+    result.has(child) == (sheet.children.has(child) and child.itinerary.stays.size > 0)
+  }
+
   sheet.children.filter(child => not child.itinerary.stays.is_empty())
 }
 
 pub fn without_mention(children: [ChildsDay]) -> List<ChildsDay> {
+  claim every child: ChildsDay {
+    result.has(child) == (children.has(child) and child.mention_count == 0)
+  }
+
   children.filter(child => child.mention_count == 0)
 }
 
