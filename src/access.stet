@@ -163,6 +163,7 @@ fn open_itinerary(db: State, date: Date, child_id: Str) -> Itinerary {
 // Every group's moments, in order of time. Those of one minute are in the order they were written.
 fn open_moments(db: State, date: Date) -> List<SignedMoment> {
   claim is_permutation(result, written_on(db, date)) and story.are_in_order(result)
+  claim keeps_order_of_ties(result, written_on(db, date))
 
   rows = db.moments.all().under(date).to_list()
   prove every row in rows { row.0.0 == date }
@@ -179,5 +180,7 @@ fn open_moments(db: State, date: Date) -> List<SignedMoment> {
   })
 
   proof only_one_whole_day(db, date, written)
-  written.sorted_by(signed => signed.moment.at)
+  sorted = written.sorted_by(signed => signed.moment.at)
+  proof ties_go_by_id(sorted, written_on(db, date))
+  sorted
 }

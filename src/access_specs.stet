@@ -2,6 +2,7 @@
 // slip in the code that fetches a row can't change the claim too. None of it is ever built.
 part of access
 
+import ../share/clock { ClockTime }
 import ../share/itinerary { Stay }
 import ./story { Entry }
 
@@ -61,11 +62,31 @@ pub spec fn witnessed(db: State, date: Date, child_id: Str) -> [SignedMoment] {
 
 // ## What a diary has to say
 
-// Whether `entries` tells the child just these moments, once each and in order of time.
+// Whether `entries` tells the child just these moments, once each and in order of time. Those of
+// one minute keep their order.
 pub spec fn retells(child_id: Str, moments: [SignedMoment], entries: [Entry]) -> Bool {
-  is_permutation(entries, story.retold(child_id, moments)) and every j in 0..entries.size {
+  expected = story.retold(child_id, moments)
+  is_permutation(entries, expected)
+    and runs_forward(entries)
+    and every at: ClockTime { told_at(entries, at) == told_at(expected, at) }
+}
+
+pub spec fn runs_forward(entries: [Entry]) -> Bool {
+  every j in 0..entries.size {
     every i in 0..j { entries[i].at <= entries[j].at }
   }
+}
+
+pub spec fn told_at(entries: [Entry], at: ClockTime) -> [Entry] {
+  entries.filter(entry => entry.at == at)
+}
+
+spec fn written_at(moments: [SignedMoment], at: ClockTime) -> [SignedMoment] {
+  moments.filter(signed => signed.moment.at == at)
+}
+
+spec fn keeps_order_of_ties(sorted: [SignedMoment], written: [SignedMoment]) -> Bool {
+  every at: ClockTime { written_at(sorted, at) == written_at(written, at) }
 }
 
 pub spec fn is_story_of(db: State, date: Date, child_id: Str, told: [Chapter]) -> Bool {
@@ -86,11 +107,51 @@ proof fn sorting_keeps_story(
   is_kept: fn(SignedMoment) -> Bool,
 ) {
   require is_permutation(sorted, written_on(db, date)), story.are_in_order(sorted)
+  require keeps_order_of_ties(sorted, written_on(db, date))
   claim retells(
     child_id,
     written_on(db, date).filter(is_kept),
     story.retold(child_id, sorted.filter(is_kept)),
   )
+
+  prove every at: ClockTime {
+    told_at(story.retold(child_id, sorted.filter(is_kept)), at)
+      == told_at(story.retold(child_id, written_on(db, date).filter(is_kept)), at)
+  } by {
+    retelling_keeps_minute(child_id, sorted, is_kept, at)
+    retelling_keeps_minute(child_id, written_on(db, date), is_kept, at)
+  }
+}
+
+proof fn retelling_keeps_minute(
+  child_id: Str,
+  moments: [SignedMoment],
+  is_kept: fn(SignedMoment) -> Bool,
+  at: ClockTime,
+) {
+  claim told_at(story.retold(child_id, moments.filter(is_kept)), at)
+    == story.retold(child_id, written_at(moments, at).filter(is_kept))
+
+  if moments.size > 0 {
+    retelling_keeps_minute(child_id, moments[..moments.size - 1], is_kept, at)
+  }
+}
+
+proof fn ties_go_by_id(sorted: [SignedMoment], written: [SignedMoment]) {
+  require written.strictly_sorted((a, b) => a.id < b.id)
+  require keeps_ties(sorted, written, (a, b) => a.moment.at < b.moment.at)
+  claim keeps_order_of_ties(sorted, written)
+
+  prove every j in 0..sorted.size {
+    every i in 0..j {
+      if sorted[i].moment.at == sorted[j].moment.at { sorted[i].id < sorted[j].id }
+    }
+  }
+
+  permutation_has_same_items(sorted, written)
+  prove every at: ClockTime { written_at(sorted, at) == written_at(written, at) } by {
+    same_members_sorted(written_at(sorted, at), written_at(written, at), (a, b) => a.id < b.id)
+  }
 }
 
 // Whether `found` has each of the day's moments and no other, in the order of their ids.
