@@ -38,7 +38,8 @@ pub fn own_passes(db: State, user: User) -> List<DiaryPass> {
   }
 
   claim if succeeds {
-    result.all(pass => pass.is_for(db, user)) and result.all_distinct(pass => copy pass.child_id)
+    result.all(pass => pass.is_for(db, user))
+      and result.strictly_sorted((first, second) => first.child_id < second.child_id)
   }
 
   var passes = List<DiaryPass>()

@@ -30,6 +30,8 @@ pub spec fn DiaryPass.is_for(self, db: State, user: User) -> Bool {
   @is_staff == is_on_staff(user) and saved_child(db, @child_id)?.first_name == @first_name
 }
 
+pub spec fn DiaryPass.is_for_guardian(self) -> Bool { not @is_staff }
+
 pub spec fn DiaryPass.opens(self, db: State, date: Date) -> Bool {
   @is_staff or was_released(db, date)
 }
@@ -42,6 +44,14 @@ pub spec fn came(db: State, date: Date, child_id: Str) -> Bool {
 
 pub spec fn saved_itinerary(db: State, date: Date, child_id: Str) -> Itinerary {
   if db.itineraries.row((date, child_id)) is some(row) { open(row) } else { Itinerary {} }
+}
+
+pub spec fn stays_have_groups(db: State) -> Bool {
+  every key: (Date, Text) {
+    if db.itineraries.row(key) is some(row) {
+      every stay in open(row).stays { db.groups.row(stay.group_id) is not none }
+    }
+  }
 }
 
 pub spec fn written_on(db: State, date: Date) -> [SignedMoment] {

@@ -1,4 +1,6 @@
 // What a family reads. The staff can read the same, to check a diary before it's released.
+part privacy
+
 import calls
 import time { Date }
 import server/backend { User }
@@ -96,6 +98,7 @@ const covers_on_a_page = 12
 
 // The latest diaries of each of the user's own children.
 export query mine(user: User, db: State) -> List<Shelf> {
+  claim if access.stays_have_groups(db) { succeeds }
   claim if succeeds {
     every id: Text {
       access.is_guardian(db, user, id) == any listed in result { listed.child_id == id }
@@ -110,6 +113,7 @@ export query mine(user: User, db: State) -> List<Shelf> {
 }
 
 export query shelf(user: User, db: State, child_id: Text, before: Date?) -> Shelf {
+  claim if access.stays_have_groups(db) and access.may_read_about(db, user, child_id) { succeeds }
   claim if succeeds {
     access.may_read_about(db, user, child_id)
       and result.child_id == child_id
@@ -122,6 +126,7 @@ export query shelf(user: User, db: State, child_id: Text, before: Date?) -> Shel
 
 fn shelf_for(db: State, pass: DiaryPass, before: Date?, limit: Size) -> Shelf {
   proved require limit > 0
+  claim if access.stays_have_groups(db) { succeeds }
   claim if succeeds {
     result.child_id == pass.child_id and result.first_name == pass.first_name
   }
@@ -132,34 +137,58 @@ fn shelf_for(db: State, pass: DiaryPass, before: Date?, limit: Size) -> Shelf {
 
   claim if succeeds { skips_no_day(db, result, before) }
 
-  var dates = access.diary_dates(db, pass).reversed()
-  dates.retain(date => db.is_released(date) and (before is not some(end) or date < end))
+  // privacy.stet needs to know that nothing else goes into a shelf.
+  claim if succeeds {
+    page = page_of(released_dates(db, pass), before, limit)
+    result.older == page.1 and result.covers.size == page.0.size and every i, date in page.0 {
+      result.covers[i].date == date
+        and cover(db, pass, date) returns _
+        and identical(result.covers[i], cover(db, pass, date))
+    }
+  }
+
+  (dates, older) = page_of(released_dates(db, pass), before, limit)
+  covers = dates.map(date => cover(db, pass, date))
+  prove every i, date in dates { covers[i].date == date }
+  Shelf { child_id: pass.child_id, first_name: pass.first_name, covers, older }
+}
+
+// A shelf has no previews, even for the staff.
+fn released_dates(db: State, pass: DiaryPass) -> List<Date> {
+  claim every date: Date { result.has(date) == has_diary(db, date, pass.child_id) }
+  claim result.strictly_sorted((first, second) => first < second)
+
+  access.diary_dates(db, pass).filter(date => db.is_released(date))
+}
+
+// Returns the newest of the dates that are before `before`, and the last of those if there are
+// more.
+fn page_of(oldest_first: [Date], before: Date?, limit: Size) -> (List<Date>, Date?) {
+  proved require limit > 0 and oldest_first.strictly_sorted((first, second) => first < second)
+  claim every date in result.0 { oldest_first.has(date) }
+  claim every date in oldest_first {
+    result.0.has(date) or is_on_another_page(date, before, result.1)
+  }
+
+  var dates = oldest_first.reversed()
+  dates.retain(date => before is not some(end) or date < end)
   spec due = dates
   prove due.strictly_sorted((first, second) => first > second)
-  prove every date: Date {
-    if access.was_released(db, date)
-        and access.came(db, date, pass.child_id)
-        and (before is not some(end) or date < end) {
-      due.has(date)
-    }
+  prove every date in oldest_first {
+    if before is not some(end) or date < end { due.has(date) }
   }
 
   has_older = dates.size > limit
   dates.truncate(limit)
   prove every date in due { dates.has(date) or (has_older and date < dates[limit - 1]) }
-  covers = dates.map(date => cover(db, pass, date))
-  prove every i, date in dates { covers[i].date == date }
-  Shelf {
-    child_id: pass.child_id,
-    first_name: pass.first_name,
-    covers,
-    older: if has_older { dates.last() } else { none },
-  }
+  older = if has_older { dates.last() } else { none }
+  (dates, older)
 }
 
 // The highlight is a moment about the child if there is one, and a milestone if there's a choice.
 fn cover(db: State, pass: DiaryPass, date: Date) -> Cover {
-  proved require access.was_released(db, date) and access.came(db, date, pass.child_id)
+  proved require has_diary(db, date, pass.child_id)
+  claim if access.stays_have_groups(db) { succeeds }
   claim if succeeds {
     result.date == date and is_true_cover(db, pass.child_id, result)
   }
@@ -190,8 +219,7 @@ spec fn is_true_shelf(db: State, listed: Shelf) -> Bool {
 spec fn is_true_cover(db: State, child_id: Str, cover: Cover) -> Bool {
   witnessed = access.witnessed(db, cover.date, child_id)
   stays = access.saved_itinerary(db, cover.date, child_id).stays
-  access.was_released(db, cover.date)
-    and access.came(db, cover.date, child_id)
+  has_diary(db, cover.date, child_id)
     and cover.moment_count == witnessed.size
     and (if cover.highlight is some(entry) { story.retold(child_id, witnessed).has(entry) })
     and every group in cover.groups {
@@ -202,10 +230,16 @@ spec fn is_true_cover(db: State, child_id: Str, cover: Cover) -> Bool {
 // Each released diary is on the shelf, unless it's on an earlier page or a later one.
 spec fn skips_no_day(db: State, listed: Shelf, before: Date?) -> Bool {
   every date: Date {
-    if access.was_released(db, date) and access.came(db, date, listed.child_id) {
-      (before is some(end) and date >= end)
-        or (listed.older is some(oldest) and date < oldest)
-        or any cover in listed.covers { cover.date == date }
+    if has_diary(db, date, listed.child_id) and not is_on_another_page(date, before, listed.older) {
+      any cover in listed.covers { cover.date == date }
     }
   }
+}
+
+spec fn is_on_another_page(date: Date, before: Date?, older: Date?) -> Bool {
+  (before is some(end) and date >= end) or (older is some(oldest) and date < oldest)
+}
+
+spec fn has_diary(db: State, date: Date, child_id: Str) -> Bool {
+  access.was_released(db, date) and access.came(db, date, child_id)
 }
