@@ -8,7 +8,7 @@ import server/backend { Staff, Tx, User }
 import server/private_rows { Private }
 import ../share/itinerary { Itinerary }
 import ./roles
-import ./state { Child, SignedMoment, State }
+import ./state { Child, GroupMoment, SignedMoment, State }
 import ./story { Chapter }
 
 // ## For families
@@ -148,6 +148,29 @@ pub fn moment_to_change(db: State, _staff: Staff, tx: Tx, date: Date, id: Str) -
   }
 
   SignedMoment { id, author_id: stored.owner, moment: open(stored) }
+}
+
+// ## For `State.invariants`
+// These only say whether a row is sound, which every saved one is.
+
+pub fn has_known_groups(db: State, stored: Private<Itinerary>) -> Bool {
+  stays = open(stored).stays
+  not stays.is_empty() and stays.all(stay => db.groups.has(stay.group_id))
+}
+
+pub fn all_have_known_groups(db: State) -> Bool {
+  claim if result { stays_have_groups(db) }
+
+  for row in db.itineraries.all() {
+    if not has_known_groups(db, row.value()) { return false }
+  }
+
+  true
+}
+
+pub fn has_known_names(db: State, stored: Private<GroupMoment>) -> Bool {
+  GroupMoment { group_id, pieces, .. } = open(stored)
+  db.groups.has(group_id) and pieces.all(piece => piece is not :tag(id) or db.children.has(id))
 }
 
 // ## Opening private rows

@@ -18,7 +18,7 @@ import ./routes
 import ./state { database }
 
 // Only these functions can look inside a saved child, itinerary or moment. The first three are
-// for families, and the rest take a `Staff`.
+// for families, the last three only say whether rows are sound, and the rest take a `Staff`.
 claim never uses private_rows.read_as except [
   access.diary_pass,
   access.own_passes,
@@ -28,6 +28,9 @@ claim never uses private_rows.read_as except [
   access.itinerary,
   access.moments,
   access.moment_to_change,
+  access.has_known_groups,
+  access.all_have_known_groups,
+  access.has_known_names,
 ]
 
 fn main() {

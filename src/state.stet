@@ -10,6 +10,7 @@ import ../share/clock { ClockTime }
 import ../share/itinerary { Itinerary }
 import ../share/kinds { Kind }
 import ../share/tags { NamedChild, Piece }
+import ./access
 import ./roles { Role }
 
 // A form shows the message that follows each `where`.
@@ -166,7 +167,45 @@ pub State is saved_state.Stored {
     )
     proved require kept_days
   }
+
+  // These are checked after every change too, and of all the rows when a new build starts.
+  fn invariants(before: State, after: State, edit checks: saved_state.Checks) {
+    State { groups, children, itineraries, moments, .. } = after
+
+    times_are_whole = itineraries.all_changes(before.itineraries, (key, _, row) => {
+      row is not some(stored) or (children.has(key.1) and access.has_known_groups(after, stored))
+    })
+
+    checks.guard_rule(
+      "saved times are of a known child, in one or more known groups",
+      times_are_whole,
+    )
+
+    moments_are_whole = moments.all_changes(before.moments, (_, _, row) => {
+      row is not some(stored) or access.has_known_names(after, stored)
+    })
+
+    checks.guard_rule(
+      "a moment is in a known group, and tags only known children",
+      moments_are_whole,
+    )
+
+    groups_stay = groups.all_changes(before.groups, (_, _, group) => group is not none)
+    checks.guard_rule("a group that a stay may name is kept", groups_stay)
+
+    // The proofs about diaries rest on this. At a start, the prover needs a walk of the whole
+    // table.
+    checks.guard_rule(
+      "every stay's group is known",
+      before.itineraries.size() > 0 or access.all_have_known_groups(after),
+    )
+    proved require if access.stays_have_groups(before) and checks.have_passed() {
+      access.stays_have_groups(after)
+    }
+  }
 }
+
+pub proof fn new_club_is_whole() { claim access.stays_have_groups(State {}) }
 
 fn is_revised(before: State, after: State, date: Date) -> Bool {
   (old_day, new_day) = (before.day(date), after.day(date))

@@ -69,10 +69,16 @@ fn revise(edit db: State, date: Date) {
   db.days.put(date, Day { ..db.day(date), revision: db.day(date).revision + 1 })
 }
 
-fn note_mia(edit db: State, date: Date) {
-  itinerary = Itinerary { stays: [Stay { group_id: "foxes", joined: time_at(9) }] }
+fn note_mia(edit db: State, date: Date) { note(edit db, date, "mia", ["foxes"]) }
+
+fn note(edit db: State, date: Date, child_id: Str, group_ids: [Str]) {
+  var itinerary = Itinerary {}
+  for i, group_id in group_ids {
+    itinerary = itinerary.after_joining(group_id, time_at(9 + i))
+  }
+
   revise(edit db, date)
-  db.itineraries.put((date, "mia"), Private("mia", itinerary))
+  db.itineraries.put((date, child_id), Private(child_id, itinerary))
 }
 
 test "only the staff note who joined and left" {
@@ -128,4 +134,29 @@ test "a day's revision is never used again" {
   expect not is_allowed("sue", :supervisor, db => db.days.put(monday, Day { revision: 0 }))
   expect not is_allowed("sue", :supervisor, db => db.days.put(sunday, Day { revision: 5 }))
   expect not is_allowed("sue", :supervisor, db => db.days.remove(each(monday, sunday)))
+}
+
+test "saved times are of a known child, in one or more known groups" {
+  expect is_allowed("ivo", :instructor, db => note(edit db, monday, "mia", ["foxes", "foxes"]))
+  expect not is_allowed("ivo", :instructor, db => note(edit db, monday, "mia", ["foxes", "owls"]))
+  expect not is_allowed("ivo", :instructor, db => note(edit db, monday, "mia", []))
+  expect not is_allowed("ivo", :instructor, db => note(edit db, monday, "leo", ["foxes"]))
+}
+
+fn tag(edit db: State, group_id: Str, child_id: Str) {
+  moment = GroupMoment {
+    group_id,
+    at: time_at(10),
+    kind: :rest,
+    pieces: [:words("Hi "), :tag(child_id)],
+  }
+
+  revise(edit db, monday)
+  db.moments.put((monday, "new"), Private("ivo", moment))
+}
+
+test "a moment is in a known group, and tags only known children" {
+  expect is_allowed("ivo", :instructor, db => tag(edit db, "foxes", "mia"))
+  expect not is_allowed("ivo", :instructor, db => tag(edit db, "owls", "mia"))
+  expect not is_allowed("ivo", :instructor, db => tag(edit db, "foxes", "leo"))
 }
