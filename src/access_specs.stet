@@ -54,6 +54,10 @@ pub spec fn stays_have_groups(db: State) -> Bool {
   }
 }
 
+pub spec fn saved_moment(db: State, date: Date, id: Str) -> GroupMoment? {
+  if db.moments.row((date, id)) is some(row) { some(open(row)) } else { none }
+}
+
 pub spec fn written_on(db: State, date: Date) -> [SignedMoment] {
   db.moments.entries()
     .filter(entry => entry.0.0 == date)

@@ -5,6 +5,7 @@ import server/backend { Staff, Tx }
 import server/private_rows { Private }
 import ../share/tags { Roster }
 import ./access
+import ./roles
 import ./state { Child, Name, State, tidy_name }
 
 pub data ChildDetails {
@@ -27,6 +28,8 @@ pub fn roster(db: State, staff: Staff) -> Roster {
 }
 
 export query list(staff: Staff, db: State) -> List<ListedChild> {
+  claim succeeds == roles.is_supervisor(staff.role)
+
   access.check_supervisor(staff.role)
   access.all_children(db, staff).map((id, child) => ListedChild { id, details: details_of(child) })
 }

@@ -54,6 +54,17 @@ export mutation add(
   group_id: Text,
   writing: Writing,
 ) {
+  // Its date, group and time decide whose diaries it's in.
+  claim if succeeds {
+    any id: Text {
+      (old db).moments.row((date, id)) is none
+        and db.moments.differs_only_at((old db).moments, (date, id))
+        and access.saved_moment(db, date, id) is some(written)
+        and written.group_id == group_id
+        and written.at == writing.at
+    }
+  }
+
   _ = groups.find(db, group_id)
   days.begin_change(edit db, date, tx.now)
   moment = moment_from(writing, group_id, children.roster(db, staff))
@@ -69,6 +80,13 @@ export mutation update(
   id: Text,
   change: Edit<Writing>,
 ) -> Writing {
+  claim db.moments.differs_only_at((old db).moments, (date, id))
+  claim if succeeds {
+    access.saved_moment(db, date, id) is some(written)
+      and written.group_id == access.saved_moment(old db, date, id)?.group_id
+      and written.at == result.at
+  }
+
   saved = access.moment_to_change(db, staff, tx, date, id)
   days.begin_change(edit db, date, tx.now)
   roster = children.roster(db, staff)
@@ -85,6 +103,9 @@ export mutation delete(
   id: Text,
   seen: Seen<Writing>,
 ) {
+  claim db.moments.differs_only_at((old db).moments, (date, id))
+  claim if succeeds { db.moments.row((date, id)) is none }
+
   saved = access.moment_to_change(db, staff, tx, date, id)
   days.begin_change(edit db, date, tx.now)
   seen.check_unchanged(writing_of(saved.moment, children.roster(db, staff)))

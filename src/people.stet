@@ -38,6 +38,8 @@ pub data Person {
 }
 
 export query list(staff: Staff) -> List<Person> {
+  claim if succeeds { roles.is_supervisor(staff.role) }
+
   access.check_supervisor(staff.role)
   database.members().list().items.map(member => Person {
     id: member.id,
@@ -68,6 +70,8 @@ data Invitation { name: UserName, email: Text, role: Role }
 
 Invitation is backend.Change {
   fn save(self, staff: Staff, edit db: State, edit tx: Tx) {
+    claim if succeeds { roles.is_supervisor(old tx.role) }
+
     access.check_supervisor(tx.role)
     member = password_reset.invite(edit tx, @email, members.as_staff(staff), database)
     members.set_role(edit tx, member.id, @role.rank(), members.as_staff(staff), database)
@@ -91,6 +95,8 @@ data NewGuardian { child_id: Text, name: UserName, email: Text }
 
 NewGuardian is backend.Change {
   fn save(self, staff: Staff, edit db: State, edit tx: Tx) {
+    claim if succeeds { roles.is_supervisor(old tx.role) }
+
     access.check_supervisor(tx.role)
     if tx.members.by_name(@email) is some(known) {
       return children.add_guardian(staff, edit db, @child_id, known.id)
@@ -104,6 +110,8 @@ NewGuardian is backend.Change {
 
 // Removes someone who hasn't accepted, which ends their link and frees their address.
 export mutation withdraw(staff: Staff, edit db: State, edit tx: Tx, id: Text) {
+  claim if succeeds { roles.is_supervisor(old tx.role) }
+
   access.check_supervisor(tx.role)
   members.withdraw_invitation(edit tx, id, members.as_staff(staff), database)
   db.names.remove(id)
@@ -118,6 +126,8 @@ export mutation rename(
   id: Text,
   name: Edit<UserName>,
 ) -> UserName {
+  claim if succeeds { roles.is_supervisor(old tx.role) }
+
   access.check_supervisor(tx.role)
   new_name = name.over(db.names.get(id) else fail calls.not_found("That account has been removed."))
   db.names.put(id, new_name)
@@ -125,6 +135,8 @@ export mutation rename(
 }
 
 export mutation set_role(staff: Staff, edit _db: State, edit tx: Tx, id: Text, role: Role) {
+  claim if succeeds { roles.is_supervisor(old tx.role) }
+
   access.check_supervisor(tx.role)
   members.set_role(edit tx, id, role.rank(), members.as_staff(staff), database)
 }
@@ -137,6 +149,8 @@ export mutation set_disabled(
   id: Text,
   is_disabled: Bool,
 ) {
+  claim if succeeds { roles.is_supervisor(old tx.role) }
+
   access.check_supervisor(tx.role)
   if is_disabled {
     members.disable(edit tx, id, members.as_staff(staff), database)

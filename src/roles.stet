@@ -15,3 +15,9 @@ pub fn with_rank(rank: Int) -> Role {
 
 pub fn is_staff(rank: Int) -> Bool { rank >= Role.instructor.rank() }
 pub fn is_supervisor(rank: Int) -> Bool { rank >= Role.supervisor.rank() }
+
+// The claims about who may do what use these ranks too, so they'd miss a slip here.
+claim every role: Role {
+  is_staff(role.rank()) == (role is not :guardian)
+    and is_supervisor(role.rank()) == (role is :supervisor)
+}
