@@ -1,4 +1,5 @@
 import calls { Edit }
+import sim
 import tasks
 import server/scenarios
 import ../share/clock { time_at }
@@ -20,7 +21,10 @@ test "joining another group ends the child's time in the first" {
   })
 }
 
-test "of two instructors who note the same child at once, one is told of the other" {
+test "of two instructors who note the same child at once, one is told of the other" (
+  _seed: sim.Seed,
+) {
+  set_time_limit(2m)
   play(() => {
     simulate(only: [], () => {
       club = small_club()
@@ -34,7 +38,12 @@ test "of two instructors who note the same child at once, one is told of the oth
 
       expect replies.count(reply => reply.contains("Someone has just noted that Mia Keller is in"))
         == 1
-      expect club.day_of(club.mia).itinerary.stays.size == 1
+      expect club.stays_of(club.mia)
+        == if replies[0].contains("Someone has just noted") {
+          "Owls from 09:00"
+        } else {
+          "Foxes from 09:00"
+        }
     })
   })
 }

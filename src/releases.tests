@@ -1,4 +1,5 @@
 import calls { Edit }
+import sim
 import tasks
 import server/scenarios
 import ../share/clock { time_at }
@@ -53,7 +54,8 @@ test "a day that has changed since the supervisor saw it isn't released" {
   })
 }
 
-test "when a release and a moment race, exactly one of them is saved" {
+test "when a release and a moment race, exactly one of them is saved" (_seed: sim.Seed) {
+  set_time_limit(2m)
   play(() => {
     simulate(only: [], () => {
       club = small_club()
