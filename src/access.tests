@@ -1,11 +1,13 @@
-import calls { ExportCall, Seen }
+import calls { Edit, ExportCall, Seen }
 import server/access_test { Customer }
-import server/scenarios { TestClient, anonymous }
+import server/scenarios { Reply, TestClient, anonymous }
 import server/two_worlds
 import ../share/clock { time_at }
+import ../share/itinerary { Stay }
 import ./account { joined, signed_in }
 import ./attendance { Arrival }
-import ./club { add_child, add_group, small_club, today }
+import ./children { ChildDetails }
+import ./club { Club, add_child, add_group, small_club, today }
 import ./main { play }
 import ./moments { Writing }
 import ./people { invited }
@@ -30,13 +32,17 @@ test "each route keeps users apart" with scenarios {
 test "only a supervisor can tell what a member's email address is" with scenarios {
   set_time_limit(5m)
   two_worlds.run(play, worlds => {
-    (admin, (bo, _)) = (signed_in("admin"), invited("bo", :instructor))
+    club = small_club()
+    admin = copy club.supervisor
+    club.join(club.foxes, 9, [club.mia])
+    club.write(club.foxes, 10, "Cocoa.")
     _ = worlds.secretly_either(
       owner: admin,
-      outsiders: [bo, anonymous()],
+      outsiders: [club.ivo, anonymous()],
       () => admin.post_call(Server.people.invite("Ann", "ann@example.com", :guardian)),
       () => admin.post_call(Server.people.invite("Ann", "amy@example.com", :guardian)),
     )
+    for outsider in [anonymous(), club.ivo] { _ = try_each_write(outsider, club, "Cocoa.") }
   })
 }
 
@@ -51,6 +57,7 @@ test "a guardian can't tell which friend was tagged" with scenarios {
       () => club.ivo.post_call(adding(club.foxes, "@Mia raced @Leo.")),
       () => club.ivo.post_call(adding(club.foxes, "@Mia raced @Zoe.")),
     )
+    _ = try_each_write(club.ann, club, "@Mia raced @Leo.")
     club.release()
     expect club.ann.send(Server.diaries.read(club.mia, today)).is_released
   })
@@ -74,9 +81,73 @@ test "a guardian can't tell what's written in another group, or before the relea
         club.ivo.post_call(adding(club.owls, "@Zoe fell."))
       },
     )
+    _ = try_each_write(club.ann, club, "We waved at @Mia.")
     club.release()
     expect club.ann.send(Server.diaries.read(club.mia, today)).is_released
   })
+}
+
+test "a guardian can't tell which other children are in the club, or where" with scenarios {
+  set_time_limit(5m)
+  two_worlds.run(play, worlds => {
+    club = small_club()
+    club.join(club.foxes, 9, [club.mia])
+    club.write(club.foxes, 10, "Cocoa.")
+    _ = worlds.secretly(owner: club.supervisor, outsiders: [club.ann], () => {
+      club.join(club.foxes, 9, [club.leo])
+      club.supervisor.post_call(Server.children.add(ChildDetails {
+        first_name: "Tim",
+        last_name: "Frei",
+      }))
+    })
+
+    _ = club.ann.post_call(adding(club.foxes, "@Tim fell."))
+    _ = try_each_write(club.ann, club, "Cocoa.")
+    club.release()
+    expect club.ann.send(Server.diaries.read(club.mia, today)).is_released
+  })
+}
+
+test "each write to a day works for just those who may make it" with scenarios {
+  play(() => {
+    (club, (demoted, demoted_id)) = (small_club(), invited("cy", :instructor))
+    club.supervisor.send(Server.people.set_role(demoted_id, :guardian))
+    club.join(club.foxes, 9, [club.mia])
+    club.write(club.foxes, 10, "Cocoa.")
+    (caller, expected) = each(
+      (copy club.supervisor, [200, 200, 200, 200, 200, 200, 200, 200, 200]),
+      (copy club.ivo, [200, 200, 200, 200, 200, 200, 200, 403, 403]),
+      (copy club.una, [200, 200, 200, 200, 200, 403, 403, 403, 403]),  // It's Ivo's moment.
+      (copy club.ann, [403; 9]),
+      (copy demoted, [403; 9]),
+      (anonymous(), [401; 9]),
+    )
+
+    expect try_each_write(caller, club, "Cocoa.").map(reply => reply.status()) == expected
+  })
+}
+
+// Sends each of the staff's writes to a day, with arguments that would work for a supervisor. Mia
+// has to be in Foxes from 09:00, and `guess` is what the caller thinks that the first moment says.
+fn try_each_write(caller: TestClient, club: Club, guess: Str) -> List<Reply> {
+  moment_id = copy club.sheet().moments[0].id
+  (guessed, tea) =
+    (Writing { at: time_at(10), text: guess }, Writing { at: time_at(10), text: "Tea." })
+  morning = Stay { group_id: club.foxes, joined: time_at(9) }
+  owls = Stay { group_id: club.owls, joined: time_at(9), left: time_at(15) }
+  [
+    caller.post_call(Server.attendance.join(today, club.owls, time_at(9), [
+      Arrival { child_id: club.zoe },
+    ])),
+    caller.post_call(Server.attendance.leave(today, club.owls, time_at(15), [club.zoe])),
+    caller.post_call(Server.attendance.remove(today, club.zoe, owls)),
+    caller.post_call(Server.attendance.correct(today, club.mia, morning, time_at(8), none)),
+    caller.post_call(Server.moments.add(today, club.foxes, tea)),
+    caller.post_call(Server.moments.update(today, moment_id, Edit.of(guessed, tea))),
+    caller.post_call(Server.moments.delete(today, moment_id, Seen.of(tea))),
+    caller.post_call(Server.releases.release(today, Seen.of(club.sheet().revision))),
+    caller.post_call(Server.releases.take_back(today, Seen.of(club.sheet().revision))),
+  ]
 }
 
 fn adding(group_id: Str, text: Str) -> ExportCall<()> {
@@ -109,13 +180,15 @@ fn set_up_users(name: Str) -> Customer {
   }
 }
 
-// Each family's child has a day and a group to themselves, since a group's moments are shared.
+// Each family's children have a day and a group to themselves, since a group's moments are shared.
 fn release_a_day(supervisor: TestClient, name: Str, guardian_ids: [Text]) {
   date = today.plus_days(-1 - (access_test.names.find(name) else never)) else never
   group_id = add_group(supervisor, "Group {name}", :red)
   child_id = add_child(supervisor, "Kid {name}", name, group_id, guardian_ids)
-  supervisor.send(Server.attendance.join(date, group_id, time_at(9), [Arrival { child_id }]))
-  supervisor.send(Server.attendance.leave(date, group_id, time_at(15), [child_id]))
+  child_ids = [child_id, add_child(supervisor, "Twin {name}", name, group_id, guardian_ids)]
+  arrivals = child_ids.map(id => Arrival { child_id: id })
+  supervisor.send(Server.attendance.join(date, group_id, time_at(9), arrivals))
+  supervisor.send(Server.attendance.leave(date, group_id, time_at(15), child_ids))
   supervisor.send(Server.moments.add(date, group_id, Writing {
     at: time_at(10),
     text: "@Kid {name} saw {name}.",
