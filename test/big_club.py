@@ -1,123 +1,219 @@
 #!/usr/bin/env python3
 """Runs a large club's day through the built server, restarts it, and compares every diary with a
-minute-by-minute model. The moments are of the greatest length that's allowed."""
+minute-by-minute model, as its own guardian reads it and as the supervisor does. The moments are of
+the greatest length that's allowed."""
+import contextlib
 import http.client
 import json
 import os
 import random
+import re
 import subprocess
 import time
 import uuid
 
-CHILDREN, GROUPS, MOMENTS, MAX_CHARACTERS = 300, 25, 300, 1000
-DATE = "2020-02-01"
+CHILDREN, GROUPS, GUARDIANS, MOMENTS, MAX_CHARACTERS = 300, 25, 10, 300, 1000
+DATE, UNRELEASED_DATE = "2020-02-01", "2020-02-02"
 OPENS, CLOSES = 9 * 60, 15 * 60
-LOGIN = {"email": "sue@example.com", "password": "a-password"}
+SUPERVISOR, PASSWORD = "sue@example.com", "a-password"
 
 
-class Server:
-    """The built program, with a supervisor signed in."""
+class Client:
+    """One person's browser, which keeps its cookie when the server restarts."""
 
-    def __enter__(self):
-        settings = {"ADMIN_EMAIL": LOGIN["email"], "ADMIN_PASSWORD": LOGIN["password"]}
-        self.process = subprocess.Popen(
-            [os.environ["PROGRAM"]], env=os.environ | settings, stderr=open("server.log", "a")
-        )
-        self.cookie = ""
-        for _ in range(300):
-            self.connection = http.client.HTTPConnection("127.0.0.1", os.environ["PORT"])
-            try:
-                self.call("account/sign_in", **LOGIN)
-                return self
-            except ConnectionRefusedError:
-                time.sleep(0.1)
-        self.__exit__()
-        raise TimeoutError("the server didn't start")
+    cookie = ""
 
-    def __exit__(self, *_):
-        self.process.kill()
-        self.process.wait()
-
-    def call(self, path, **arguments):
+    def post(self, path, **arguments):
         headers = {
             "content-type": "application/json",
             "origin": os.environ["URL"].rstrip("/"),
             "cookie": self.cookie,
             "idempotency-key": str(uuid.uuid4()),
         }
-        self.connection.request("POST", f"/_calls/{path}", json.dumps(arguments), headers)
-        reply = self.connection.getresponse()
-        body = reply.read()
-        assert reply.status == 200, (path, reply.status, body)
-        if cookies := reply.headers.get_all("set-cookie"):
-            self.cookie = "; ".join(cookie.split(";")[0] for cookie in cookies)
+        connection = http.client.HTTPConnection("127.0.0.1", os.environ["PORT"])
+        with contextlib.closing(connection):
+            connection.request("POST", f"/_calls/{path}", json.dumps(arguments), headers)
+            reply = connection.getresponse()
+            if cookies := reply.headers.get_all("set-cookie"):
+                self.cookie = "; ".join(cookie.split(";")[0] for cookie in cookies)
+            return reply.status, reply.read().decode()
+
+    def call(self, path, **arguments):
+        status, body = self.post(path, **arguments)
+        assert status == 200, (path, status, body)
         return json.loads(body)
+
+
+def signed_in(email):
+    client = Client()
+    client.call("account/sign_in", email=email, password=PASSWORD)
+    return client
+
+
+def wait_for(what, attempt):
+    for _ in range(300):
+        with contextlib.suppress(ConnectionRefusedError):
+            if found := attempt():
+                return found
+        time.sleep(0.1)
+    raise TimeoutError(what)
+
+
+@contextlib.contextmanager
+def server():
+    """Runs the built program, which prints its mail in server.log, and signs the supervisor in."""
+    settings = {"ADMIN_EMAIL": SUPERVISOR, "ADMIN_PASSWORD": PASSWORD, "SMTP": "log"}
+    with open("server.log", "a") as log:
+        process = subprocess.Popen(
+            [os.environ["PROGRAM"]], env=os.environ | settings, stdout=log, stderr=log
+        )
+    try:
+        yield wait_for("the server to start", lambda: signed_in(SUPERVISOR))
+    finally:
+        process.kill()
+        process.wait()
+
+
+def mailed_codes():
+    with open("server.log") as log:
+        return re.findall(r"/reset#([\w.-]+)", log.read())
+
+
+def invite_guardian(supervisor, number):
+    """Returns the guardian's id, and their browser once they've followed the link and signed in."""
+    email, sent = f"parent{number}@example.com", len(mailed_codes())
+    supervisor.call("people/invite", name=f"Parent {number}", email=email, role="guardian")
+    [code] = wait_for("an invitation", lambda: mailed_codes()[sent:])
+    Client().call("reset/set_password", code=code, password=PASSWORD)
+    [person] = [each for each in supervisor.call("people/list") if each["email"] == email]
+    return person["id"], signed_in(email)
 
 
 def clock(minute):
     return f"{minute // 60:02}:{minute % 60:02}:00"
 
 
-def note_switches(server, child, groups):
+def note_day(staff, child, groups):
     """Returns the child's group at each minute. The switches are noted in no particular order."""
     chart = {}
     switches = []
     for minute in random.sample(range(OPENS, CLOSES), 3):
         group = random.choice([other for other in groups if other not in chart.values()])
         arrival = {"child_id": child, "from_group_id": chart.get(minute)}
-        server.call("attendance/join", date=DATE, group_id=group, at=clock(minute), arrivals=[arrival])
+        staff.call("attendance/join", date=DATE, group_id=group, at=clock(minute), arrivals=[arrival])
         until = min([later for later in switches if later > minute], default=CLOSES)
         chart.update({each: group for each in range(minute, until)})
         switches.append(minute)
-    return chart
+
+    # They leave one of those groups early, and are in none until their next switch.
+    minute = random.choice([each for each in chart if each not in switches])
+    group = chart[minute]
+    staff.call("attendance/leave", date=DATE, group_id=group, at=clock(minute), child_ids=[child])
+    return {each: where for each, where in chart.items() if where != group or each < minute}
 
 
-def write_moment(server, children, groups):
-    group, minute = random.choice(groups), random.randrange(OPENS, CLOSES)
-    number = random.randrange(CHILDREN)
-    text = f"@Kid{number} ".ljust(MAX_CHARACTERS, "é")
-    writing = {"at": clock(minute), "kind": "skiing", "text": text}
-    server.call("moments/add", date=DATE, group_id=group, writing=writing)
-    return minute, group, children[number]
+def write_moment(staff, serial, charts, groups):
+    """Tags a child who was there, if anyone was, and another who may have been anywhere."""
+    group, minute = random.choice(groups), random.randrange(OPENS, CLOSES, 5)
+    present = [number for number, chart in enumerate(charts) if chart.get(minute) == group]
+    tagged = [random.choice(present or range(CHILDREN)), random.randrange(CHILDREN)]
+    opening = f"@Kid{tagged[0]} met @Kid{tagged[1]}"
+    ending = f" in moment {serial} ".ljust(MAX_CHARACTERS - len(opening), "é")
+    writing = {"at": clock(minute), "kind": "skiing", "text": opening + ending}
+    staff.call("moments/add", date=DATE, group_id=group, writing=writing)
+    return minute, group, tagged, ending
 
 
-def check_diary(server, child, chart, moments):
-    expected = [
-        (clock(minute), group, "own_name" if tagged == child else "friend")
-        for minute, group, tagged in moments
+def note_unreleased_day(staff, children, groups):
+    """Has everyone in one group, and gives every group a moment that no family may read yet."""
+    arrivals = [{"child_id": child} for child in children]
+    day = {"date": UNRELEASED_DATE}
+    staff.call("attendance/join", **day, group_id=groups[0], at=clock(OPENS), arrivals=arrivals)
+    for group in groups:
+        writing = {"at": clock(12 * 60), "kind": "rest", "text": "Not released."}
+        staff.call("moments/add", **day, group_id=group, writing=writing)
+
+
+def expected_story(number, chart, moments):
+    def phrase(tagged):
+        return "own_name" if tagged == number else "friend"
+
+    return [
+        (clock(minute), group, [phrase(first), {"words": " met "}, phrase(second), {"words": ending}])
+        for minute, group, (first, second), ending in sorted(moments, key=lambda moment: moment[0])
         if chart.get(minute) == group
     ]
-    diary = server.call("diaries/read", child_id=child, date=DATE)
+
+
+def check_diary(reader, child, story):
+    diary = reader.call("diaries/read", child_id=child, date=DATE)
     found = [
-        (entry["at"], chapter["group"]["id"], entry["phrases"][0])
+        (entry["at"], chapter["group"]["id"], entry["phrases"])
         for chapter in diary["chapters"]
         for entry in chapter["entries"]
     ]
-    assert found == expected, (found, expected)
+    assert found == story, (found, story)
+
+
+def check_counts(sheet, stories):
+    found = {row["id"]: (row["moment_count"], row["mention_count"]) for row in sheet["children"]}
+    expected = {
+        child: (len(story), sum("own_name" in phrases for _, _, phrases in story))
+        for child, story in stories.items()
+    }
+    assert found == expected
+    assert {mentions > 0 for _, mentions in expected.values()} == {True, False}
+
+
+def check_family(guardian, own, stories):
+    """They read their own children's released day. Any other child might as well not exist."""
+    shelves = guardian.call("diaries/mine")
+    covers = {
+        shelf["child_id"]: [(cover["date"], cover["moment_count"]) for cover in shelf["covers"]]
+        for shelf in shelves
+    }
+    assert covers == {child: [(DATE, len(stories[child]))] for child in own}
+    for child in own:
+        check_diary(guardian, child, stories[child])
+        assert guardian.post("diaries/read", child_id=child, date=UNRELEASED_DATE)[0] == 404
+
+    for_nobody = guardian.post("diaries/read", child_id="nobody", date=DATE)
+    assert for_nobody[0] == 404
+    for child in random.sample([other for other in stories if other not in own], 20):
+        assert guardian.post("diaries/read", child_id=child, date=DATE) == for_nobody
 
 
 def main():
     random.seed(1)
-    with Server() as server:
+    with server() as supervisor:
+        guardians = [invite_guardian(supervisor, n) for n in range(GUARDIANS)]
         groups = [
-            server.call("groups/add", details={"name": f"Group {n}", "color": "red"})
+            supervisor.call("groups/add", details={"name": f"Group {n}", "color": "red"})
             for n in range(GROUPS)
         ]
-        children = [
-            server.call("children/add", details={"first_name": f"Kid{n}", "last_name": "Frei"})
-            for n in range(CHILDREN)
-        ]
-        charts = {child: note_switches(server, child, groups) for child in children}
-        moments = [write_moment(server, children, groups) for _ in range(MOMENTS)]
+        children = []
+        for n in range(CHILDREN):
+            guardian_id, _ = guardians[n % GUARDIANS]
+            details = {"first_name": f"Kid{n}", "last_name": "Frei", "guardian_ids": [guardian_id]}
+            children.append(supervisor.call("children/add", details=details))
+        charts = [note_day(supervisor, child, groups) for child in children]
+        moments = [write_moment(supervisor, n, charts, groups) for n in range(MOMENTS)]
+        note_unreleased_day(supervisor, children, groups)
 
-    moments.sort(key=lambda moment: moment[0])
-    with Server() as server:
+    stories = {child: expected_story(n, charts[n], moments) for n, child in enumerate(children)}
+    with server() as supervisor:
         started = time.monotonic()
-        sheet = server.call("days/sheet", date=DATE)
+        sheet = supervisor.call("days/sheet", date=DATE)
         print(f"The day's sheet took {(time.monotonic() - started) * 1000:.0f} ms.")
-        server.call("releases/release", date=DATE, seen_revision=sheet["revision"])
+        check_counts(sheet, stories)
+        for (_, guardian), child in zip(guardians, children):
+            assert guardian.post("diaries/read", child_id=child, date=DATE)[0] == 404
+
+        supervisor.call("releases/release", date=DATE, seen_revision=sheet["revision"])
+        for n, (_, guardian) in enumerate(guardians):
+            check_family(guardian, children[n::GUARDIANS], stories)
         for child in children:
-            check_diary(server, child, charts[child], moments)
+            check_diary(supervisor, child, stories[child])
 
 
 main()
