@@ -59,3 +59,34 @@ test "what's written for editing reads back as the same tags" (parts: List<(Posi
 test "any text is either read or refused" (text: Text) {
   _ = untagged("@{text}") catch _ { [] }
 }
+
+table Fragment | text: Str {
+  at           | "@"
+  tagged       | "@Mia"
+  namesake     | "@leo"
+  accented     | "@ZOË"
+  opening      | "@Anna Marie"
+  initials     | "@J.J."
+  stranger     | "@Émile"
+  last_name    | " Berg"
+  other_last   | " Roth"
+  letter       | "é"
+  hyphen       | "-"
+  stop         | "."
+  space        | " "
+}
+
+// Words reach every family as they were typed.
+test "a name that follows an @ is never left in the words" (fragments: List<Fragment>) {
+  pieces = read(fragments.map(fragment => fragment.text).join("")) catch _ { return }
+  for piece in pieces {
+    :words(words) = piece else continue
+    for rest in words.split('@').list()[1..] {
+      expect rest.chars.first() is not some(c) or not unicode.is_letter(c)
+    }
+  }
+
+  names = fragments.count(fragment => fragment.text.size > 1 and fragment.text.starts_with("@"))
+  expect pieces.count(piece => piece is :tag(_)) == names
+  expect read(Roster(club).write(pieces)) == pieces
+}

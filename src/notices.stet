@@ -38,8 +38,28 @@ pub fn queue(staff: Staff, db: State, edit tx: Tx, date: Date) {
 }
 
 fn guardians_on(staff: Staff, db: State, date: Date) -> Set<Text> {
-  child_ids = db.itineraries.all().under(date).keys().map(key => copy key.1)
-  Set.of(child_ids.flat_map(id => access.child(db, staff, id).guardian_ids))
+  claim if succeeds {
+    every guardian_id: Text {
+      result.has(guardian_id) == any child_id: Text {
+        access.came(db, date, child_id)
+          and access.saved_child(db, child_id) is some(child)
+          and child.guardian_ids.has(guardian_id)
+      }
+    }
+  }
+
+  keys = db.itineraries.all().under(date).keys()
+  prove every key in keys { key.0 == date and access.came(db, date, key.1) }
+  child_ids = keys.map(key => copy key.1)
+  prove every id: Text { child_ids.has(id) == access.came(db, date, id) }
+  linked = child_ids.map(id => access.child(db, staff, id).guardian_ids)
+  prove every i, id in child_ids { access.saved_child(db, id)?.guardian_ids == linked[i] }
+  everyone = linked.flatten()
+  prove every i in 0..linked.size {
+    every guardian_id in linked[i] { everyone.has(guardian_id) }
+  }
+
+  Set.of(everyone)
 }
 
 // Runs until the server stops. account_mail.stet logs what's wrong with the settings, if anything.

@@ -8,7 +8,6 @@ import server/scenarios
 import ../share/clock { time_at }
 import ./attendance { Arrival }
 import ./club { Club, small_club, today }
-import ./days
 import ./diaries
 import ./main { play }
 import ./moments { Writing }

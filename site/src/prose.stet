@@ -5,6 +5,14 @@ import ../../src/story { Phrase }
 
 // Gives the text of each phrase.
 pub fn spell_out(phrases: [Phrase], first_name: Str) -> List<Text> {
+  claim result.size == phrases.size and every i, phrase in phrases {
+    match phrase {
+      :words(words) => result[i] == words
+      :own_name => result[i] == first_name
+      :friend => result[i] == "a friend" or result[i] == "A friend"
+    }
+  }
+
   var texts = List<Text>()
   for phrase in phrases {
     text: Text = match phrase {
