@@ -44,6 +44,14 @@ pub fn own_passes(db: State, user: User) -> List<DiaryPass> {
 
   var passes = List<DiaryPass>()
   for row in db.children.all() {
+    // The walk goes in the order of the ids.
+    invariant passes.strictly_sorted((first, second) => first.child_id < second.child_id)
+    invariant every pass in passes {
+      every id: Text {
+        if _rest.rows_left().get(id) is not none { pass.child_id < id }
+      }
+    }
+
     if open(row.value()).guardian_ids.has(user.id) { passes.push(diary_pass(db, user, row.key())) }
   }
 

@@ -162,7 +162,6 @@ proof fn ties_go_by_id(sorted: [SignedMoment], written: [SignedMoment]) {
     }
   }
 
-  permutation_has_same_items(sorted, written)
   prove every at: ClockTime { written_at(sorted, at) == written_at(written, at) } by {
     same_members_sorted(written_at(sorted, at), written_at(written, at), (a, b) => a.id < b.id)
   }

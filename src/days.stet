@@ -84,8 +84,6 @@ fn childs_day(
   entries = story.all_entries(story.chapters(id, itinerary, written))
   spec witnessed = written.filter(signed => story.was_there(itinerary, signed))
   prove is_permutation(witnessed, access.witnessed(db, date, id))
-  prove entries.count(entry => entry.is_personal())
-    == witnessed.count(signed => signed.moment.pieces.has(:tag(id)))
   ChildsDay {
     id,
     name: child.named(id),

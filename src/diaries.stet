@@ -60,7 +60,6 @@ export query read(user: User, db: State, child_id: Text, date: Date) -> Diary {
       and chapters[i].entries == told[i].entries
   }
 
-  prove every i in 0..told.size { db.groups.row(told[i].stay.group_id) is not none }
   Diary {
     first_name: pass.first_name,
     is_released: db.is_released(date),
@@ -106,7 +105,9 @@ export query mine(user: User, db: State) -> List<Shelf> {
   }
 
   claim if succeeds {
-    every listed in result { is_true_shelf(db, listed) and skips_no_day(db, listed, none) }
+    every listed in result {
+      is_true_shelf(db, listed) and skips_no_day(db, listed, none) and is_one_page(listed, none)
+    }
   }
 
   access.own_passes(db, user).map(pass => shelf_for(db, pass, none, covers_at_home))
@@ -119,6 +120,7 @@ export query shelf(user: User, db: State, child_id: Text, before: Date?) -> Shel
       and result.child_id == child_id
       and is_true_shelf(db, result)
       and skips_no_day(db, result, before)
+      and is_one_page(result, before)
   }
 
   shelf_for(db, access.diary_pass(db, user, child_id), before, covers_on_a_page)
@@ -135,7 +137,9 @@ fn shelf_for(db: State, pass: DiaryPass, before: Date?, limit: Size) -> Shelf {
     every cover in result.covers { is_true_cover(db, pass.child_id, cover) }
   }
 
-  claim if succeeds { skips_no_day(db, result, before) }
+  claim if succeeds {
+    skips_no_day(db, result, before) and is_one_page(result, before)
+  }
 
   // privacy.stet needs to know that nothing else goes into a shelf.
   claim if succeeds {
@@ -149,7 +153,19 @@ fn shelf_for(db: State, pass: DiaryPass, before: Date?, limit: Size) -> Shelf {
 
   (dates, older) = page_of(released_dates(db, pass), before, limit)
   covers = dates.map(date => cover(db, pass, date))
+
+  // So each day of the page has its cover.
   prove every i, date in dates { covers[i].date == date }
+  prove every date in dates {
+    any made in covers { made.date == date }
+  }
+
+  prove every date: Date {
+    if has_diary(db, date, pass.child_id) and not is_on_another_page(date, before, older) {
+      dates.has(date)
+    }
+  }
+
   Shelf { child_id: pass.child_id, first_name: pass.first_name, covers, older }
 }
 
@@ -165,7 +181,11 @@ fn released_dates(db: State, pass: DiaryPass) -> List<Date> {
 // more.
 fn page_of(oldest_first: [Date], before: Date?, limit: Size) -> (List<Date>, Date?) {
   proved require limit > 0 and oldest_first.strictly_sorted((first, second) => first < second)
-  claim every date in result.0 { oldest_first.has(date) }
+  claim every date in result.0 {
+    oldest_first.has(date) and not is_on_another_page(date, before, result.1)
+  }
+
+  claim result.1 is none or result.1 == result.0.last()
   claim every date in oldest_first {
     result.0.has(date) or is_on_another_page(date, before, result.1)
   }
@@ -174,13 +194,9 @@ fn page_of(oldest_first: [Date], before: Date?, limit: Size) -> (List<Date>, Dat
   dates.retain(date => before is not some(end) or date < end)
   spec due = dates
   prove due.strictly_sorted((first, second) => first > second)
-  prove every date in oldest_first {
-    if before is not some(end) or date < end { due.has(date) }
-  }
 
   has_older = dates.size > limit
   dates.truncate(limit)
-  prove every date in due { dates.has(date) or (has_older and date < dates[limit - 1]) }
   older = if has_older { dates.last() } else { none }
   (dates, older)
 }
@@ -195,10 +211,6 @@ fn cover(db: State, pass: DiaryPass, date: Date) -> Cover {
 
   chapters = access.chapters(db, pass, date)
   entries = story.all_entries(chapters)
-  proof permutation_has_same_items(
-    entries,
-    story.retold(pass.child_id, access.witnessed(db, date, pass.child_id)),
-  )
   group_ids = Set.of(chapters.map(chapter => copy chapter.stay.group_id)).into_list()
   Cover {
     date,
@@ -234,6 +246,12 @@ spec fn skips_no_day(db: State, listed: Shelf, before: Date?) -> Bool {
       any cover in listed.covers { cover.date == date }
     }
   }
+}
+
+// The next page begins after this one's last cover, so paging comes to every diary.
+spec fn is_one_page(listed: Shelf, before: Date?) -> Bool {
+  (listed.older is none or listed.older == listed.covers.last()?.date)
+    and every cover in listed.covers { not is_on_another_page(cover.date, before, listed.older) }
 }
 
 spec fn is_on_another_page(date: Date, before: Date?, older: Date?) -> Bool {

@@ -1,4 +1,5 @@
-// Proves that what a guardian is sent doesn't depend on what's hidden from them. Nothing calls
+// Proves that what a guardian is sent doesn't depend on what's hidden from them. Each of their
+// queries is run on two clubs, and has to give the same reply or the same refusal. Nothing calls
 // this.
 part of diaries
 
@@ -37,7 +38,8 @@ spec fn day_looks_alike(first: State, second: State, date: Date, id: Str) -> Boo
     }
 }
 
-// ## Each query that a guardian may call
+// ## A guardian's queries
+// Add one of these for each new query that a guardian may call.
 
 pub fn read_tells_no_secret(
   first: State,
@@ -76,7 +78,6 @@ pub fn shelf_tells_no_secret(
   other = outcome(() => shelf(guardian, second, child_id, before))
   prove identical(one, other) by {
     if access.diary_pass(first, guardian, child_id) returns pass {
-      same_pass(first, second, guardian, pass)
       same_shelf(first, second, pass, before, covers_on_a_page)
     }
   }
@@ -146,7 +147,6 @@ proof fn same_story(first: State, second: State, pass: DiaryPass, date: Date) {
   if has_diary(first, date, pass.child_id)
       and access.chapters(first, pass, date) returns one
       and access.chapters(second, pass, date) returns other {
-    prove every i in 0..one.size { one[i].stay == other[i].stay }
     prove every i in 0..one.size { one[i].entries == other[i].entries } by {
       only_one_order(one[i].entries, other[i].entries)
     }
@@ -177,8 +177,6 @@ proof fn same_shelf(first: State, second: State, pass: DiaryPass, before: Date?,
       and shelf_for(second, pass, before, limit) returns other {
     (dates, other_dates) = (released_dates(first, pass), released_dates(second, pass))
     same_members_sorted(dates, other_dates, (a, b) => a < b)
-    prove one.covers.size == other.covers.size and one.older == other.older
-    prove every i in 0..one.covers.size { one.covers[i].date == other.covers[i].date }
     prove every i in 0..one.covers.size { identical(one.covers[i], other.covers[i]) } by {
       same_cover(first, second, pass, one.covers[i].date)
     }
@@ -202,15 +200,14 @@ proof fn same_shelves(first: State, second: State, guardian: User) {
   }
 }
 
+// There's just one way to put each minute's entries in order of time.
 proof fn only_one_order(one: [Entry], other: [Entry]) {
   require access.runs_forward(one), access.runs_forward(other), one.size == other.size
   require every at: ClockTime { told_at(one, at) == told_at(other, at) }
   claim one == other
 
   if one.last() is some(last) and other.last() is some(other_last) {
-    prove told_at(one, last.at).has(last) and told_at(other, other_last.at).has(other_last)
     prove last.at == other_last.at
-    prove told_at(one, last.at).last() == last and told_at(other, last.at).last() == other_last
     prove every at: ClockTime {
       told_at(one[..one.size - 1], at) == told_at(other[..one.size - 1], at)
     }

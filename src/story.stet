@@ -150,12 +150,6 @@ proof fn chapters_join_up(
   if count > 0 {
     chapters_join_up(child_id, itinerary, moments, story, count - 1)
     later_stay_follows(itinerary.stays[..count - 1], itinerary.stays[count - 1], moments)
-    filter_same(
-      moments,
-      signed => is_during_any(itinerary.stays[..count - 1], signed)
-        or is_during(itinerary.stays[count - 1], signed),
-      signed => is_during_any(itinerary.stays[..count], signed),
-    )
   }
 }
 
