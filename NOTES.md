@@ -6,6 +6,7 @@ The brief is silent on these. Each has the answer that the app gives today.
 - **Should a name that nobody tagged stop a release?** Only tagged children become “a friend”, so an untagged name reaches other families as it was typed. The writer and the supervisor are warned, but can go on, since a child may be called Will or Summer. A nickname isn't noticed at all.
 - **Is a brother or a sister “a friend” too?** Yes. A diary names one child, and reads the same for each of that child's guardians.
 - **What if nobody noted that a child left?** They count as in the group until the day ends. The supervisor is warned, but can release the day.
+- **Should a change to the club, such as a new name or guardian, stop a release that was decided before it?** Only a change to the day's own moments or times does. Names and guardians can change after a release too.
 
 ## Rules that must always hold
 ### Who may do what
@@ -23,16 +24,17 @@ Nobody gets an account without a supervisor's invitation, and a visitor sees not
 ### Diaries
 1. No child is in two groups at once.
 2. A diary never includes a moment from a group that the child wasn't in at that time, even one that tags them.
-3. A diary has every moment that the child was there for.
+3. A diary has every moment that the child was there for, once, in order of time and under the stay that it happened in.
 4. Guardians see only their own children's diaries, and can't tell which other children are in the club.
 5. In a diary, every other tagged child is “a friend”, and nothing says which.
 6. Guardians see nothing of a day until a supervisor releases it.
 7. A released day's moments and times don't change, unless a supervisor takes the day back first.
 8. A supervisor never releases a day that has changed since they looked at it.
 9. Nobody writes a moment in someone else's name.
+10. Every stay, moment and tag names a group or a child that exists.
 
 ## Other rules
-- Times are the club's wall clock, to the minute. A child is in a group from the minute that they join, up to but not including the minute that they leave. So a moment at the minute of a switch comes from the new group.
+- Times are the club's wall clock, to the minute. A child is in a group from the minute that they join, up to but not including the minute that they leave. So a moment at the minute of a switch comes from the new group. Moments of one minute are in the order that they were written.
 - A child has a personal mention if they're tagged in a moment that they were there for. A tag from another group only hides their name.
 - Joining a group ends the child's stay in any other at that minute, and takes over the rest of it. If they were in none, the new stay lasts until their next one. It's refused if the instructor's screen didn't show the child in that other group.
 - Correcting or removing a stay never changes another. So after a mistaken switch is removed, the first stay's end has to be corrected too.

@@ -16,21 +16,39 @@ It needs Node 22.15 or later.
 Open http://127.0.0.1:8081, and sign in with those as the first supervisor. Add groups and children, and invite instructors and guardians. `stet run` prints the mail, with each invitation's link.
 
 ## What's proved, and what's tested
-`stet prove` shows that:
-- The story that's built from a child's times and a day's moments has every moment from the group that they were in at the time, and no other. Their own tag becomes their name, and every other becomes the same “a friend”. Fetching the right times and moments, and drawing the story, are only tested.
-- The pass that opens a child's diaries goes to the staff and that child's guardians, and to nobody else. A guardian's pass gives no story for a day that isn't released. That each query asks for the right pass is only tested.
-- No mutation changes a released day's moments or times, and any change to them raises the day's revision. That a release compares that revision is only tested.
-- Only a supervisor releases a day, takes one back, or changes groups, children and guardians. Only the staff note times and write moments. A moment stays in its author's name, and only they or a supervisor change it.
+### Proved
+`stet prove` shows these of the server's queries and mutations, for any saved data. Each is about a call that ends without a panic. They all trust Stet's libraries to say who signed in, to keep the rows and to send the reply.
 
-That a child's stays don't overlap is checked whenever their day is changed or read back. It's proved that a day which passes that check never has them in two groups at once.
+- **Who reads a diary.** It's served to the staff, and to the child's guardians once the day is released, and to nobody else. They always get it if the child came.
+- **What's in it.** It has a chapter for each of that child's stays on that day. A chapter has the day's moments from that group during that stay, once each and in order of time, and no others. The child's own tag becomes their name, and every other becomes “a friend”. Its list of authors and its links to other days are only tested.
+- **The list of diaries.** A guardian's home lists just their own children. Paging comes to each released day on which the child came, and to no other day. A cover counts and quotes only moments that the child was there for. The covers' order, and which moment is quoted, are only tested.
+- **What a guardian can't tell.** A diary, the lists and their own account's details come out the same, refusals included, whoever else's children are in the club, whichever friend was tagged, and whatever was written where their child wasn't or on a day that isn't released. This covers the four queries in src/privacy.stet. It doesn't treat groups or adults' names as secret, and says nothing of how long a reply takes. Nor does it cover the counter in each id, which shows roughly how much the club had saved by then.
+- **A child's times.** Joining, leaving, correcting and removing a stay change just the minutes that NOTES.md says, and no other child's times or other day's. A request that NOTES.md allows is accepted, and one that it forbids is refused. No child is in two groups at once.
+- **Moments.** A new one is saved under the day, group and time that were sent, and an edit keeps its day and group. It stays in its author's name, and only they or a supervisor change it.
+- **Mentions.** The day's sheet has every child, and counts just the moments that tag them and that they were there for. The page's functions that pick out who came, and who has no mention, pick just those. That the screens use them is only tested.
+- **Releases.** A day is released or taken back only by a supervisor who sends its present revision. Any change to its moments or times raises that, no revision is used twice, and a released day's moments and times don't change. Such a release is accepted if any child came, unless queuing its mail fails. That the page sends the revision that it showed is only tested.
+- **Who changes what.** Only the staff note times and write moments. Only a supervisor changes groups, children and guardians, lists guardians or accounts, or invites, disables or promotes anyone. Joining without an invitation is always refused.
 
-The rest is only tested, including how joining and leaving change those times, how tags are read from text, the counts of mentions, the warnings, the mail and every screen. Some tests play a scene twice, and fail if a guardian's replies show which friend was tagged, or what was written in another group or before the release. test/big_club.py compares 300 children's diaries with a separate model, through the built server.
+The rules in `State.rules` that have a `proved require`, and the list in src/main.stet of who may open a private row, also cover code that's added later. A new query or mutation needs claims of its own for the rest.
+
+### Checked at run time
+A change that breaks one of these saves nothing:
+- Only a supervisor sets someone else's name, and each person chooses their own mail.
+- A stay, a moment and a tag name a group or a child that exists, and no day is saved for a child with no stays. A new build checks the older rows for this as it starts. The proofs that guardians get their diaries, and that they can't tell what's hidden, rest on every stay's group existing.
+- A child's stays don't overlap. That's also checked when they're read back from the disk.
+
+### Only tested
+The rest is only tested: how tags are read from text, the other warnings, the moments that the staff's screens list, signing in and every screen. It's proved which guardians a release picks to mail, but sending it, and skipping those who shouldn't get one, are tested.
+
+- src/access.tests sends each write to a day from each role. It also plays scenes twice, and fails if any route's reply to a guardian shows which friend was tagged, which other children there are, or what was written in another group or before the release.
+- src/races.tests has two instructors, a supervisor and a guardian use one day at once, in hundreds of orders. Their answers have to fit a model.
+- test/big_club.py compares 300 children's diaries and mentions with a separate model, through the built server. Ten guardians sign in to read their own, and are refused others'.
 
 Nothing hides a name that nobody tagged. The app only warns of those that it recognizes.
 
 ## Finding your way
 - share/ has what both sides use: a child's itinerary, and tags.
-- src/ is the server. Start with state.stet for the data and its rules, access.stet for who may see what, and story.stet for how a diary is built.
+- src/ is the server. Start with state.stet for the data and its rules, access.stet for who may see what, and story.stet for how a diary is built. access_specs.stet and privacy.stet are only for the proofs.
 - site/ is the page, which starts in site/src/app.stet. Its tests are in src/screens/.
 
 `stet test --scripts` runs all the tests, and `stet accept` records the saved types after they change. To look at a screen with a lifelike day in it, which saves a picture in tmp/screenshots:
