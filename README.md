@@ -23,7 +23,7 @@ Open http://127.0.0.1:8081, and sign in with those as the first supervisor. Add 
 - **What's in it.** It has a chapter for each of that child's stays on that day. A chapter has the day's moments from that group during that stay, once each and in order of time, and no others. The child's own tag becomes their name, and every other becomes “a friend”. Its list of authors and its links to other days are only tested.
 - **The list of diaries.** A guardian's home lists just their own children. Paging comes to each released day on which the child came, and to no other day. A cover counts and quotes only moments that the child was there for. The covers' order, and which moment is quoted, are only tested.
 - **What a guardian can't tell.** A diary, the lists and their own account's details come out the same, refusals included, whoever else's children are in the club, whichever friend was tagged, and whatever was written where their child wasn't or on a day that isn't released. This covers the four queries in src/privacy.stet. It doesn't treat groups or adults' names as secret, and says nothing of how long a reply takes. Nor does it cover the counter in each id, which shows roughly how much the club had saved by then.
-- **A child's times.** Joining, leaving, correcting and removing a stay change just the minutes that NOTES.md says, and no other child's times or other day's. A request that NOTES.md allows is accepted, and one that it forbids is refused. No child is in two groups at once.
+- **A child's times.** Joining or leaving changes just the minutes from then until the child's next change, and correcting or removing a stay changes just that stay. None touches another child's times, or another day's. Each is refused if the day is released or hasn't begun, or if it doesn't fit the saved times, and nobody joins a retired group or joins after leaving the club. A sound request is accepted. No child is in two groups at once.
 - **Moments.** A new one is saved under the day, group and time that were sent, and an edit keeps its day and group. It stays in its author's name, and only they or a supervisor change it.
 - **Mentions.** The day's sheet has every child, and counts just the moments that tag them and that they were there for. The page's functions that pick out who came, and who has no mention, pick just those. That the screens use them is only tested.
 - **Releases.** A day is released or taken back only by a supervisor who sends its present revision. Any change to its moments or times raises that, no revision is used twice, and a released day's moments and times don't change. Such a release is accepted if any child came, unless queuing its mail fails. That the page sends the revision that it showed is only tested.
