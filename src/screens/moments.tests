@@ -1,7 +1,7 @@
 import calls { Edit }
 import test_tabs { BrowserTab, css }
 import server/scenarios { TestClient, becomes_true, wait }
-import ../club { Club, small_club, today }
+import ../club { Club, add_child, small_club, today }
 import ../main { play }
 import ../moments { ListedMoment, Writing }
 
@@ -9,6 +9,14 @@ with scenarios, test_tabs
 
 fn open_foxes(club: Club, instructor: TestClient) -> BrowserTab {
   instructor.open_tab("/days/2027-03-01/groups/{club.foxes}")
+}
+
+// Moves the moment at 10:00 to 10:30, and leaves its text alone.
+fn correct_time(tab: BrowserTab) {
+  tab.click("Edit the moment at 10:00")
+  tab.type(css(".timeline input[type=time]"), "10:30")
+  tab.click("Save")
+  expect tab.is_visible("Edit the moment at 10:30")
 }
 
 test "an instructor tags one child from the list and one by a button" {
@@ -105,6 +113,28 @@ test "an author corrects a moment without undoing a supervisor's change" {
     tab.click("Keep mine")
     tab.click("Save")
     expect tab.texts(css(".timeline .prose")) == ["Leo led."]
+  })
+}
+
+test "correcting a moment's time doesn't give its tag to a child who has joined the club since" {
+  play(() => {
+    club = small_club()
+    club.write(club.foxes, 10, "We gave @Mia a high five.")
+    _ = add_child(club.supervisor, "Mia", "Keller A", club.owls, [])
+    tab = open_foxes(club, club.ivo)
+    correct_time(tab)
+    expect club.sheet().moments[0].pieces.has(:tag(club.mia))
+    expect tab.texts(css(".timeline .prose")) == ["We gave Mia Keller a high five."]
+  })
+}
+
+test "correcting a moment's time keeps a word that's spelled like the child's last name" {
+  play(() => {
+    club = small_club()
+    ava = add_child(club.supervisor, "Ava", "Rose", club.foxes, [])
+    club.write(club.foxes, 10, "@Ava Rose rose to the challenge.")
+    correct_time(open_foxes(club, club.ivo))
+    expect club.sheet().moments[0].pieces == [:tag(ava), :words(" rose to the challenge.")]
   })
 }
 
