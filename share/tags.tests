@@ -56,6 +56,64 @@ test "what's written for editing reads back as the same tags" (parts: List<(Posi
   expect read(Roster(club).write(pieces)) == pieces
 }
 
+// Names and text are drawn from the same few words, so that they often run into each other.
+type Word = ava | rose | a
+type DrawnName { first: Word, middle: Word?, last: Word, suffix: Word? }
+type DrawnPiece = child(u8) | word(Word) | comma
+
+// A child's id is their position. Whoever has the full name of an earlier child gets an initial.
+fn club_of(names: [DrawnName]) -> List<NamedChild> {
+  var children = List<NamedChild>()
+  for i, name in names {
+    var child = NamedChild {
+      id: "{i}",
+      first_name: one_or_two(name.first, name.middle),
+      last_name: one_or_two(name.last, name.suffix),
+    }
+
+    if children.any(other => other.full_name() == child.full_name()) { child.last_name += " x{i}" }
+    children.push(child)
+  }
+
+  children
+}
+
+fn one_or_two(first: Word, second: Word?) -> Text {
+  if second is some(word) { "{first.name} {word.name}" } else { first.name }
+}
+
+fn typed(children: [NamedChild], drawn: [DrawnPiece]) -> Text {
+  drawn
+    .map(piece => match piece {
+      :child(number) => " @{children[number % children.size].full_name()}"
+      :word(word) => " {word.name}"
+      :comma => Text(",")
+    })
+    .join("")
+}
+
+// A diary shows any number of spaces as one.
+fn as_shown(pieces: [Piece]) -> List<Text> {
+  pieces.flat_map(piece => match piece {
+    :words(words) => unicode.words(words).map(word => Text(word))
+    :tag(id) => [Text("<{id}>")]
+  })
+}
+
+test "an edit keeps every tag and word, whoever has been renamed or has joined the club since" (
+  first: (DrawnName, DrawnName?),
+  others: List<(DrawnName, DrawnName?)>,
+  newcomers: List<DrawnName>,
+  drawn: List<DrawnPiece>,
+) {
+  renamings = [first] + others
+  then = club_of(renamings.map(((name, _)) => name))
+  now = club_of(renamings.map(((name, new_name)) => new_name else name) + newcomers)
+  saved = Roster(then).read(typed(then, drawn)) catch :ambiguous(_) { return }
+  expect Roster(then).read(Roster(then).write(saved)) == saved
+  expect as_shown(Roster(now).read(Roster(now).write(saved))) == as_shown(saved)
+}
+
 test "any text is either read or refused" (text: Text) {
   _ = untagged("@{text}") catch _ { [] }
 }
