@@ -51,6 +51,10 @@ pub fn Roster.new(children: [NamedChild]) -> Roster {
   roster
 }
 
+fn Roster.child(self, id: Str) -> read NamedChild {
+  @children.get(id) else panic("a child is never removed")
+}
+
 fn Roster.ids_for(self, name: Str) -> List<Text> {
   folded = text_search.fold(name)
   if @ids_by_full_name.get(folded) is some(id) { return [id] }
@@ -59,21 +63,33 @@ fn Roster.ids_for(self, name: Str) -> List<Text> {
 
 // A child's first name, or their full name if that could be someone else.
 pub fn Roster.short_name(self, id: Str) -> Text {
-  child = @children.get(id) else panic("a child is never removed")
+  child = @child(id)
   if @ids_for(child.first_name) == [id] { child.first_name } else { child.full_name() }
 }
 
-// Gives the text that an instructor would type for these pieces.
+// Gives the text that an instructor would type for these pieces. An edit reads it back, so each
+// name is chosen to suit the text after it.
 pub fn Roster.write(self, pieces: [Piece]) -> Text {
   var text = ""
-  for piece in pieces {
-    match piece {
-      :words(words) => text.add(words)
-      :tag(id) => text.add("@{@short_name(id)}")
+  for piece in reverse pieces {
+    text = match piece {
+      :words(words) => "{words}{text}"
+      :tag(id) => "@{@name_before(id, text)}{text}"
     }
   }
 
   text
+}
+
+// A name for the child that won't run on into `rest`, as Ava Rose's first name would into " rose
+// early". If even their full name would, a space ends it, since no name has two in a row.
+fn Roster.name_before(self, id: Str, rest: Str) -> Text {
+  full_name = @child(id).full_name()
+  for name in [@short_name(id), full_name] {
+    if (@tag_at_start("{name}{rest}") catch _ { none }) == (id, name.size) { return name }
+  }
+
+  "{full_name} "
 }
 
 pub fn Roster.read(self, text: Str) -> List<Piece> {
