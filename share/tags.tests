@@ -38,6 +38,11 @@ test "names that aren't tagged are noticed" {
   expect untagged("The Rossi twins, from Miami.") == ["Rossi"]
 }
 
+test "a last name is noticed in a script that has no capitals" {
+  roster = Roster([NamedChild { id: "yuki", first_name: "ゆき", last_name: "田中" }])
+  expect roster.untagged_names(roster.read("田中 @ゆき won.")) == ["田中"]
+}
+
 type Position = Int where 0 <= it < 7
 
 table Filler | text: Str {

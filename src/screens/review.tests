@@ -34,6 +34,17 @@ test "a supervisor sees the day's figures, and what needs a look" {
   })
 }
 
+test "a last name that a tag leaves showing is pointed out, even if it's misspelled" {
+  play(() => {
+    club = small_club()
+    club.join(club.foxes, 9, [club.mia])
+    club.leave(club.foxes, 15, [club.mia])
+    club.write(club.foxes, 10, "@Mia Kellar cried on the lift.")
+    tab = club.supervisor.open_tab("/days/2027-03-01/review")
+    expect tab.texts(css(".check ul")) == ["Kellar at 10:00 · Foxes"]
+  })
+}
+
 test "each child's row draws their day, and those without a mention come first" {
   play(() => {
     club = small_club()
