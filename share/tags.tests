@@ -61,6 +61,51 @@ test "what's written for editing reads back as the same tags" (parts: List<(Posi
   expect read(Roster(club).write(pieces)) == pieces
 }
 
+table Pupil  | first_name: Str | last_name: Str {
+  plain      | "Mia"           | "Keller"
+  accented   | "Zoë"           | "Émond"
+  apostrophe | "Liam"          | "O'Neill"
+  hyphenated | "Anna-Lina"     | "Frei-Roth"
+  two_words  | "Mia Rose"      | "Da Silva"
+  cyrillic   | "Оля"           | "Петрова"
+  hebrew     | "נועה"          | "ברקוביץ"
+}
+
+table Gap        | text: Str {
+  space          | " "
+  two_spaces     | "  "
+  no_break_space | "\u{a0}"
+}
+
+// Doubles one letter. Only a capital marks a word that's in no name as a name, so this leaves the
+// scripts that have none alone.
+fn misspelled(name: Str, position: u8) -> Text {
+  letters = unicode.char_indices(name).list().filter(((_, c)) => unicode.is_lower(c))
+  if letters.is_empty() { return name }
+  (at, c) = letters[position % letters.size]
+  "{name[..at]}{c}{name[at..]}"
+}
+
+test "whatever a tag leaves of the last name that follows it is pointed out" (
+  pupil: Pupil,
+  gap: Gap,
+  slip: u8?,
+  filler: Filler,
+) {
+  child = NamedChild { id: "child", first_name: pupil.first_name, last_name: pupil.last_name }
+  roster = Roster([child])
+  last_name = slip.map(position => misspelled(child.last_name, position)) else child.last_name
+  pieces = roster.read("@{child.first_name}{gap.text}{last_name}{filler.text}")
+  if pieces == [:tag("child"), :words(filler.text)] { return }
+  warned = roster.untagged_names(pieces)
+  expect not warned.is_empty() and warned.all(word => last_name.contains(word))
+}
+
+test "what ordinarily follows a tag isn't taken for a last name" {
+  rest = each(" led.", ". Then lunch.", " \nThen lunch.", ", Queen of the snow", " I'll say", " ⛷️")
+  expect untagged("Well done @Mia{rest}") == []
+}
+
 // Names and text are drawn from the same few words, so that they often run into each other.
 type Word = ava | rose | a
 type DrawnName { first: Word, middle: Word?, last: Word, suffix: Word? }
