@@ -40,6 +40,7 @@ Nobody gets an account without a supervisor's invitation, and a visitor sees not
 - Correcting or removing a stay never changes another. So after a mistaken switch is removed, the first stay's end has to be corrected too.
 - Any past day can be written up. A day can't be changed until it has begun somewhere on Earth, and “today” is the date on the person's device.
 - A tag is @ and a child's first name, or their full name if two share the first. Case and accents don't count, and no two children may have the same full name. An @ directly before any other word is refused, even in an email address.
+- The warning of an untagged name is for any word of a child's first name, any word of a last name that isn't in lower case, and any word with a capital straight after a tag, which may be a misspelled last name.
 - A moment has up to 1,000 characters.
 - Warnings never stop a release, but a day on which no child came can't be released.
 - Each release mails a link to the guardians of the children who came, unless they've turned that off, are disabled or haven't accepted their invitation. The mail names no child. Releasing a day again mails them again.

@@ -140,21 +140,39 @@ fn word_ends(text: Str) -> List<Size> {
 }
 
 // Returns the words that look like a child's name but aren't tagged, and so wouldn't be hidden. A
-// last name only counts with a capital, since many are ordinary words, such as Hill.
+// last name doesn't count in lower case, since many are ordinary words, such as Hill.
 pub fn Roster.untagged_names(self, pieces: [Piece]) -> List<Text> {
   var found = Set<Text>()
-  for piece in pieces {
+  for i, piece in pieces {
     :words(words) = piece else continue
+    if i > 0 and pieces[i - 1] is :tag(_) {
+      for word in likely_last_name(words) { found.add(word) }
+    }
+
     for word in words_in(words) {
       folded = text_search.fold(word)
       if @first_name_words.has(folded)
-          or (@last_name_words.has(folded) and word != unicode.lower(word)) {
+          or (@last_name_words.has(folded) and not is_lower_case(word)) {
         found.add(word)
       }
     }
   }
 
   found.into_list()
+}
+
+// A script that has no capitals has no lower case either.
+fn is_lower_case(word: Str) -> Bool {
+  word.chars.all(c => unicode.is_lower(c) or not unicode.is_letter(c))
+}
+
+// A first name is enough for a tag, so "@Mia Kellar" tags Mia Keller and leaves "Kellar" showing.
+// This returns the parts of the next word on the tag's line that have a capital.
+fn likely_last_name(after_tag: Str) -> List<Text> {
+  (line, _) = after_tag.cut('\n')
+  next = unicode.words(line).first() else return []
+  is_after_space = not line.starts_with(next)
+  if is_after_space { words_in(next).filter(word => word != unicode.lower(word)) } else { [] }
 }
 
 // The runs of letters in a text, apart from initials.
