@@ -1,5 +1,5 @@
 import test_tabs { css }
-import server/scenarios { anonymous, checkpoint }
+import server/scenarios { anonymous, checkpoint, wait }
 import ./account { mailed_code, signed_in }
 import ./club { small_club }
 import ./groups { GroupDetails }
@@ -80,6 +80,19 @@ test "a guardian who is invited from a child's row finds that child waiting" wit
     anonymous().send(Server.reset.set_password(mailed_code("cy", since), "a-password"))
     expect signed_in("cy").send(Server.diaries.mine()).map(shelf => copy shelf.first_name)
       == ["Zoe"]
+  })
+}
+
+test "a guardian whose invitation has expired is mailed another from the child's row" {
+  play(() => {
+    club = small_club()
+    inviting = Server.people.invite_guardian(club.zoe, "Cy", "cy@example.com")
+    club.supervisor.send(inviting)
+    wait(8 * 24h)
+    since = checkpoint()
+    signed_in("admin").send(inviting)
+    wait(1m)
+    expect since.outgoing_calls("MAIL cy@example.com").size == 1
   })
 }
 
