@@ -1,6 +1,7 @@
 import test_tabs { css, open_tab }
-import server/scenarios { TestClient, anonymous, checkpoint }
+import server/scenarios { TestClient, anonymous, checkpoint, wait }
 import ./account { mailed_code, signed_in }
+import ./children { ChildDetails }
 import ./main { play }
 import ./people
 import ./reset
@@ -40,6 +41,36 @@ test "a supervisor invites another, demotes them, and disables them" with scenar
     office.click("Change ann@example.com")
     office.click("Disable")
     expect ann.send(Server.people.list()) fails e and e.kind is :signed_out
+  })
+}
+
+type InvitationForm = on_people_screen | on_childs_row
+
+fn invite_cy(form: InvitationForm, child_id: Str) {
+  admin = signed_in("admin")
+  match form {
+    :on_people_screen => admin.send(Server.people.invite("Cy", "cy@example.com", :guardian))
+    :on_childs_row => admin.send(Server.people.invite_guardian(child_id, "Cy", "cy@example.com"))
+  }
+}
+
+test "whoever is invited gets a link that works, whatever became of an earlier one" with scenarios {
+  play(() => {
+    mia = ChildDetails { first_name: "Mia", last_name: "Keller" }
+    child_id = signed_in("admin").send(Server.children.add(mia))
+    invite_cy(each(InvitationForm.all), child_id)
+    wait(each(1m, 7 * 24h - 1h, 8 * 24h))
+    if each(false, true) {
+      admin = signed_in("admin")
+      admin.send(Server.people.withdraw(id_of(admin, "cy")))
+    }
+
+    since = checkpoint()
+    invite_cy(each(InvitationForm.all), child_id)
+    code = mailed_code("cy", since)
+    wait(6 * 24h)
+    anonymous().send(Server.reset.set_password(code, "a-password"))
+    expect signed_in("cy").send(Server.account.me()).name == "Cy"
   })
 }
 
