@@ -44,6 +44,7 @@ Nobody gets an account without a supervisor's invitation, and a visitor sees not
 - A moment has up to 1,000 characters.
 - Warnings never stop a release, but a day on which no child came can't be released.
 - Each release mails a link to the guardians of the children who came, unless they've turned that off, are disabled or haven't accepted their invitation. The mail names no child. Releasing a day again mails them again.
+- An invitation lasts a week. Inviting someone who hasn't accepted, from either form, mails a new link and ends the old one. So a parent who is invited for two children gets two mails, and the later one works.
 - A child who leaves the club, and a group that's retired, can't be in a new stay. Their diaries stay, and nothing erases them.
 - A guardian who is linked to a child can read all of their released diaries, and loses them all when unlinked. Staff can be guardians too.
 - Diaries show the present names of children, groups and authors. Only a supervisor changes a name.

@@ -96,6 +96,20 @@ test "a guardian whose invitation has expired is mailed another from the child's
   })
 }
 
+test "linking a guardian who has accepted, or is disabled, mails them nothing" {
+  play(() => {
+    club = small_club()
+    club.supervisor.send(Server.people.invite("Cy", "cy@example.com", :guardian))
+    cy = club.supervisor.send(Server.people.list()).filter(person => person.is_invited)[0].id
+    club.supervisor.send(Server.people.set_disabled(cy, true))
+    wait(1m)
+    (email, since) = (each("ann@example.com", "cy@example.com"), checkpoint())
+    club.supervisor.send(Server.people.invite_guardian(club.zoe, "Someone", email))
+    wait(1m)
+    expect since.outgoing_calls("MAIL {email}").is_empty() and club.day_of(club.zoe).has_guardian
+  })
+}
+
 test "a guardian who has an account is linked once, and keeps their name and role" {
   play(() => {
     club = small_club()

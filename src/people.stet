@@ -79,7 +79,7 @@ Invitation is backend.Change {
   }
 }
 
-// Makes someone a child's guardian, and invites them unless they have an account already.
+// Makes someone a child's guardian, and invites them unless they've accepted an invitation already.
 export mutation invite_guardian(
   staff: Staff,
   child_id: Text,
@@ -99,6 +99,8 @@ NewGuardian is backend.Change {
 
     access.check_supervisor(tx.role)
     if tx.members.by_name(@email) is some(known) {
+      // Their earlier link may have expired, and they can't ask for another themselves.
+      if known.invited { password_reset.queue_code(edit tx, known.id, database) }
       return children.add_guardian(staff, edit db, @child_id, known.id)
     }
 
