@@ -34,6 +34,19 @@ test "a diary arrives when the day is released, and follows the child who switch
   })
 }
 
+test "a child whose arrival is noted again, at an earlier time, isn't said to have come back" {
+  play(() => {
+    club = small_club()
+    club.join(club.foxes, 10, [club.mia])
+    club.join(club.foxes, 9, [club.mia])
+    club.release()
+    diary = club.ann.open_tab("/diaries/{club.mia}/2027-03-01")
+    expect diary.texts(css(".chapter h2")) == ["With Foxes", "Still with Foxes"]
+    account = club.ivo.open_tab("/days/2027-03-01/groups/{club.foxes}")
+    expect account.texts(css(".timeline > li")) == ["09:00 Mia joined"]
+  })
+}
+
 test "two families read the same moment, each with their own child's name" {
   play(() => {
     club = small_club()
