@@ -1,6 +1,7 @@
 import calls { Edit }
 import test_tabs { css }
 import server/scenarios { becomes_true }
+import ../../share/clock { clock_text, time_at }
 import ../children { ChildDetails }
 import ../club { add_child, small_club, today }
 import ../main { play }
@@ -44,6 +45,34 @@ test "a child whose arrival is noted again, at an earlier time, isn't said to ha
     expect diary.texts(css(".chapter h2")) == ["With Foxes", "Still with Foxes"]
     account = club.ivo.open_tab("/days/2027-03-01/groups/{club.foxes}")
     expect account.texts(css(".timeline > li")) == ["09:00 Mia joined"]
+  })
+}
+
+test "the diary and the group's account tell of a move just when the child made one" {
+  play(() => {
+    club = small_club()
+    places: List<Text?> = [club.foxes, club.owls, none]
+    chart: List<Text?> = [none, club.foxes, each(places), each(places), none]  // from 08:00
+
+    // Noting the hours backward gives each of them a stay of its own.
+    for i in reverse 1..=3 {
+      group_id = chart[i] else continue
+      club.join(group_id, 8 + i, [club.mia])
+      if chart[i + 1] is none { club.leave(group_id, 9 + i, [club.mia]) }
+    }
+
+    var says_moved = List<Bool>(), foxes_news = List<Text>()
+    for i in 1..chart.size {
+      if chart[i] is not none { says_moved.push(chart[i] != chart[i - 1]) }
+      if (chart[i] == club.foxes) != (chart[i - 1] == club.foxes) {
+        foxes_news.push(clock_text(time_at(8 + i)))
+      }
+    }
+
+    tab = club.ivo.open_tab("/diaries/{club.mia}/2027-03-01")
+    expect tab.texts(css(".chapter h2")).map(title => not title.starts_with("Still")) == says_moved
+    tab.visit("/days/2027-03-01/groups/{club.foxes}")
+    expect tab.texts(css(".timeline time")) == foxes_news
   })
 }
 
