@@ -38,6 +38,7 @@ Nobody gets an account without a supervisor's invitation, and a visitor sees not
 - A child has a personal mention if they're tagged in a moment that they were there for. A tag from another group only hides their name.
 - Joining a group ends the child's stay in any other at that minute, and takes over the rest of it. If they were in none, the new stay lasts until their next one. It's refused if the instructor's screen didn't show the child in that other group.
 - Correcting or removing a stay never changes another. So after a mistaken switch is removed, the first stay's end has to be corrected too.
+- Two stays in one group that are end to end, as when an arrival is noted again at an earlier time, stay two chapters. The second is called “Still with …”, and the group's account doesn't say that the child left.
 - Any past day can be written up. A day can't be changed until it has begun somewhere on Earth, and “today” is the date on the person's device.
 - A tag is @ and a child's first name, or their full name if two share the first. Case and accents don't count, and no two children may have the same full name. An @ directly before any other word is refused, even in an email address.
 - The warning of an untagged name is for any word of a child's first name, any word of a last name that isn't in lower case, and any word with a capital straight after a tag, which may be a misspelled last name.

@@ -49,8 +49,9 @@ view DiaryScreen(child_id: Text, date: Date) at "/diaries/{child_id}/{date}" in 
 }
 
 fn chapter_title(diary: Diary, position: Size) -> Text {
-  group = diary.chapters[position].group
+  DiaryChapter { stay, group, .. } = diary.chapters[position]
   if position == 0 { return "With {group.name}" }
+  if stay.continues(diary.chapters[position - 1].stay) { return "Still with {group.name}" }
   is_back = diary.chapters[..position].any(earlier => earlier.group.id == group.id)
   if is_back { "Back with {group.name}" } else { "Over to {group.name}" }
 }

@@ -54,20 +54,24 @@ fn comings_and_goings(sheet: DaySheet, group_id: Str, roster: Roster) -> List<Ro
 }
 
 fn events_of(sheet: DaySheet, stay: Stay, whole_day: [Stay]) -> List<(ClockTime, Text)> {
-  elsewhere = whole_day.filter(other => other.group_id != stay.group_id)
-  joining: Text = match elsewhere.first_where(other => other.left == stay.joined) {
-    some(previous) => "came over from {sheets.group_with_id(sheet, previous.group_id).name}"
-    none => "joined"
+  var events = List<(ClockTime, Text)>()
+  match whole_day.first_where(other => other.left == stay.joined) {
+    some(previous) if stay.continues(previous) => {}
+    some(previous) => events.push((stay.joined, "came over from {group_name(sheet, previous)}"))
+    none => events.push((stay.joined, "joined"))
   }
 
-  left = stay.left else return [(stay.joined, joining)]
-  leaving: Text = match elsewhere.first_where(other => other.joined == left) {
-    some(next) => "switched to {sheets.group_with_id(sheet, next.group_id).name}"
-    none => "left"
+  left = stay.left else return events
+  match whole_day.first_where(other => other.joined == left) {
+    some(next) if next.continues(stay) => {}
+    some(next) => events.push((left, "switched to {group_name(sheet, next)}"))
+    none => events.push((left, "left"))
   }
 
-  [(stay.joined, joining), (left, leaving)]
+  events
 }
+
+fn group_name(sheet: DaySheet, stay: Stay) -> Text { sheets.group_with_id(sheet, stay.group_id).name }
 
 view MomentRow(sheet: DaySheet, roster: Roster, moment: ListedMoment) {
   var is_editing = false
