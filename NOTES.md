@@ -3,10 +3,12 @@
 ## Open questions
 The brief is silent on these. Each has the answer that the app gives today.
 
-- **Should a name that nobody tagged stop a release?** Only tagged children become “a friend”, so an untagged name reaches other families as it was typed. The writer and the supervisor are warned, but can go on, since a child may be called Will or Summer. A nickname isn't noticed at all.
+- **When two instructors give a switch different times, whose counts?** Say that Foxes notes that Mia left at 11:05, and Owls then notes that she joined at 11:00. The join takes over the rest of her stay, so she's in Owls for five minutes, and her diary loses the afternoon. The screens show those times, but nothing warns of it. That rule suits a switch that's noted after the child has gone home. The alternative is to ask the instructor until when the child stayed.
+- **Should a name that nobody tagged stop a release?** Only tagged children become “a friend”, so an untagged name reaches other families as it was typed. The writer and the supervisor are warned, but can go on, since a child may be called Will or Summer. A nickname, an initial, or a name that runs into other letters, as in “Mias” or in text with no spaces, isn't noticed at all.
+- **Should a word in lower case be read as part of a tagged name?** It is, so that “@mia keller” hides both names. But for Ava Rose, “@Ava rose early” then reads “Ava early”, and if the club has a Mia Keller A, “gave @Mia Keller a high five” tags her. Only the writer's preview shows it. The alternative is to match the capitals, which would leave “keller” showing.
 - **Is a brother or a sister “a friend” too?** Yes. A diary names one child, and reads the same for each of that child's guardians.
 - **What if nobody noted that a child left?** They count as in the group until the day ends. The supervisor is warned, but can release the day.
-- **Should a change to the club, such as a new name or guardian, stop a release that was decided before it?** Only a change to the day's own moments or times does. Names and guardians can change after a release too.
+- **Should a change to the club, such as a new name or guardian, stop a release that was decided before it?** Only a change to the day's own moments or times does. So a guardian who is linked while the supervisor confirms gets the diary too. Names and guardians can also change after a release.
 
 ## Rules that must always hold
 ### Who may do what
@@ -42,7 +44,8 @@ Nobody gets an account without a supervisor's invitation, and a visitor sees not
 - Any past day can be written up. A day can't be changed until it has begun somewhere on Earth, and “today” is the date on the person's device.
 - A tag is @ and a child's first name, or their full name if two share the first. Case and accents don't count, and no two children may have the same full name. An @ directly before any other word is refused, even in an email address.
 - The warning of an untagged name is for any word of a child's first name, any word of a last name that isn't in lower case, and any word with a capital straight after a tag, which may be a misspelled last name.
-- A moment has up to 1,000 characters.
+- A moment has up to 1,000 characters, counting its tags as they're typed. So once a namesake joins the club, one of that length has to be shortened when it's edited.
+- An edit keeps every tag and word that the writer leaves alone. Its form shows a child's full name wherever the first would be misread.
 - Warnings never stop a release, but a day on which no child came can't be released.
 - Each release mails a link to the guardians of the children who came, unless they've turned that off, are disabled or haven't accepted their invitation. The mail names no child. Releasing a day again mails them again.
 - An invitation lasts a week. Inviting someone who hasn't accepted, from either form, mails a new link and ends the old one. So a parent who is invited for two children gets two mails, and the later one works.
