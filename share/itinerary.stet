@@ -15,7 +15,8 @@ pub fn Stay.covers(self, at: ClockTime) -> Bool {
 
 fn Stay.is_over_by(self, at: ClockTime) -> Bool { @left is some(left) and left <= at }
 
-// Whether the child never left in between, as when their arrival was noted again at an earlier time.
+// Whether the child never left in between, as when their arrival was noted again at an earlier
+// time.
 pub fn Stay.continues(self, earlier: Stay) -> Bool {
   @group_id == earlier.group_id and earlier.left == @joined
 }

@@ -71,7 +71,9 @@ fn events_of(sheet: DaySheet, stay: Stay, whole_day: [Stay]) -> List<(ClockTime,
   events
 }
 
-fn group_name(sheet: DaySheet, stay: Stay) -> Text { sheets.group_with_id(sheet, stay.group_id).name }
+fn group_name(sheet: DaySheet, stay: Stay) -> Text {
+  sheets.group_with_id(sheet, stay.group_id).name
+}
 
 view MomentRow(sheet: DaySheet, roster: Roster, moment: ListedMoment) {
   var is_editing = false
