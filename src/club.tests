@@ -81,12 +81,12 @@ pub fn Club.join(self, group_id: Str, hour: Int, child_ids: [Text], date: Date =
   @ivo.send(Server.attendance.join(date, group_id, at, arrivals))
 }
 
-pub fn Club.leave(self, group_id: Str, hour: Int, child_ids: [Text], date: Date = today) {
-  @ivo.send(Server.attendance.leave(date, group_id, time_at(hour), child_ids))
+pub fn Club.leave(self, group_id: Str, hour: Int, child_ids: [Text], date: Date = today, minute: Int = 0) {
+  @ivo.send(Server.attendance.leave(date, group_id, time_at(hour, minute), child_ids))
 }
 
-pub fn Club.write(self, group_id: Str, hour: Int, text: Str, date: Date = today) {
-  @ivo.send(Server.moments.add(date, group_id, Writing { at: time_at(hour), text }))
+pub fn Club.write(self, group_id: Str, hour: Int, text: Str, date: Date = today, minute: Int = 0) {
+  @ivo.send(Server.moments.add(date, group_id, Writing { at: time_at(hour, minute), text }))
 }
 
 pub fn Club.release(self, date: Date = today) {
