@@ -29,6 +29,9 @@ pub fn Stay.times(self) -> Text {
   }
 }
 
+// A group's note that a child left. It doesn't say whether they went home or to another group.
+pub data Leaving { group_id: Text, at: ClockTime }
+
 // An itinerary whose stays overlap can't be made, saved or read back.
 pub data Itinerary { stays: List<Stay> = [] } where follow_each_other(stays)
 

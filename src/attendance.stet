@@ -4,16 +4,22 @@ import time { Date }
 import server/backend { Staff, Tx }
 import server/private_rows { Private }
 import ../share/clock { ClockTime, clock_text }
-import ../share/itinerary { Itinerary, Stay }
+import ../share/itinerary { Itinerary, Leaving, Stay }
 import ./access
 import ./access { saved_itinerary }
 import ./days
 import ./groups
 import ./state { Itineraries, State }
 
-// `from_group_id` is where the instructor's screen showed the child at that time. So a screen
-// that's out of date can't take a child from another group unawares.
-pub data Arrival { child_id: Text, from_group_id: Text? = none }
+pub type Answer = left_then | stayed_on
+
+// Did a child who switches groups leave the new one when the old one says that they left?
+pub data Question { leaving: Leaving, answer: Answer? = none }
+
+// `from_group_id` is where the instructor's screen showed the child at that time, and `question` is
+// what it asked. So a screen that's out of date can't take a child from another group unawares, or
+// end their stay at a time that it didn't show.
+pub data Arrival { child_id: Text, from_group_id: Text? = none, question: Question? = none }
 
 // A child who is in another group at that time leaves it at the same minute.
 export mutation join(
@@ -44,6 +50,11 @@ export mutation join(
           arrival.child_id == id and is_as_shown(old db, date, group_id, at, arrival)
         }
     }
+  }
+
+  // No child loses the rest of their day to a leaving that nobody meant for this group.
+  claim if succeeds {
+    every id in child_ids { is_not_cut_short(db, old db, date, id, at, arrivals) }
   }
 
   group = groups.find(db, group_id)
@@ -233,6 +244,28 @@ spec fn changes_only(date: Date, child_ids: [Text], db: State, before: State) ->
 spec fn is_as_shown(db: State, date: Date, group_id: Str, at: ClockTime, arrival: Arrival) -> Bool {
   if saved_itinerary(db, date, arrival.child_id).group_at(at) is some(current) {
     current == group_id or current == arrival.from_group_id
+  }
+}
+
+// Whether a new stay from `at` ends only where the child's next stay begins, or else at a leaving
+// that the instructor saw and chose.
+spec fn is_not_cut_short(
+  db: State,
+  before: State,
+  date: Date,
+  child_id: Str,
+  at: ClockTime,
+  arrivals: [Arrival],
+) -> Bool {
+  old_stays = saved_itinerary(before, date, child_id).stays
+  every stay in saved_itinerary(db, date, child_id).stays {
+    if stay.covers(at) and not old_stays.has(stay) and stay.left is some(end) {
+      (any next in old_stays { next.joined == end }) or any arrival in arrivals {
+        arrival.child_id == child_id
+          and arrival.question?.leaving.at == end
+          and arrival.question?.answer == :left_then
+      }
+    }
   }
 }
 

@@ -56,3 +56,23 @@ test "a child keeps her afternoon when two instructors time her switch different
     expect review.texts(css(".check h2")) == ["Moments in no diary"]
   })
 }
+
+// An instructor who picks no answer hasn't said that anyone left.
+test "a join that's saved with no answer lasts until the child's next stay, whatever their day" {
+  set_time_limit(2m)
+  play(() => {
+    club = small_club()
+    (left, next) = (each(none, some(11), some(12)), each(none, some(12), some(13)))
+    if next is some(hour) { club.join(club.foxes, hour, [club.mia]) }
+    club.join(club.foxes, 9, [club.mia])
+    if left is some(hour) and next != hour { club.leave(club.foxes, hour, [club.mia]) }
+    before = club.day_of(club.mia).itinerary
+
+    owls_form(club, each("08:00", "09:00", "11:00"), ["Mia"]).click("Save")
+    stays = club.day_of(club.mia).itinerary.stays
+    match stays.find_where(stay => stay.group_id == club.owls) {
+      some(i) => expect stays[i].left == stays.get(i + 1)?.joined
+      none => expect stays == before.stays and left is not none and left != next
+    }
+  })
+}
