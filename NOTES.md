@@ -3,7 +3,6 @@
 ## Open questions
 The brief is silent on these. Each has the answer that the app gives today.
 
-- **When two instructors give a switch different times, whose counts?** Say that Foxes notes that Mia left at 11:05, and Owls then notes that she joined at 11:00. The join takes over the rest of her stay, so she's in Owls for five minutes, and her diary loses the afternoon. The screens show those times, but nothing warns of it. That rule suits a switch that's noted after the child has gone home. The alternative is to ask the instructor until when the child stayed.
 - **Should a name that nobody tagged stop a release?** Only tagged children become “a friend”, so an untagged name reaches other families as it was typed. The writer and the supervisor are warned, but can go on, since a child may be called Will or Summer. A nickname, an initial, or a name that runs into other letters, as in “Mias” or in text with no spaces, isn't noticed at all.
 - **Should a word in lower case be read as part of a tagged name?** It is, so that “@mia keller” hides both names. But for Ava Rose, “@Ava rose early” then reads “Ava early”, and if the club has a Mia Keller A, “gave @Mia Keller a high five” tags her. Only the writer's preview shows it. The alternative is to match the capitals, which would leave “keller” showing.
 - **Is a brother or a sister “a friend” too?** Yes. A diary names one child, and reads the same for each of that child's guardians.
@@ -34,11 +33,14 @@ Nobody gets an account without a supervisor's invitation, and a visitor sees not
 8. A supervisor never releases a day that has changed since they looked at it.
 9. Nobody writes a moment in someone else's name.
 10. Every stay, moment and tag names a group or a child that exists.
+11. A join never ends at a leaving that was noted for another group, unless the instructor saw that time and chose it, or the child's next stay begins then.
 
 ## Other rules
 - Times are the club's wall clock, to the minute. A child is in a group from the minute that they join, up to but not including the minute that they leave. So a moment at the minute of a switch comes from the new group. Moments of one minute are in the order that they were written.
 - A child has a personal mention if they're tagged in a moment that they were there for. A tag from another group only hides their name.
-- Joining a group ends the child's stay in any other at that minute, and takes over the rest of it. If they were in none, the new stay lasts until their next one. It's refused if the instructor's screen didn't show the child in that other group.
+- Joining a group ends the child's stay in any other at that minute, and changes none of their other stays. The new stay lasts until their next one, and has no leaving time if there's none. It's refused if the instructor's screen didn't show the child in that other group.
+- If that other stay has a leaving time, and the next doesn't begin then, the form asks about the child and picks no answer. It says which group noted the leaving, and when. “Left at 11:05” ends the new stay then, and “Stayed on” lets it last as any other would. The questions follow the form's time, and an answer is kept for as long as its question is the same.
+- A join saves none of its children if an answer is missing, or if the question that's due isn't the one that the form showed. The message names the first such child, and gives their present times if those have changed. The form keeps its ticks, and asks what's now due.
 - Correcting or removing a stay never changes another. So after a mistaken switch is removed, the first stay's end has to be corrected too.
 - Two stays in one group that are end to end, as when an arrival is noted again at an earlier time, stay two chapters. The second is called “Still with …”, and the group's account doesn't say that the child left.
 - Any past day can be written up. A day can't be changed until it has begun somewhere on Earth, and “today” is the date on the person's device.

@@ -74,24 +74,63 @@ pub fn Itinerary.group_at(self, at: ClockTime) -> Text? {
   @stay_at(at)?.group_id
 }
 
-// Joining a group takes over the rest of the stay that the child was in. Otherwise it lasts until
-// their next stay, which another instructor may have noted first.
-pub fn Itinerary.after_joining(self, group_id: Str, at: ClockTime) -> Itinerary {
+// The leaving that an instructor has to be asked about, if the child is to join their group then.
+pub fn Itinerary.leaving_in_doubt(self, group_id: Str, at: ClockTime) -> Leaving? {
+  claim every leaving: Leaving {
+    (result == leaving)
+      == (leaving.group_id != group_id
+        and (any stay in @stays {
+          stay.covers(at) and stay.group_id == leaving.group_id and stay.left == leaving.at
+        })
+        and every next in @stays { next.joined != leaving.at })
+  }
+
+  current = try @stay_at(at)
+  left = try current.left
+  if current.group_id == group_id or @stays.any(next => next.joined == left) { return none }
+  Leaving { group_id: current.group_id, at: left }
+}
+
+pub type Answer = left_then | stayed_on
+
+pub data Unanswered { leaving: Leaving }
+
+// Joining a group takes over the rest of the stay that the child was in. If they were in none, or
+// stayed on past its end, it lasts until their next stay, which may have been noted first.
+pub fn Itinerary.after_joining(
+  self,
+  group_id: Str,
+  at: ClockTime,
+  answer: Answer? = none,
+) -> Itinerary {
   claim never panics
-  claim result.is_after_joining(self, group_id, at)
+  claim fails == (@leaving_in_doubt(group_id, at) is not none and answer is none)
+  claim if succeeds { result.is_after_joining(self, group_id, at, answer) }
 
-  // A switch never costs a child any of their day, or makes up any after they've gone home.
-  claim if @group_at(at) is not none {
-    every time: ClockTime { (result.group_at(time) is none) == (@group_at(time) is none) }
+  // A switch never costs a child any of their day, and only adds to it if they stayed on.
+  claim if succeeds and @group_at(at) is not none {
+    every time: ClockTime {
+      (result.group_at(time) is none) == (@group_at(time) is none)
+        or (answer == :stayed_on and result.group_at(time) == group_id)
+    }
   }
 
-  claim every stay in @stays {
-    if not stay.covers(at) { result.stays.has(stay) }
+  claim if succeeds {
+    every stay in @stays {
+      if not stay.covers(at) { result.stays.has(stay) }
+    }
   }
 
+  stays_on = @leaving_in_doubt(group_id, at) is some(leaving)
+    and (answer else fail Unanswered { leaving }) == :stayed_on
   earlier = @stays.filter(stay => stay.joined < at).map(stay => stay.ended_by(at))
   later = @stays.filter(stay => stay.joined > at)
-  left = if @stay_at(at) is some(current) { current.left } else { later.first()?.joined }
+  left = if not stays_on and @stay_at(at) is some(current) {
+    current.left
+  } else {
+    later.first()?.joined
+  }
+
   prove every stay in earlier { stay.is_over_by(at) }
   prove every stay in later { left is some(end) and end <= stay.joined }
   prove follow_each_other(earlier)
@@ -159,16 +198,23 @@ spec fn Itinerary.is_unbroken(self, from: ClockTime, to: ClockTime) -> Bool {
   }
 }
 
-// Whether the child is in that group from `at` until the next change that `before` has, and at
-// every other minute is just where they were.
+// Whether `to` is after `from`, or the same minute, and comes before the next stay.
+spec fn Itinerary.is_before_next_stay(self, from: ClockTime, to: ClockTime) -> Bool {
+  from <= to and every stay in @stays { not (from < stay.joined <= to) }
+}
+
+// Whether the child is in that group from `at` until the next change that `before` has, or until
+// their next stay if they stayed on, and at every other minute is just where they were.
 pub spec fn Itinerary.is_after_joining(
   self,
   before: Itinerary,
   group_id: Str,
   at: ClockTime,
+  answer: Answer?,
 ) -> Bool {
+  stays_on = answer == :stayed_on and before.group_at(at) != group_id
   every time: ClockTime {
-    if before.is_unbroken(at, time) {
+    if before.is_unbroken(at, time) or (stays_on and before.is_before_next_stay(at, time)) {
       @group_at(time) == group_id
     } else {
       @group_at(time) == before.group_at(time)

@@ -17,11 +17,15 @@ test "a morning that's noted late ends where the afternoon begins" {
   expect day.stays == [stay("foxes", 9, to: 13), stay("owls", 13)]
 }
 
-test "a switch that's noted late keeps the time that the child went home" {
+test "a switch that's noted late keeps the time that the child went home, if they did" {
   day = Itinerary { stays: [stay("foxes", 9, to: 15)] }
-  expect day.after_joining("owls", time_at(11)).stays
+  expect day.after_joining("owls", time_at(11), answer: :left_then).stays
     == [stay("foxes", 9, to: 11), stay("owls", 11, to: 15)]
-  expect day.after_joining("owls", time_at(9)).stays == [stay("owls", 9, to: 15)]
+  expect day.after_joining("owls", time_at(9), answer: :left_then).stays
+    == [stay("owls", 9, to: 15)]
+  expect day.after_joining("owls", time_at(9), answer: :stayed_on).stays == [stay("owls", 9)]
+  expect day.after_joining("owls", time_at(11)) fails e
+    and e.leaving == Leaving { group_id: "foxes", at: time_at(15) }
 }
 
 test "stays may touch, but not overlap" {
@@ -33,7 +37,7 @@ test "stays may touch, but not overlap" {
 
 type Hour = Int where 0 <= it <= 7
 type Group = foxes | owls
-type Step = join(Group, Hour) | leave(Hour) | add(Group, Hour, Hour) | remove(Hour)
+type Step = join(Group, Hour, Answer?) | leave(Hour) | add(Group, Hour, Hour) | remove(Hour)
 
 // The model gives each hour a stay's group and starting hour. Its last hour is the rest of the day.
 test "an itinerary agrees with an hour-by-hour chart" (steps: List<Step>) {
@@ -41,9 +45,27 @@ test "an itinerary agrees with an hour-by-hour chart" (steps: List<Step>) {
   var chart: List<(Group, Int)?> = List.filled(9, none)
   for step in steps {
     match step {
-      :join(group, hour) => {
-        day = day.after_joining(group.name, time_at(hour))
+      :join(group, hour, answer) => {
+        // There's a question if the child is in another group, and goes from there to none.
+        end = chart[hour..].find_where(slot => slot != chart[hour]).map(hours => hour + hours)
+        gap = if chart[hour] is some((other, _))
+            and other != group
+            and end is some(left)
+            and chart[left] is none {
+          end
+        } else {
+          none
+        }
+
+        expect day.leaving_in_doubt(group.name, time_at(hour))?.at.hour == gap
+        if gap is not none and answer is none {
+          expect day.after_joining(group.name, time_at(hour)) fails Unanswered { .. }
+          continue
+        }
+
+        day = day.after_joining(group.name, time_at(hour), answer: answer)
         fill_run(edit chart, hour, (group, hour))
+        if gap is some(left) and answer == :stayed_on { fill_run(edit chart, left, (group, hour)) }
       }
       :leave(hour) => {
         day = day.after_leaving(time_at(hour))

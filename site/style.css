@@ -63,6 +63,10 @@
 .checklist .badge { margin-inline-start: auto }
 .checklist .link { margin-top: .6rem }
 
+/* Two answers side by side, each large enough for a thumb. */
+.question legend { overflow-wrap: anywhere }
+.question label { flex: 1; justify-content: center; min-height: 3rem; text-transform: none }
+
 .moment-form { gap: .8rem; margin: 0; max-width: none }
 .moment-form > * { margin-block: 0 }
 .moment-form > footer { padding: 0; border: 0 }

@@ -3,9 +3,9 @@ import server/access_test { Customer }
 import server/scenarios { Reply, TestClient, anonymous }
 import server/two_worlds
 import ../share/clock { time_at }
-import ../share/itinerary { Stay }
+import ../share/itinerary { Leaving, Stay }
 import ./account { joined, signed_in }
-import ./attendance { Arrival }
+import ./attendance { Arrival, Question }
 import ./children { ChildDetails }
 import ./club { Club, add_child, add_group, small_club, today }
 import ./main { play }
@@ -189,6 +189,14 @@ fn release_a_day(supervisor: TestClient, name: Str, guardian_ids: [Text]) {
   arrivals = child_ids.map(id => Arrival { child_id: id })
   supervisor.send(Server.attendance.join(date, group_id, time_at(9), arrivals))
   supervisor.send(Server.attendance.leave(date, group_id, time_at(15), child_ids))
+
+  // One switches groups, so that a join with a question is tried too.
+  question = Question { leaving: Leaving { group_id, at: time_at(15) }, answer: :left_then }
+  supervisor.send(
+    Server.attendance.join(date, add_group(supervisor, "Next {name}", :red), time_at(13), [
+      Arrival { child_id, from_group_id: group_id, question },
+    ])
+  )
   supervisor.send(Server.moments.add(date, group_id, Writing {
     at: time_at(10),
     text: "@Kid {name} saw {name}.",

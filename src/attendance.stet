@@ -4,14 +4,12 @@ import time { Date }
 import server/backend { Staff, Tx }
 import server/private_rows { Private }
 import ../share/clock { ClockTime, clock_text }
-import ../share/itinerary { Itinerary, Leaving, Stay }
+import ../share/itinerary { Answer, Itinerary, Leaving, Stay }
 import ./access
 import ./access { saved_itinerary }
 import ./days
 import ./groups
 import ./state { Itineraries, State }
-
-pub type Answer = left_then | stayed_on
 
 // Did a child who switches groups leave the new one when the old one says that they left?
 pub data Question { leaving: Leaving, answer: Answer? = none }
@@ -36,19 +34,23 @@ export mutation join(
     and (old db).groups.row(group_id)?.is_retired == false
     and not arrivals.is_empty()
     and every id in child_ids { access.saved_child(old db, id)?.has_left == false }
-  claim if is_possible
-      and every arrival in arrivals { is_as_shown(old db, date, group_id, at, arrival) } {
+  spec is_up_to_date = every arrival in arrivals {
+    is_as_shown(old db, date, group_id, at, arrival)
+  }
+
+  claim if is_possible and is_up_to_date and every arrival in arrivals { arrival.is_answered() } {
     succeeds
   }
 
-  claim if succeeds { is_possible and changes_only(date, child_ids, db, old db) }
+  claim if succeeds {
+    is_possible and is_up_to_date and changes_only(date, child_ids, db, old db)
+  }
+
   claim if succeeds {
     every id in child_ids {
-      saved_itinerary(db, date, id)
-          .is_after_joining(saved_itinerary(old db, date, id), group_id, at)
-        and any arrival in arrivals {
-          arrival.child_id == id and is_as_shown(old db, date, group_id, at, arrival)
-        }
+      any arrival in arrivals {
+        arrival.child_id == id and has_joined(db, old db, date, group_id, at, arrival)
+      }
     }
   }
 
@@ -62,31 +64,67 @@ export mutation join(
   if arrivals.is_empty() { fail calls.invalid("Choose at least one child.") }
   days.begin_change(edit db, date, tx.now)
 
+  // Any refusal brings the form up to date, so a change is told of ahead of a missing answer.
+  for arrival in arrivals { check_as_shown(db, staff, date, group_id, at, arrival) }
+
   for done, arrival in arrivals {
     invariant changes_only(date, child_ids[..done], db, old db)
     invariant every id in child_ids[..done] {
-      access.saved_child(db, id)?.has_left == false
-        and saved_itinerary(db, date, id).group_at(at) == group_id
-        and saved_itinerary(db, date, id)
-          .is_after_joining(saved_itinerary(old db, date, id), group_id, at)
+      saved_itinerary(db, date, id).group_at(at) == group_id
+        and is_not_cut_short(db, old db, date, id, at, arrivals)
         and any shown in arrivals {
-          shown.child_id == id and is_as_shown(old db, date, group_id, at, shown)
+          shown.child_id == id and has_joined(db, old db, date, group_id, at, shown)
         }
     }
 
-    child = access.child(db, staff, arrival.child_id)
-    if child.has_left { fail calls.invalid("{child.full_name()} has left the club.") }
     itinerary = access.itinerary(db, staff, date, arrival.child_id)
-    current = itinerary.group_at(at)
-    if current == group_id { continue }
-    if current is some(other_id) and other_id != arrival.from_group_id {
-      other = groups.find(db, other_id)
+    if itinerary.group_at(at) == group_id { continue }
+    joined = itinerary.after_joining(
+      group_id,
+      at,
+      answer: arrival.question?.answer,
+    ) catch unanswered {
+      name = access.child(db, staff, arrival.child_id).full_name()
       fail calls.invalid(
-        "Someone has just noted that {child.full_name()} is in {other.name} at {clock_text(at)}. Check with them, and try again."
+        "Choose whether {name} left at {clock_text(unanswered.leaving.at)} or stayed on."
       )
     }
 
-    save(edit db.itineraries, date, arrival.child_id, itinerary.after_joining(group_id, at))
+    save(edit db.itineraries, date, arrival.child_id, joined)
+  }
+}
+
+// Refuses an arrival that the instructor's screen wouldn't offer in that way now.
+fn check_as_shown(
+  db: State,
+  staff: Staff,
+  date: Date,
+  group_id: Str,
+  at: ClockTime,
+  arrival: Arrival,
+) {
+  claim succeeds
+    == (access.saved_child(db, arrival.child_id)?.has_left == false
+      and is_as_shown(db, date, group_id, at, arrival))
+
+  child = access.child(db, staff, arrival.child_id)
+  if child.has_left { fail calls.invalid("{child.full_name()} has left the club.") }
+  itinerary = access.itinerary(db, staff, date, arrival.child_id)
+  if itinerary.group_at(at) is some(other_id)
+      and other_id != group_id
+      and other_id != arrival.from_group_id {
+    other = groups.find(db, other_id)
+    fail calls.invalid(
+      "Someone has just noted that {child.full_name()} is in {other.name} at {clock_text(at)}. Check with them, and try again."
+    )
+  }
+
+  if itinerary.leaving_in_doubt(group_id, at) != arrival.question?.leaving {
+    stays = itinerary.stays.map(stay => "{groups.find(db, stay.group_id).name} {stay.times()}")
+    now = if stays.is_empty() { "in no group" } else { stays.join(", ") }
+    fail calls.invalid(
+      "Someone has just changed {child.full_name()}'s times, so nothing was saved. They're now: {now}."
+    )
   }
 }
 
@@ -240,11 +278,34 @@ spec fn changes_only(date: Date, child_ids: [Text], db: State, before: State) ->
   }
 }
 
-// Whether the instructor knew of any other group that they're taking the child from.
+// Whether the instructor knew of any other group that they're taking the child from, and was
+// asked just the question that's due.
 spec fn is_as_shown(db: State, date: Date, group_id: Str, at: ClockTime, arrival: Arrival) -> Bool {
-  if saved_itinerary(db, date, arrival.child_id).group_at(at) is some(current) {
-    current == group_id or current == arrival.from_group_id
-  }
+  itinerary = saved_itinerary(db, date, arrival.child_id)
+  arrival.question?.leaving == itinerary.leaving_in_doubt(group_id, at)
+    and if itinerary.group_at(at) is some(current) {
+      current == group_id or current == arrival.from_group_id
+    }
+}
+
+spec fn Arrival.is_answered(self) -> Bool {
+  if @question is some(question) { question.answer is not none }
+}
+
+// Whether the child has joined as the answer says, and none of their other stays has changed.
+spec fn has_joined(
+  db: State,
+  before: State,
+  date: Date,
+  group_id: Str,
+  at: ClockTime,
+  arrival: Arrival,
+) -> Bool {
+  was = saved_itinerary(before, date, arrival.child_id)
+  now = saved_itinerary(db, date, arrival.child_id)
+  arrival.is_answered()
+    and now.is_after_joining(was, group_id, at, arrival.question?.answer)
+    and every stay in was.stays { stay.covers(at) or now.stays.has(stay) }
 }
 
 // Whether a new stay from `at` ends only where the child's next stay begins, or else at a leaving

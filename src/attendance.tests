@@ -4,7 +4,7 @@ import tasks
 import server/scenarios
 import ../share/clock { time_at }
 import ./children { ChildDetails }
-import ./club { small_club, today }
+import ./club { Club, small_club, today }
 import ./groups { GroupDetails }
 import ./main { play }
 
@@ -45,6 +45,83 @@ test "of two instructors who note the same child at once, one is told of the oth
           "Foxes from 09:00"
         }
     })
+  })
+}
+
+// An arrival from a form that asked whether the child left at the hour that Foxes noted.
+fn asked(club: Club, child_id: Str, hour: Int, answer: Answer?) -> Arrival {
+  leaving = Leaving { group_id: club.foxes, at: time_at(hour) }
+  Arrival { child_id, from_group_id: club.foxes, question: Question { leaving, answer } }
+}
+
+fn join_owls(club: Club, arrivals: List<Arrival>) {
+  club.una.send(Server.attendance.join(today, club.owls, time_at(11), arrivals))
+}
+
+test "a join saves nobody unless the question that's due was shown and answered" {
+  play(() => {
+    club = small_club()
+    club.join(club.foxes, 9, [club.mia, club.leo])
+    club.leave(club.foxes, 15, [club.mia])
+    (zoe, unanswered) = (Arrival { child_id: club.zoe }, asked(club, club.mia, 15, none))
+    expect join_owls(club, [zoe, unanswered]) fails e
+      and e.message == "Choose whether Mia Keller left at 15:00 or stayed on."
+
+    never_asked = Arrival { child_id: club.mia, from_group_id: club.foxes }
+    for out_of_date in [
+      never_asked,
+      asked(club, club.mia, 14, :left_then),
+      asked(club, club.mia, 14, :stayed_on),
+    ] {
+      expect join_owls(club, [zoe, out_of_date]) fails e
+        and e.message
+          == "Someone has just changed Mia Keller's times, so nothing was saved. They're now: Foxes 09:00–15:00."
+    }
+
+    // A change is told of even if an earlier child's answer is missing.
+    expect join_owls(club, [unanswered, asked(club, club.leo, 15, :left_then)]) fails e
+      and e.message.ends_with(
+        "Leo Berg's times, so nothing was saved. They're now: Foxes from 09:00."
+      )
+    expect join_owls(club, [asked(club, club.zoe, 15, :left_then)]) fails e
+      and e.message.ends_with("They're now: in no group.")
+    expect [club.mia, club.leo, club.zoe].map(id => club.stays_of(id))
+      == ["Foxes 09:00–15:00", "Foxes from 09:00", ""]
+  })
+}
+
+test "of two answers and a correction of the leaving, sent at once, just one is saved" (
+  _seed: sim.Seed,
+) {
+  set_time_limit(2m)
+  play(() => {
+    club = small_club()
+    club.join(club.foxes, 9, [club.mia])
+    club.leave(club.foxes, 12, [club.mia])
+    seen = copy club.day_of(club.mia).itinerary.stays[0]
+    were_saved = tasks.map_index(3, i => {
+      {
+        match i {
+          0 => join_owls(club, [asked(club, club.mia, 12, :left_then)])
+          1 => join_owls(club, [asked(club, club.mia, 12, :stayed_on)])
+          else =>
+            club.ivo.send(Server.attendance.correct(today, club.mia, seen, time_at(9), time_at(13)))
+        }
+      } catch refusal {
+        expect refusal.message.contains("changed")
+        return false
+      }
+
+      true
+    })
+
+    outcomes = [
+      "Foxes 09:00–11:00, Owls 11:00–12:00",
+      "Foxes 09:00–11:00, Owls from 11:00",
+      "Foxes 09:00–13:00",
+    ]
+    stays = club.stays_of(club.mia)
+    expect were_saved == outcomes.map(outcome => outcome == stays) and were_saved.has(true)
   })
 }
 

@@ -64,9 +64,9 @@ pub fn Club.day_of(self, child_id: Str, date: Date = today) -> ChildsDay {
 
 // Describes a child's stays, as in "Foxes 09:00–11:00, Owls from 11:00".
 pub fn Club.stays_of(self, child_id: Str) -> Text {
-  stays = @day_of(child_id).itinerary.stays
-  stays
-    .map(stay => "{if stay.group_id == @foxes { "Foxes" } else { "Owls" }} {stay.times()}")
+  names = Map.of(@sheet().groups, group => (copy group.id, copy group.name))
+  @day_of(child_id).itinerary.stays
+    .map(stay => "{names.get(stay.group_id) else never} {stay.times()}")
     .join(", ")
 }
 
@@ -81,7 +81,14 @@ pub fn Club.join(self, group_id: Str, hour: Int, child_ids: [Text], date: Date =
   @ivo.send(Server.attendance.join(date, group_id, at, arrivals))
 }
 
-pub fn Club.leave(self, group_id: Str, hour: Int, child_ids: [Text], date: Date = today, minute: Int = 0) {
+pub fn Club.leave(
+  self,
+  group_id: Str,
+  hour: Int,
+  child_ids: [Text],
+  date: Date = today,
+  minute: Int = 0,
+) {
   @ivo.send(Server.attendance.leave(date, group_id, time_at(hour, minute), child_ids))
 }
 

@@ -3,7 +3,8 @@ import text_search
 import widgets/combobox
 import widgets/dialog
 import ../../share/clock { ClockTime, clock_text, time_at }
-import ../../src/attendance { Arrival }
+import ../../share/itinerary { Answer }
+import ../../src/attendance { Arrival, Question }
 import ../../src/days { ChildsDay, DaySheet }
 import ../../src/groups { ListedGroup }
 import ./layout { DialogButtons, Field }
@@ -13,6 +14,7 @@ import ./sheets
 pub view ArrivalsDialog(sheet: DaySheet, group: ListedGroup, on.close) {
   var at = local_time.suggested_time(sheet.date, otherwise: time_at(9))
   var chosen_ids = List<Text>()
+  var answered = Map<Text, Question>()  // by child
 
   // This doesn't follow the sheet. If another instructor notes one of these children meanwhile,
   // the server then refuses, where it would otherwise move the child unnoticed.
@@ -22,11 +24,15 @@ pub view ArrivalsDialog(sheet: DaySheet, group: ListedGroup, on.close) {
     @as_opened.filter(child => not child.has_left and child.itinerary.group_at(@at) != group.id)
   live listed =
     @outside.filter(child => child.usual_group_id == group.id or @chosen_ids.has(child.id))
+  live chosen = @outside.filter(child => @chosen_ids.has(child.id))
 
   fn save(time: ClockTime) {
-    arrivals = @outside
-      .filter(child => @chosen_ids.has(child.id))
-      .map(child => Arrival { child_id: child.id, from_group_id: child.itinerary.group_at(time) })
+    arrivals = @chosen.map(child => Arrival {
+      child_id: child.id,
+      from_group_id: child.itinerary.group_at(time),
+      question: question_for(child, group.id, time, @answered),
+    })
+
     await Server.attendance.join(sheet.date, group.id, time, arrivals) catch refusal {
       @as_opened = @latest
       fail refusal
@@ -50,9 +56,55 @@ pub view ArrivalsDialog(sheet: DaySheet, group: ListedGroup, on.close) {
         children={@outside.filter(child => not @listed.has(child))}
         on.pick={@chosen_ids.push(value)}
       />
+      for child in @chosen {
+        if question_for(child, group.id, @at, @answered) is some(question) {
+          <LeavingQuestion
+            sheet={sheet}
+            group={group}
+            child={child}
+            question={question}
+            on.answer={@answered[child.id] = Question { ..question, answer: value }}
+          />
+        }
+      }
       <DialogButtons accept="Save" on.cancel={on.close()}/>
     </form>
   </dialog.Dialog>
+}
+
+// An answer only counts for the leaving that it was given about.
+fn question_for(
+  child: ChildsDay,
+  group_id: Str,
+  at: ClockTime,
+  answered: Map<Text, Question>,
+) -> Question? {
+  leaving = try child.itinerary.leaving_in_doubt(group_id, at)
+  if answered.get(child.id) is some(given) and given.leaving == leaving { return given }
+  Question { leaving }
+}
+
+view LeavingQuestion(sheet: DaySheet, group: ListedGroup, child: ChildsDay, question: Question, on.answer: Answer) {
+  live noted_by = sheets.group_with_id(sheet, question.leaving.group_id).name
+  live left = clock_text(question.leaving.at)
+
+  <fieldset class="choices question">
+    <legend>
+      "{@noted_by} noted that {child.name.full_name()} left at {@left}. Did they leave {group.name} then, or stay on?"
+    </legend>
+    for answer in Answer.all {
+      <label>
+        <input
+          type="radio"
+          name="answer-{child.id}"
+          value={answer.name}
+          checked={question.answer == answer}
+          on.change={on.answer(answer)}
+        />
+        {if answer is :left_then { "Left at {@left}" } else { "Stayed on" }}
+      </label>
+    }
+  </fieldset>
 }
 
 pub view DeparturesDialog(sheet: DaySheet, group: ListedGroup, on.close) {
