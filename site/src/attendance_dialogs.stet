@@ -18,10 +18,10 @@ pub view ArrivalsDialog(sheet: DaySheet, group: ListedGroup, on.close) {
 
   // This doesn't follow the sheet. If another instructor notes one of these children meanwhile,
   // the server then refuses, where it would otherwise move the child unnoticed.
-  var as_opened = copy sheet.children
-  live latest = sheet.children
-  live outside =
-    @as_opened.filter(child => not child.has_left and child.itinerary.group_at(@at) != group.id)
+  var shown = copy sheet
+  live outside = @shown.children.filter(
+    child => not child.has_left and child.itinerary.group_at(@at) != group.id
+  )
   live listed =
     @outside.filter(child => child.usual_group_id == group.id or @chosen_ids.has(child.id))
   live chosen = @outside.filter(child => @chosen_ids.has(child.id))
@@ -34,7 +34,8 @@ pub view ArrivalsDialog(sheet: DaySheet, group: ListedGroup, on.close) {
     })
 
     await Server.attendance.join(sheet.date, group.id, time, arrivals) catch refusal {
-      @as_opened = @latest
+      // The page's own sheet may not have the change yet.
+      if refusal.kind is :invalid { @shown = await Server.days.sheet(sheet.date) }
       fail refusal
     }
 
@@ -46,7 +47,7 @@ pub view ArrivalsDialog(sheet: DaySheet, group: ListedGroup, on.close) {
       <h2>"Who joins {group.name}?"</h2>
       <Field label="Time" type="time" value={edit @at} required/>
       <Checklist
-        sheet={sheet}
+        sheet={@shown}
         children={@listed}
         at={@at}
         group_id={group.id}
@@ -59,7 +60,7 @@ pub view ArrivalsDialog(sheet: DaySheet, group: ListedGroup, on.close) {
       for child in @chosen {
         if question_for(child, group.id, @at, @answered) is some(question) {
           <LeavingQuestion
-            sheet={sheet}
+            sheet={@shown}
             group={group}
             child={child}
             question={question}
@@ -84,7 +85,13 @@ fn question_for(
   Question { leaving }
 }
 
-view LeavingQuestion(sheet: DaySheet, group: ListedGroup, child: ChildsDay, question: Question, on.answer: Answer) {
+view LeavingQuestion(
+  sheet: DaySheet,
+  group: ListedGroup,
+  child: ChildsDay,
+  question: Question,
+  on.answer: Answer,
+) {
   live noted_by = sheets.group_with_id(sheet, question.leaving.group_id).name
   live left = clock_text(question.leaving.at)
 
