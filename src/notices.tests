@@ -1,6 +1,6 @@
 import test_tabs
-import server/scenarios { Checkpoint, checkpoint, last_as_reply, wait }
-import ./club { small_club }
+import server/scenarios { Checkpoint, checkpoint, last_as_reply, set_peer, wait }
+import ./club { small_club, today }
 import ./main { play }
 import ./people { invited }
 
@@ -50,5 +50,79 @@ test "a guardian whose account is disabled gets no mail" {
     club.release()
     wait(1m)
     expect mails_to("cy", since) == 0 and mails_to("ann", since) == 1
+  })
+}
+
+test "a guardian who hasn't accepted their invitation gets no mail" {
+  play(() => {
+    club = small_club()
+    invitation = checkpoint()
+    club.supervisor.send(Server.people.invite_guardian(club.leo, "cy", "cy@example.com"))
+    wait(1m)
+    expect mails_to("cy", invitation) == 1
+
+    club.join(club.foxes, 9, [club.mia, club.leo])
+    since = checkpoint()
+    club.release()
+    wait(1m)
+    expect mails_to("ann", since) == 1 and mails_to("cy", since) == 0
+  })
+}
+
+// A mail that couldn't be sent is tried again within ten minutes.
+const until_retried = 30m
+
+test "a mail that's waiting isn't sent once its day has been taken back" {
+  play(() => {
+    club = small_club()
+    club.join(club.foxes, 9, [club.mia])
+    since = checkpoint()
+    set_peer("smtp", :down)
+    club.release()
+    wait(1m)
+    club.take_back()
+    set_peer("smtp", :ok)
+    wait(until_retried)
+    expect mails_to("ann", since) == 0
+
+    club.release()
+    wait(until_retried)
+    expect mails_to("ann", since) == 1
+  })
+}
+
+type Meanwhile =
+  | nothing
+  | day_taken_back
+  | other_day_taken_back
+  | mail_turned_off
+  | account_disabled
+
+test "a mail that has waited is sent just if it's still due, whatever has happened meanwhile" {
+  play(() => {
+    (club, (cy, cy_id)) = (small_club(), invited("cy"))
+    club.supervisor.send(Server.people.invite_guardian(club.zoe, "cy", "cy@example.com"))
+    yesterday = today.plus_days(-1) else never
+    club.join(club.foxes, 9, [club.mia], date: yesterday)
+    club.join(club.owls, 9, [club.zoe])
+    since = checkpoint()
+    set_peer("smtp", :down)
+    for date in [yesterday, today] { club.release(date) }
+    wait(1m)
+
+    meanwhile = each(Meanwhile.all)
+    match meanwhile {
+      :nothing => {}
+      :day_taken_back => club.take_back()
+      :other_day_taken_back => club.take_back(yesterday)
+      :mail_turned_off => cy.send(Server.notices.set_wanted(false))
+      :account_disabled => club.supervisor.send(Server.people.set_disabled(cy_id, true))
+    }
+
+    set_peer("smtp", :ok)
+    wait(until_retried)
+    expect mails_to("cy", since)
+      == if meanwhile is :nothing | :other_day_taken_back { 1 } else { 0 }
+    expect mails_to("ann", since) == if meanwhile is :other_day_taken_back { 0 } else { 1 }
   })
 }
