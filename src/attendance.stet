@@ -49,14 +49,9 @@ export mutation join(
   claim if succeeds {
     every id in child_ids {
       any arrival in arrivals {
-        arrival.child_id == id and has_joined(db, old db, date, group_id, at, arrival)
+        arrival.child_id == id and is_carried_out(db, old db, date, group_id, at, arrival)
       }
     }
-  }
-
-  // No child loses the rest of their day to a leaving that nobody meant for this group.
-  claim if succeeds {
-    every id in child_ids { is_not_cut_short(db, old db, date, id, at, arrivals) }
   }
 
   group = groups.find(db, group_id)
@@ -64,34 +59,66 @@ export mutation join(
   if arrivals.is_empty() { fail calls.invalid("Choose at least one child.") }
   days.begin_change(edit db, date, tx.now)
 
-  // Any refusal brings the form up to date, so a change is told of ahead of a missing answer.
-  for arrival in arrivals { check_as_shown(db, staff, date, group_id, at, arrival) }
+  // A refusal brings the form up to date, so a change has to be reported before a missing answer.
+  for done, arrival in arrivals {
+    invariant every id in child_ids[..done] { access.saved_child(old db, id)?.has_left == false }
+    invariant every shown in arrivals[..done] { is_as_shown(old db, date, group_id, at, shown) }
+
+    check_as_shown(db, staff, date, group_id, at, arrival)
+  }
 
   for done, arrival in arrivals {
     invariant changes_only(date, child_ids[..done], db, old db)
+    invariant if access.stays_have_groups(old db) { access.stays_have_groups(db) }
     invariant every id in child_ids[..done] {
-      saved_itinerary(db, date, id).group_at(at) == group_id
-        and is_not_cut_short(db, old db, date, id, at, arrivals)
-        and any shown in arrivals {
-          shown.child_id == id and has_joined(db, old db, date, group_id, at, shown)
-        }
+      saved_itinerary(db, date, id).group_at(at) == group_id and any shown in arrivals {
+        shown.child_id == id and is_carried_out(db, old db, date, group_id, at, shown)
+      }
     }
 
     itinerary = access.itinerary(db, staff, date, arrival.child_id)
-    if itinerary.group_at(at) == group_id { continue }
-    joined = itinerary.after_joining(
-      group_id,
-      at,
-      answer: arrival.question?.answer,
-    ) catch unanswered {
+    joined = after_arrival(itinerary, group_id, at, arrival) catch unanswered {
       name = access.child(db, staff, arrival.child_id).full_name()
-      fail calls.invalid(
-        "Choose whether {name} left at {clock_text(unanswered.leaving.at)} or stayed on."
-      )
+      left = clock_text(unanswered.leaving.at)
+      fail calls.invalid("Choose whether {name} left at {left} or stayed on.")
     }
 
+    spec earlier = db
     save(edit db.itineraries, date, arrival.child_id, joined)
+    prove identical(saved_itinerary(db, date, arrival.child_id), joined)
+    prove every id in child_ids[..done] {
+      identical(saved_itinerary(db, date, id), saved_itinerary(earlier, date, id))
+    }
+
+    prove child_ids[..done].has(arrival.child_id)
+      or is_carried_out(db, old db, date, group_id, at, arrival)
   }
+}
+
+// A child who is already in the group stays just as they are.
+fn after_arrival(
+  itinerary: Itinerary,
+  group_id: Str,
+  at: ClockTime,
+  arrival: Arrival,
+) -> Itinerary {
+  spec was_asked = arrival.question?.leaving == itinerary.leaving_in_doubt(group_id, at)
+  claim if was_asked { succeeds == arrival.is_answered() }
+  claim if was_asked and succeeds {
+    has_joined(result, itinerary, group_id, at, arrival)
+      and is_not_cut_short(result, itinerary, at, arrival)
+  }
+
+  claim if itinerary.group_at(at) == group_id { succeeds and identical(result, itinerary) }
+  claim if succeeds { result.group_at(at) == group_id }
+  claim if succeeds {
+    every stay in result.stays {
+      stay.group_id == group_id or any was in itinerary.stays { was.group_id == stay.group_id }
+    }
+  }
+
+  if itinerary.group_at(at) == group_id { return itinerary }
+  itinerary.after_joining(group_id, at, answer: arrival.question?.answer)
 }
 
 // Refuses an arrival that the instructor's screen wouldn't offer in that way now.
@@ -121,9 +148,9 @@ fn check_as_shown(
 
   if itinerary.leaving_in_doubt(group_id, at) != arrival.question?.leaving {
     stays = itinerary.stays.map(stay => "{groups.find(db, stay.group_id).name} {stay.times()}")
-    now = if stays.is_empty() { "in no group" } else { stays.join(", ") }
+    times = if stays.is_empty() { "in no group" } else { stays.join(", ") }
     fail calls.invalid(
-      "Someone has just changed {child.full_name()}'s times, so nothing was saved. They're now: {now}."
+      "Someone has just changed {child.full_name()}'s times, so nothing was saved. They're now: {times}."
     )
   }
 }
@@ -292,8 +319,7 @@ spec fn Arrival.is_answered(self) -> Bool {
   if @question is some(question) { question.answer is not none }
 }
 
-// Whether the child has joined as the answer says, and none of their other stays has changed.
-spec fn has_joined(
+spec fn is_carried_out(
   db: State,
   before: State,
   date: Date,
@@ -301,31 +327,33 @@ spec fn has_joined(
   at: ClockTime,
   arrival: Arrival,
 ) -> Bool {
-  was = saved_itinerary(before, date, arrival.child_id)
   now = saved_itinerary(db, date, arrival.child_id)
+  was = saved_itinerary(before, date, arrival.child_id)
+  has_joined(now, was, group_id, at, arrival) and is_not_cut_short(now, was, at, arrival)
+}
+
+// Whether the child has joined as the answer says, and none of their other stays has changed.
+spec fn has_joined(
+  now: Itinerary,
+  was: Itinerary,
+  group_id: Str,
+  at: ClockTime,
+  arrival: Arrival,
+) -> Bool {
+  opaque
   arrival.is_answered()
     and now.is_after_joining(was, group_id, at, arrival.question?.answer)
     and every stay in was.stays { stay.covers(at) or now.stays.has(stay) }
 }
 
-// Whether a new stay from `at` ends only where the child's next stay begins, or else at a leaving
-// that the instructor saw and chose.
-spec fn is_not_cut_short(
-  db: State,
-  before: State,
-  date: Date,
-  child_id: Str,
-  at: ClockTime,
-  arrivals: [Arrival],
-) -> Bool {
-  old_stays = saved_itinerary(before, date, child_id).stays
-  every stay in saved_itinerary(db, date, child_id).stays {
-    if stay.covers(at) and not old_stays.has(stay) and stay.left is some(end) {
-      (any next in old_stays { next.joined == end }) or any arrival in arrivals {
-        arrival.child_id == child_id
-          and arrival.question?.leaving.at == end
-          and arrival.question?.answer == :left_then
-      }
+// No child loses the rest of their day to a leaving that nobody meant for this group. So a new stay
+// ends only where their next begins, or at a time that the instructor saw and chose.
+spec fn is_not_cut_short(now: Itinerary, was: Itinerary, at: ClockTime, arrival: Arrival) -> Bool {
+  opaque
+  every stay in now.stays {
+    if stay.covers(at) and not was.stays.has(stay) and stay.left is some(end) {
+      (any next in was.stays { next.joined == end })
+        or (arrival.question?.leaving.at == end and arrival.question?.answer == :left_then)
     }
   }
 }
