@@ -93,6 +93,12 @@ def clock(minute):
     return f"{minute // 60:02}:{minute % 60:02}:00"
 
 
+def answering(child, from_group, left, answer):
+    """An arrival from a form that asked about that group's leaving."""
+    question = {"leaving": {"group_id": from_group, "at": clock(left)}, "answer": answer}
+    return {"child_id": child, "from_group_id": from_group, "question": question}
+
+
 def note_day(staff, child, groups):
     """Returns the child's group at each minute. The switches are noted in no particular order."""
     chart = {}
@@ -109,7 +115,18 @@ def note_day(staff, child, groups):
     minute = random.choice([each for each in chart if each not in switches])
     group = chart[minute]
     staff.call("attendance/leave", date=DATE, group_id=group, at=clock(minute), child_ids=[child])
-    return {each: where for each, where in chart.items() if where != group or each < minute}
+    planned = [each for each, where in chart.items() if where == group]
+    chart = {each: where for each, where in chart.items() if where != group or each < minute}
+
+    # Another group may then note that the child came to them before that leaving.
+    if answer := random.choice([None, "left_then", "stayed_on"]):
+        at = random.randrange(min(planned), minute)
+        other = random.choice([each for each in groups if each not in chart.values()])
+        arrivals = [answering(child, group, minute, answer)]
+        staff.call("attendance/join", date=DATE, group_id=other, at=clock(at), arrivals=arrivals)
+        until = minute if answer == "left_then" else max(planned) + 1
+        chart.update({each: other for each in range(at, until)})
+    return chart
 
 
 def write_moment(staff, serial, charts, groups):
@@ -132,6 +149,25 @@ def note_unreleased_day(staff, children, groups):
     for group in groups:
         writing = {"at": clock(12 * 60), "kind": "rest", "text": "Not released."}
         staff.call("moments/add", **day, group_id=group, writing=writing)
+
+
+def switch_everyone(staff, children, groups):
+    """Moves the whole club on the unreleased day, in one join that has a question for each child."""
+    day = {"date": UNRELEASED_DATE}
+    staff.call("attendance/leave", **day, group_id=groups[0], at=clock(CLOSES), child_ids=children)
+    answers = {child: random.choice(["left_then", "stayed_on"]) for child in children}
+    arrivals = [answering(child, groups[0], CLOSES, answers[child]) for child in children]
+    join = day | {"group_id": groups[1], "at": clock(13 * 60)}
+    unanswered = answering(children[-1], groups[0], CLOSES, None)
+    status, body = staff.post("attendance/join", **join, arrivals=arrivals[:-1] + [unanswered])
+    assert status == 400 and f"Kid{CHILDREN - 1} Frei" in body, (status, body)
+
+    started = time.monotonic()
+    staff.call("attendance/join", **join, arrivals=arrivals)
+    print(f"The whole club's switch took {(time.monotonic() - started) * 1000:.0f} ms.")
+    for row in staff.call("days/sheet", **day)["children"]:
+        last_left = clock(CLOSES) if answers[row["id"]] == "left_then" else None
+        assert [stay.get("left") for stay in row["itinerary"]["stays"]] == [join["at"], last_left]
 
 
 def expected_story(number, chart, moments):
@@ -199,6 +235,7 @@ def main():
         charts = [note_day(supervisor, child, groups) for child in children]
         moments = [write_moment(supervisor, n, charts, groups) for n in range(MOMENTS)]
         note_unreleased_day(supervisor, children, groups)
+        switch_everyone(supervisor, children, groups)
 
     stories = {child: expected_story(n, charts[n], moments) for n, child in enumerate(children)}
     with server() as supervisor:
