@@ -1,13 +1,7 @@
 # Notes
 
 ## Open questions
-The brief is silent on these. Each has the answer that the app gives today.
-
-- **Should a name that nobody tagged stop a release?** Only tagged children become “a friend”, so an untagged name reaches other families as it was typed. The writer and the supervisor are warned, but can go on, since a child may be called Will or Summer. A nickname, an initial, or a name that runs into other letters, as in “Mias” or in text with no spaces, isn't noticed at all.
-- **Should a word in lower case be read as part of a tagged name?** It is, so that “@mia keller” hides both names. But for Ava Rose, “@Ava rose early” then reads “Ava early”, and if the club has a Mia Keller A, “gave @Mia Keller a high five” tags her. Only the writer's preview shows it. The alternative is to match the capitals, which would leave “keller” showing.
-- **Is a brother or a sister “a friend” too?** Yes. A diary names one child, and reads the same for each of that child's guardians.
-- **What if nobody noted that a child left?** They count as in the group until the day ends. The supervisor is warned, but can release the day.
-- **Should a change to the club, such as a new name or guardian, stop a release that was decided before it?** Only a change to the day's own moments or times does. So a guardian who is linked while the supervisor confirms gets the diary too. Names and guardians can also change after a release.
+- **Should a join go on past a second stay in the same group?** When an arrival is noted again at an earlier time, a child has two stays end to end, such as Foxes 09:00–10:00 and Foxes from 10:00. If Owls then note that she joined at 09:30, nothing is asked, since her next stay begins at that leaving. So she's back in Foxes at 10:00, until someone corrects it. The alternative is to count the two as one stay, which would change her other stays.
 
 ## Rules that must always hold
 ### Who may do what
@@ -41,15 +35,20 @@ Nobody gets an account without a supervisor's invitation, and a visitor sees not
 - Joining a group ends the child's stay in any other at that minute, and changes none of their other stays. The new stay lasts until their next one, and has no leaving time if there's none. It's refused if the instructor's screen didn't show the child in that other group.
 - If that other stay has a leaving time, and the next doesn't begin then, the form asks about the child and picks no answer. It says which group noted the leaving, and when. “Left at 11:05” ends the new stay then, and “Stayed on” lets it last as any other would. The questions follow the form's time, and an answer is kept for as long as its question is the same.
 - A join saves none of its children if an answer is missing, or if the question that's due isn't the one that the form showed. The message names the first such child, and gives their present times if those have changed. The form keeps its ticks, and asks what's now due.
+- A child who isn't noted as leaving is in the group until the day ends. The supervisor is warned.
 - Correcting or removing a stay never changes another. So after a mistaken switch is removed, the first stay's end has to be corrected too.
 - Two stays in one group that are end to end, as when an arrival is noted again at an earlier time, stay two chapters. The second is called “Still with …”, and the group's account doesn't say that the child left.
 - Any past day can be written up. A day can't be changed until it has begun somewhere on Earth, and “today” is the date on the person's device.
 - A tag is @ and a child's first name, or their full name if two share the first. Case and accents don't count, and no two children may have the same full name. An @ directly before any other word is refused, even in an email address.
+- A word in lower case after a tag is read as part of the name if it fits, since hiding a name matters more than keeping a word. That can also pick a namesake: if the club has a Mia Keller A, “gave @Mia Keller a high five” tags her.
+- A brother or a sister is “a friend” too. A diary names one child, and reads the same for each of that child's guardians.
+- An untagged name reaches other families as it was typed. The writer and the supervisor are warned, but can go on. A nickname, an initial, or a name that runs into other letters, as in “Mias”, goes unnoticed.
 - The warning of an untagged name is for any word of a child's first name, any word of a last name that isn't in lower case, and any word with a capital straight after a tag, which may be a misspelled last name.
 - A moment has up to 1,000 characters, counting its tags as they're typed. So once a namesake joins the club, one of that length has to be shortened when it's edited.
 - An edit keeps every tag and word that the writer leaves alone. Its form shows a child's full name wherever the first would be misread.
 - Warnings never stop a release, but a day on which no child came can't be released.
-- Each release mails a link to the guardians of the children who came, unless they've turned that off, are disabled or haven't accepted their invitation. The mail names no child. Releasing a day again mails them again.
+- A new name or guardian doesn't stop a release, as a change to the day's own moments or times does. So a guardian who is linked while the supervisor confirms gets the diary too.
+- Each release mails a link to the guardians of the children who came, unless they've turned that off, are disabled or haven't accepted their invitation. The mail names no child. A mail that's still waiting isn't sent while its day is taken back. Releasing a day again mails them again.
 - An invitation lasts a week. Inviting someone who hasn't accepted, from either form, mails a new link and ends the old one. So a parent who is invited for two children gets two mails, and the later one works.
 - A child who leaves the club, and a group that's retired, can't be in a new stay. Their diaries stay, and nothing erases them.
 - A guardian who is linked to a child can read all of their released diaries, and loses them all when unlinked. Staff can be guardians too.

@@ -2,11 +2,15 @@
 
 Instructors write one account of each group's day, and every family gets a private story of their own child's, even if the child switched groups at lunch.
 
-- **Instructors** note who joins and leaves, and write timed moments, typing @ to tag a child. They see what other families will read as they type, and who hasn't been mentioned.
+- **Instructors** note who joins and leaves, and write timed moments, typing @ to tag a child. They see what other families will read as they type, and who hasn't been mentioned. If a child comes from a group that has noted a later leaving, the form asks whether they left then or stayed on.
 - **A supervisor** sets up the club, checks the day for children with no mention and for names that aren't tagged, and releases it. Any supervisor can demote or disable another.
 - **Guardians** get an email, and read their child's diary. Every other tagged child is “a friend”.
 
-NOTES.md has the rules, and the questions that the brief leaves open.
+NOTES.md has the rules, and any question that's still open.
+
+## Limits
+- **Only a tagged name is hidden.** “Leo fell over”, with no @, reaches other families as it was typed. The writer and the supervisor are warned, but that doesn't stop a release. Nicknames, initials and a name that runs into other letters, as in “Mimi”, “M.K.” and “Mias”, get no warning.
+- **A word in lower case after a tag can be read as part of the name.** For Ava Rose, “@Ava rose early” reads “Ava early”, and only the writer's preview shows it. That's so that “@mia keller” hides both names, since hiding a name matters more than keeping a word.
 
 ## Starting it
 It needs Node 22.15 or later.
@@ -23,7 +27,8 @@ Open http://127.0.0.1:8081, and sign in with those as the first supervisor. Add 
 - **What's in it.** It has a chapter for each of that child's stays on that day. A chapter has the day's moments from that group during that stay, once each and in order of time, and no others. The child's own tag becomes their name, and every other becomes “a friend”. Its list of authors and its links to other days are only tested.
 - **The list of diaries.** A guardian's home lists just their own children. Paging comes to each released day on which the child came, and to no other day. A cover counts and quotes only moments that the child was there for. The covers' order, and which moment is quoted, are only tested.
 - **What a guardian can't tell.** A diary, the lists and their own account's details come out the same, refusals included, whoever else's children are in the club, whichever friend was tagged, and whatever was written where their child wasn't or on a day that isn't released. This covers the four queries in src/privacy.stet. It doesn't treat groups or adults' names as secret, and says nothing of how long a reply takes. Nor does it cover the counter in each id, which shows roughly how much the club had saved by then.
-- **A child's times.** Joining or leaving changes just the minutes from then until the child's next change, and correcting or removing a stay changes just that stay. None touches another child's times, or another day's. Each is refused if the day is released or hasn't begun, or if it doesn't fit the saved times, and nobody joins a retired group or joins after leaving the club. A sound request is accepted. No child is in two groups at once. These are the times that were noted, and a join can end sooner than its instructor meant, as NOTES.md's first question says.
+- **A child's times.** Joining or leaving changes just the minutes from then until the child's next change, or until their next stay if they “stayed on”, and correcting or removing a stay changes just that stay. None touches another child's times, or another day's. Each is refused if the day is released or hasn't begun, or if it doesn't fit the saved times, and nobody joins a retired group or joins after leaving the club. A sound request is accepted. No child is in two groups at once.
+- **Where a join ends.** A new stay ends only where the child's next stay begins, or at a leaving that was sent with the answer “Left at”. A join is refused if a child's question isn't the one that's due, or if no answer to it was sent. That the form shows that question, sends the answer that was picked and picks none itself is only tested.
 - **Moments.** A new one is saved under the day, group and time that were sent, and an edit keeps its day and group. It stays in its author's name, and only they or a supervisor change it. That its words and tags are saved as typed, and that an edit keeps them, is only tested.
 - **Mentions.** The day's sheet has every child, and counts just the moments that tag them and that they were there for. The page's functions that pick out who came, and who has no mention, pick just those. That the screens use them is only tested.
 - **Releases.** A day is released or taken back only by a supervisor who sends its present revision. Any change to its moments or times raises that, no revision is used twice, and a released day's moments and times don't change. Such a release is accepted if any child came, unless queuing its mail fails. That the page sends the revision that it showed is only tested.
@@ -41,11 +46,10 @@ A change that breaks one of these saves nothing:
 The rest is only tested: how tags are read from text, the other warnings, the moments that the staff's screens list, signing in and every screen. The list of a day's guardians is proved. That a release mails them, and skips those who shouldn't get a mail, is only tested.
 
 - src/access.tests sends each write to a day from each role. It also plays scenes twice, and fails if any route's reply to a guardian shows which friend was tagged, which other children there are, or what was written in another group or before the release.
+- src/notices.tests keeps a mail waiting while its day is taken back, or its guardian is disabled or turns mail off. It also checks that a guardian who hasn't accepted gets none.
 - src/races.tests has two instructors, a supervisor and a guardian use one day at once, in hundreds of orders. Their answers have to fit a model.
 - share/tags.tests draws clubs whose names run into ordinary words, and checks that editing a moment keeps its tags and words after children are renamed or added.
-- test/big_club.py compares 300 children's diaries and mentions with a separate model, through the built server. Ten guardians sign in to read their own, and are refused others'.
-
-Nothing hides a name that nobody tagged. The app only warns of the children's names, and of a word with a capital straight after a tag.
+- test/big_club.py compares 300 children's diaries and mentions with a separate model, through the built server, and moves them all in one join. Ten guardians sign in to read their own, and are refused others'.
 
 ## Finding your way
 - share/ has what both sides use: a child's itinerary, and tags.
