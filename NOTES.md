@@ -1,17 +1,17 @@
 # Notes
 
 ## Open questions
-- **Should a join go on past a second stay in the same group?** When an arrival is noted again at an earlier time, a child has two stays end to end, such as Foxes 09:00–10:00 and Foxes from 10:00. If Owls then note that she joined at 09:30, nothing is asked, since her next stay begins at that leaving. So she's back in Foxes at 10:00, until someone corrects it. The alternative is to count the two as one stay, which would change her other stays.
+None.
 
 ## Rules that must always hold
 ### Who may do what
 | | Guardian | Instructor | Supervisor |
 |-|-|-|-|
-| Read a diary | Their own children's, once the day is released | Any, at any time | Any, at any time |
+| Read a diary | Their own children's, while it's open | Any, at any time | Any, at any time |
 | See the groups' accounts, and which children are in the club | No | Yes | Yes |
 | Note that a child joined or left, and write moments | No | In any group | In any group |
 | Change or delete a moment | No | Their own | Anyone's |
-| Release a day, or take it back | No | No | Yes |
+| Release a group's day, or take it back | No | No | Yes |
 | See and manage guardians, accounts, children and groups | No | No | Yes |
 
 Nobody gets an account without a supervisor's invitation, and a visitor sees nothing.
@@ -22,9 +22,9 @@ Nobody gets an account without a supervisor's invitation, and a visitor sees not
 3. A diary has every moment that the child was there for, once, in order of time and under the stay that it happened in.
 4. Guardians see only their own children's diaries, and can't tell which other children are in the club.
 5. In a diary, every other tagged child is “a friend”, and nothing says which.
-6. Guardians see nothing of a day until a supervisor releases it.
-7. A released day's moments and times don't change, unless a supervisor takes the day back first.
-8. A supervisor never releases a day that has changed since they looked at it.
+6. A family reads a diary only whole, while it's *open*, which is while every group that the child was in that day is released. Until then it's just as if the child hadn't come. Only a supervisor's release opens it.
+7. An open diary's moments and times don't change, and nor do a released group's.
+8. A supervisor never releases a group that has changed since they looked at it.
 9. Nobody writes a moment in someone else's name.
 10. Every stay, moment and tag names a group or a child that exists.
 11. A join never ends at a leaving that was noted for another group, unless the instructor saw that time and chose it, or the child's next stay begins then.
@@ -33,6 +33,7 @@ Nobody gets an account without a supervisor's invitation, and a visitor sees not
 - Times are the club's wall clock, to the minute. A child is in a group from the minute that they join, up to but not including the minute that they leave. So a moment at the minute of a switch comes from the new group. Moments of one minute are in the order that they were written.
 - A child has a personal mention if they're tagged in a moment that they were there for. A tag from another group only hides their name.
 - Joining a group ends the child's stay in any other at that minute, and changes none of their other stays. The new stay lasts until their next one, and has no leaving time if there's none. It's refused if the instructor's screen didn't show the child in that other group.
+- A join never changes the second of two stays that are end to end in one group. The new stay ends where that one begins, and nothing is asked.
 - If that other stay has a leaving time, and the next doesn't begin then, the form asks about the child and picks no answer. It says which group noted the leaving, and when. “Left at 11:05” ends the new stay then, and “Stayed on” lets it last as any other would. The questions follow the form's time, and an answer is kept for as long as its question is the same.
 - A join saves none of its children if an answer is missing, or if the question that's due isn't the one that the form showed. The message names the first such child, and gives their present times if those have changed. The form keeps its ticks, and asks what's now due.
 - A child who isn't noted as leaving is in the group until the day ends. The supervisor is warned.
@@ -46,10 +47,17 @@ Nobody gets an account without a supervisor's invitation, and a visitor sees not
 - The warning of an untagged name is for any word of a child's first name, any word of a last name that isn't in lower case, and any word with a capital straight after a tag, which may be a misspelled last name.
 - A moment has up to 1,000 characters, counting its tags as they're typed. So once a namesake joins the club, one of that length has to be shortened when it's edited.
 - An edit keeps every tag and word that the writer leaves alone. Its form shows a child's full name wherever the first would be misread.
-- Warnings never stop a release, but a day on which no child came can't be released.
-- A new name or guardian doesn't stop a release, as a change to the day's own moments or times does. So a guardian who is linked while the supervisor confirms gets the diary too.
-- Each release mails a link to the guardians of the children who came, unless they've turned that off, are disabled or haven't accepted their invitation. The mail names no child. A mail that's still waiting isn't sent while its day is taken back. Releasing a day again mails them again.
+- Warnings never stop a release. A group that had no child that day can't be released, and isn't counted in “1 of 3 groups released”.
+- A release is refused whole if a chosen group has changed since the supervisor looked, or if it would open other diaries than its confirmation counted. A join that cuts a stay short changes that stay's group too. “Release the day” chooses the groups that were on the screen when it was pressed.
+- A supervisor has looked at a group as it was when they opened the review. A later change stops its release once, even if the screen has followed it, and the message names the groups to look over. Another supervisor's taking it back counts as a change.
+- Taking back is refused whole if a chosen group has been taken back since the button was pressed, or if it would close other diaries than its confirmation counted.
+- A new name or guardian doesn't stop a release, as a change to the group's own moments or times does. So a guardian who is linked while the supervisor confirms gets the diary too.
+- A child whose diary is open joins no group. No join cuts short a stay in a released group, and a stay isn't removed if that would open the diary. Each refusal saves nothing, and names one group to take back. One about times also names the first child that it stops.
+- The board lists each earlier day that has a diary that isn't open.
+- A release mails a link, once each, to the guardians of the diaries that it opens, unless they've turned that off, are disabled or haven't accepted their invitation. It mails nobody if “Email the families” is cleared. The mail names no child, and a diary that opens again is mailed again.
+- A waiting mail goes only if its guardian has an open diary for that day when it's tried. Clearing the box on a later release doesn't cancel it.
+- A day that was released whole, before groups could be, has each group that had a child released.
 - An invitation lasts a week. Inviting someone who hasn't accepted, from either form, mails a new link and ends the old one. So a parent who is invited for two children gets two mails, and the later one works.
 - A child who leaves the club, and a group that's retired, can't be in a new stay. Their diaries stay, and nothing erases them.
-- A guardian who is linked to a child can read all of their released diaries, and loses them all when unlinked. Staff can be guardians too.
+- A guardian who is linked to a child can read all of their open diaries, and loses them all when unlinked. Staff can be guardians too.
 - Diaries show the present names of children, groups and authors. Only a supervisor changes a name.
