@@ -11,6 +11,7 @@ NOTES.md has the rules, and any question that's still open.
 ## Limits
 - **Only a tagged name is hidden.** “Leo fell over”, with no @, reaches other families as it was typed. The writer and the supervisor are warned, but that doesn't stop a release. Nicknames, initials and a name that runs into other letters, as in “Mimi”, “M.K.” and “Mias”, get no warning.
 - **A word in lower case after a tag can be read as part of the name.** For Ava Rose, “@Ava rose early” reads “Ava early”, and only the writer's preview shows it. That's so that “@mia keller” hides both names, since hiding a name matters more than keeping a word.
+- **A join never changes the second of two stays that are end to end in one group.** An arrival that's noted again at an earlier time leaves two, such as Foxes 09:00–10:00 and Foxes from 10:00. If Owls then note that she joined at 09:30, nothing is asked, and she's back in Foxes at 10:00 until someone corrects it.
 
 ## Starting it
 It needs Node 22.15 or later.

@@ -21,6 +21,16 @@ test "joining another group ends the child's time in the first" {
   })
 }
 
+test "a join never changes the second of two stays that are end to end in one group" {
+  play(() => {
+    club = small_club()
+    club.join(club.foxes, 11, [club.mia])
+    club.join(club.foxes, 9, [club.mia])
+    club.join(club.owls, 10, [club.mia])
+    expect club.stays_of(club.mia) == "Foxes 09:00–10:00, Owls 10:00–11:00, Foxes from 11:00"
+  })
+}
+
 test "of two instructors who note the same child at once, one is told of the other" (
   _seed: sim.Seed,
 ) {
