@@ -58,6 +58,29 @@ pub fn own_passes(db: State, user: User) -> List<DiaryPass> {
   passes
 }
 
+// Whether the child's family may read their diary of that day.
+pub fn is_diary_open(db: State, date: Date, child_id: Str) -> Bool {
+  claim result == is_open(db, date, child_id)
+
+  db.itineraries.has((date, child_id)) and db.is_released(date)
+}
+
+pub fn has_open_diary(db: State, date: Date, guardian_id: Str) -> Bool {
+  claim result == any id: Text {
+    is_open(db, date, id)
+      and saved_child(db, id) is some(child)
+      and child.guardian_ids.has(guardian_id)
+  }
+
+  for row in db.children.all() {
+    if open(row.value()).guardian_ids.has(guardian_id) and is_diary_open(db, date, row.key()) {
+      return true
+    }
+  }
+
+  false
+}
+
 // The days on which the child came and whose diaries the pass opens, oldest first.
 pub fn diary_dates(db: State, pass: DiaryPass) -> List<Date> {
   claim every date: Date {
@@ -76,7 +99,7 @@ pub fn diary_dates(db: State, pass: DiaryPass) -> List<Date> {
     every i in 0..j { attended[i] < attended[j] }
   }
 
-  attended.filter(date => pass.is_staff or db.is_released(date))
+  attended.filter(date => pass.is_staff or is_diary_open(db, date, pass.child_id))
 }
 
 // This is the only way that a moment reaches a guardian.
@@ -87,7 +110,7 @@ pub fn chapters(db: State, pass: DiaryPass, date: Date) -> List<Chapter> {
     result.is_empty()
   }
 
-  if not pass.is_staff and not db.is_released(date) { return [] }
+  if not pass.is_staff and not is_diary_open(db, date, pass.child_id) { return [] }
   (itinerary, written) = (open_itinerary(db, date, pass.child_id), open_moments(db, date))
   prove every stay in itinerary.stays {
     retells(

@@ -26,6 +26,10 @@ pub spec fn was_released(db: State, date: Date) -> Bool {
   db.days.row(date) is some(day) and day.released_by is not none
 }
 
+pub spec fn is_open(db: State, date: Date, child_id: Str) -> Bool {
+  came(db, date, child_id) and was_released(db, date)
+}
+
 pub spec fn DiaryPass.is_for(self, db: State, user: User) -> Bool {
   @is_staff == is_on_staff(user) and saved_child(db, @child_id)?.first_name == @first_name
 }
@@ -33,7 +37,7 @@ pub spec fn DiaryPass.is_for(self, db: State, user: User) -> Bool {
 pub spec fn DiaryPass.is_for_guardian(self) -> Bool { not @is_staff }
 
 pub spec fn DiaryPass.opens(self, db: State, date: Date) -> Bool {
-  @is_staff or was_released(db, date)
+  @is_staff or is_open(db, date, @child_id)
 }
 
 // ## What happened on a day

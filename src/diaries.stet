@@ -1,4 +1,4 @@
-// What a family reads. The staff can read the same, to check a diary before it's released.
+// What a family reads. The staff can read the same, to check a diary before it opens.
 part privacy
 
 import calls
@@ -6,7 +6,7 @@ import time { Date }
 import server/backend { User }
 import ../share/itinerary { Stay }
 import ./access
-import ./access { DiaryPass }
+import ./access { DiaryPass, is_open }
 import ./account
 import ./groups
 import ./groups { ListedGroup }
@@ -27,7 +27,7 @@ pub data Diary {
 export query read(user: User, db: State, child_id: Text, date: Date) -> Diary {
   spec may_read = access.may_read_about(db, user, child_id)
     and access.came(db, date, child_id)
-    and (access.is_on_staff(user) or access.was_released(db, date))
+    and (access.is_on_staff(user) or is_open(db, date, child_id))
   spec itinerary = access.saved_itinerary(db, date, child_id)
   claim succeeds
     == (may_read and every stay in itinerary.stays { db.groups.row(stay.group_id) is not none })
@@ -89,7 +89,7 @@ fn diary_chapter(db: State, chapter: Chapter) -> DiaryChapter {
 
 pub data Cover { key date: Date, groups: List<ListedGroup>, moment_count: Int, highlight: Entry? }
 
-// Some of a child's released diaries, newest first. `older` is the `before` that gives the rest.
+// Some of a child's open diaries, newest first. `older` is the `before` that gives the rest.
 pub data Shelf { key child_id: Text, first_name: Text, covers: List<Cover>, older: Date? }
 
 const covers_at_home = 3
@@ -143,7 +143,7 @@ fn shelf_for(db: State, pass: DiaryPass, before: Date?, limit: Size) -> Shelf {
 
   // privacy.stet needs to know that nothing else goes into a shelf.
   claim if succeeds {
-    page = page_of(released_dates(db, pass), before, limit)
+    page = page_of(open_dates(db, pass), before, limit)
     result.older == page.1 and result.covers.size == page.0.size and every i, date in page.0 {
       result.covers[i].date == date
         and cover(db, pass, date) returns _
@@ -151,7 +151,7 @@ fn shelf_for(db: State, pass: DiaryPass, before: Date?, limit: Size) -> Shelf {
     }
   }
 
-  (dates, older) = page_of(released_dates(db, pass), before, limit)
+  (dates, older) = page_of(open_dates(db, pass), before, limit)
   covers = dates.map(date => cover(db, pass, date))
 
   // So each day of the page has its cover.
@@ -161,7 +161,7 @@ fn shelf_for(db: State, pass: DiaryPass, before: Date?, limit: Size) -> Shelf {
   }
 
   prove every date: Date {
-    if has_diary(db, date, pass.child_id) and not is_on_another_page(date, before, older) {
+    if is_open(db, date, pass.child_id) and not is_on_another_page(date, before, older) {
       dates.has(date)
     }
   }
@@ -170,11 +170,11 @@ fn shelf_for(db: State, pass: DiaryPass, before: Date?, limit: Size) -> Shelf {
 }
 
 // A shelf has no previews, even for the staff.
-fn released_dates(db: State, pass: DiaryPass) -> List<Date> {
-  claim every date: Date { result.has(date) == has_diary(db, date, pass.child_id) }
+fn open_dates(db: State, pass: DiaryPass) -> List<Date> {
+  claim every date: Date { result.has(date) == is_open(db, date, pass.child_id) }
   claim result.strictly_sorted((first, second) => first < second)
 
-  access.diary_dates(db, pass).filter(date => db.is_released(date))
+  access.diary_dates(db, pass).filter(date => access.is_diary_open(db, date, pass.child_id))
 }
 
 // Returns the newest of the dates that are before `before`, and the last of those if there are
@@ -203,7 +203,7 @@ fn page_of(oldest_first: [Date], before: Date?, limit: Size) -> (List<Date>, Dat
 
 // The highlight is a moment about the child if there is one, and a milestone if there's a choice.
 fn cover(db: State, pass: DiaryPass, date: Date) -> Cover {
-  proved require has_diary(db, date, pass.child_id)
+  proved require is_open(db, date, pass.child_id)
   claim if access.stays_have_groups(db) { succeeds }
   claim if succeeds {
     result.date == date and is_true_cover(db, pass.child_id, result)
@@ -227,11 +227,11 @@ spec fn is_true_shelf(db: State, listed: Shelf) -> Bool {
     and every cover in listed.covers { is_true_cover(db, listed.child_id, cover) }
 }
 
-// A cover is of a released day, and it counts and quotes only what the child was there for.
+// A cover is of an open diary, and it counts and quotes only what the child was there for.
 spec fn is_true_cover(db: State, child_id: Str, cover: Cover) -> Bool {
   witnessed = access.witnessed(db, cover.date, child_id)
   stays = access.saved_itinerary(db, cover.date, child_id).stays
-  has_diary(db, cover.date, child_id)
+  is_open(db, cover.date, child_id)
     and cover.moment_count == witnessed.size
     and (if cover.highlight is some(entry) { story.retold(child_id, witnessed).has(entry) })
     and every group in cover.groups {
@@ -239,10 +239,10 @@ spec fn is_true_cover(db: State, child_id: Str, cover: Cover) -> Bool {
     }
 }
 
-// Each released diary is on the shelf, unless it's on an earlier page or a later one.
+// Each open diary is on the shelf, unless it's on an earlier page or a later one.
 spec fn skips_no_day(db: State, listed: Shelf, before: Date?) -> Bool {
   every date: Date {
-    if has_diary(db, date, listed.child_id) and not is_on_another_page(date, before, listed.older) {
+    if is_open(db, date, listed.child_id) and not is_on_another_page(date, before, listed.older) {
       any cover in listed.covers { cover.date == date }
     }
   }
@@ -256,8 +256,4 @@ spec fn is_one_page(listed: Shelf, before: Date?) -> Bool {
 
 spec fn is_on_another_page(date: Date, before: Date?, older: Date?) -> Bool {
   (before is some(end) and date >= end) or (older is some(oldest) and date < oldest)
-}
-
-spec fn has_diary(db: State, date: Date, child_id: Str) -> Bool {
-  access.was_released(db, date) and access.came(db, date, child_id)
 }

@@ -17,11 +17,13 @@ import ./people
 import ./routes
 import ./state { database }
 
-// Only these functions can look inside a saved child, itinerary or moment. The first three are
+// Only these functions can look inside a saved child, itinerary or moment. The first five are
 // for families, the last three only say whether rows are sound, and the rest take a `Staff`.
 claim never uses private_rows.read_as except [
   access.diary_pass,
   access.own_passes,
+  access.is_diary_open,
+  access.has_open_diary,
   access.chapters,
   access.child,
   access.all_children,

@@ -71,7 +71,7 @@ pub fn send_queued() {
 // A notice may have waited, so this looks again at whether it should go.
 fn send(mailer: Mailer, site_url: Href, notice: Notice) {
   guardian = database.members().get(notice.guardian_id) else return
-  is_due = database.state().is_released(notice.date)
+  is_due = access.has_open_diary(database.state(), notice.date, guardian.id)
     and (database.state().wants_notices.get(guardian.id) else true)
   if not is_due or guardian.disabled or guardian.invited { return }
 

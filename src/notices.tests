@@ -1,5 +1,7 @@
+import calls { Edit }
 import test_tabs
 import server/scenarios { Checkpoint, checkpoint, last_as_reply, set_peer, wait }
+import ./children { ChildDetails }
 import ./club { small_club, today }
 import ./main { play }
 import ./people { invited }
@@ -97,6 +99,7 @@ type Meanwhile =
   | other_day_taken_back
   | mail_turned_off
   | account_disabled
+  | unlinked
 
 test "a mail that has waited is sent just if it's still due, whatever has happened meanwhile" {
   play(() => {
@@ -117,6 +120,11 @@ test "a mail that has waited is sent just if it's still due, whatever has happen
       :other_day_taken_back => club.take_back(yesterday)
       :mail_turned_off => cy.send(Server.notices.set_wanted(false))
       :account_disabled => club.supervisor.send(Server.people.set_disabled(cy_id, true))
+      :unlinked => {
+        zoe = copy club.supervisor.send(Server.children.list())[2].details
+        unlinking = Edit.of(zoe, ChildDetails { ..zoe, guardian_ids: [] })
+        _ = club.supervisor.send(Server.children.update(club.zoe, unlinking))
+      }
     }
 
     set_peer("smtp", :ok)

@@ -4,13 +4,11 @@
 part of diaries
 
 import ../share/clock { ClockTime }
-import ./access {
-  came, is_guardian, saved_child, saved_itinerary, told_at, was_released, written_during,
-}
+import ./access { came, is_guardian, saved_child, saved_itinerary, told_at, written_during }
 
 // All that a guardian may know. Two clubs can agree on this, and differ in everything else: in
 // their other children, the child's other guardians, which friend was tagged, what was written
-// where the child wasn't, and every day that isn't released.
+// where the child wasn't, and every day whose diary isn't open.
 spec fn look_alike(first: State, second: State, guardian: User) -> Bool {
   not access.is_on_staff(guardian)
     and access.stays_have_groups(first)
@@ -25,8 +23,8 @@ spec fn look_alike(first: State, second: State, guardian: User) -> Bool {
 
 spec fn child_looks_alike(first: State, second: State, id: Str) -> Bool {
   saved_child(first, id)?.first_name == saved_child(second, id)?.first_name and every date: Date {
-    has_diary(first, date, id) == has_diary(second, date, id)
-      and if has_diary(first, date, id) { day_looks_alike(first, second, date, id) }
+    is_open(first, date, id) == is_open(second, date, id)
+      and if is_open(first, date, id) { day_looks_alike(first, second, date, id) }
   }
 }
 
@@ -138,13 +136,13 @@ proof fn same_dates(first: State, second: State, pass: DiaryPass) {
 
 proof fn same_story(first: State, second: State, pass: DiaryPass, date: Date) {
   require child_looks_alike(first, second, pass.child_id)
-  claim if has_diary(first, date, pass.child_id)
+  claim if is_open(first, date, pass.child_id)
       and access.chapters(first, pass, date) returns one
       and access.chapters(second, pass, date) returns other {
     identical(one, other)
   }
 
-  if has_diary(first, date, pass.child_id)
+  if is_open(first, date, pass.child_id)
       and access.chapters(first, pass, date) returns one
       and access.chapters(second, pass, date) returns other {
     prove every i in 0..one.size { one[i].entries == other[i].entries } by {
@@ -156,7 +154,7 @@ proof fn same_story(first: State, second: State, pass: DiaryPass, date: Date) {
 proof fn same_cover(first: State, second: State, pass: DiaryPass, date: Date) {
   require identical(first.groups, second.groups),
     child_looks_alike(first, second, pass.child_id),
-    has_diary(first, date, pass.child_id)
+    is_open(first, date, pass.child_id)
   claim if cover(first, pass, date) returns one and cover(second, pass, date) returns other {
     identical(one, other)
   }
@@ -175,7 +173,7 @@ proof fn same_shelf(first: State, second: State, pass: DiaryPass, before: Date?,
 
   if shelf_for(first, pass, before, limit) returns one
       and shelf_for(second, pass, before, limit) returns other {
-    (dates, other_dates) = (released_dates(first, pass), released_dates(second, pass))
+    (dates, other_dates) = (open_dates(first, pass), open_dates(second, pass))
     same_members_sorted(dates, other_dates, (a, b) => a < b)
     prove every i in 0..one.covers.size { identical(one.covers[i], other.covers[i]) } by {
       same_cover(first, second, pass, one.covers[i].date)
