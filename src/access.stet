@@ -62,7 +62,7 @@ pub fn own_passes(db: State, user: User) -> List<DiaryPass> {
 pub fn is_diary_open(db: State, date: Date, child_id: Str) -> Bool {
   claim result == is_open(db, date, child_id)
 
-  db.itineraries.has((date, child_id)) and db.is_released(date)
+  db.opens(date, open_itinerary(db, date, child_id))
 }
 
 pub fn has_open_diary(db: State, date: Date, guardian_id: Str) -> Bool {
@@ -162,6 +162,18 @@ pub fn itinerary(db: State, _staff: Staff, date: Date, child_id: Str) -> Itinera
   open_itinerary(db, date, child_id)
 }
 
+// The ids of the groups that had a child on that day.
+pub fn attended_groups(db: State, date: Date) -> Set<Text> {
+  claim every group_id: Text { result.has(group_id) == had_child(db, date, group_id) }
+
+  var group_ids = Set<Text>()
+  for row in db.itineraries.all().under(date) {
+    for stay in open(row.value()).stays { group_ids.add(stay.group_id) }
+  }
+
+  group_ids
+}
+
 pub fn moments(db: State, _staff: Staff, date: Date) -> List<SignedMoment> {
   claim is_permutation(result, written_on(db, date)) and story.are_in_order(result)
 
@@ -180,6 +192,13 @@ pub fn moment_to_change(db: State, _staff: Staff, tx: Tx, date: Date, id: Str) -
 
   SignedMoment { id, author_id: stored.owner, moment: open(stored) }
 }
+
+// ## For `State.rules`
+// A row is none before it's added, and after it's removed.
+
+pub fn group_of(stored: Private<GroupMoment>?) -> Text? { open(try stored).group_id }
+
+pub fn times_of(stored: Private<Itinerary>?) -> Itinerary { open(stored else return Itinerary {}) }
 
 // ## For `State.invariants`
 // These only say whether a row is sound, which every saved one is.

@@ -7,7 +7,7 @@ import ../share/itinerary { Leaving, Stay }
 import ./account { joined, signed_in }
 import ./attendance { Arrival, Question }
 import ./children { ChildDetails }
-import ./club { Club, add_child, add_group, small_club, today }
+import ./club { Club, add_child, add_group, small_club, today, whole_day }
 import ./main { play }
 import ./moments { Writing }
 import ./people { invited }
@@ -145,8 +145,8 @@ fn try_each_write(caller: TestClient, club: Club, guess: Str) -> List<Reply> {
     caller.post_call(Server.moments.add(today, club.foxes, tea)),
     caller.post_call(Server.moments.update(today, moment_id, Edit.of(guessed, tea))),
     caller.post_call(Server.moments.delete(today, moment_id, Seen.of(tea))),
-    caller.post_call(Server.releases.release(today, Seen.of(club.sheet().revision))),
-    caller.post_call(Server.releases.take_back(today, Seen.of(club.sheet().revision))),
+    caller.post_call(Server.releases.release(today, whole_day(club.sheet()))),
+    caller.post_call(Server.releases.take_back(today, whole_day(club.sheet(), are_released: true))),
   ]
 }
 
@@ -203,7 +203,7 @@ fn release_a_day(supervisor: TestClient, name: Str, guardian_ids: [Text]) {
   }))
 
   supervisor.send(
-    Server.releases.release(date, Seen.of(supervisor.send(Server.days.sheet(date)).revision))
+    Server.releases.release(date, whole_day(supervisor.send(Server.days.sheet(date))))
   )
   _ = supervisor.send(Server.diaries.read(child_id, date))
 }

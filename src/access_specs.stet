@@ -22,12 +22,14 @@ pub spec fn may_read_about(db: State, user: User, child_id: Str) -> Bool {
   is_guardian(db, user, child_id) or (is_on_staff(user) and saved_child(db, child_id) is not none)
 }
 
-pub spec fn was_released(db: State, date: Date) -> Bool {
-  db.days.row(date) is some(day) and day.released_by is not none
+pub spec fn was_released(db: State, date: Date, group_id: Str) -> Bool {
+  db.group_days.row((date, group_id)) is some(day) and day.released_by is not none
 }
 
+// A diary is open while every group that the child was in that day is released.
 pub spec fn is_open(db: State, date: Date, child_id: Str) -> Bool {
-  came(db, date, child_id) and was_released(db, date)
+  stays = saved_itinerary(db, date, child_id).stays
+  stays.size > 0 and every stay in stays { was_released(db, date, stay.group_id) }
 }
 
 pub spec fn DiaryPass.is_for(self, db: State, user: User) -> Bool {
@@ -48,6 +50,16 @@ pub spec fn came(db: State, date: Date, child_id: Str) -> Bool {
 
 pub spec fn saved_itinerary(db: State, date: Date, child_id: Str) -> Itinerary {
   if db.itineraries.row((date, child_id)) is some(row) { open(row) } else { Itinerary {} }
+}
+
+pub spec fn had_child(db: State, date: Date, group_id: Str) -> Bool {
+  any child_id: Text {
+    any stay in saved_itinerary(db, date, child_id).stays { stay.group_id == group_id }
+  }
+}
+
+pub spec fn saved_revision(db: State, date: Date, group_id: Str) -> Int {
+  db.group_days.row((date, group_id))?.revision else 0
 }
 
 pub spec fn stays_have_groups(db: State) -> Bool {

@@ -30,10 +30,13 @@ export mutation join(
   arrivals: List<Arrival>,
 ) {
   spec child_ids = arrivals.map(arrival => arrival.child_id)
-  spec is_possible = days.is_open(old db, date, old tx.now)
+  spec is_possible = days.may_change(old db, date, group_id, old tx.now)
     and (old db).groups.row(group_id)?.is_retired == false
     and not arrivals.is_empty()
-    and every id in child_ids { access.saved_child(old db, id)?.has_left == false }
+    and every id in child_ids {
+      access.saved_child(old db, id)?.has_left == false and is_free_to_join(old db, date, id, at)
+    }
+
   spec is_up_to_date = every arrival in arrivals {
     is_as_shown(old db, date, group_id, at, arrival)
   }
@@ -57,7 +60,9 @@ export mutation join(
   group = groups.find(db, group_id)
   if group.is_retired { fail calls.invalid("{group.name} no longer runs.") }
   if arrivals.is_empty() { fail calls.invalid("Choose at least one child.") }
-  days.begin_change(edit db, date, tx.now)
+  for arrival in arrivals {
+    begin_join(edit db, staff, tx.now, date, group_id, at, arrival.child_id)
+  }
 
   // A refusal brings the form up to date, so a change has to be reported before a missing answer.
   for done, arrival in arrivals {
@@ -92,6 +97,28 @@ export mutation join(
 
     prove child_ids[..done].has(arrival.child_id)
       or is_carried_out(db, old db, date, group_id, at, arrival)
+  }
+}
+
+// A join changes the group that it takes the child from too.
+fn begin_join(
+  edit db: State,
+  staff: Staff,
+  now: Moment,
+  date: Date,
+  group_id: Str,
+  at: ClockTime,
+  child_id: Str,
+) {
+  days.begin_change(edit db, staff, now, date, group_id, child_id: child_id)
+  itinerary = access.itinerary(db, staff, date, child_id)
+  if itinerary.group_at(at) is some(other_id) and other_id != group_id {
+    days.begin_change(edit db, staff, now, date, other_id, child_id: child_id)
+  }
+
+  if db.opens(date, itinerary) {
+    name = access.child(db, staff, child_id).full_name()
+    fail days.locked(db, itinerary.stays[0].group_id, "{name}'s diary is already open.")
   }
 }
 
@@ -164,7 +191,7 @@ export mutation leave(
   at: ClockTime,
   child_ids: List<Text>,
 ) {
-  spec is_possible = days.is_open(old db, date, old tx.now)
+  spec is_possible = days.may_change(old db, date, group_id, old tx.now)
     and (old db).groups.row(group_id) is not none
     and not child_ids.is_empty()
     and every id in child_ids { can_leave(old db, date, id, group_id, at) }
@@ -178,7 +205,6 @@ export mutation leave(
 
   group = groups.find(db, group_id)
   if child_ids.is_empty() { fail calls.invalid("Choose at least one child.") }
-  days.begin_change(edit db, date, tx.now)
 
   for done, child_id in child_ids {
     invariant changes_only(date, child_ids[..done], db, old db)
@@ -188,6 +214,7 @@ export mutation leave(
         and saved_itinerary(db, date, id).is_after_leaving(saved_itinerary(old db, date, id), at)
     }
 
+    days.begin_change(edit db, staff, tx.now, date, group_id, child_id: child_id)
     name = access.child(db, staff, child_id).full_name()
     itinerary = access.itinerary(db, staff, date, child_id)
     stay = itinerary.stay_at(at)
@@ -216,7 +243,7 @@ export mutation correct(
 ) {
   spec before = saved_itinerary(old db, date, child_id)
   claim succeeds
-    == (days.is_open(old db, date, old tx.now)
+    == (days.may_change(old db, date, seen.group_id, old tx.now)
       and before.stays.has(seen)
       and (left is not some(end) or joined < end)
       and every other in before.stays {
@@ -232,7 +259,7 @@ export mutation correct(
     }
   }
 
-  days.begin_change(edit db, date, tx.now)
+  days.begin_change(edit db, staff, tx.now, date, seen.group_id, child_id: child_id)
   others = other_stays(db, staff, date, child_id, seen)
   if left is some(end) and end <= joined {
     fail calls.invalid("A child has to leave after they join.", field: "left")
@@ -259,7 +286,14 @@ export mutation remove(
   seen: Stay,
 ) {
   spec before = saved_itinerary(old db, date, child_id)
-  claim succeeds == (days.is_open(old db, date, old tx.now) and before.stays.has(seen))
+  spec would_open = before.stays.size > 1 and every stay in before.stays {
+    stay == seen or access.was_released(old db, date, stay.group_id)
+  }
+
+  claim succeeds
+    == (days.may_change(old db, date, seen.group_id, old tx.now)
+      and before.stays.has(seen)
+      and not would_open)
   claim if succeeds { changes_only(date, [child_id], db, old db) }
   claim if succeeds {
     every stay: Stay {
@@ -271,8 +305,14 @@ export mutation remove(
   // A child who was never there has no diary, and their guardians get no mail.
   claim if succeeds { access.came(db, date, child_id) == (before.stays.size > 1) }
 
-  days.begin_change(edit db, date, tx.now)
+  days.begin_change(edit db, staff, tx.now, date, seen.group_id, child_id: child_id)
   others = other_stays(db, staff, date, child_id, seen)
+  if db.opens(date, others) {
+    name = access.child(db, staff, child_id).full_name()
+    reason = "That would open {name}'s diary, since the rest of their day has been released."
+    fail days.locked(db, others.stays[0].group_id, reason)
+  }
+
   save(edit db.itineraries, date, child_id, others)
 }
 
@@ -303,6 +343,14 @@ spec fn changes_only(date: Date, child_ids: [Text], db: State, before: State) ->
     (key.0 == date and child_ids.has(key.1))
       or identical(db.itineraries.row(key), before.itineraries.row(key))
   }
+}
+
+// Whether the child's diary is closed, and they aren't in a released group at that time.
+spec fn is_free_to_join(db: State, date: Date, child_id: Str, at: ClockTime) -> Bool {
+  not access.is_open(db, date, child_id)
+    and every stay in saved_itinerary(db, date, child_id).stays {
+      not (stay.covers(at) and access.was_released(db, date, stay.group_id))
+    }
 }
 
 // Whether the instructor knew of any other group that they're taking the child from, and was

@@ -10,7 +10,7 @@ import ./days { ChildsDay, DaySheet }
 import ./groups { BibColor, GroupDetails }
 import ./moments { Writing }
 import ./people { invited }
-import ./releases
+import ./releases { Choice, ChosenGroup }
 
 pub const today = Date { year: 2027, month: 3, day: 1 }
 
@@ -96,10 +96,32 @@ pub fn Club.write(self, group_id: Str, hour: Int, text: Str, date: Date = today,
   @ivo.send(Server.moments.add(date, group_id, Writing { at: time_at(hour, minute), text }))
 }
 
+// What a supervisor who looks now sends, to release these groups or to take them back.
+pub fn choice_on(sheet: DaySheet, group_ids: [Text]) -> Seen<Choice> {
+  var child_ids = Set<Text>()
+  for child in sheet.children {
+    others = child.itinerary.stays.filter(stay => not group_ids.has(stay.group_id))
+    if others.size < child.itinerary.stays.size
+        and others.all(stay => sheet.released_by.has(stay.group_id)) {
+      child_ids.add(child.id)
+    }
+  }
+
+  chosen = group_ids.map(id => ChosenGroup { id, revision: sheet.revisions.get(id) else 0 })
+  Seen.of(Choice { groups: chosen, child_ids })
+}
+
+// The same, for all the groups that had a child and are released, or else for those that aren't.
+pub fn whole_day(sheet: DaySheet, are_released: Bool = false) -> Seen<Choice> {
+  stays = sheet.children.flat_map(child => copy child.itinerary.stays)
+  group_ids = Set.of(stays.map(stay => copy stay.group_id)).into_list()
+  choice_on(sheet, group_ids.filter(id => sheet.released_by.has(id) == are_released))
+}
+
 pub fn Club.release(self, date: Date = today) {
-  @supervisor.send(Server.releases.release(date, Seen.of(@sheet(date).revision)))
+  @supervisor.send(Server.releases.release(date, whole_day(@sheet(date))))
 }
 
 pub fn Club.take_back(self, date: Date = today) {
-  @supervisor.send(Server.releases.take_back(date, Seen.of(@sheet(date).revision)))
+  @supervisor.send(Server.releases.take_back(date, whole_day(@sheet(date), are_released: true)))
 }

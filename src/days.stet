@@ -12,7 +12,7 @@ import ./groups
 import ./groups { ListedGroup }
 import ./moments
 import ./moments { ListedMoment }
-import ./state { Child, Day, SignedMoment, State }
+import ./state { Child, GroupDay, SignedMoment, State }
 import ./story
 
 // Every child in the club has one of these, whether they came or not.
@@ -29,23 +29,27 @@ pub data ChildsDay {
 
 pub data DaySheet {
   date: Date,
-  revision: Int,
-  released_by: Text?,  // a supervisor's name
   groups: List<ListedGroup>,
+  revisions: Map<Text, Int>,     // by group, unless it has noted nothing
+  released_by: Map<Text, Text>,  // a supervisor's name, for each group that's released
   children: List<ChildsDay>,
   moments: List<ListedMoment>,
-  waiting_days: List<Date>,  // earlier days whose diaries haven't been released
+  waiting_days: List<Date>,  // earlier days with a diary that isn't open
 }
 
 export query sheet(staff: Staff, db: State, date: Date) -> DaySheet {
-  claim succeeds and result.date == date and result.revision == (db.days.row(date)?.revision else 0)
+  claim succeeds and result.date == date and every id: Text {
+    (result.revisions.get(id) else 0) == access.saved_revision(db, date, id)
+      and result.released_by.has(id) == access.was_released(db, date, id)
+  }
+
   claim succeeds and every id: Text {
     (access.saved_child(db, id) is not none) == any child in result.children { child.id == id }
   }
 
   claim succeeds and every child in result.children { is_true_to(db, date, child) }
 
-  day = db.day(date)
+  (revisions, released_by) = group_states(db, date)
   written = access.moments(db, staff, date)
   roster = children.roster(db, staff)
   everyone = access.all_children(db, staff)
@@ -53,17 +57,36 @@ export query sheet(staff: Staff, db: State, date: Date) -> DaySheet {
 
   DaySheet {
     date,
-    revision: day.revision,
-    released_by: day.released_by.map(id => account.name_of(db, id)),
     groups: groups.all(db),
+    revisions,
+    released_by,
     children: everyone.sorted_by(child => text_search.fold(child.name.full_name())),
     moments: written.map(signed => moments.listed(db, staff, date, roster, signed)),
-    waiting_days: db.days.all().before(date).keys().filter(earlier => is_waiting(db, earlier)),
+    waiting_days: waiting_days(db, date),
   }
 }
 
-fn is_waiting(db: State, date: Date) -> Bool {
-  not db.is_released(date) and db.itineraries.count_under(date) > 0
+fn group_states(db: State, date: Date) -> (Map<Text, Int>, Map<Text, Text>) {
+  claim every id: Text {
+    (result.0.get(id) else 0) == access.saved_revision(db, date, id)
+      and result.1.has(id) == access.was_released(db, date, id)
+  }
+
+  var revisions = Map<Text, Int>(), released_by = Map<Text, Text>()
+  for row in db.group_days.all().under(date) {
+    (group_id, day) = (row.key().1, row.value())
+    revisions[group_id] = day.revision
+    if day.released_by is some(id) { released_by[group_id] = account.name_of(db, id) }
+  }
+
+  (revisions, released_by)
+}
+
+fn waiting_days(db: State, before: Date) -> List<Date> {
+  unreleased = db.group_days.all_by(it => it.unreleased).before(before).keys()
+  Set.of(unreleased.map(key => key.0)).into_list().filter(date => {
+    access.attended_groups(db, date).into_list().any(id => not db.is_released(date, id))
+  })
 }
 
 // The counts come from the child's own story, so they agree with what their family will read.
@@ -99,26 +122,40 @@ fn childs_day(
 // The server doesn't know the club's time zone, and none is further ahead of UTC than this.
 const furthest_ahead = 14h
 
-// Each mutation calls this before it changes what happened on a day.
-pub fn begin_change(edit db: State, date: Date, now: Moment) {
-  claim succeeds == is_open(old db, date, now)
-  claim identical(db, State { ..old db, days: db.days })
+// Each mutation calls this for each group whose moments or stays it changes. If that's for a
+// child's stay, a refusal names them.
+pub fn begin_change(
+  edit db: State,
+  staff: Staff,
+  now: Moment,
+  date: Date,
+  group_id: Str,
+  child_id: Str? = none,
+) {
+  claim succeeds == may_change(old db, date, group_id, now)
+  claim identical(db, State { ..old db, group_days: db.group_days })
 
   if date > time.date(now + furthest_ahead) { fail calls.invalid("That day hasn't begun yet.") }
-  if db.is_released(date) {
-    fail calls.invalid(
-      "This day has been released. A supervisor can take it back, so that it can be changed."
-    )
+  if db.is_released(date, group_id) {
+    id = child_id else fail locked(db, group_id, "This group has been released.")
+    name = access.child(db, staff, id).full_name()
+    fail locked(db, group_id, "That would change {name}'s times in a released group.")
   }
 
-  db.days.put(date, Day { revision: db.day(date).revision + 1 })
+  revision = db.group_day(date, group_id).revision + 1
+  db.group_days.put((date, group_id), GroupDay { revision })
+}
+
+// The refusal of a change that this group's release stands in the way of.
+pub fn locked(db: State, group_id: Str, reason: Str) -> calls.CallError {
+  calls.invalid("{reason} A supervisor has to take {groups.find(db, group_id).name} back first.")
 }
 
 // ## For the claims
 
-// Whether the day has begun somewhere on Earth, and hasn't been released.
-pub spec fn is_open(db: State, date: Date, now: Moment) -> Bool {
-  date <= time.date(now + 14h) and not access.was_released(db, date)
+// Whether the day has begun somewhere on Earth, and the group hasn't been released.
+pub spec fn may_change(db: State, date: Date, group_id: Str, now: Moment) -> Bool {
+  date <= time.date(now + 14h) and not access.was_released(db, date, group_id)
 }
 
 // A personal mention is a moment that tags the child, and that they were there for.

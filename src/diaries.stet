@@ -62,7 +62,7 @@ export query read(user: User, db: State, child_id: Text, date: Date) -> Diary {
 
   Diary {
     first_name: pass.first_name,
-    is_released: db.is_released(date),
+    is_released: access.is_diary_open(db, date, child_id),
     chapters,
     earlier: dates.last_where(other => other < date),
     later: dates.first_where(other => other > date),

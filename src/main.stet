@@ -17,22 +17,30 @@ import ./people
 import ./routes
 import ./state { database }
 
-// Only these functions can look inside a saved child, itinerary or moment. The first five are
-// for families, the last three only say whether rows are sound, and the rest take a `Staff`.
+// Only these functions can look inside a saved child, itinerary or moment.
 claim never uses private_rows.read_as except [
+  // These are for families.
   access.diary_pass,
   access.own_passes,
   access.is_diary_open,
   access.has_open_diary,
   access.chapters,
+
+  // These take a `Staff`.
   access.child,
   access.all_children,
   access.itinerary,
   access.moments,
   access.moment_to_change,
+
+  // This only names groups.
+  access.attended_groups,
+
+  // These only say whether rows, or a change to them, are sound.
   access.has_known_groups,
   access.all_have_known_groups,
   access.has_known_names,
+  state.State.rules,
 ]
 
 fn main() {

@@ -41,7 +41,7 @@ pub fn listed(
     writing: writing_of(signed.moment, roster),
     pieces: signed.moment.pieces,
     author: account.name_of(db, signed.author_id),
-    may_change: not db.is_released(date)
+    may_change: not db.is_released(date, signed.moment.group_id)
       and access.may_change_moment(staff.id, staff.role, signed.author_id),
   }
 }
@@ -66,7 +66,7 @@ export mutation add(
   }
 
   _ = groups.find(db, group_id)
-  days.begin_change(edit db, date, tx.now)
+  days.begin_change(edit db, staff, tx.now, date, group_id)
   moment = moment_from(writing, group_id, children.roster(db, staff))
   db.moments.insert((date, tx.new_id()), Private(tx.user_id, moment))
 }
@@ -88,7 +88,7 @@ export mutation update(
   }
 
   saved = access.moment_to_change(db, staff, tx, date, id)
-  days.begin_change(edit db, date, tx.now)
+  days.begin_change(edit db, staff, tx.now, date, saved.moment.group_id)
   roster = children.roster(db, staff)
   moment = moment_from(change.over(writing_of(saved.moment, roster)), saved.moment.group_id, roster)
   db.moments.put((date, id), Private(saved.author_id, moment))
@@ -107,7 +107,7 @@ export mutation delete(
   claim if succeeds { db.moments.row((date, id)) is none }
 
   saved = access.moment_to_change(db, staff, tx, date, id)
-  days.begin_change(edit db, date, tx.now)
+  days.begin_change(edit db, staff, tx.now, date, saved.moment.group_id)
   seen.check_unchanged(writing_of(saved.moment, children.roster(db, staff)))
   db.moments.remove((date, id))
 }

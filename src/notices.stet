@@ -1,4 +1,4 @@
-// The mail that tells guardians that a day has been released. It has a link and nothing about any
+// The mail that tells guardians that a diary has been opened. It has a link and nothing about any
 // child, so a mail that's forwarded or read over a shoulder gives nothing away.
 import error
 import json { Json }
@@ -30,28 +30,22 @@ export mutation set_wanted(_: User, edit db: State, edit tx: Tx, wanted: Bool) {
   db.wants_notices.put(tx.user_id, wanted)
 }
 
-// A guardian gets one mail, however many of their children came.
-pub fn queue(staff: Staff, db: State, edit tx: Tx, date: Date) {
-  for guardian_id in guardians_on(staff, db, date) {
+// A guardian gets one mail, however many of these children are theirs.
+pub fn queue(staff: Staff, db: State, edit tx: Tx, date: Date, child_ids: [Text]) {
+  for guardian_id in guardians_of(staff, db, child_ids) {
     Notices {}.add(edit tx, "families", Notice { guardian_id, date })
   }
 }
 
-fn guardians_on(staff: Staff, db: State, date: Date) -> Set<Text> {
+fn guardians_of(staff: Staff, db: State, child_ids: [Text]) -> Set<Text> {
   claim if succeeds {
     every guardian_id: Text {
-      result.has(guardian_id) == any child_id: Text {
-        access.came(db, date, child_id)
-          and access.saved_child(db, child_id) is some(child)
-          and child.guardian_ids.has(guardian_id)
+      result.has(guardian_id) == any child_id in child_ids {
+        access.saved_child(db, child_id) is some(child) and child.guardian_ids.has(guardian_id)
       }
     }
   }
 
-  keys = db.itineraries.all().under(date).keys()
-  prove every key in keys { key.0 == date and access.came(db, date, key.1) }
-  child_ids = keys.map(key => copy key.1)
-  prove every id: Text { child_ids.has(id) == access.came(db, date, id) }
   linked = child_ids.map(id => access.child(db, staff, id).guardian_ids)
   prove every i, id in child_ids { access.saved_child(db, id)?.guardian_ids == linked[i] }
   everyone = linked.flatten()

@@ -11,7 +11,7 @@ import ./club { Club, small_club, today }
 import ./diaries
 import ./main { play }
 import ./moments { Writing }
-import ./releases
+import ./releases { Choice, ChosenGroup }
 
 with scenarios
 
@@ -22,43 +22,64 @@ type Request =
   | join(Team, from: Team?)
   | write(Team)
   | look
-  | release(seen: Int)
-  | take_back(seen: Int)
+  | release(Team, seen: Int)
+  | take_back(Team, seen: Int)
   | read
 
 type Answer =
   | done
   | refused
-  | sheet(revision: Int, is_released: Bool)
+  | sheet(Team, revision: Int, is_released: Bool)  // of Mia's group, or else of Foxes
   | diary(Team, moment_count: Int)
 
 data Model {
   team: Team? = none,
   written: List<Team> = [],
-  revision: Int = 0,
+  revisions: List<Int> = [0, 0],  // by team
   is_released: Bool = false,
 }
 
+// Only Mia's group can be released, since no other has a child.
 fn Model.answer(edit self, request: Request) -> Answer {
-  match request {
-    :join(team, from) if not @is_released and (@team is none or @team == team or @team == from) =>
+  changed = match request {
+    :join(team, from) if not @is_released and (@team is none or @team == team or @team == from) => {
+      if @team is some(left) and left != team { @revisions[Int(left)] += 1 }
       @team = team
-    :write(team) if not @is_released => @written.push(team)
-    :release(seen) if seen == @revision and not @is_released and @team is not none =>
+      team
+    }
+    :write(team) if not @is_released or @team != team => {
+      @written.push(team)
+      team
+    }
+    :release(team, seen)
+        if seen == @revisions[Int(team)] and not @is_released and @team == team => {
       @is_released = true
-    :take_back(seen) if seen == @revision and @is_released => @is_released = false
-    :look => return :sheet(@revision, @is_released)
+      team
+    }
+    :take_back(team, seen) if seen == @revisions[Int(team)] and @is_released and @team == team => {
+      @is_released = false
+      team
+    }
+    :look => {
+      team = @team else :foxes
+      return :sheet(team, @revisions[Int(team)], @is_released)
+    }
     :read if @is_released and @team is some(team) =>
       return :diary(team, @written.count(it => it == team))
     else => return :refused
   }
 
-  @revision += 1
+  @revisions[Int(changed)] += 1
   :done
 }
 
 fn id_of(club: Club, team: Team) -> Text {
   if team is :foxes { club.foxes } else { club.owls }
+}
+
+fn choice(club: Club, team: Team, revision: Int) -> Seen<Choice> {
+  chosen = ChosenGroup { id: id_of(club, team), revision }
+  Seen.of(Choice { groups: [chosen], child_ids: Set.of([club.mia]) })
 }
 
 fn send(club: Club, date: Date, request: Request) -> Answer {
@@ -78,10 +99,15 @@ fn send(club: Club, date: Date, request: Request) -> Answer {
       }
       :look => {
         sheet = club.sheet(date)
-        return :sheet(sheet.revision, sheet.released_by is not none)
+        stays = sheet.children.flat_map(child => copy child.itinerary.stays)
+        team: Team = if stays.any(stay => stay.group_id == club.owls) { :owls } else { :foxes }
+        id = id_of(club, team)
+        return :sheet(team, sheet.revisions.get(id) else 0, sheet.released_by.has(id))
       }
-      :release(seen) => club.supervisor.send(Server.releases.release(date, Seen.of(seen)))
-      :take_back(seen) => club.supervisor.send(Server.releases.take_back(date, Seen.of(seen)))
+      :release(team, seen) =>
+        club.supervisor.send(Server.releases.release(date, choice(club, team, seen)))
+      :take_back(team, seen) =>
+        club.supervisor.send(Server.releases.take_back(date, choice(club, team, seen)))
       :read => {
         [chapter] =
           club.ann.send(Server.diaries.read(club.mia, date)).chapters else panic("one stay")
@@ -105,15 +131,15 @@ fn make(club: Club, date: Date, request: Request) -> Made {
   concurrency_check.call(request, Timing { gaps: [0s, 0s, 1ms, 5ms] }, it => send(club, date, it))
 }
 
-// The supervisor keeps releasing the day that they see, or taking it back.
+// The supervisor keeps releasing the group that they see Mia in, or taking it back.
 fn supervise(club: Club, date: Date) -> List<Made> {
   var made = List<Made>()
   for _ in 0..3 {
     looked = make(club, date, :look)
-    some(:sheet(seen, is_released)) = looked.result else panic("a sheet is never refused")
+    some(:sheet(team, seen, is_released)) = looked.result else panic("a sheet is never refused")
     made.append([
       looked,
-      make(club, date, if is_released { :take_back(seen) } else { :release(seen) }),
+      make(club, date, if is_released { :take_back(team, seen) } else { :release(team, seen) }),
     ])
   }
 

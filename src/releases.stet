@@ -1,66 +1,73 @@
-// A supervisor releases a day to the families, or takes it back to have it corrected. Each decides
-// on the revision that their screen showed.
+// A supervisor releases groups' days to the families, or takes them back to have them corrected.
+// Each decides on what their screen showed.
 import calls { Seen }
 import time { Date }
 import server/backend { Staff, Tx }
 import ./access
+import ./groups
 import ./notices
-import ./roles { Role }
-import ./state { Day, State }
+import ./state { GroupDay, State }
 
-export mutation release(
-  staff: Staff,
-  edit db: State,
-  edit tx: Tx,
-  date: Date,
-  seen_revision: Seen<Int>,
-) {
-  spec is_due = is_up_to_date_supervisor(old db, old tx.role, date, seen_revision)
-    and not access.was_released(old db, date)
-    and any child_id: Text { access.came(old db, date, child_id) }
-  claim if succeeds { is_due and access.was_released(db, date) }
-  claim if is_due { succeeds or notices.queue failed }
-  claim db.days.differs_only_at(old db.days, date)
+pub data ChosenGroup { id: Text, revision: Int }
 
+// Some groups as the supervisor saw them, and the children whose diaries would open or close.
+pub data Choice { groups: List<ChosenGroup>, child_ids: Set<Text> }
+
+export mutation release(staff: Staff, edit db: State, edit tx: Tx, date: Date, seen: Seen<Choice>) {
   access.check_supervisor(tx.role)
-  if db.is_released(date) { fail calls.invalid("This day has already been released.") }
-  revision = checked_revision(db, date, seen_revision)
-  if db.itineraries.count_under(date) == 0 {
-    fail calls.invalid("No child came on this day, so there are no diaries to release.")
+  opened = decide(edit db, date, seen, some(tx.user_id))
+  attended = access.attended_groups(db, date)
+  if seen.value.groups.first_where(group => not attended.has(group.id)) is some(empty) {
+    name = groups.find(db, empty.id).name
+    fail calls.invalid("No child was in {name} on this day, so there's nothing to release.")
   }
 
-  db.days.put(date, Day { revision: revision + 1, released_by: tx.user_id })
-  notices.queue(staff, db, edit tx, date)
+  notices.queue(staff, db, edit tx, date, opened)
 }
 
-export mutation take_back(
-  _: Staff,
-  edit db: State,
-  edit tx: Tx,
-  date: Date,
-  seen_revision: Seen<Int>,
-) {
-  claim succeeds
-    == (is_up_to_date_supervisor(old db, old tx.role, date, seen_revision)
-      and access.was_released(old db, date))
-  claim if succeeds { not access.was_released(db, date) }
-  claim db.days.differs_only_at(old db.days, date)
-
+export mutation take_back(_: Staff, edit db: State, edit tx: Tx, date: Date, seen: Seen<Choice>) {
   access.check_supervisor(tx.role)
-  if not db.is_released(date) { fail calls.invalid("This day isn't released.") }
-  revision = checked_revision(db, date, seen_revision)
-  db.days.put(date, Day { revision: revision + 1, released_by: none })
+  _ = decide(edit db, date, seen, none)
 }
 
-fn checked_revision(db: State, date: Date, seen: Seen<Int>) -> Int {
-  revision = db.day(date).revision
-  seen.check_unchanged(
-    revision,
-    message: "This day has changed since you saw it. Look it over, and try again.",
+// Releases the groups, or with no `released_by` takes them back. Returns the children whose diaries
+// that opens or closes. It may refuse after it has edited `db`, which a mutation then doesn't save.
+fn decide(edit db: State, date: Date, seen: Seen<Choice>, released_by: Text?) -> List<Text> {
+  chosen = seen.value.groups
+  if chosen.is_empty() { fail calls.invalid("Choose at least one group.") }
+  check_revisions(db, date, chosen)
+  is_release = released_by is not none
+  if chosen.first_where(group => db.is_released(date, group.id) == is_release) is some(done) {
+    name = groups.find(db, done.id).name
+    fail calls.invalid(
+      if is_release {
+        "Someone has already released {name}."
+      } else {
+        "Nobody has released {name}."
+      }
+    )
+  }
+
+  child_ids = db.itineraries.all().under(date).keys().map(key => copy key.1)
+  were_open = Set.of(child_ids.filter(id => access.is_diary_open(db, date, id)))
+  for group in chosen {
+    db.group_days.put((date, group.id), GroupDay { revision: group.revision + 1, released_by })
+  }
+
+  affected = child_ids.filter(id => access.is_diary_open(db, date, id) != were_open.has(id))
+  verb = if is_release { "open" } else { "close" }
+  Seen.of(seen.value.child_ids).check_unchanged(
+    Set.of(affected),
+    message: "That would now {verb} other diaries than you saw. Look the day over, and try again.",
   )
-  revision
+  affected
 }
 
-spec fn is_up_to_date_supervisor(db: State, rank: Int, date: Date, seen: Seen<Int>) -> Bool {
-  rank >= Role.supervisor.rank() and seen.value == (db.days.row(date)?.revision else 0)
+fn check_revisions(db: State, date: Date, chosen: [ChosenGroup]) {
+  changed = chosen.filter(group => db.group_day(date, group.id).revision != group.revision)
+  if changed.is_empty() { return }
+  names = changed.map(group => groups.find(db, group.id).name).join(", ")
+  fail calls.invalid(
+    "The day has changed since you saw it, in {names}. Look it over, and try again."
+  ).with_code("changed_elsewhere")
 }

@@ -4,13 +4,13 @@ import tasks
 import server/scenarios
 import ../share/clock { time_at }
 import ./attendance { Arrival }
-import ./club { small_club, today }
+import ./club { choice_on, small_club, today, whole_day }
 import ./main { play }
 import ./moments { ListedMoment, Writing }
 
 with scenarios
 
-test "nothing about a released day changes until it's taken back" {
+test "nothing about a released group changes until it's taken back" {
   play(() => {
     club = small_club()
     club.join(club.foxes, 9, [club.mia])
@@ -18,11 +18,11 @@ test "nothing about a released day changes until it's taken back" {
     club.release()
     stay = copy club.day_of(club.mia).itinerary.stays[0]
     ListedMoment { id, writing, may_change, .. } = copy club.sheet().moments[0]
-    expect club.sheet().released_by == "Supervisor" and not may_change
+    expect club.sheet().released_by.get(club.foxes) == "Supervisor" and not may_change
 
     sue = copy club.supervisor
     replies = [
-      sue.post_call(Server.attendance.join(today, club.owls, time_at(9), [
+      sue.post_call(Server.attendance.join(today, club.foxes, time_at(9), [
         Arrival { child_id: club.zoe },
       ])),
       sue.post_call(Server.attendance.leave(today, club.foxes, time_at(12), [club.mia])),
@@ -35,11 +35,13 @@ test "nothing about a released day changes until it's taken back" {
       }))),
       sue.post_call(Server.moments.delete(today, id, Seen.of(writing))),
     ]
-    for reply in replies { expect reply.contains("This day has been released.") }
+    for reply in replies {
+      expect reply.contains("A supervisor has to take Foxes back first.")
+    }
 
     club.take_back()
     club.write(club.foxes, 11, "Tea.")
-    expect club.sheet().released_by is none
+    expect club.sheet().released_by.is_empty()
   })
 }
 
@@ -47,7 +49,7 @@ test "a day that has changed since the supervisor saw it isn't released" {
   play(() => {
     club = small_club()
     club.join(club.foxes, 9, [club.mia])
-    seen = Seen.of(club.sheet().revision)
+    seen = whole_day(club.sheet())
     club.write(club.foxes, 10, "Nobody has read this.")
     expect club.supervisor.send(Server.releases.release(today, seen)) fails e
       and e.code == "changed_elsewhere"
@@ -60,7 +62,7 @@ test "when a release and a moment race, exactly one of them is saved" (_seed: si
     simulate(only: [], () => {
       club = small_club()
       club.join(club.foxes, 9, [club.mia])
-      releasing = Server.releases.release(today, Seen.of(club.sheet().revision))
+      releasing = Server.releases.release(today, whole_day(club.sheet()))
       adding = Server.moments.add(today, club.foxes, Writing { at: time_at(10), text: "Cocoa." })
       _ = tasks.map_index(2, i => if i == 0 {
         club.supervisor.post_call(releasing)
@@ -69,7 +71,7 @@ test "when a release and a moment race, exactly one of them is saved" (_seed: si
       })
 
       sheet = club.sheet()
-      expect (sheet.released_by is not none) == sheet.moments.is_empty()
+      expect sheet.released_by.has(club.foxes) == sheet.moments.is_empty()
     })
   })
 }
@@ -79,22 +81,27 @@ test "a late request to take a day back doesn't undo a newer release" {
     club = small_club()
     club.join(club.foxes, 9, [club.mia])
     club.release()
-    late = Server.releases.take_back(today, Seen.of(club.sheet().revision))
+    late = Server.releases.take_back(today, whole_day(club.sheet(), are_released: true))
     club.take_back()
     club.release()
     expect club.supervisor.send(late) fails e and e.code == "changed_elsewhere"
   })
 }
 
-test "an empty day isn't released, and an instructor releases nothing" {
+test "an empty day or group isn't released, and an instructor releases nothing" {
   play(() => {
     club = small_club()
-    expect club.release() fails e and e.message.starts_with("No child came on this day")
+    expect club.release() fails e and e.message == "Choose at least one group."
+    club.write(club.foxes, 10, "Nobody came.")
+    releasing = Server.releases.release(today, choice_on(club.sheet(), [club.foxes]))
+    expect club.supervisor.send(releasing) fails e
+      and e.message.starts_with("No child was in Foxes")
     club.join(club.foxes, 9, [club.mia])
-    expect club.ivo.send(Server.releases.release(today, Seen.of(club.sheet().revision))) fails e
+    expect club.ivo.send(Server.releases.release(today, whole_day(club.sheet()))) fails e
       and e.message == "Only a supervisor can do that."
     club.release()
-    expect club.ivo.send(Server.releases.take_back(today, Seen.of(club.sheet().revision))) fails e
-      and e.kind is :forbidden
+    expect club.ivo.send(
+      Server.releases.take_back(today, whole_day(club.sheet(), are_released: true))
+    ) fails e and e.kind is :forbidden
   })
 }

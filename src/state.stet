@@ -52,8 +52,23 @@ pub data GroupMoment { group_id: Text, at: ClockTime, kind: Kind, pieces: List<P
 // A moment, with what its row's key and owner say about it.
 pub data SignedMoment { id: Text, author_id: Text, moment: GroupMoment }
 
-// `revision` goes up with each change to the day, so that a supervisor releases only what they saw.
+// `revision` goes up with each change to the group's day, so that a supervisor releases only what
+// they saw.
+pub data GroupDay { revision: Int = 0, released_by: Text? = none }
+
+// How a day was saved when only whole days were released.
 pub data Day { revision: Int = 0, released_by: Text? = none }
+
+pub data GroupDayIndexes { unreleased: store.Index<Date> }
+
+pub GroupDayIndexes is store.Indexes<(Date, Text), GroupDay> {
+  fn add_keys(edit self, key: (Date, Text), row: GroupDay) {
+    if row.released_by is none { @unreleased.add(key.0) }
+  }
+}
+
+// By date and group. A group that has noted nothing has none.
+type GroupDays = store.Table<(Date, Text), GroupDay, store.InMemory, GroupDayIndexes>
 
 pub data ItineraryIndexes { child: store.Index<Text> }
 
@@ -73,6 +88,7 @@ pub type State {
   pub groups: store.Table<Text, Group> = store.Table(),  // by id
   pub children: store.Table<Text, Private<Child>> = store.Table(),  // by id, which is the owner
   pub days: store.Table<Date, Day> = store.Table(),
+  pub group_days: GroupDays = store.Table(),
   pub itineraries: Itineraries = store.Table(),
 
   // By date and id. The owner is the moment's author.
@@ -81,8 +97,18 @@ pub type State {
 
 pub State is store.Tables
 
-pub fn State.day(self, date: Date) -> Day { @days.get(date) else Day {} }
-pub fn State.is_released(self, date: Date) -> Bool { @day(date).released_by is not none }
+pub fn State.group_day(self, date: Date, group_id: Str) -> GroupDay {
+  @group_days.get((date, group_id)) else GroupDay {}
+}
+
+pub fn State.is_released(self, date: Date, group_id: Str) -> Bool {
+  @group_day(date, group_id).released_by is not none
+}
+
+// Whether a child who has these times has an open diary.
+pub fn State.opens(self, date: Date, itinerary: Itinerary) -> Bool {
+  not itinerary.stays.is_empty() and itinerary.stays.all(stay => @is_released(date, stay.group_id))
+}
 
 pub const database = saved_state.Database<State>.new()
 
@@ -103,7 +129,7 @@ pub State is saved_state.Stored {
   // This runs after every change, and nothing is saved if a rule is broken. Each `proved require`
   // says that no mutation, even one that's added later, ever tries to break that rule.
   fn rules(before: State, after: State, edit tx: saved_state.Tx) {
-    State { names, wants_notices, groups, children, days, itineraries, moments } = after
+    State { names, wants_notices, groups, children, days, group_days, itineraries, moments } = after
     (is_staff, is_supervisor) = (roles.is_staff(tx.role), roles.is_supervisor(tx.role))
 
     only_own_name = names.all_changes(before.names, (member_id, _, _) => member_id == tx.user_id)
@@ -124,20 +150,24 @@ pub State is saved_state.Stored {
     kept_all = tx.keeps_rule("a group or a child is never removed", all_kept)
     proved require kept_all
 
-    releases_by_supervisor = days.all_changes(before.days, (date, _, _) => {
-      is_supervisor or after.day(date).released_by == before.day(date).released_by
+    no_whole_days = days.all_changes(before.days, (_, _, day) => day is none)
+    kept_whole_days = tx.keeps_rule("a day is no longer saved whole", no_whole_days)
+    proved require kept_whole_days
+
+    releases_by_supervisor = group_days.all_changes(before.group_days, (_, old_row, new_row) => {
+      is_supervisor or new_row?.released_by == old_row?.released_by
     })
 
     kept_releases =
-      tx.keeps_rule("only a supervisor releases a day or takes it back", releases_by_supervisor)
+      tx.keeps_rule("only a supervisor releases a group or takes it back", releases_by_supervisor)
     proved require kept_releases
 
-    // Otherwise a day could come back to the revision that a supervisor saw, with other contents.
-    revisions_rise = days.all_changes(before.days, (date, _, _) => {
-      after.day(date).revision > before.day(date).revision
+    // Otherwise a group could come back to the revision that a supervisor saw, with other contents.
+    revisions_rise = group_days.all_changes(before.group_days, (key, _, _) => {
+      after.group_day(key.0, key.1).revision > before.group_day(key.0, key.1).revision
     })
 
-    kept_revisions = tx.keeps_rule("a day's revision is never used again", revisions_rise)
+    kept_revisions = tx.keeps_rule("a group's revision is never used again", revisions_rise)
     proved require kept_revisions
 
     times_by_staff = itineraries.all_changes(before.itineraries, (_, _, _) => is_staff)
@@ -157,15 +187,39 @@ pub State is saved_state.Stored {
     )
     proved require kept_moments
 
-    only_open_days = itineraries.all_changes(
-      before.itineraries,
-      (key, _, _) => is_revised(before, after, key.0),
-    ) and moments.all_changes(before.moments, (key, _, _) => is_revised(before, after, key.0))
-    kept_days = tx.keeps_rule(
-      "a day only changes while it's not released, and gets a new revision",
-      only_open_days,
+    moments_revise = moments.all_changes(before.moments, (key, old_row, new_row) => {
+      (access.group_of(old_row) is not some(from) or is_revised(before, after, key.0, from))
+        and (access.group_of(new_row) is not some(to) or is_revised(before, after, key.0, to))
+    })
+
+    kept_accounts = tx.keeps_rule(
+      "a group's moments only change while it's not released, and it gets a new revision",
+      moments_revise,
     )
-    proved require kept_days
+    proved require kept_accounts
+
+    stays_revise = itineraries.all_changes(before.itineraries, (key, old_row, new_row) => {
+      (was, now) = (access.times_of(old_row).stays, access.times_of(new_row).stays)
+      was.all(stay => now.has(stay) or is_revised(before, after, key.0, stay.group_id))
+        and now.all(stay => was.has(stay) or is_revised(before, after, key.0, stay.group_id))
+    })
+
+    kept_stays = tx.keeps_rule(
+      "a group's stays only change while it's not released, and it gets a new revision",
+      stays_revise,
+    )
+    proved require kept_stays
+
+    only_closed_diaries = itineraries.all_changes(before.itineraries, (key, old_row, new_row) => {
+      not before.opens(key.0, access.times_of(old_row))
+        and not after.opens(key.0, access.times_of(new_row))
+    })
+
+    kept_diaries = tx.keeps_rule(
+      "a change to a child's times doesn't touch an open diary, or open one",
+      only_closed_diaries,
+    )
+    proved require kept_diaries
   }
 
   // These are checked after every change too, and of all the rows when a new build starts.
@@ -207,8 +261,8 @@ pub State is saved_state.Stored {
 
 pub proof fn new_club_is_whole() { claim access.stays_have_groups(State {}) }
 
-fn is_revised(before: State, after: State, date: Date) -> Bool {
-  (old_day, new_day) = (before.day(date), after.day(date))
+fn is_revised(before: State, after: State, date: Date, group_id: Str) -> Bool {
+  (old_day, new_day) = (before.group_day(date, group_id), after.group_day(date, group_id))
   old_day.released_by is none
     and new_day.released_by is none
     and new_day.revision > old_day.revision

@@ -15,14 +15,17 @@ const mia = Child {
   has_left: false,
 }
 
-// Ivo wrote a moment on each day, and Sunday has been released.
+// Ivo wrote a moment on each day, and Foxes' Sunday has been released.
 fn sample_state() -> State {
   var sample = State {}
   sample.groups.insert("foxes", foxes)
-  sample.children.insert("mia", Private("mia", mia))
+  sample.groups.insert("bears", Group { name: "Bears", color: :teal })
+  for id in ["mia", "ida", "zoe"] { sample.children.insert(id, Private(id, mia)) }
+  note(edit sample, sunday, "ida", ["foxes"])
+  note(edit sample, sunday, "zoe", ["foxes", "bears"])
   write(edit sample, monday, "first", "ivo", "Cocoa.")
   write(edit sample, sunday, "first", "ivo", "Cocoa.")
-  sample.days.put(sunday, Day { revision: 5, released_by: "sue" })
+  sample.group_days.put((sunday, "foxes"), GroupDay { revision: 5, released_by: "sue" })
   sample
 }
 
@@ -65,8 +68,9 @@ test "a group or a child is never removed" {
   expect not is_allowed("sue", :supervisor, db => db.children.remove("mia"))
 }
 
-fn revise(edit db: State, date: Date) {
-  db.days.put(date, Day { ..db.day(date), revision: db.day(date).revision + 1 })
+fn revise(edit db: State, date: Date, group_id: Str = "foxes") {
+  day = db.group_day(date, group_id)
+  db.group_days.put((date, group_id), GroupDay { ..day, revision: day.revision + 1 })
 }
 
 fn note_mia(edit db: State, date: Date) { note(edit db, date, "mia", ["foxes"]) }
@@ -75,9 +79,9 @@ fn note(edit db: State, date: Date, child_id: Str, group_ids: [Str]) {
   var itinerary = Itinerary {}
   for i, group_id in group_ids {
     itinerary = itinerary.after_joining(group_id, time_at(9 + i))
+    revise(edit db, date, group_id: group_id)
   }
 
-  revise(edit db, date)
   db.itineraries.put((date, child_id), Private(child_id, itinerary))
 }
 
@@ -112,28 +116,70 @@ test "only a supervisor changes another's moment" {
   expect is_allowed("ivo", :instructor, db => erase(edit db, monday))
 }
 
-test "only a supervisor releases a day or takes it back" {
+test "only a supervisor releases a group or takes it back" {
   (date, day) =
-    each((monday, Day { revision: 9, released_by: "sue" }), (sunday, Day { revision: 9 }))
-  expect is_allowed("sue", :supervisor, db => db.days.put(date, day))
-  expect not is_allowed("ivo", :instructor, db => db.days.put(date, day))
+    each((monday, GroupDay { revision: 9, released_by: "sue" }), (sunday, GroupDay { revision: 9 }))
+  expect is_allowed("sue", :supervisor, db => db.group_days.put((date, "foxes"), day))
+  expect not is_allowed("ivo", :instructor, db => db.group_days.put((date, "foxes"), day))
 }
 
-test "a day only changes while it's not released" {
+test "a group only changes while it's not released" {
   expect not is_allowed("sue", :supervisor, db => note_mia(edit db, sunday))
   expect not is_allowed("sue", :supervisor, db => write(edit db, sunday, "new", "sue", "Tea."))
   expect not is_allowed("sue", :supervisor, db => erase(edit db, sunday))
 }
 
-test "a day that changes gets a new revision" {
-  expect not is_allowed("ivo", :instructor, db => db.moments.remove((monday, "first")))
+fn stay_in(group_id: Str, joined: time.Hour, left: time.Hour) -> Stay {
+  Stay { group_id, joined: time_at(joined), left: time_at(left) }
 }
 
-test "a day's revision is never used again" {
+// Whether Bears, who aren't released, may give a child these stays on Sunday.
+fn may_bears_note(child_id: Str, stays: [Stay]) -> Bool {
+  is_allowed("ivo", :instructor, db => {
+    revise(edit db, sunday, group_id: "bears")
+    db.itineraries.put((sunday, child_id), Private(child_id, Itinerary { stays }))
+  })
+}
+
+test "another group doesn't change a stay in a released one, or take a moment from it" {
+  expect may_bears_note("zoe", [stay_in("foxes", 9, 10), stay_in("bears", 11, 12)])
+  expect not may_bears_note("zoe", [stay_in("foxes", 9, 11), stay_in("bears", 11, 12)])
+  expect not may_bears_note("zoe", [stay_in("bears", 9, 12)])
+  expect not may_bears_note("mia", [stay_in("foxes", 9, 10), stay_in("bears", 11, 12)])
+
+  moved =
+    Private("ivo", GroupMoment { group_id: "bears", at: time_at(10), kind: :rest, pieces: [] })
+  id = each("first", "new")
+  expect (id == "new") == is_allowed("ivo", :instructor, db => {
+    revise(edit db, sunday, group_id: "bears")
+    db.moments.put((sunday, id), moved)
+  })
+}
+
+test "a change to a child's times doesn't touch an open diary, or open one" {
+  all_day = Stay { group_id: "foxes", joined: time_at(9) }
+  expect not may_bears_note("ida", [stay_in("bears", 8, 9), all_day])
+  expect not may_bears_note("zoe", [stay_in("foxes", 9, 10)])
+}
+
+test "a group that changes gets a new revision" {
+  expect not is_allowed("ivo", :instructor, db => db.moments.remove((monday, "first")))
+  times = Private("mia", Itinerary { stays: [stay_in("foxes", 9, 10)] })
+  expect not is_allowed("ivo", :instructor, db => {
+    revise(edit db, monday, group_id: "bears")
+    db.itineraries.put((monday, "mia"), times)
+  })
+}
+
+test "a group's revision is never used again" {
   expect is_allowed("ivo", :instructor, db => revise(edit db, monday))
-  expect not is_allowed("sue", :supervisor, db => db.days.put(monday, Day { revision: 0 }))
-  expect not is_allowed("sue", :supervisor, db => db.days.put(sunday, Day { revision: 5 }))
-  expect not is_allowed("sue", :supervisor, db => db.days.remove(each(monday, sunday)))
+  (date, day) = each((monday, GroupDay { revision: 0 }), (sunday, GroupDay { revision: 5 }))
+  expect not is_allowed("sue", :supervisor, db => db.group_days.put((date, "foxes"), day))
+  expect not is_allowed("sue", :supervisor, db => db.group_days.remove((date, "foxes")))
+}
+
+test "a day is no longer saved whole" {
+  expect not is_allowed("sue", :supervisor, db => db.days.put(monday, Day { released_by: "sue" }))
 }
 
 test "saved times are of a known child, in one or more known groups" {

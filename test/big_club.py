@@ -246,7 +246,8 @@ def main():
         for (_, guardian), child in zip(guardians, children):
             assert guardian.post("diaries/read", child_id=child, date=DATE)[0] == 404
 
-        supervisor.call("releases/release", date=DATE, seen_revision=sheet["revision"])
+        chosen = [{"id": group, "revision": sheet["revisions"][group]} for group in groups]
+        supervisor.call("releases/release", date=DATE, seen={"groups": chosen, "child_ids": children})
         for n, (_, guardian) in enumerate(guardians):
             check_family(guardian, children[n::GUARDIANS], stories)
         for child in children:

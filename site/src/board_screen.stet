@@ -31,7 +31,7 @@ view BoardScreen(date: Date) at "/days/{date}" in Shell {
   if not @sheet.waiting_days.is_empty() { <WaitingDays dates={@sheet.waiting_days}/> }
   <div class="row">
     <h2>"Groups"</h2>
-    if @me.role is :supervisor and @sheet.released_by is none {
+    if @me.role is :supervisor and not sheets.is_released(@sheet) {
       <a class="button primary end" href="/days/{date}/review">"Review and release"</a>
     } else {
       <a class="button end" href="/days/{date}/review">"See the diaries"</a>
@@ -75,7 +75,7 @@ view FirstSteps() {
 }
 
 pub view DayStatus(sheet: DaySheet) {
-  if sheet.released_by is none {
+  if not sheets.is_released(sheet) {
     <span class="badge">"Not released"</span>
   } else {
     <span class="badge success">"Released"</span>

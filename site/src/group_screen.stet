@@ -44,7 +44,7 @@ view GroupHeader(sheet: DaySheet, group: ListedGroup) {
         </p>
       </hgroup>
     </div>
-    if sheet.released_by is none {
+    if not sheet.released_by.has(group.id) {
       <div class="row">
         if not group.is_retired {
           <button on.click={@is_noting_arrivals = true}>
@@ -57,9 +57,9 @@ view GroupHeader(sheet: DaySheet, group: ListedGroup) {
       </div>
     }
   </header>
-  if sheet.released_by is some(name) {
+  if sheet.released_by.get(group.id) is some(name) {
     <p class="alert">
-      "{name} has released this day. To change it, a supervisor has to take it back."
+      "{name} has released this group. To change it, a supervisor has to take it back."
     </p>
   }
   if @is_noting_arrivals {

@@ -15,8 +15,8 @@ pub view NewMomentForm(sheet: DaySheet, group_id: Text) {
   live usual_time = likely_time(sheet, group_id)
   var draft = Draft<Writing>.blank().preset((edit new) => new.at.set(@usual_time))
 
-  // If the day is released while someone is writing, their words stay where they can see them.
-  if sheet.released_by is not none and @draft.text.text().is_blank() { return }
+  // If the group is released while someone is writing, their words stay where they can see them.
+  if sheet.released_by.has(group_id) and @draft.text.text().is_blank() { return }
 
   <form
     class="card moment-form"

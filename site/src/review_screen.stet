@@ -48,10 +48,15 @@ fn has_switched(child: days.ChildsDay) -> Bool {
 }
 
 view ReleaseButton(sheet: DaySheet) {
-  live decision = calls.deciding_on(sheet.revision)
+  live is_released = sheets.is_released(sheet)
+  live group_ids = sheets.attended_groups(sheet)
+    .map(group => copy group.id)
+    .filter(id => sheet.released_by.has(id) == @is_released)
+  live choice = sheets.choice_of(sheet, @group_ids)
+  live decision = calls.deciding_on(@choice)
 
   fn release() {
-    diaries = sheets.attendees(sheet).size.with_noun("diary", "diaries")
+    diaries = @choice.child_ids.size.with_noun("diary", "diaries")
     if await dialog.confirm("Release {diaries}?", detail: consequences(sheet), accept: "Release") {
       await Server.releases.release(sheet.date, @decision.seen)
       toasts.show("The day has been released.", kind: :success)
@@ -66,7 +71,7 @@ view ReleaseButton(sheet: DaySheet) {
     }
   }
 
-  if sheet.released_by is none {
+  if not @is_released {
     <button class="primary" on.click={await release()}>
       <Icon name={icons.send}/>"Release the day"
     </button>

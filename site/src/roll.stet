@@ -30,7 +30,7 @@ view RollRow(sheet: DaySheet, group_id: Str, child: ChildsDay) {
       <strong>{child.name.full_name()}</strong>
       <small class="row">
         for stay in child.itinerary.stays if stay.group_id == group_id key stay.joined {
-          if sheet.released_by is none {
+          if not sheet.released_by.has(group_id) {
             <button
               class="link"
               aria-label="Correct {child.name.full_name()}, {stay.times()}"

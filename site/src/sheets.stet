@@ -4,6 +4,7 @@ import ../../share/tags { Roster }
 import ../../src/days { ChildsDay, DaySheet }
 import ../../src/groups { ListedGroup }
 import ../../src/moments { ListedMoment }
+import ../../src/releases { Choice, ChosenGroup }
 
 pub fn roster(sheet: DaySheet) -> Roster { Roster(sheet.children.map(child => copy child.name)) }
 
@@ -30,6 +31,35 @@ pub fn attendees(sheet: DaySheet) -> List<ChildsDay> {
   }
 
   sheet.children.filter(child => not child.itinerary.stays.is_empty())
+}
+
+pub fn is_in_any(child: ChildsDay, group_ids: [Text]) -> Bool {
+  child.itinerary.stays.any(stay => group_ids.has(stay.group_id))
+}
+
+// The groups that had a child. Only those are released, or counted.
+pub fn attended_groups(sheet: DaySheet) -> List<ListedGroup> {
+  sheet.groups.filter(group => sheet.children.any(child => is_in_any(child, [group.id])))
+}
+
+pub fn is_released(sheet: DaySheet) -> Bool {
+  attended = attended_groups(sheet)
+  not attended.is_empty() and attended.all(group => sheet.released_by.has(group.id))
+}
+
+// What releasing these groups, or taking them back, comes to. Either way, the diaries are those of
+// their children who wait for no other group.
+pub fn choice_of(sheet: DaySheet, group_ids: [Text]) -> Choice {
+  affected = sheet.children.filter(child => {
+    is_in_any(child, group_ids) and child.itinerary.stays.all(stay => {
+      group_ids.has(stay.group_id) or sheet.released_by.has(stay.group_id)
+    })
+  })
+
+  Choice {
+    groups: group_ids.map(id => ChosenGroup { id, revision: sheet.revisions.get(id) else 0 }),
+    child_ids: Set.of(affected.map(child => copy child.id)),
+  }
 }
 
 pub fn without_mention(children: [ChildsDay]) -> List<ChildsDay> {

@@ -161,7 +161,7 @@ test "what's being written stays on the screen when the day is released" {
     club.release()
     expect becomes_true(15s, () => tab.is_visible("Released"))
     tab.click("Add moment")
-    expect tab.has_text(css(".moment-form"), "This day has been released.")
+    expect tab.has_text(css(".moment-form"), "This group has been released.")
     expect tab.value("What happened?") == "Nearly done."
   })
 }

@@ -77,11 +77,11 @@ test "a release is stopped by a moment that's written while the supervisor confi
     club.write(club.foxes, 10, "@Mia flew.")
     wait(each(0s, 15s))
     tab.click("Release")
-    expect tab.screen().contains("has changed since") and club.sheet().released_by is none
+    expect tab.screen().contains("has changed since") and club.sheet().released_by.is_empty()
 
     tab.click("Release the day")
     tab.click("Release")
-    expect tab.is_visible("Released") and club.sheet().released_by == "Supervisor"
+    expect tab.is_visible("Released") and club.sheet().released_by.get(club.foxes) == "Supervisor"
     tab.click("Take the day back")
     tab.click("Take back")
     expect tab.is_visible("Not released")
