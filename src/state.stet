@@ -87,7 +87,7 @@ pub type State {
   pub wants_notices: store.Table<Text, Bool> = store.Table(),  // by user id, once they've chosen
   pub groups: store.Table<Text, Group> = store.Table(),  // by id
   pub children: store.Table<Text, Private<Child>> = store.Table(),  // by id, which is the owner
-  pub days: store.Table<Date, Day> = store.Table(),
+  pub days: store.Table<Date, Day> = store.Table(),  // whole_days.stet empties this at a start
   pub group_days: GroupDays = store.Table(),
   pub itineraries: Itineraries = store.Table(),
 
@@ -154,8 +154,11 @@ pub State is saved_state.Stored {
     kept_whole_days = tx.keeps_rule("a day is no longer saved whole", no_whole_days)
     proved require kept_whole_days
 
-    releases_by_supervisor = group_days.all_changes(before.group_days, (_, old_row, new_row) => {
-      is_supervisor or new_row?.released_by == old_row?.released_by
+    releases_by_supervisor = group_days.all_changes(before.group_days, (key, old_row, new_row) => {
+      is_from_whole_day = old_row is none
+        and not days.has(key.0)
+        and new_row?.released_by == before.days.get(key.0)?.released_by
+      is_supervisor or new_row?.released_by == old_row?.released_by or is_from_whole_day
     })
 
     kept_releases =

@@ -5,6 +5,8 @@ import ../share/itinerary { Stay }
 
 const monday = Date { year: 2027, month: 3, day: 1 }
 const sunday = Date { year: 2027, month: 2, day: 28 }
+const saturday = Date { year: 2027, month: 2, day: 27 }
+const friday = Date { year: 2027, month: 2, day: 26 }
 const foxes = Group { name: "Foxes", color: :red }
 
 const mia = Child {
@@ -15,7 +17,8 @@ const mia = Child {
   has_left: false,
 }
 
-// Ivo wrote a moment on each day, and Foxes' Sunday has been released.
+// Ivo wrote on Sunday and Monday, and Foxes' Sunday has been released. An earlier build saved
+// Friday and Saturday whole.
 fn sample_state() -> State {
   var sample = State {}
   sample.groups.insert("foxes", foxes)
@@ -26,6 +29,8 @@ fn sample_state() -> State {
   write(edit sample, monday, "first", "ivo", "Cocoa.")
   write(edit sample, sunday, "first", "ivo", "Cocoa.")
   sample.group_days.put((sunday, "foxes"), GroupDay { revision: 5, released_by: "sue" })
+  sample.days.put(friday, Day { revision: 5 })
+  sample.days.put(saturday, Day { revision: 5, released_by: "sue" })
   sample
 }
 
@@ -176,6 +181,14 @@ test "a group's revision is never used again" {
   (date, day) = each((monday, GroupDay { revision: 0 }), (sunday, GroupDay { revision: 5 }))
   expect not is_allowed("sue", :supervisor, db => db.group_days.put((date, "foxes"), day))
   expect not is_allowed("sue", :supervisor, db => db.group_days.remove((date, "foxes")))
+}
+
+test "a start releases a group only in place of a whole day that a supervisor had released" {
+  (date, removes_day) = (each(friday, saturday, monday), each(true, false))
+  expect (date == saturday and removes_day) == is_allowed("", :guardian, db => {
+    if removes_day { db.days.remove(date) }
+    db.group_days.put((date, "bears"), GroupDay { revision: 1, released_by: "sue" })
+  })
 }
 
 test "a day is no longer saved whole" {
