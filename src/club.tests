@@ -125,3 +125,11 @@ pub fn Club.release(self, date: Date = today) {
 pub fn Club.take_back(self, date: Date = today) {
   @supervisor.send(Server.releases.take_back(date, whole_day(@sheet(date), are_released: true)))
 }
+
+pub fn Club.release_groups(self, group_ids: [Text]) {
+  @supervisor.send(Server.releases.release(today, choice_on(@sheet(), group_ids)))
+}
+
+pub fn Club.take_back_group(self, group_id: Text) {
+  @supervisor.send(Server.releases.take_back(today, choice_on(@sheet(), [group_id])))
+}
