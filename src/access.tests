@@ -59,7 +59,7 @@ test "a guardian can't tell which friend was tagged" with scenarios {
     )
     _ = try_each_write(club.ann, club, "@Mia raced @Leo.")
     club.release()
-    expect club.ann.send(Server.diaries.read(club.mia, today)).is_released
+    expect club.ann.send(Server.diaries.read(club.mia, today)).waiting_for.is_empty()
   })
 }
 
@@ -83,7 +83,7 @@ test "a guardian can't tell what's written in another group, or before the relea
     )
     _ = try_each_write(club.ann, club, "We waved at @Mia.")
     club.release()
-    expect club.ann.send(Server.diaries.read(club.mia, today)).is_released
+    expect club.ann.send(Server.diaries.read(club.mia, today)).waiting_for.is_empty()
   })
 }
 
@@ -104,7 +104,7 @@ test "a guardian can't tell which other children are in the club, or where" with
     _ = club.ann.post_call(adding(club.foxes, "@Tim fell."))
     _ = try_each_write(club.ann, club, "Cocoa.")
     club.release()
-    expect club.ann.send(Server.diaries.read(club.mia, today)).is_released
+    expect club.ann.send(Server.diaries.read(club.mia, today)).waiting_for.is_empty()
   })
 }
 

@@ -17,7 +17,7 @@ pub data DiaryChapter { stay: Stay, group: ListedGroup, entries: List<Entry>, au
 
 pub data Diary {
   first_name: Text,
-  is_released: Bool,
+  waiting_for: List<Text>,  // in a preview, the names of the groups that aren't released
   chapters: List<DiaryChapter>,
   earlier: Date?,
   later: Date?,
@@ -62,11 +62,22 @@ export query read(user: User, db: State, child_id: Text, date: Date) -> Diary {
 
   Diary {
     first_name: pass.first_name,
-    is_released: access.is_diary_open(db, date, child_id),
+    waiting_for: unreleased_groups(db, date, chapters),
     chapters,
     earlier: dates.last_where(other => other < date),
     later: dates.first_where(other => other > date),
   }
+}
+
+fn unreleased_groups(db: State, date: Date, chapters: [DiaryChapter]) -> List<Text> {
+  var names = List<Text>()
+  for chapter in chapters {
+    if not db.is_released(date, chapter.stay.group_id) and not names.has(chapter.group.name) {
+      names.push(chapter.group.name)
+    }
+  }
+
+  names
 }
 
 fn diary_chapter(db: State, chapter: Chapter) -> DiaryChapter {

@@ -12,7 +12,7 @@ test "a guardian reads their own child's diary, and only while the day is releas
     club.join(club.foxes, 9, [club.mia, club.leo])
     club.write(club.foxes, 10, "@Mia raced @Leo")
     reading = Server.diaries.read(club.mia, today)
-    expect not club.ivo.send(reading).is_released
+    expect not club.ivo.send(reading).waiting_for.is_empty()
     expect club.ann.send(reading) fails e and e.kind is :not_found
     expect club.ann.send(Server.diaries.mine())[0].covers.is_empty()
 

@@ -75,10 +75,21 @@ view FirstSteps() {
 }
 
 pub view DayStatus(sheet: DaySheet) {
-  if not sheets.is_released(sheet) {
-    <span class="badge">"Not released"</span>
+  live attended = sheets.attended_groups(sheet)
+  live released = @attended.count(group => sheet.released_by.has(group.id))
+
+  if 0 < @released < @attended.size {
+    <span class="badge primary">"{@released} of {@attended.size} groups released"</span>
   } else {
+    <ReleaseBadge is_released={@released > 0}/>
+  }
+}
+
+pub view ReleaseBadge(is_released: Bool) {
+  if is_released {
     <span class="badge success">"Released"</span>
+  } else {
+    <span class="badge">"Not released"</span>
   }
 }
 
@@ -114,7 +125,8 @@ view GroupCard(sheet: DaySheet, group: ListedGroup) {
       <hgroup>
         <h2><a href="/days/{sheet.date}/groups/{group.id}">{group.name}</a></h2>
         <p>
-          "{@children.size.with_noun("child", "children")} · {@written.size.with_noun("moment", "moments")}"
+          <ReleaseBadge is_released={sheet.released_by.has(group.id)}/>
+          " {@children.size.with_noun("child", "children")} · {@written.size.with_noun("moment", "moments")}"
         </p>
       </hgroup>
     </div>

@@ -14,9 +14,9 @@ view DiaryScreen(child_id: Text, date: Date) at "/diaries/{child_id}/{date}" in 
 
   <title>"{@diary.first_name}'s day, {locale.date(date)}"</title>
   <article class="diary">
-    if not @diary.is_released {
+    if not @diary.waiting_for.is_empty() {
       <p class="alert warning">
-        "This is a preview. The family can't read it until the day is released."
+        "This is a preview, which the family can't read yet. It's waiting for {locale.list(@diary.waiting_for)} to be released."
       </p>
     }
     <header class="hero">

@@ -15,7 +15,7 @@ view FamilyScreen() at "/diaries" in Shell {
   <header class="hero">
     <hgroup>
       <h1>"Days on the snow"</h1>
-      <p>"Each diary appears here once the club has released the day."</p>
+      <p>"Each diary appears here once the club has released it."</p>
     </hgroup>
   </header>
   if @shelves.is_empty() {

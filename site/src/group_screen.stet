@@ -5,7 +5,7 @@ import time { Date }
 import ../../src/days { DaySheet }
 import ../../src/groups { ListedGroup }
 import ./attendance_dialogs { ArrivalsDialog, DeparturesDialog }
-import ./board_screen { DayStatus }
+import ./board_screen { ReleaseBadge }
 import ./layout { Shell }
 import ./moment_forms { NewMomentForm }
 import ./roll { Roll }
@@ -40,7 +40,7 @@ view GroupHeader(sheet: DaySheet, group: ListedGroup) {
         <h1>{group.name}</h1>
         <p>
           <a href="/days/{sheet.date}">{locale.date(sheet.date, :full)}</a> " "
-          <DayStatus sheet={sheet}/>
+          <ReleaseBadge is_released={sheet.released_by.has(group.id)}/>
         </p>
       </hgroup>
     </div>

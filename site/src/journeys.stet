@@ -1,5 +1,6 @@
 // A table of the children who came, with a drawing of which groups each was in.
 import fields
+import locale
 import extra/data_table { DataTable }
 import ../../share/clock { ClockTime, minutes }
 import ../../share/itinerary { Stay }
@@ -7,12 +8,13 @@ import ../../src/days { DaySheet }
 import ./roll { Mentions }
 import ./sheets
 
-data Journey { id: Text, name: Text, groups: Text, moments: Int, mentions: Int }
+data Journey { id: Text, name: Text, status: Text, groups: Text, moments: Int, mentions: Int }
 
 Journey is fields.Fields
 
 const columns: List<data_table.Column> = [
   data_table.column("name", "Diary"),
+  data_table.column("status", "Status", cell_class: "wrap"),
   data_table.column("groups", "Their day"),
   data_table.column("moments", "Moments"),
   data_table.column("mentions", "Mentions"),
@@ -23,6 +25,7 @@ pub view JourneyTable(sheet: DaySheet) {
   live rows = @children.map(child => Journey {
     id: child.id,
     name: child.name.full_name(),
+    status: status_of(sheets.waiting_for(sheet, child)),
     groups: child.itinerary.stays.map(stay => describe(sheet, stay)).join(", "),
     moments: child.moment_count,
     mentions: child.mention_count,
@@ -35,6 +38,7 @@ pub view JourneyTable(sheet: DaySheet) {
     view cell(row, field) {
       match field {
         "name" => <a href="/diaries/{row.id}/{sheet.date}">{row.name}</a>
+        "status" => <span class="status" class.success={row.status == open}>{row.status}</span>
         "groups" => {
           stays = @children.first_where(child => child.id == row.id)?.itinerary.stays else []
           <Track sheet={sheet} stays={stays} span={@span} label={row.groups}/>
@@ -44,6 +48,12 @@ pub view JourneyTable(sheet: DaySheet) {
       }
     }
   </DataTable>
+}
+
+const open = "Open"
+
+fn status_of(waiting_for: [Text]) -> Text {
+  if waiting_for.is_empty() { open } else { "Waiting for {locale.list(waiting_for)}" }
 }
 
 fn describe(sheet: DaySheet, stay: Stay) -> Text {

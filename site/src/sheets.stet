@@ -39,12 +39,22 @@ pub fn is_in_any(child: ChildsDay, group_ids: [Text]) -> Bool {
 
 // The groups that had a child. Only those are released, or counted.
 pub fn attended_groups(sheet: DaySheet) -> List<ListedGroup> {
-  sheet.groups.filter(group => sheet.children.any(child => is_in_any(child, [group.id])))
+  stays = sheet.children.flat_map(child => copy child.itinerary.stays)
+  group_ids = Set.of(stays.map(stay => copy stay.group_id))
+  sheet.groups.filter(group => group_ids.has(group.id))
 }
 
 pub fn is_released(sheet: DaySheet) -> Bool {
   attended = attended_groups(sheet)
   not attended.is_empty() and attended.all(group => sheet.released_by.has(group.id))
+}
+
+// The names of the groups that have to be released before the child's diary opens.
+pub fn waiting_for(sheet: DaySheet, child: ChildsDay) -> List<Text> {
+  Set.of(child.itinerary.stays.map(stay => copy stay.group_id))
+    .into_list()
+    .filter(id => not sheet.released_by.has(id))
+    .map(id => group_with_id(sheet, id).name)
 }
 
 // What releasing these groups, or taking them back, comes to. Either way, the diaries are those of

@@ -2,9 +2,10 @@ import calls { Edit }
 import test_tabs { css, open_blank_tab }
 import server/scenarios { wait }
 import ../account { sign_in_by_form, signed_in }
-import ../club { add_group, small_club }
+import ../club { add_child, add_group, small_club }
 import ../groups { GroupDetails }
 import ../main { play }
+import ../three_groups { three_groups }
 
 with scenarios, test_tabs
 
@@ -22,9 +23,9 @@ test "the staff start at today's groups, each with its own figures" {
     expect tab.address() == "/days/2027-03-01"
     expect tab.is_visible("Not released 2 children · 3 moments")
     expect tab.texts(css(".tile")) == [
-      "Foxes 2 children · 2 moments Lunch. No mention yet: Leo Berg",
-      "Owls 1 child · 1 moment Mia waved at Leo. Everyone has a mention",
-      "Bears 0 children · 0 moments Nobody has joined.",
+      "Foxes Not released 2 children · 2 moments Lunch. No mention yet: Leo Berg",
+      "Owls Not released 1 child · 1 moment Mia waved at Leo. Everyone has a mention",
+      "Bears Not released 0 children · 0 moments Nobody has joined.",
     ]
 
     expect not tab.is_visible("Next day") and not tab.is_visible("People")
@@ -78,5 +79,45 @@ test "a retired group shows only on the days that it ran" {
     expect tab.texts(css(".tile h2")) == ["Foxes", "Owls"]
     tab.click("Previous day")
     expect tab.texts(css(".tile h2")) == ["Foxes"]
+  })
+}
+
+test "each group shows its own state, and the day counts those that had a child" {
+  play(() => {
+    club = three_groups().club
+    racers = add_group(club.supervisor, "Racers", :red)
+    club.release_groups([club.foxes])
+    tab = club.ivo.open_tab("/")
+    expect tab.texts(css(".hero .badge")) == ["1 of 3 groups released"]
+    expect tab.texts(css(".tile .badge"))
+      == ["Released", "Not released", "Not released", "Not released"]
+    tab.click("Foxes")
+    expect tab.texts(css("hgroup .badge")) == ["Released"]
+    expect tab.count(css("main button")) == 0
+    tab.back()
+    tab.click("Owls")
+    expect tab.texts(css("hgroup .badge")) == ["Not released"]
+    for label in [
+      "Children join",
+      "Add moment",
+      "Edit the moment at 14:00",
+      "Correct Mia Keller, 13:00–15:00",
+    ] {
+      expect tab.is_visible(label)
+    }
+
+    tab.visit("/days/2027-03-02")
+    expect tab.texts(css(".waiting-days a")) == ["Mar 1, 2027"]
+
+    // A moment alone doesn't make a group count.
+    club.release()
+    club.write(racers, 10, "Cocoa.")
+    tab.reload()
+    expect tab.count(css(".waiting-days")) == 0
+    tab.visit("/")
+    expect tab.texts(css(".hero .badge")) == ["Released"]
+    club.join(racers, 9, [add_child(club.supervisor, "Theo", "Brandt", racers, [])])
+    tab.reload()
+    expect tab.texts(css(".hero .badge")) == ["3 of 4 groups released"]
   })
 }

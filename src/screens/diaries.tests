@@ -104,7 +104,10 @@ test "the staff preview a diary, in which a child comes back to their first grou
     club.join(club.owls, 11, [club.mia])
     club.join(club.foxes, 13, [club.mia])
     tab = club.ivo.open_tab("/diaries/{club.mia}/2027-03-01")
-    expect tab.has_text(css(".diary"), "This is a preview.")
+    expect tab.has_text(
+      css(".diary"),
+      "This is a preview, which the family can't read yet. It's waiting for Foxes and Owls to be released.",
+    )
     expect tab.texts(css(".chapter h2")) == ["With Foxes", "Over to Owls", "Back with Foxes"]
   })
 }

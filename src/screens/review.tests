@@ -2,6 +2,7 @@ import test_tabs { css }
 import server/scenarios { wait }
 import ../club { small_club, today }
 import ../main { play }
+import ../three_groups { three_groups }
 import ./sample_day { sample_day }
 
 with scenarios, test_tabs
@@ -55,8 +56,9 @@ test "each child's row draws their day, and those without a mention come first" 
     club.write(club.owls, 11, "Cocoa.")
     tab = club.supervisor.open_tab("/days/2027-03-01/review")
     expect tab.texts(css("tbody td")) == [
-      "Zoe Rossi", "Owls from 10:00", "1", "No mention",
-      "Mia Keller", "Foxes 09:00–10:00 Owls 10:00–13:00", "2", "1 mention",
+      "Zoe Rossi", "Waiting for Owls", "Owls from 10:00", "1", "No mention",
+      "Mia Keller", "Waiting for Foxes and Owls", "Foxes 09:00–10:00 Owls 10:00–13:00", "2",
+      "1 mention",
     ]
     expect tab.attribute(css(".track span", text: "Foxes 09:00–10:00"), "style")
       == "left: 0%; width: 25%;"
@@ -65,6 +67,23 @@ test "each child's row draws their day, and those without a mention come first" 
     expect tab.is_visible("No guardian is linked yet to Zoe Rossi.")
     tab.click("Mia Keller")
     expect tab.is_visible("Mia's day on the snow")
+  })
+}
+
+test "a diary's row and its preview say which groups it's waiting for" {
+  play(() => {
+    club = three_groups().club
+    club.release_groups([club.foxes])
+    tab = club.ivo.open_tab("/days/2027-03-01/review")
+    expect tab.is_visible("1 of 3 groups released")
+    expect tab.texts(css("tbody a")) == ["Ida Novak", "Leo Berg", "Mia Keller", "Zoe Rossi"]
+    expect tab.texts(css("tbody .status"))
+      == ["Waiting for Bears", "Open", "Waiting for Owls", "Waiting for Owls"]
+    tab.click("Mia Keller")
+    expect tab.has_text(css(".diary .alert"), "It's waiting for Owls to be released.")
+    tab.back()
+    tab.click("Leo Berg")
+    expect tab.count(css(".diary .alert")) == 0
   })
 }
 
