@@ -43,6 +43,7 @@
 .tiles { display: grid; grid-template-columns: repeat(auto-fill, minmax(min(100%, 19rem), 1fr)); gap: 1rem; padding: 0; list-style: none }
 .tile { position: relative; display: flex; flex-direction: column; gap: .9rem; margin: 0 }
 .tile:hover { border-color: var(--bib, var(--primary)) }
+.tile > .row { flex-wrap: nowrap }
 .tile > :last-child { margin-top: auto }
 .mentions { font-size: .9rem }
 .latest { margin: 0; padding: 0; border: 0; color: inherit }
@@ -93,6 +94,16 @@
 
 /* The review of a day. */
 .waiting-days { display: flex }
+.releases { --gap: .5rem; margin-top: 1.5rem }
+.releases h2 { flex: 1 0 14rem }
+.releases ul { display: grid; grid-template-columns: repeat(auto-fill, minmax(min(100%, 21rem), 1fr)); column-gap: 2rem; padding: 0; list-style: none }
+.releases li { display: flex; align-items: center; gap: .25rem; margin: 0; border-bottom: 1px solid var(--border) }
+.releases li > :is(button, a), .releases input { flex: none }
+.releases label { display: flex; flex: 1; align-items: center; gap: .75rem; min-width: 0; cursor: pointer }
+.releases .summary { display: flex; flex: 1; flex-wrap: wrap; align-items: center; gap: .1rem .5rem; min-width: 0; padding-block: .6rem; overflow-wrap: anywhere }
+.releases small { width: 100% }
+/* This stays under the thumb all the way down a long list, and clear of a phone's nav. */
+.release-ticked { position: sticky; bottom: 5rem; align-self: center; min-height: 3rem; padding-inline: 1.5rem; box-shadow: 0 2px 12px rgb(0 0 0 / .3) }
 .checks { --gap: .6rem; margin-block: 1.5rem }
 .checks > p { max-width: none }
 .check { display: grid; grid-template-columns: auto minmax(0, 1fr); gap: .6rem .75rem; margin: 0; padding: 1rem }

@@ -1,4 +1,5 @@
 // What the staff's screens work out from a day's sheet.
+import locale
 import ../../share/clock { ClockTime }
 import ../../share/tags { Roster }
 import ../../src/days { ChildsDay, DaySheet }
@@ -10,6 +11,12 @@ pub fn roster(sheet: DaySheet) -> Roster { Roster(sheet.children.map(child => co
 
 pub fn group_with_id(sheet: DaySheet, id: Str) -> ListedGroup {
   sheet.groups.first_where(group => group.id == id) else panic("a group is never removed")
+}
+
+// A few groups are named, and more are counted.
+pub fn group_names(sheet: DaySheet, ids: [Text]) -> Text {
+  if ids.size > 3 { return "{ids.size} groups" }
+  locale.list(ids.map(id => "{group_with_id(sheet, id).name}"))
 }
 
 // Everyone who was in the group at any time that day.

@@ -113,7 +113,11 @@ test "an instructor sees the diaries, but no way to release them" {
     club.join(club.foxes, 9, [club.mia])
     tab = club.ivo.open_tab("/")
     tab.click("See the diaries")
-    expect tab.is_visible("Mia Keller") and not tab.is_visible("Release the day")
+    expect tab.is_visible("Mia Keller") and tab.count(css(".releases li")) == 1
+    expect tab.count(css(".releases button, .releases input")) == 0
+    club.release()
+    tab.reload()
+    expect tab.count(css(".releases button")) == 0
   })
 }
 

@@ -1,0 +1,158 @@
+// The review's list of groups, from which a supervisor releases them or takes them back.
+import calls { Seen }
+import icons { Icon }
+import widgets/dialog
+import widgets/toasts
+import ../../src/days { DaySheet }
+import ../../src/groups { ListedGroup }
+import ../../src/releases
+import ./board_screen { ReleaseBadge }
+import ./release_dialog { Proposal, ReleaseDialog }
+import ./sheets
+
+pub view GroupReleases(sheet: DaySheet, is_supervisor: Bool) {
+  // This doesn't follow the sheet, since the supervisor may not notice a change that it brings.
+  var seen_revisions = copy sheet.revisions
+  var ticked_ids = List<Text>()
+  var proposal: Proposal? = none
+  live listed = sheets.attended_groups(sheet)
+  live listed_ids = @listed.map(group => copy group.id)
+  live released_ids = @listed_ids.filter(id => sheet.released_by.has(id))
+  live remaining_ids = @listed_ids.filter(id => not sheet.released_by.has(id))
+  live chosen_ids = @remaining_ids.filter(id => @ticked_ids.has(id))
+
+  fn tick(id: Str, is_ticked: Bool) {
+    @ticked_ids.retain(other => other != id)
+    if is_ticked { @ticked_ids.push(id) }
+  }
+
+  fn release(confirmed: Proposal) {
+    var choice = sheets.choice_of(confirmed.sheet, confirmed.group_ids)
+    for edit group in choice.groups {
+      group.revision = min(group.revision, @seen_revisions.get(group.id) else 0)
+    }
+
+    await Server.releases.release(sheet.date, Seen.of(choice)) catch refusal {
+      // They're being told of the change, so it won't stop their next try.
+      if refusal.code == "changed_elsewhere" {
+        latest = await Server.days.sheet(sheet.date)
+        for id in confirmed.group_ids { @seen_revisions[id] = latest.revisions.get(id) else 0 }
+        @proposal = none
+      }
+
+      fail refusal
+    }
+
+    (@proposal, @ticked_ids) = (none, [])
+    toasts.show("Released {sheets.group_names(sheet, confirmed.group_ids)}.", kind: :success)
+  }
+
+  fn take_back(group_ids: [Text]) {
+    choice = sheets.choice_of(sheet, group_ids)
+    closing = choice.child_ids.size
+    detail = "{closing.with_noun("diary", "diaries")} will close."
+      + if closing > 0 { " Families may have read theirs already." } else { "" }
+    title = "Take back {sheets.group_names(sheet, group_ids)}?"
+    if await dialog.confirm(title, detail: detail, accept: "Take back") {
+      await Server.releases.take_back(sheet.date, Seen.of(choice))
+
+      // That has raised each revision by one, and is no news to them.
+      for group in choice.groups { @seen_revisions[group.id] = group.revision + 1 }
+    }
+  }
+
+  <div class="stack releases">
+    <div class="row">
+      <h2>"Groups"</h2>
+      if is_supervisor and not @released_ids.is_empty() {
+        <button on.click={await take_back(@released_ids)}>
+          <Icon name={icons.undo_2}/>"Take the day back"
+        </button>
+      }
+      if is_supervisor and not @remaining_ids.is_empty() {
+        <button
+          class.primary={@chosen_ids.is_empty()}
+          on.click={@proposal = Proposal { sheet, group_ids: @remaining_ids }}
+        >
+          <Icon name={icons.send}/>"Release the day"
+        </button>
+      }
+    </div>
+    <ul>
+      for group in @listed {
+        <GroupRow
+          sheet={sheet}
+          group={group}
+          is_supervisor={is_supervisor}
+          is_ticked={@chosen_ids.has(group.id)}
+          on.tick={tick(group.id, value)}
+          on.take_back={await take_back([group.id])}
+        />
+      }
+    </ul>
+    if not @chosen_ids.is_empty() {
+      <button
+        class="primary release-ticked"
+        on.click={@proposal = Proposal { sheet, group_ids: @chosen_ids }}
+      >
+        <Icon name={icons.send}/>"Release {@chosen_ids.size.with_noun("group", "groups")}"
+      </button>
+    }
+  </div>
+  if @proposal is some(proposal) {
+    <ReleaseDialog
+      proposal={proposal}
+      on.confirm={await release(proposal)}
+      on.close={@proposal = none}
+    />
+  }
+}
+
+view GroupRow(
+  sheet: DaySheet,
+  group: ListedGroup,
+  is_supervisor: Bool,
+  is_ticked: Bool,
+  on.tick: Bool,
+  on.take_back,
+) {
+  live is_released = sheet.released_by.has(group.id)
+
+  <li class="bib-{group.color.name}">
+    if is_supervisor and not @is_released {
+      <label>
+        <input
+          type="checkbox"
+          aria-label={group.name}
+          data-never-store=""
+          checked={is_ticked}
+          on.change={on.tick(checked)}
+        />
+        <GroupSummary sheet={sheet} group={group}/>
+      </label>
+    } else {
+      <GroupSummary sheet={sheet} group={group}/>
+    }
+    if is_supervisor and @is_released {
+      <button aria-label="Take back {group.name}" on.click={await on.take_back()}>"Take back"</button>
+    }
+    <a
+      class="button ghost icon"
+      href="/days/{sheet.date}/groups/{group.id}"
+      aria-label="Read the account of {group.name}"
+    >
+      <Icon name={icons.chevron_right}/>
+    </a>
+  </li>
+}
+
+view GroupSummary(sheet: DaySheet, group: ListedGroup) {
+  live children = sheets.children_in(sheet, group.id).size.with_noun("child", "children")
+  live moments = sheets.moments_in(sheet, group.id).size.with_noun("moment", "moments")
+
+  <span class="summary">
+    <strong><span class="dot"></span>" {group.name}"</strong>
+    <ReleaseBadge is_released={sheet.released_by.has(group.id)}/>
+    <small class="muted">"{@children} · {@moments}"</small>
+  </span>
+}
