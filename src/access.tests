@@ -145,7 +145,7 @@ fn try_each_write(caller: TestClient, club: Club, guess: Str) -> List<Reply> {
     caller.post_call(Server.moments.add(today, club.foxes, tea)),
     caller.post_call(Server.moments.update(today, moment_id, Edit.of(guessed, tea))),
     caller.post_call(Server.moments.delete(today, moment_id, Seen.of(tea))),
-    caller.post_call(Server.releases.release(today, whole_day(club.sheet()))),
+    caller.post_call(Server.releases.release(today, whole_day(club.sheet()), sends_mail: true)),
     caller.post_call(Server.releases.take_back(today, whole_day(club.sheet(), are_released: true))),
   ]
 }
@@ -203,7 +203,11 @@ fn release_a_day(supervisor: TestClient, name: Str, guardian_ids: [Text]) {
   }))
 
   supervisor.send(
-    Server.releases.release(date, whole_day(supervisor.send(Server.days.sheet(date))))
+    Server.releases.release(
+      date,
+      whole_day(supervisor.send(Server.days.sheet(date))),
+      sends_mail: true,
+    )
   )
   _ = supervisor.send(Server.diaries.read(child_id, date))
 }

@@ -119,7 +119,7 @@ pub fn whole_day(sheet: DaySheet, are_released: Bool = false) -> Seen<Choice> {
 }
 
 pub fn Club.release(self, date: Date = today) {
-  @supervisor.send(Server.releases.release(date, whole_day(@sheet(date))))
+  @supervisor.send(Server.releases.release(date, whole_day(@sheet(date)), sends_mail: true))
 }
 
 pub fn Club.take_back(self, date: Date = today) {
@@ -127,7 +127,7 @@ pub fn Club.take_back(self, date: Date = today) {
 }
 
 pub fn Club.release_groups(self, group_ids: [Text]) {
-  @supervisor.send(Server.releases.release(today, choice_on(@sheet(), group_ids)))
+  @supervisor.send(Server.releases.release(today, choice_on(@sheet(), group_ids), sends_mail: true))
 }
 
 pub fn Club.take_back_group(self, group_id: Text) {

@@ -5,6 +5,7 @@ import ./children { ChildDetails }
 import ./club { small_club, today }
 import ./main { play }
 import ./people { invited }
+import ./three_groups { three_groups }
 
 with scenarios
 
@@ -90,6 +91,23 @@ test "a mail that's waiting isn't sent once its day has been taken back" {
     club.release()
     wait(until_retried)
     expect mails_to("ann", since) == 1
+  })
+}
+
+test "a mail that's waiting goes only to a guardian who still has an open diary that day" {
+  play(() => {
+    day = three_groups()
+    club = day.club
+    set_peer("smtp", :down)
+
+    // With Owls, Mia's and Zoe's diaries open and close again, and Bob still has Leo's.
+    other = each(copy day.bears, copy club.owls)
+    club.release_groups([club.foxes, other])
+    wait(1m)
+    club.take_back_group(other)
+    set_peer("smtp", :ok)
+    wait(until_retried)
+    expect day.mail_counts() == [0, 1, 0]
   })
 }
 

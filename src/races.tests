@@ -104,8 +104,9 @@ fn send(club: Club, date: Date, request: Request) -> Answer {
         id = id_of(club, team)
         return :sheet(team, sheet.revisions.get(id) else 0, sheet.released_by.has(id))
       }
-      :release(team, seen) =>
-        club.supervisor.send(Server.releases.release(date, choice(club, team, seen)))
+      :release(team, seen) => club.supervisor.send(
+        Server.releases.release(date, choice(club, team, seen), sends_mail: true)
+      )
       :take_back(team, seen) =>
         club.supervisor.send(Server.releases.take_back(date, choice(club, team, seen)))
       :read => {

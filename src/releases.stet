@@ -13,7 +13,14 @@ pub data ChosenGroup { id: Text, revision: Int }
 // Some groups as the supervisor saw them, and the children whose diaries would open or close.
 pub data Choice { groups: List<ChosenGroup>, child_ids: Set<Text> }
 
-export mutation release(staff: Staff, edit db: State, edit tx: Tx, date: Date, seen: Seen<Choice>) {
+export mutation release(
+  staff: Staff,
+  edit db: State,
+  edit tx: Tx,
+  date: Date,
+  seen: Seen<Choice>,
+  sends_mail: Bool,
+) {
   access.check_supervisor(tx.role)
   opened = decide(edit db, date, seen, some(tx.user_id))
   attended = access.attended_groups(db, date)
@@ -22,7 +29,7 @@ export mutation release(staff: Staff, edit db: State, edit tx: Tx, date: Date, s
     fail calls.invalid("No child was in {name} on this day, so there's nothing to release.")
   }
 
-  notices.queue(staff, db, edit tx, date, opened)
+  if sends_mail { notices.queue(staff, db, edit tx, date, opened) }
 }
 
 export mutation take_back(_: Staff, edit db: State, edit tx: Tx, date: Date, seen: Seen<Choice>) {

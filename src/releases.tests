@@ -55,7 +55,7 @@ test "a day that has changed since the supervisor saw it isn't released" {
     club.join(club.foxes, 9, [club.mia])
     seen = whole_day(club.sheet())
     club.write(club.foxes, 10, "Nobody has read this.")
-    expect club.supervisor.send(Server.releases.release(today, seen)) fails e
+    expect club.supervisor.send(Server.releases.release(today, seen, sends_mail: true)) fails e
       and e.code == "changed_elsewhere"
   })
 }
@@ -66,7 +66,7 @@ test "when a release and a moment race, exactly one of them is saved" (_seed: si
     simulate(only: [], () => {
       club = small_club()
       club.join(club.foxes, 9, [club.mia])
-      releasing = Server.releases.release(today, whole_day(club.sheet()))
+      releasing = Server.releases.release(today, whole_day(club.sheet()), sends_mail: true)
       adding = Server.moments.add(today, club.foxes, Writing { at: time_at(10), text: "Cocoa." })
       _ = tasks.map_index(2, i => if i == 0 {
         club.supervisor.post_call(releasing)
@@ -97,12 +97,14 @@ test "an empty day or group isn't released, and an instructor releases nothing" 
     club = small_club()
     expect club.release() fails e and e.message == "Choose at least one group."
     club.write(club.foxes, 10, "Nobody came.")
-    releasing = Server.releases.release(today, choice_on(club.sheet(), [club.foxes]))
+    releasing =
+      Server.releases.release(today, choice_on(club.sheet(), [club.foxes]), sends_mail: true)
     expect club.supervisor.send(releasing) fails e
       and e.message.starts_with("No child was in Foxes")
     club.join(club.foxes, 9, [club.mia])
-    expect club.ivo.send(Server.releases.release(today, whole_day(club.sheet()))) fails e
-      and e.message == "Only a supervisor can do that."
+    expect club.ivo.send(
+      Server.releases.release(today, whole_day(club.sheet()), sends_mail: true)
+    ) fails e and e.message == "Only a supervisor can do that."
     club.release()
     expect club.ivo.send(
       Server.releases.take_back(today, whole_day(club.sheet(), are_released: true))
@@ -233,7 +235,11 @@ test "a release is refused whole if a chosen group has changed, or other diaries
   play(() => {
     day = three_groups()
     club = day.club
-    releasing = Server.releases.release(today, choice_on(club.sheet(), [club.foxes, day.bears]))
+    releasing = Server.releases.release(
+      today,
+      choice_on(club.sheet(), [club.foxes, day.bears]),
+      sends_mail: true,
+    )
     mias = copy club.day_of(club.mia).itinerary.stays[1]
     meanwhile = each(Meanwhile.all)
     match meanwhile {

@@ -166,7 +166,8 @@ def main():
             assert guardian.post("diaries/read", child_id=child, date=DATE)[0] == 404
 
         chosen = [{"id": group, "revision": sheet["revisions"][group]} for group in groups]
-        supervisor.call("releases/release", date=DATE, seen={"groups": chosen, "child_ids": children})
+        seen = {"groups": chosen, "child_ids": children}
+        supervisor.call("releases/release", date=DATE, seen=seen, sends_mail=True)
         for n, (_, guardian) in enumerate(guardians):
             check_family(guardian, children[n::GUARDIANS], stories)
         for child in children:

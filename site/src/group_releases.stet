@@ -26,13 +26,13 @@ pub view GroupReleases(sheet: DaySheet, is_supervisor: Bool) {
     if is_ticked { @ticked_ids.push(id) }
   }
 
-  fn release(confirmed: Proposal) {
+  fn release(confirmed: Proposal, sends_mail: Bool) {
     var choice = sheets.choice_of(confirmed.sheet, confirmed.group_ids)
     for edit group in choice.groups {
       group.revision = min(group.revision, @seen_revisions.get(group.id) else 0)
     }
 
-    await Server.releases.release(sheet.date, Seen.of(choice)) catch refusal {
+    await Server.releases.release(sheet.date, Seen.of(choice), sends_mail) catch refusal {
       // They're being told of the change, so it won't stop their next try.
       if refusal.code == "changed_elsewhere" {
         latest = await Server.days.sheet(sheet.date)
@@ -102,7 +102,7 @@ pub view GroupReleases(sheet: DaySheet, is_supervisor: Bool) {
   if @proposal is some(proposal) {
     <ReleaseDialog
       proposal={proposal}
-      on.confirm={await release(proposal)}
+      on.confirm={await release(proposal, value)}
       on.close={@proposal = none}
     />
   }
@@ -134,7 +134,9 @@ view GroupRow(
       <GroupSummary sheet={sheet} group={group}/>
     }
     if is_supervisor and @is_released {
-      <button aria-label="Take back {group.name}" on.click={await on.take_back()}>"Take back"</button>
+      <button aria-label="Take back {group.name}" on.click={await on.take_back()}>
+        "Take back"
+      </button>
     }
     <a
       class="button ghost icon"

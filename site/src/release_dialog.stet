@@ -7,15 +7,20 @@ import ./sheets
 // The sheet is as it was when the button was pressed, so nothing changes under the question.
 pub data Proposal { sheet: DaySheet, group_ids: List<Text> }
 
-pub view ReleaseDialog(proposal: Proposal, on.confirm, on.close) {
+// `on.confirm` says whether to mail the families.
+pub view ReleaseDialog(proposal: Proposal, on.confirm: Bool, on.close) {
+  var sends_mail = true
   live title = "Release {sheets.group_names(proposal.sheet, proposal.group_ids)}?"
   live warnings = proposal.warnings()
 
   <dialog.AlertDialog aria-label={@title} on.close={on.close()}>
-    <form on.submit={await on.confirm()}>
+    <form on.submit={await on.confirm(@sends_mail)}>
       <h2>{@title}</h2>
       <p>{proposal.consequences()}</p>
       if not @warnings.is_empty() { <p class="alert warning">{@warnings.join(" ")}</p> }
+      <label>
+        <input type="checkbox" data-never-store="" checked={edit @sends_mail}/>"Email the families"
+      </label>
       <DialogButtons accept="Release" on.cancel={on.close()}/>
     </form>
   </dialog.AlertDialog>

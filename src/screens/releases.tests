@@ -5,7 +5,7 @@ import ../attendance
 import ../club { Club, add_child, add_group, today }
 import ../main { play }
 import ../moments { Writing }
-import ../three_groups { three_groups }
+import ../three_groups { three_groups, words_read }
 
 with scenarios, test_tabs
 
@@ -151,5 +151,29 @@ test "a supervisor takes back one group or the whole day, and is told how many d
     tab.click("Release the day")
     tab.click("Release")
     expect states(tab) == ["Released"; 3]
+  })
+}
+
+test "a typo is corrected without mailing anyone again, unless the box is left ticked" {
+  play(() => {
+    day = three_groups()
+    club = day.club
+    club.release()
+    expect day.mail_counts() == [1, 1, 1]
+    club.take_back_group(club.owls)
+    rewrite_last_moment(club, club.owls, "Corrected.")
+
+    (tab, is_cleared) = (open_review(club), each(true, false))
+    propose(tab, ["Owls"])
+    if is_cleared { tab.click("Email the families") }
+    tab.click("Release")
+    expect words_read(club.ann, club.mia) == "Foxes at 11. Corrected."
+    expect words_read(club.bob, club.zoe) == "Owls at 11. Corrected."
+    expect day.mail_counts() == if is_cleared { [1, 1, 1] } else { [2, 2, 1] }
+
+    tab.click("Take back Bears")
+    tab.click("Take back")
+    propose(tab, ["Bears"])
+    expect tab.is_checked("Email the families")
   })
 }
