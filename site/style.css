@@ -111,7 +111,8 @@
 .check ul { grid-column: -2; display: flex; flex-wrap: wrap; gap: .4rem; margin: 0; padding: 0; list-style: none }
 .check li { margin: 0 }
 @media (width > 56rem) { .check { grid-template-columns: auto 27rem minmax(0, 1fr) } }
-.track { position: relative; width: clamp(13rem, 48vw, 42rem); height: 1.6rem; border-radius: .4rem; background: var(--muted) }
+td .status { white-space: normal }
+.track { position: relative; width: clamp(10.5rem, 36vw, 34rem); min-width: 100%; height: 1.6rem; border-radius: .4rem; background: var(--muted) }
 .track span { position: absolute; inset-block: 0; overflow: hidden; border-inline-end: 2px solid var(--background); border-radius: .4rem; box-shadow: inset 4px 0 var(--bib); background: color-mix(in srgb, var(--bib) 24%, var(--card)); font-size: .8rem; line-height: 1.6rem; text-indent: .7rem; text-align: start; text-overflow: ellipsis; white-space: nowrap }
 
 /* What a family reads. */

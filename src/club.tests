@@ -1,5 +1,4 @@
 // A small club for scenes to start from. A scene begins on `today`, just after 09:00.
-import calls { Seen }
 import time { Date }
 import server/scenarios { TestClient }
 import ../share/clock { time_at }
@@ -97,7 +96,7 @@ pub fn Club.write(self, group_id: Str, hour: Int, text: Str, date: Date = today,
 }
 
 // What a supervisor who looks now sends, to release these groups or to take them back.
-pub fn choice_on(sheet: DaySheet, group_ids: [Text]) -> Seen<Choice> {
+pub fn choice_on(sheet: DaySheet, group_ids: [Text]) -> Choice {
   var child_ids = Set<Text>()
   for child in sheet.children {
     others = child.itinerary.stays.filter(stay => not group_ids.has(stay.group_id))
@@ -108,11 +107,11 @@ pub fn choice_on(sheet: DaySheet, group_ids: [Text]) -> Seen<Choice> {
   }
 
   chosen = group_ids.map(id => ChosenGroup { id, revision: sheet.revisions.get(id) else 0 })
-  Seen.of(Choice { groups: chosen, child_ids })
+  Choice { groups: chosen, child_ids }
 }
 
 // The same, for all the groups that had a child and are released, or else for those that aren't.
-pub fn whole_day(sheet: DaySheet, are_released: Bool = false) -> Seen<Choice> {
+pub fn whole_day(sheet: DaySheet, are_released: Bool = false) -> Choice {
   stays = sheet.children.flat_map(child => copy child.itinerary.stays)
   group_ids = Set.of(stays.map(stay => copy stay.group_id)).into_list()
   choice_on(sheet, group_ids.filter(id => sheet.released_by.has(id) == are_released))

@@ -1,5 +1,4 @@
 // Several people use one day at once. Whatever they're told has to fit some order of their calls.
-import calls { Seen }
 import concurrency_check { Call, Timing }
 import sim
 import tasks
@@ -77,9 +76,9 @@ fn id_of(club: Club, team: Team) -> Text {
   if team is :foxes { club.foxes } else { club.owls }
 }
 
-fn choice(club: Club, team: Team, revision: Int) -> Seen<Choice> {
+fn choice(club: Club, team: Team, revision: Int) -> Choice {
   chosen = ChosenGroup { id: id_of(club, team), revision }
-  Seen.of(Choice { groups: [chosen], child_ids: Set.of([club.mia]) })
+  Choice { groups: [chosen], child_ids: Set.of([club.mia]) }
 }
 
 fn send(club: Club, date: Date, request: Request) -> Answer {

@@ -1,6 +1,6 @@
 // A supervisor releases groups' days to the families, or takes them back to have them corrected.
 // Each decides on what their screen showed.
-import calls { Seen }
+import calls
 import time { Date }
 import server/backend { Staff, Tx }
 import ./access
@@ -18,13 +18,13 @@ export mutation release(
   edit db: State,
   edit tx: Tx,
   date: Date,
-  seen: Seen<Choice>,
+  seen: Choice,
   sends_mail: Bool,
 ) {
   access.check_supervisor(tx.role)
   opened = decide(edit db, date, seen, some(tx.user_id))
   attended = access.attended_groups(db, date)
-  if seen.value.groups.first_where(group => not attended.has(group.id)) is some(empty) {
+  if seen.groups.first_where(group => not attended.has(group.id)) is some(empty) {
     name = groups.find(db, empty.id).name
     fail calls.invalid("No child was in {name} on this day, so there's nothing to release.")
   }
@@ -32,15 +32,15 @@ export mutation release(
   if sends_mail { notices.queue(staff, db, edit tx, date, opened) }
 }
 
-export mutation take_back(_: Staff, edit db: State, edit tx: Tx, date: Date, seen: Seen<Choice>) {
+export mutation take_back(_: Staff, edit db: State, edit tx: Tx, date: Date, seen: Choice) {
   access.check_supervisor(tx.role)
   _ = decide(edit db, date, seen, none)
 }
 
 // Releases the groups, or with no `released_by` takes them back. Returns the children whose diaries
 // that opens or closes. It may refuse after it has edited `db`, which a mutation then doesn't save.
-fn decide(edit db: State, date: Date, seen: Seen<Choice>, released_by: Text?) -> List<Text> {
-  chosen = seen.value.groups
+fn decide(edit db: State, date: Date, seen: Choice, released_by: Text?) -> List<Text> {
+  chosen = seen.groups
   if chosen.is_empty() { fail calls.invalid("Choose at least one group.") }
   check_revisions(db, date, chosen)
   is_release = released_by is not none
@@ -62,11 +62,11 @@ fn decide(edit db: State, date: Date, seen: Seen<Choice>, released_by: Text?) ->
   }
 
   affected = child_ids.filter(id => access.is_diary_open(db, date, id) != were_open.has(id))
-  verb = if is_release { "open" } else { "close" }
-  Seen.of(seen.value.child_ids).check_unchanged(
-    Set.of(affected),
-    message: "That would now {verb} other diaries than you saw. Look the day over, and try again.",
-  )
+  if Set.of(affected) != seen.child_ids {
+    verb = if is_release { "open" } else { "close" }
+    fail out_of_date("That would now {verb} other diaries than you saw.")
+  }
+
   affected
 }
 
@@ -74,7 +74,10 @@ fn check_revisions(db: State, date: Date, chosen: [ChosenGroup]) {
   changed = chosen.filter(group => db.group_day(date, group.id).revision != group.revision)
   if changed.is_empty() { return }
   names = changed.map(group => groups.find(db, group.id).name).join(", ")
-  fail calls.invalid(
-    "The day has changed since you saw it, in {names}. Look it over, and try again."
-  ).with_code("changed_elsewhere")
+  fail out_of_date("The day has changed since you saw it, in {names}.")
+}
+
+// This has the code that `Seen.check_unchanged` gives.
+fn out_of_date(news: Str) -> calls.CallError {
+  calls.invalid("{news} Look it over, and try again.").with_code("changed_elsewhere")
 }

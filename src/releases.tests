@@ -1,4 +1,4 @@
-import calls { Edit }
+import calls { Edit, Seen }
 import sim
 import tasks
 import server/scenarios

@@ -1,5 +1,4 @@
 // The review's list of groups, from which a supervisor releases them or takes them back.
-import calls { Seen }
 import icons { Icon }
 import widgets/dialog
 import widgets/toasts
@@ -32,7 +31,7 @@ pub view GroupReleases(sheet: DaySheet, is_supervisor: Bool) {
       group.revision = min(group.revision, @seen_revisions.get(group.id) else 0)
     }
 
-    await Server.releases.release(sheet.date, Seen.of(choice), sends_mail) catch refusal {
+    await Server.releases.release(sheet.date, choice, sends_mail) catch refusal {
       // They're being told of the change, so it won't stop their next try.
       if refusal.code == "changed_elsewhere" {
         latest = await Server.days.sheet(sheet.date)
@@ -54,7 +53,7 @@ pub view GroupReleases(sheet: DaySheet, is_supervisor: Bool) {
       + if closing > 0 { " Families may have read theirs already." } else { "" }
     title = "Take back {sheets.group_names(sheet, group_ids)}?"
     if await dialog.confirm(title, detail: detail, accept: "Take back") {
-      await Server.releases.take_back(sheet.date, Seen.of(choice))
+      await Server.releases.take_back(sheet.date, choice)
 
       // That has raised each revision by one, and is no news to them.
       for group in choice.groups { @seen_revisions[group.id] = group.revision + 1 }
