@@ -296,3 +296,22 @@ test "taking a group back closes just its children's diaries, and only those tha
     expect club.take_back_group(club.owls) fails e and e.message == "Nobody has released Owls."
   })
 }
+
+// Any two of them would open Mia's diary, which neither release's confirmation has counted, or
+// change a group that's released.
+test "of two releases and a removal that race over one child, exactly one is saved" (
+  _seed: sim.Seed,
+) {
+  set_time_limit(2m)
+  play(() => {
+    day = three_groups()
+    club = day.club
+    attempts = [
+      Server.releases.release(today, choice_on(club.sheet(), [club.foxes]), sends_mail: true),
+      Server.releases.release(today, choice_on(club.sheet(), [club.owls]), sends_mail: true),
+      Server.attendance.remove(today, club.mia, club.day_of(club.mia).itinerary.stays[1]),
+    ]
+    statuses = tasks.map_index(3, i => club.supervisor.post_call(attempts[i]).status())
+    expect statuses.sorted() == [200, 400, 400] and not day.open_diaries().has("Mia")
+  })
+}

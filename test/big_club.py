@@ -2,12 +2,14 @@
 """Runs a large club's day through the built server, restarts it, and compares every diary with a
 minute-by-minute model, as its own guardian reads it and as the supervisor does. The moments are of
 the greatest length that's allowed."""
+import pathlib
 import random
+import re
 import time
 
-from built_server import clock, invite_guardian, server
+from built_server import clock, invite_guardian, server, wait_for
 
-CHILDREN, GROUPS, GUARDIANS, MOMENTS, MAX_CHARACTERS = 300, 25, 10, 300, 1000
+CHILDREN, GROUPS, GUARDIANS, MOMENTS, MAX_CHARACTERS = 300, 30, 10, 300, 1000
 DATE, UNRELEASED_DATE = "2020-02-01", "2020-02-02"
 OPENS, CLOSES = 9 * 60, 15 * 60
 
@@ -138,6 +140,43 @@ def check_family(guardian, own, stories):
         assert guardian.post("diaries/read", child_id=child, date=DATE) == for_nobody
 
 
+def mailed_parents():
+    log = pathlib.Path("server.log").read_text()
+    return sorted(int(n) for n in re.findall(r'parent(\d+)@example.com": "Your diary', log))
+
+
+def release_by_stages(supervisor, guardians, groups, groups_of):
+    """Releases groups and takes some back, until all are released. `groups_of` has each child's."""
+    released, were_open, due_mails = set(), set(), []
+    parent_of = {child: n % GUARDIANS for n, child in enumerate(groups_of)}
+    stages = [
+        ("release", groups[:15], {"sends_mail": True}),
+        ("release", groups[15:16], {"sends_mail": True}),
+        ("take_back", groups[:1], {}),
+        ("release", groups[16:], {"sends_mail": False}),
+        ("take_back", groups[1:], {}),
+        ("release", groups, {"sends_mail": True}),
+    ]
+    for call, chosen, options in stages:
+        released ^= set(chosen)
+        now_open = {child for child, needed in groups_of.items() if needed <= released}
+        revisions = supervisor.call("days/sheet", date=DATE)["revisions"]
+        seen = {
+            "groups": [{"id": group, "revision": revisions[group]} for group in chosen],
+            "child_ids": list(now_open ^ were_open),
+        }
+        started = time.monotonic()
+        supervisor.call(f"releases/{call}", date=DATE, seen=seen, **options)
+        print(f"A {call} of {len(chosen)} groups took {(time.monotonic() - started) * 1000:.0f} ms.")
+
+        shelves = [shelf for _, guardian in guardians for shelf in guardian.call("diaries/mine")]
+        assert {shelf["child_id"] for shelf in shelves if shelf["covers"]} == now_open
+        if options.get("sends_mail"):
+            due_mails += {parent_of[child] for child in now_open - were_open}
+        wait_for("just the mails that are due", lambda: mailed_parents() == sorted(due_mails))
+        were_open = now_open
+
+
 def main():
     random.seed(1)
     with server() as supervisor:
@@ -165,9 +204,8 @@ def main():
         for (_, guardian), child in zip(guardians, children):
             assert guardian.post("diaries/read", child_id=child, date=DATE)[0] == 404
 
-        chosen = [{"id": group, "revision": sheet["revisions"][group]} for group in groups]
-        seen = {"groups": chosen, "child_ids": children}
-        supervisor.call("releases/release", date=DATE, seen=seen, sends_mail=True)
+        groups_of = {child: set(chart.values()) for child, chart in zip(children, charts)}
+        release_by_stages(supervisor, guardians, groups, groups_of)
         for n, (_, guardian) in enumerate(guardians):
             check_family(guardian, children[n::GUARDIANS], stories)
         for child in children:
