@@ -147,6 +147,8 @@ pub fn Itinerary.after_leaving(self, at: ClockTime) -> Itinerary {
     if not stay.covers(at) { result.stays.has(stay) }
   }
 
+  claim result.only_ends_stay_at(self, at)
+
   Itinerary { stays: @stays.map(stay => stay.ended_by(at)) }
 }
 
@@ -230,5 +232,12 @@ pub spec fn Itinerary.is_after_leaving(self, before: Itinerary, at: ClockTime) -
     } else {
       @group_at(time) == before.group_at(time)
     }
+  }
+}
+
+// Whether each stay keeps its group, and only the one that's under way has changed.
+pub spec fn Itinerary.only_ends_stay_at(self, before: Itinerary, at: ClockTime) -> Bool {
+  @stays.size == before.stays.size and every i, stay in before.stays {
+    @stays[i].group_id == stay.group_id and (stay.covers(at) or @stays[i] == stay)
   }
 }

@@ -162,13 +162,36 @@ pub fn itinerary(db: State, _staff: Staff, date: Date, child_id: Str) -> Itinera
   open_itinerary(db, date, child_id)
 }
 
+// The ids of the children who came.
+pub fn attendees(db: State, date: Date) -> List<Text> {
+  claim every id: Text { result.has(id) == came(db, date, id) }
+
+  keys = db.itineraries.all().under(date).keys()
+  prove every key in keys { key.0 == date and came(db, date, key.1) }
+  keys.map(key => copy key.1)
+}
+
 // The ids of the groups that had a child on that day.
 pub fn attended_groups(db: State, date: Date) -> Set<Text> {
   claim every group_id: Text { result.has(group_id) == had_child(db, date, group_id) }
 
   var group_ids = Set<Text>()
-  for row in db.itineraries.all().under(date) {
-    for stay in open(row.value()).stays { group_ids.add(stay.group_id) }
+  child_ids = attendees(db, date)
+  for done, child_id in child_ids {
+    invariant every group_id: Text {
+      group_ids.has(group_id) == any id in child_ids[..done] { was_in(db, date, id, group_id) }
+    }
+
+    spec earlier = group_ids
+    stays = open_itinerary(db, date, child_id).stays
+    for count, stay in stays {
+      invariant every group_id: Text {
+        group_ids.has(group_id)
+          == (earlier.has(group_id) or any added in stays[..count] { added.group_id == group_id })
+      }
+
+      group_ids.add(stay.group_id)
+    }
   }
 
   group_ids

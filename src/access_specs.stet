@@ -52,10 +52,12 @@ pub spec fn saved_itinerary(db: State, date: Date, child_id: Str) -> Itinerary {
   if db.itineraries.row((date, child_id)) is some(row) { open(row) } else { Itinerary {} }
 }
 
+spec fn was_in(db: State, date: Date, child_id: Str, group_id: Str) -> Bool {
+  any stay in saved_itinerary(db, date, child_id).stays { stay.group_id == group_id }
+}
+
 pub spec fn had_child(db: State, date: Date, group_id: Str) -> Bool {
-  any child_id: Text {
-    any stay in saved_itinerary(db, date, child_id).stays { stay.group_id == group_id }
-  }
+  any child_id: Text { was_in(db, date, child_id, group_id) }
 }
 
 pub spec fn saved_revision(db: State, date: Date, group_id: Str) -> Int {

@@ -60,7 +60,15 @@ export mutation join(
   group = groups.find(db, group_id)
   if group.is_retired { fail calls.invalid("{group.name} no longer runs.") }
   if arrivals.is_empty() { fail calls.invalid("Choose at least one child.") }
-  for arrival in arrivals {
+  for done, arrival in arrivals {
+    invariant identical(db, State { ..old db, group_days: db.group_days })
+    invariant days.only_revises(db, old db)
+    invariant every id in child_ids[..done] {
+      days.may_change(old db, date, group_id, tx.now)
+        and is_free_to_join(old db, date, id, at)
+        and is_begun(db, old db, date, group_id, at, id)
+    }
+
     begin_join(edit db, staff, tx.now, date, group_id, at, arrival.child_id)
   }
 
@@ -81,6 +89,10 @@ export mutation join(
       }
     }
 
+    invariant every id in child_ids[..done] {
+      touches_only(saved_itinerary(db, date, id), saved_itinerary(old db, date, id), group_id, at)
+    }
+
     itinerary = access.itinerary(db, staff, date, arrival.child_id)
     joined = after_arrival(itinerary, group_id, at, arrival) catch unanswered {
       name = access.child(db, staff, arrival.child_id).full_name()
@@ -98,6 +110,8 @@ export mutation join(
     prove child_ids[..done].has(arrival.child_id)
       or is_carried_out(db, old db, date, group_id, at, arrival)
   }
+
+  proof locks_are_kept(db, old db, date, group_id, at, child_ids)
 }
 
 // A join changes the group that it takes the child from too.
@@ -110,6 +124,13 @@ fn begin_join(
   at: ClockTime,
   child_id: Str,
 ) {
+  claim succeeds
+    == (days.may_change(old db, date, group_id, now)
+      and is_free_to_join(old db, date, child_id, at))
+  claim identical(db, State { ..old db, group_days: db.group_days })
+  claim days.only_revises(db, old db)
+  claim if succeeds { is_begun(db, old db, date, group_id, at, child_id) }
+
   days.begin_change(edit db, staff, now, date, group_id, child_id: child_id)
   itinerary = access.itinerary(db, staff, date, child_id)
   if itinerary.group_at(at) is some(other_id) and other_id != group_id {
@@ -137,7 +158,10 @@ fn after_arrival(
   }
 
   claim if itinerary.group_at(at) == group_id { succeeds and identical(result, itinerary) }
-  claim if succeeds { result.group_at(at) == group_id }
+  claim if succeeds {
+    result.group_at(at) == group_id and touches_only(result, itinerary, group_id, at)
+  }
+
   claim if succeeds {
     every stay in result.stays {
       stay.group_id == group_id or any was in itinerary.stays { was.group_id == stay.group_id }
@@ -214,6 +238,17 @@ export mutation leave(
         and saved_itinerary(db, date, id).is_after_leaving(saved_itinerary(old db, date, id), at)
     }
 
+    invariant days.only_revises(db, old db)
+    invariant if access.stays_have_groups(old db) { access.stays_have_groups(db) }
+    invariant if done > 0 {
+      days.may_change(old db, date, group_id, tx.now)
+        and days.was_revised(db, old db, date, group_id)
+    }
+
+    invariant every id in child_ids[..done] {
+      touches_only(saved_itinerary(db, date, id), saved_itinerary(old db, date, id), group_id, at)
+    }
+
     days.begin_change(edit db, staff, tx.now, date, group_id, child_id: child_id)
     name = access.child(db, staff, child_id).full_name()
     itinerary = access.itinerary(db, staff, date, child_id)
@@ -226,8 +261,17 @@ export mutation leave(
       fail calls.invalid("{name} only joined at {clock_text(at)}. Choose a later time.")
     }
 
-    save(edit db.itineraries, date, child_id, itinerary.after_leaving(at))
+    left = itinerary.after_leaving(at)
+    proof leaving_touches_one_group(left, itinerary, group_id, at)
+    spec earlier = db
+    save(edit db.itineraries, date, child_id, left)
+    prove identical(saved_itinerary(db, date, child_id), left)
+    prove every id in child_ids[..done] {
+      identical(saved_itinerary(db, date, id), saved_itinerary(earlier, date, id))
+    }
   }
+
+  proof locks_are_kept(db, old db, date, group_id, at, child_ids)
 }
 
 // `seen` is the stay as the instructor's screen showed it.
@@ -353,6 +397,32 @@ spec fn is_free_to_join(db: State, date: Date, child_id: Str, at: ClockTime) -> 
     }
 }
 
+// Whether the group that the child joins has a new revision, and so has any that they leave.
+spec fn is_begun(
+  db: State,
+  before: State,
+  date: Date,
+  group_id: Str,
+  at: ClockTime,
+  child_id: Str,
+) -> Bool {
+  days.was_revised(db, before, date, group_id)
+    and every stay in saved_itinerary(before, date, child_id).stays {
+      if stay.covers(at) { days.was_revised(db, before, date, stay.group_id) }
+    }
+}
+
+// Whether the child has a stay in the group, and the only stays that have changed are in that
+// group, or in the one that they were in at that time.
+spec fn touches_only(now: Itinerary, was: Itinerary, group_id: Str, at: ClockTime) -> Bool {
+  opaque
+  (any stay in now.stays { stay.group_id == group_id })
+    and (every stay in now.stays {
+      was.stays.has(stay) or stay.group_id == group_id or was.group_at(at) == stay.group_id
+    })
+    and every stay in was.stays { now.stays.has(stay) or was.group_at(at) == stay.group_id }
+}
+
 // Whether the instructor knew of any other group that they're taking the child from, and was
 // asked just the question that's due.
 spec fn is_as_shown(db: State, date: Date, group_id: Str, at: ClockTime, arrival: Arrival) -> Bool {
@@ -406,9 +476,59 @@ spec fn is_not_cut_short(now: Itinerary, was: Itinerary, at: ClockTime, arrival:
   }
 }
 
+spec fn keeps_locks(db: State, before: State, date: Date, child_id: Str) -> Bool {
+  now = saved_itinerary(db, date, child_id).stays
+  was = saved_itinerary(before, date, child_id).stays
+  not access.is_open(before, date, child_id)
+    and not access.is_open(db, date, child_id)
+    and (every stay in was {
+      now.has(stay) or days.was_revised(db, before, date, stay.group_id)
+    })
+    and every stay in now {
+      was.has(stay) or days.was_revised(db, before, date, stay.group_id)
+    }
+}
+
 spec fn can_leave(db: State, date: Date, child_id: Str, group_id: Str, at: ClockTime) -> Bool {
   access.saved_child(db, child_id) is not none
     and any stay in saved_itinerary(db, date, child_id).stays {
       stay.group_id == group_id and stay.joined < at and stay.covers(at)
     }
+}
+
+// ## Lemmas
+
+proof fn leaving_touches_one_group(now: Itinerary, was: Itinerary, group_id: Str, at: ClockTime) {
+  require was.group_at(at) == group_id, now.only_ends_stay_at(was, at)
+  claim touches_only(now, was, group_id, at)
+  claim every stay in now.stays {
+    any earlier in was.stays { earlier.group_id == stay.group_id }
+  }
+}
+
+// This is what `State.rules` asks of a change to the children's times.
+proof fn locks_are_kept(
+  db: State,
+  before: State,
+  date: Date,
+  group_id: Str,
+  at: ClockTime,
+  child_ids: [Text],
+) {
+  require changes_only(date, child_ids, db, before)
+  require every id in child_ids {
+    not access.is_open(before, date, id)
+      and is_begun(db, before, date, group_id, at, id)
+      and touches_only(
+        saved_itinerary(db, date, id),
+        saved_itinerary(before, date, id),
+        group_id,
+        at,
+      )
+  }
+
+  claim every key: (Date, Text) {
+    identical(db.itineraries.row(key), before.itineraries.row(key))
+      or keeps_locks(db, before, key.0, key.1)
+  }
 }

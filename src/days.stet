@@ -54,6 +54,7 @@ export query sheet(staff: Staff, db: State, date: Date) -> DaySheet {
   roster = children.roster(db, staff)
   everyone = access.all_children(db, staff)
     .map((id, child) => { childs_day(db, staff, date, id, child, written) })
+  prove every child in everyone { is_true_to(db, date, child) }
 
   DaySheet {
     date,
@@ -74,6 +75,15 @@ fn group_states(db: State, date: Date) -> (Map<Text, Int>, Map<Text, Text>) {
 
   var revisions = Map<Text, Int>(), released_by = Map<Text, Text>()
   for row in db.group_days.all().under(date) {
+    invariant every id: Text {
+      if _rest.rows_left().get((date, id)) is none {
+        (revisions.get(id) else 0) == access.saved_revision(db, date, id)
+          and released_by.has(id) == access.was_released(db, date, id)
+      } else {
+        not released_by.has(id)
+      }
+    }
+
     (group_id, day) = (row.key().1, row.value())
     revisions[group_id] = day.revision
     if day.released_by is some(id) { released_by[group_id] = account.name_of(db, id) }
@@ -134,6 +144,7 @@ pub fn begin_change(
 ) {
   claim succeeds == may_change(old db, date, group_id, now)
   claim identical(db, State { ..old db, group_days: db.group_days })
+  claim only_revises(db, old db) and if succeeds { was_revised(db, old db, date, group_id) }
 
   if date > time.date(now + furthest_ahead) { fail calls.invalid("That day hasn't begun yet.") }
   if db.is_released(date, group_id) {
@@ -158,8 +169,23 @@ pub spec fn may_change(db: State, date: Date, group_id: Str, now: Moment) -> Boo
   date <= time.date(now + 14h) and not access.was_released(db, date, group_id)
 }
 
+pub spec fn was_revised(db: State, before: State, date: Date, group_id: Str) -> Bool {
+  not access.was_released(before, date, group_id)
+    and not access.was_released(db, date, group_id)
+    and access.saved_revision(db, date, group_id) > access.saved_revision(before, date, group_id)
+}
+
+// Whether no group has been released or taken back, and no revision has fallen.
+pub spec fn only_revises(db: State, before: State) -> Bool {
+  every key: (Date, Text) {
+    identical(db.group_days.row(key), before.group_days.row(key))
+      or was_revised(db, before, key.0, key.1)
+  }
+}
+
 // A personal mention is a moment that tags the child, and that they were there for.
 spec fn is_true_to(db: State, date: Date, shown: ChildsDay) -> Bool {
+  opaque
   witnessed = access.witnessed(db, date, shown.id)
   access.saved_child(db, shown.id) is some(child)
     and shown.name

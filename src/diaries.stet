@@ -46,6 +46,13 @@ export query read(user: User, db: State, child_id: Text, date: Date) -> Diary {
     }
   }
 
+  claim if succeeds {
+    every chapter in result.chapters {
+      access.was_released(db, date, chapter.stay.group_id)
+        or result.waiting_for.has(chapter.group.name)
+    }
+  }
+
   pass = access.diary_pass(db, user, child_id)
   dates = access.diary_dates(db, pass)
   if not dates.has(date) {
@@ -53,6 +60,8 @@ export query read(user: User, db: State, child_id: Text, date: Date) -> Diary {
   }
 
   told = access.chapters(db, pass, date)
+  prove told.map(chapter => chapter.stay) == itinerary.stays
+  prove every chapter in told { itinerary.stays.has(chapter.stay) }
   chapters = told.map(chapter => diary_chapter(db, chapter))
   prove every i in 0..told.size {
     chapters[i].stay == told[i].stay
@@ -70,6 +79,15 @@ export query read(user: User, db: State, child_id: Text, date: Date) -> Diary {
 }
 
 fn unreleased_groups(db: State, date: Date, chapters: [DiaryChapter]) -> List<Text> {
+  claim every name: Text {
+    result.has(name) == any chapter in chapters {
+      chapter.group.name == name and not access.was_released(db, date, chapter.stay.group_id)
+    }
+  }
+
+  claim result.is_empty()
+    == every chapter in chapters { access.was_released(db, date, chapter.stay.group_id) }
+
   var names = List<Text>()
   for chapter in chapters {
     if not db.is_released(date, chapter.stay.group_id) and not names.has(chapter.group.name) {
