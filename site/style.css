@@ -96,6 +96,7 @@
 .waiting-days { display: flex }
 .releases { --gap: .5rem; margin-top: 1.5rem }
 .releases h2 { flex: 1 0 14rem }
+@media (width < 24rem) { .releases > .row svg { display: none } }
 .releases ul { display: grid; grid-template-columns: repeat(auto-fill, minmax(min(100%, 21rem), 1fr)); column-gap: 2rem; padding: 0; list-style: none }
 .releases li { display: flex; align-items: center; gap: .25rem; margin: 0; border-bottom: 1px solid var(--border) }
 .releases li > :is(button, a), .releases input { flex: none }
