@@ -19,7 +19,7 @@ Nobody gets an account without a supervisor's invitation, and a visitor sees not
 ### Diaries
 1. No child is in two groups at once.
 2. A diary never includes a moment from a group that the child wasn't in at that time, even one that tags them.
-3. A diary has every moment that the child was there for, once, in order of time and under the stay that it happened in.
+3. A diary has every moment that the child was there for, once, in order of time and under the stay that it happened in. Rule 12 is the one exception.
 4. Guardians see only their own children's diaries, and can't tell which other children are in the club.
 5. In a diary, every other tagged child is “a friend”, and nothing says which.
 6. A family reads a diary only whole, while it's *open*, which is while every group that the child was in that day is released. Until then it's just as if the child hadn't come. Only a supervisor's release opens it.
@@ -28,10 +28,14 @@ Nobody gets an account without a supervisor's invitation, and a visitor sees not
 9. Nobody writes a moment in someone else's name.
 10. Every stay, moment and tag names a group or a child that exists.
 11. A join never ends at a leaving that was noted for another group, unless the instructor saw that time and chose it, or the child's next stay begins then.
+12. A moment that's “Only for the tagged children's families” leaves no trace in the diary or the cover of a child that it doesn't tag, even a brother's or a sister's, or in a preview. No cover quotes it.
 
 ## Other rules
 - Times are the club's wall clock, to the minute. A child is in a group from the minute that they join, up to but not including the minute that they leave. So a moment at the minute of a switch comes from the new group. Moments of one minute are in the order that they were written.
 - A child has a personal mention if they're tagged in a moment that they were there for. A tag from another group only hides their name.
+- A moment that's only for the tagged children's families is marked “Not shared with the whole group” wherever it's shown. It's a personal mention, and their covers count it. A cover with no other moment quotes nothing.
+- That box starts clear for each new moment, and an edit keeps it unless the writer changes it. With it ticked, a moment that has no tag is refused.
+- Ticking the box doesn't bring a moment to a tagged child who wasn't there (rule 2). If none of them was, it's saved and is in no diary, and the writer and the supervisor are warned. An untagged name in it still gets its warning, since the tagged children's families would read it.
 - Joining a group ends the child's stay in any other at that minute, and changes none of their other stays. The new stay lasts until their next one, and has no leaving time if there's none. It's refused if the instructor's screen didn't show the child in that other group.
 - A join never changes the second of two stays that are end to end in one group. The new stay ends where that one begins, and nothing is asked.
 - If that other stay has a leaving time, and the next doesn't begin then, the form asks about the child and picks no answer. It says which group noted the leaving, and when. “Left at 11:05” ends the new stay then, and “Stayed on” lets it last as any other would. The questions follow the form's time, and an answer is kept for as long as its question is the same.
@@ -48,6 +52,7 @@ Nobody gets an account without a supervisor's invitation, and a visitor sees not
 - A moment has up to 1,000 characters, counting its tags as they're typed. So once a namesake joins the club, one of that length has to be shortened when it's edited.
 - An edit keeps every tag and word that the writer leaves alone. Its form shows a child's full name wherever the first would be misread.
 - Warnings never stop a release. A group that had no child that day can't be released, and isn't counted in “1 of 3 groups released”.
+- While the review has warnings, a link by “Release the day” leads to them. It's there for all the staff, even when that button isn't. A child with no guardian isn't a warning.
 - A release is refused whole if a chosen group has changed since the supervisor looked, or if it would open other diaries than its confirmation counted. A join that cuts a stay short changes that stay's group too. “Release the day” chooses the groups that were on the screen when it was pressed.
 - A supervisor has looked at a group as it was when they opened the review. A later change stops its release once, even if the screen has followed it, and the message names the groups to look over. Another supervisor's taking it back counts as a change.
 - Taking back is refused whole if a chosen group has been taken back since the button was pressed, or if it would close other diaries than its confirmation counted.
