@@ -95,6 +95,12 @@ pub fn Club.write(self, group_id: Str, hour: Int, text: Str, date: Date = today,
   @ivo.send(Server.moments.add(date, group_id, Writing { at: time_at(hour, minute), text }))
 }
 
+// Una writes this, with “Only for the tagged children's families” ticked.
+pub fn Club.write_for_tagged(self, group_id: Str, hour: Int, text: Str) {
+  writing = Writing { at: time_at(hour), text, is_only_for_tagged: true }
+  @una.send(Server.moments.add(today, group_id, writing))
+}
+
 // What a supervisor who looks now sends, to release these groups or to take them back.
 pub fn choice_on(sheet: DaySheet, group_ids: [Text]) -> Choice {
   var child_ids = Set<Text>()

@@ -17,7 +17,12 @@ import ./state { GroupMoment, SignedMoment, State }
 const max_characters = 1_000
 
 // A moment as its writer types it, with "@" before each child's name.
-pub data Writing { at: ClockTime, kind: Kind = :skiing, text: Text }
+pub data Writing {
+  at: ClockTime,
+  kind: Kind = :skiing,
+  text: Text,
+  is_only_for_tagged: Bool = false,
+}
 
 pub data ListedMoment {
   key id: Text,
@@ -113,7 +118,12 @@ export mutation delete(
 }
 
 fn writing_of(moment: GroupMoment, roster: Roster) -> Writing {
-  Writing { at: moment.at, kind: moment.kind, text: roster.write(moment.pieces) }
+  Writing {
+    at: moment.at,
+    kind: moment.kind,
+    text: roster.write(moment.pieces),
+    is_only_for_tagged: moment.is_only_for_tagged,
+  }
 }
 
 fn moment_from(writing: Writing, group_id: Str, roster: Roster) -> GroupMoment {
@@ -126,5 +136,18 @@ fn moment_from(writing: Writing, group_id: Str, roster: Roster) -> GroupMoment {
   }
 
   pieces = roster.read(text) catch bad_tag { fail calls.invalid(bad_tag.advice(), field: "text") }
-  GroupMoment { group_id, at: writing.at, kind: writing.kind, pieces }
+  if writing.is_only_for_tagged and not pieces.any(piece => piece is :tag(_)) {
+    fail calls.invalid(
+      "Tag at least one child with @, or clear “Only for the tagged children's families”.",
+      field: "text",
+    )
+  }
+
+  GroupMoment {
+    group_id,
+    at: writing.at,
+    kind: writing.kind,
+    pieces,
+    is_only_for_tagged: writing.is_only_for_tagged,
+  }
 }

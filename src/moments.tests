@@ -40,6 +40,27 @@ test "a moment can't be blank or too long, or tag someone unknown" {
   })
 }
 
+test "a moment that's only for the tagged children's families needs a tag, in an edit too" {
+  play(() => {
+    (club, text) = (small_club(), each("Leo lost a glove.", "Lunch @ noon."))
+    expect club.write_for_tagged(club.foxes, 10, text) fails e
+      and e.message.starts_with("Tag at least one child")
+    expect club.sheet().moments.is_empty()
+
+    club.write_for_tagged(club.foxes, 11, "@Leo cried.")
+    ListedMoment { id, writing, .. } = copy club.sheet().moments[0]
+    untagged = Writing { ..writing, text }
+    expect club.una.send(Server.moments.update(today, id, Edit.of(writing, untagged))) fails e
+      and e.message.starts_with("Tag at least one child")
+    expect club.sheet().moments[0].writing
+      == Writing { at: time_at(11), text: "@Leo cried.", is_only_for_tagged: true }
+
+    cleared = Writing { ..untagged, is_only_for_tagged: false }
+    _ = club.una.send(Server.moments.update(today, id, Edit.of(writing, cleared)))
+    expect club.sheet().moments[0].writing == cleared
+  })
+}
+
 test "only its author or a supervisor can change a moment" {
   play(() => {
     club = small_club()

@@ -47,7 +47,13 @@ pub fn Child.named(self, id: Str) -> NamedChild {
   NamedChild { id, first_name: @first_name, last_name: @last_name }
 }
 
-pub data GroupMoment { group_id: Text, at: ClockTime, kind: Kind, pieces: List<Piece> }
+pub data GroupMoment {
+  group_id: Text,
+  at: ClockTime,
+  kind: Kind,
+  pieces: List<Piece>,
+  is_only_for_tagged: Bool = false,  // so the rest of the group's diaries leave it out
+}
 
 // A moment, with what its row's key and owner say about it.
 pub data SignedMoment { id: Text, author_id: Text, moment: GroupMoment }
