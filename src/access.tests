@@ -87,6 +87,27 @@ test "a guardian can't tell what's written in another group, or before the relea
   })
 }
 
+test "a guardian can't tell that a moment was only for other children's families" with scenarios {
+  set_time_limit(5m)
+  two_worlds.run(play, worlds => {
+    club = small_club()
+    club.join(club.foxes, 9, [club.mia, club.leo])
+    club.write(club.foxes, 10, "Cocoa.")
+    _ = worlds.secretly(owner: club.una, outsiders: [club.ann], () => {
+      club.una.post_call(Server.moments.add(today, club.foxes, Writing {
+        at: time_at(11),
+        kind: :milestone,
+        text: "@Leo cried.",
+        is_only_for_tagged: true,
+      }))
+    })
+
+    _ = try_each_write(club.ann, club, "Cocoa.")
+    club.release()
+    expect club.ann.send(Server.diaries.read(club.mia, today)).waiting_for.is_empty()
+  })
+}
+
 test "a guardian can't tell which other children are in the club, or where" with scenarios {
   set_time_limit(5m)
   two_worlds.run(play, worlds => {

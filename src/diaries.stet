@@ -231,6 +231,7 @@ fn page_of(oldest_first: [Date], before: Date?, limit: Size) -> (List<Date>, Dat
 }
 
 // The highlight is a moment about the child if there is one, and a milestone if there's a choice.
+// It's never one that's only for the tagged children's families.
 fn cover(db: State, pass: DiaryPass, date: Date) -> Cover {
   proved require is_open(db, date, pass.child_id)
   claim if access.stays_have_groups(db) { succeeds }
@@ -240,12 +241,13 @@ fn cover(db: State, pass: DiaryPass, date: Date) -> Cover {
 
   chapters = access.chapters(db, pass, date)
   entries = story.all_entries(chapters)
+  quotable = entries.filter(entry => not entry.is_only_for_tagged)
   group_ids = Set.of(chapters.map(chapter => copy chapter.stay.group_id)).into_list()
   Cover {
     date,
     groups: group_ids.map(id => groups.listed(id, groups.find(db, id))),
     moment_count: entries.size,
-    highlight: entries.min_by(entry => (not entry.is_personal(), entry.kind is not :milestone)),
+    highlight: quotable.min_by(entry => (not entry.is_personal(), entry.kind is not :milestone)),
   }
 }
 

@@ -1,7 +1,8 @@
 import calls { Edit }
 import server/scenarios { anonymous }
+import ../share/clock { time_at }
 import ./children { ChildDetails }
-import ./club { small_club, today }
+import ./club { add_child, small_club, today }
 import ./main { play }
 
 with scenarios
@@ -42,6 +43,51 @@ test "a guardian who is unlinked loses the child's old diaries too" {
 
     expect club.ann.send(Server.diaries.mine()).is_empty()
     expect club.ann.send(Server.diaries.read(club.mia, today)) fails e and e.kind is :not_found
+  })
+}
+
+test "a moment that's only for Leo's family changes nothing in his brother's diary or cover" {
+  play(() => {
+    club = small_club()
+    bob_ids = copy club.supervisor.send(Server.children.list())[1].details.guardian_ids
+    noah = add_child(club.supervisor, "Noah", "Berg", club.foxes, bob_ids)
+    club.join(club.foxes, 9, [club.leo, noah])
+    if each(true, false) { club.write(club.foxes, 10, "Cocoa.") }
+    club.release()
+    (reading, listing) = (Server.diaries.read(noah, today), Server.diaries.shelf(noah, none))
+    before = (club.bob.send(reading), club.bob.send(listing))
+
+    club.take_back()
+    club.write_for_tagged(club.foxes, 11, "@Leo cried.")
+    club.release()
+    expect (club.bob.send(reading), club.bob.send(listing)) == before
+    expect (club.una.send(reading), club.una.send(listing)) == before
+  })
+}
+
+test "a cover counts a moment that's only for the tagged, and would rather quote nothing" {
+  play(() => {
+    (club, has_other) = (small_club(), each(true, false))
+    club.join(club.foxes, 9, [club.leo])
+    club.write_for_tagged(club.foxes, 10, "@Leo cried.")
+    if has_other { club.write(club.foxes, 11, "Cocoa.") }
+    club.release()
+    [cover] = club.bob.send(Server.diaries.mine())[0].covers else panic("one day")
+    expect cover.moment_count == if has_other { 2 } else { 1 }
+    expect cover.highlight?.at == if has_other { some(time_at(11)) } else { none }
+  })
+}
+
+test "a moment that's only for the tagged doesn't reach one who wasn't there" {
+  play(() => {
+    club = small_club()
+    club.join(club.foxes, 9, [club.mia, club.leo])
+    club.join(club.owls, 11, [club.leo])
+    club.write_for_tagged(club.foxes, 11, "@Leo waved at @Mia.")
+    club.release()
+    expect club.bob.send(Server.diaries.read(club.leo, today)).chapters
+      .all(chapter => chapter.entries.is_empty())
+    expect (club.day_of(club.leo).mention_count, club.day_of(club.mia).mention_count) == (0, 1)
   })
 }
 

@@ -8,7 +8,13 @@ import ./state { SignedMoment }
 
 pub type Phrase = words(Text) | own_name | friend
 
-pub data Entry { at: ClockTime, kind: Kind, author_id: Text, phrases: List<Phrase> }
+pub data Entry {
+  at: ClockTime,
+  kind: Kind,
+  author_id: Text,
+  phrases: List<Phrase>,
+  is_only_for_tagged: Bool,
+}
 
 // What happened during one stay in a group.
 pub data Chapter { stay: Stay, entries: List<Entry> }
@@ -62,6 +68,9 @@ pub fn chapters(child_id: Str, itinerary: Itinerary, moments: [SignedMoment]) ->
 fn entries_during(child_id: Str, stay: Stay, moments: [SignedMoment]) -> List<Entry> {
   moments
     .filter(signed => signed.moment.group_id == stay.group_id and stay.covers(signed.moment.at))
+    .filter(
+      signed => not signed.moment.is_only_for_tagged or signed.moment.pieces.has(:tag(child_id))
+    )
     .map(signed => retell(child_id, signed))
 }
 
@@ -83,7 +92,13 @@ fn retell(child_id: Str, signed: SignedMoment) -> Entry {
   }
 
   phrases = signed.moment.pieces.map(piece => phrase_for(child_id, piece))
-  Entry { at: signed.moment.at, kind: signed.moment.kind, author_id: signed.author_id, phrases }
+  Entry {
+    at: signed.moment.at,
+    kind: signed.moment.kind,
+    author_id: signed.author_id,
+    phrases,
+    is_only_for_tagged: signed.moment.is_only_for_tagged,
+  }
 }
 
 fn phrase_for(child_id: Str, piece: Piece) -> Phrase {

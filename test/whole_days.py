@@ -1,5 +1,6 @@
 #!/usr/bin/env python3
 """Starts the built server on data that was saved by the last build that released only whole days.
+Nor could its moments be only for the tagged children's families.
 
 On the released day, Mia is in Foxes 09:00–13:00 and Owls 13:00–15:00, Leo in Foxes, Zoe in Owls and
 Ida in Bears. Racers had no child. Each group has a moment at 11:00 and at 14:00. On the day before,
@@ -27,6 +28,8 @@ def open_diaries(guardians):
                 diary = guardian.call("diaries/read", child_id=shelf["child_id"], date=cover["date"])
                 entries = [entry for chapter in diary["chapters"] for entry in chapter["entries"]]
                 words = " ".join(entry["phrases"][0]["words"] for entry in entries)
+                assert not any(entry["is_only_for_tagged"] for entry in entries)
+                assert (cover["moment_count"], cover["highlight"]) == (len(entries), entries[0])
                 found[shelf["first_name"], cover["date"]] = words
     return found
 
@@ -41,6 +44,7 @@ def main():
         sheet = supervisor.call("days/sheet", date=DATE)
         foxes, owls, bears, racers = [group["id"] for group in sheet["groups"]]
         assert sheet["released_by"] == dict.fromkeys([foxes, owls, bears], "Supervisor")
+        assert {moment["writing"]["is_only_for_tagged"] for moment in sheet["moments"]} == {False}
         assert sheet["waiting_days"] == [DAY_BEFORE]
         writing = {"at": clock(15 * 60), "text": "Nobody came."}
         supervisor.call("moments/add", date=DATE, group_id=racers, writing=writing)
