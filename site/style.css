@@ -91,6 +91,8 @@
 .news p { padding-top: .4rem; color: var(--muted-foreground) }
 .prose { padding-top: .25rem; font: 1.125rem/1.55 var(--font-story); white-space: pre-line; overflow-wrap: anywhere }
 .prose mark { padding-inline: .2em; border-radius: .3em; background: color-mix(in srgb, var(--bib, var(--primary)) 16%, transparent); color: inherit; font-weight: 600 }
+.not-shared { display: flex; align-items: center; gap: .35rem; color: var(--muted-foreground) }
+.not-shared svg { flex: none }
 
 /* The review of a day. */
 .waiting-days { display: flex }

@@ -46,9 +46,7 @@ pub view Checks(sheet: DaySheet) {
 fn checks_for(sheet: DaySheet) -> List<Check> {
   (children, roster) = (sheets.attendees(sheet), sheets.roster(sheet))
   never_left = children.filter(child => child.itinerary.stays.any(stay => stay.left is none))
-  unwitnessed = sheet.moments.filter(
-    moment => sheets.children_at(sheet, moment.group_id, moment.writing.at).is_empty()
-  )
+  in_no_diary = sheet.moments.filter(moment => sheets.audience(sheet, moment).is_empty())
   [
     Check {
       title: "No personal mention yet",
@@ -68,8 +66,12 @@ fn checks_for(sheet: DaySheet) -> List<Check> {
     },
     Check {
       title: "Moments in no diary",
-      advice: "No child was in the group at that time.",
-      findings: unwitnessed.map(moment => about_moment(moment, moment.writing.kind.label)),
+      advice: if in_no_diary.any(moment => moment.writing.is_only_for_tagged) {
+        "No child that they're for was in the group at that time."
+      } else {
+        "No child was in the group at that time."
+      },
+      findings: in_no_diary.map(moment => about_moment(moment, moment.writing.kind.label)),
     },
   ]
 }

@@ -7,6 +7,7 @@ import ../../src/diaries { Diary, DiaryChapter }
 import ../../src/story { Entry }
 import ./kind_icon { KindIcon }
 import ./layout { Shell }
+import ./not_shared { NotShared }
 import ./prose
 
 view DiaryScreen(child_id: Text, date: Date) at "/diaries/{child_id}/{date}" in Shell {
@@ -75,7 +76,10 @@ view ChapterView(chapter: DiaryChapter, title: Str, first_name: Str) {
           <span class="marker kind-{entry.kind.name}" title={entry.kind.label}>
             <KindIcon kind={entry.kind}/>
           </span>
-          <EntryText entry={entry} first_name={first_name}/>
+          <div>
+            <EntryText entry={entry} first_name={first_name}/>
+            if entry.is_only_for_tagged { <NotShared/> }
+          </div>
         </li>
       }
     </ol>

@@ -28,6 +28,12 @@ pub fn children_at(sheet: DaySheet, group_id: Str, at: ClockTime) -> List<Childs
   sheet.children.filter(child => child.itinerary.group_at(at) == group_id)
 }
 
+// The children whose diaries have this moment.
+pub fn audience(sheet: DaySheet, moment: ListedMoment) -> List<ChildsDay> {
+  children_at(sheet, moment.group_id, moment.writing.at)
+    .filter(child => not moment.writing.is_only_for_tagged or moment.pieces.has(:tag(child.id)))
+}
+
 pub fn moments_in(sheet: DaySheet, group_id: Str) -> List<ListedMoment> {
   sheet.moments.filter(moment => moment.group_id == group_id)
 }

@@ -10,6 +10,7 @@ import ../../src/days { DaySheet }
 import ../../src/moments { ListedMoment }
 import ./kind_icon { KindIcon }
 import ./moment_forms { EditMomentForm }
+import ./not_shared { NotShared }
 import ./sheets
 import ./tag_field { UntaggedWarning }
 
@@ -79,7 +80,7 @@ view MomentRow(sheet: DaySheet, roster: Roster, moment: ListedMoment) {
   var is_editing = false
   live decision = calls.deciding_on(moment.writing)
   live time = clock_text(moment.writing.at)
-  live audience = sheets.children_at(sheet, moment.group_id, moment.writing.at).size
+  live audience = sheets.audience(sheet, moment).size
   live untagged = roster.untagged_names(moment.pieces)
 
   fn delete() {
@@ -135,4 +136,5 @@ pub view TaggedText(roster: Roster, moment: ListedMoment) {
       }
     }
   </p>
+  if moment.writing.is_only_for_tagged { <NotShared/> }
 }
