@@ -96,7 +96,14 @@ view MomentFields(
       }
     </fieldset>
   </div>
-  <TagField id={id} label={label} text={edit @writing.text} sheet={sheet} present={@present}/>
+  <TagField
+    id={id}
+    label={label}
+    text={edit @writing.text}
+    is_only_for_tagged={edit @writing.is_only_for_tagged}
+    sheet={sheet}
+    present={@present}
+  />
   if @present.is_empty()
       and not @writing.text.text().is_blank()
       and @writing.at.value() is some(at) {

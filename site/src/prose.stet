@@ -1,6 +1,6 @@
 // Turns a moment into the sentences that a family reads.
 import unicode
-import ../../share/tags { Piece }
+import ../../share/tags { NamedChild, Piece }
 import ../../src/story { Phrase }
 
 // Gives the text of each phrase.
@@ -27,11 +27,15 @@ pub fn spell_out(phrases: [Phrase], first_name: Str) -> List<Text> {
   texts
 }
 
-// What a family reads whose child isn't tagged.
-pub fn for_other_families(pieces: [Piece]) -> Text {
-  phrases =
-    pieces.map(piece => if piece is :words(words) { Phrase.words(words) } else { Phrase.friend })
-  spell_out(phrases, "").join("")
+// What this child's family reads, or else a family whose child isn't tagged.
+pub fn for_family(pieces: [Piece], child: NamedChild?) -> Text {
+  phrases = pieces.map(piece => match piece {
+    :words(words) => Phrase.words(words)
+    :tag(id) if id == child?.id => Phrase.own_name
+    :tag(_) => Phrase.friend
+  })
+
+  spell_out(phrases, child?.first_name else "").join("")
 }
 
 // Spaces, quotation marks and emoji make no difference.

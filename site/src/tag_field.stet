@@ -1,4 +1,4 @@
-// The field for a moment's text, which offers children to tag and says what families will read.
+// The field for a moment's text, which offers children to tag and says which families read what.
 import editing { Draft }
 import icons { Icon }
 import locale
@@ -16,6 +16,7 @@ pub view TagField(
   id: HtmlName,
   label: Str,
   edit text: Draft<Text>,
+  edit is_only_for_tagged: Draft<Bool>,
   sheet: DaySheet,
   present: [ChildsDay],
 ) {
@@ -82,10 +83,19 @@ pub view TagField(
       }
     </div>
   </div>
+  <label>
+    <input type="checkbox" checked={edit @is_only_for_tagged}/>
+    "Only for the tagged children's families"
+  </label>
 
   // A tag that's still being typed doesn't read yet, and the server explains one that never does.
   if (some(@roster.read(@text.text())) catch _ { none }) is some(pieces) {
-    <Advice pieces={pieces} roster={@roster} present={present}/>
+    <Advice
+      pieces={pieces}
+      roster={@roster}
+      present={present}
+      is_only_for_tagged={@is_only_for_tagged.value() == true}
+    />
   }
 }
 
@@ -116,20 +126,31 @@ view TagButton(name: Str, is_waiting: Bool, ...button) {
   </button>
 }
 
-view Advice(pieces: [Piece], roster: Roster, present: [ChildsDay]) {
+view Advice(pieces: [Piece], roster: Roster, present: [ChildsDay], is_only_for_tagged: Bool) {
   live tagged_ids = tags.tagged_ids(pieces)
   live absent = @tagged_ids
     .filter(id => not present.any(child => child.id == id))
     .map(id => roster.short_name(id))
+  live tagged_present = present.filter(child => @tagged_ids.has(child.id))
   live untagged = roster.untagged_names(pieces)
 
-  if not @tagged_ids.is_empty() {
-    <p class="preview">
-      <Icon name={icons.eye}/>
-      <span>"Other families read: " <q>{prose.for_other_families(pieces)}</q></span>
-    </p>
+  if is_only_for_tagged {
+    if @tagged_present.first() is some(first) {
+      <Preview
+        lead={only_for(@tagged_present.map(child => roster.short_name(child.id)))}
+        text={prose.for_family(pieces, first.name)}
+      />
+    } else if not @tagged_ids.is_empty() and not present.is_empty() {
+      <p class="alert warning">
+        "No tagged child is in this group at that time, so no diary would have this."
+      </p>
+    }
+  } else if not @tagged_ids.is_empty() {
+    <Preview lead="Other families read:" text={prose.for_family(pieces, none)}/>
   }
-  if not @untagged.is_empty() { <UntaggedWarning names={@untagged}/> }
+  if not @untagged.is_empty() {
+    <UntaggedWarning names={@untagged} is_only_for_tagged={is_only_for_tagged}/>
+  }
   if not @absent.is_empty() and not present.is_empty() {
     <p class="alert">
       "Not in this group at that time: {locale.list(@absent)}. The name is hidden, but their diary won't have this moment."
@@ -137,8 +158,24 @@ view Advice(pieces: [Piece], roster: Roster, present: [ChildsDay]) {
   }
 }
 
-pub view UntaggedWarning(names: [Text]) {
+view Preview(lead: Str, text: Str) {
+  <p class="preview"><Icon name={icons.eye}/><span>"{lead} " <q>{text}</q></span></p>
+}
+
+// Leads into what the first of these children's families reads.
+fn only_for(names: [Text]) -> Text {
+  if names.size == 1 { return "Only {names[0]}'s family reads:" }
+  "Only the families of {locale.list(names)} get this. {names[0]}'s reads:"
+}
+
+pub view UntaggedWarning(names: [Text], is_only_for_tagged: Bool) {
+  live readers = if is_only_for_tagged {
+    "The tagged children's families"
+  } else {
+    "Other families"
+  }
+
   <p class="alert warning">
-    "Not tagged: {locale.list(names)}. Other families will read the name, unless it has an @ before it."
+    "Not tagged: {locale.list(names)}. {@readers} will read the name, unless it has an @ before it."
   </p>
 }

@@ -122,7 +122,9 @@ view MomentRow(sheet: DaySheet, roster: Roster, moment: ListedMoment) {
           </button>
         }
       </div>
-      if not @untagged.is_empty() { <UntaggedWarning names={@untagged}/> }
+      if not @untagged.is_empty() {
+        <UntaggedWarning names={@untagged} is_only_for_tagged={moment.writing.is_only_for_tagged}/>
+      }
     </div>
   }
 }

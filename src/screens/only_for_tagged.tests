@@ -1,12 +1,13 @@
 // Moments that are only for the tagged children's families.
 import test_tabs { BrowserTab, css }
-import server/scenarios { TestClient }
+import server/scenarios { TestClient, wait }
 import ../children
 import ../club { Club, add_child, small_club }
 import ../main { play }
 
 with scenarios, test_tabs
 
+const box = "Only for the tagged children's families"
 const mark = "Not shared with the whole group"
 const chairlift = "10:00 We rode the big chairlift."
 const tears = "cried at the top, but skied down in the end."
@@ -81,5 +82,150 @@ test "the review points out such a moment if none of the children that it tags w
     tab.visit("/days/2027-03-01/review")
     expect tab.texts(css(".check h2")) == ["No personal mention yet", "Moments in no diary"]
     expect tab.texts(css(".check ul")) == ["Noah Berg · Foxes", "Skiing at 12:00 · Foxes"]
+  })
+}
+
+fn fill_in_and_tick(tab: BrowserTab, time: Str, text: Str) {
+  tab.type("Time of the moment", time)
+  tab.type("What happened?", text)
+  tab.click(box)
+}
+
+test "the box starts clear for each new moment" {
+  play(() => {
+    club = foxes_day().club
+    tab = open_foxes(club, club.una)
+    expect not tab.is_checked(box)
+    fill_in_and_tick(tab, "12:00", "@Leo lost a glove.")
+    tab.click("Add moment")
+    expect not tab.is_checked(box)
+    tab.type("Time of the moment", "13:00")
+    tab.type("What happened?", "@Leo found it.")
+    tab.click("Add moment")
+    expect club.sheet().moments.map(moment => moment.writing.is_only_for_tagged)
+      == [false, true, true, false]
+  })
+}
+
+test "two tagged children's families each read it with their own child's name" {
+  play(() => {
+    FoxesDay { club, noah } = foxes_day()
+    tab = open_foxes(club, club.ivo)
+    fill_in_and_tick(tab, "12:00", "@Mia and @Leo bumped helmets.")
+    tab.click("Add moment")
+    club.release()
+    expect diary(club.ann, club.mia)
+      == ["told by ivo", chairlift, "12:00 Mia and a friend bumped helmets. {mark}"]
+    expect diary(club.bob, club.leo).last() == "12:00 A friend and Leo bumped helmets. {mark}"
+    expect diary(club.bob, noah) == ["told by ivo", chairlift]
+  })
+}
+
+const edit_box = ".timeline input[type=checkbox]"
+const no_tag = "Tag at least one child with @, or clear “{box}”."
+
+test "with no tag it's refused, and the form keeps the words and the tick" {
+  play(() => {
+    club = foxes_day().club
+    before = club.sheet().moments
+    tab = open_foxes(club, club.una)
+    if each(true, false) {
+      fill_in_and_tick(tab, "12:00", "Leo lost a glove.")
+      tab.click("Add moment")
+      expect tab.value("What happened?") == "Leo lost a glove." and tab.is_checked(box)
+    } else {
+      tab.click("Edit the moment at 11:00")
+      tab.type("Corrected text", "Tears at the top.")
+      tab.click("Save")
+      expect tab.value("Corrected text") == "Tears at the top." and tab.is_checked(css(edit_box))
+    }
+
+    expect tab.is_visible(no_tag) and club.sheet().moments == before
+  })
+}
+
+test "an edit keeps the box as it was, until it's cleared" {
+  play(() => {
+    FoxesDay { club, noah } = foxes_day()
+    tab = open_foxes(club, club.una)
+    tab.click("Edit the moment at 11:00")
+    tab.type(css(".timeline input[type=time]"), "11:15")
+    tab.click("Save")
+    expect diary(club.una, club.leo).last() == "11:15 Leo {tears} {mark}"
+    for id in [club.mia, noah] { expect diary(club.una, id) == ["told by ivo", chairlift] }
+
+    tab.click("Edit the moment at 11:15")
+    tab.click(css(edit_box))
+    tab.click("Save")
+    club.release()
+    expect diary(club.bob, club.leo) == ["told by ivo and una", chairlift, "11:15 Leo {tears}"]
+    for (guardian, id) in [(copy club.ann, copy club.mia), (copy club.bob, noah)] {
+      expect diary(guardian, id) == ["told by ivo and una", chairlift, "11:15 A friend {tears}"]
+    }
+  })
+}
+
+test "a supervisor's tick isn't undone by an edit that the author had already begun" {
+  play(() => {
+    club = foxes_day().club
+    club.write(club.foxes, 12, "@Mia wept.")
+    (authors, supervisors) = (open_foxes(club, club.ivo), open_foxes(club, club.supervisor))
+    authors.click("Edit the moment at 12:00")
+    authors.type("Corrected text", "@Mia sobbed.")
+    supervisors.click("Edit the moment at 12:00")
+    supervisors.click(css(edit_box))
+    supervisors.click("Save")
+    wait(each(0s, 15s))  // The author's page has followed the change, or not yet.
+
+    // The first press is stopped, to show them the change.
+    authors.click("Save")
+    authors.click("Save")
+    expect diary(club.ivo, club.mia).last() == "12:00 Mia sobbed. {mark}"
+    expect club.day_of(club.leo).moment_count == 2
+  })
+}
+
+test "words that come back after a reload come back with their tick" {
+  play(() => {
+    club = foxes_day().club
+    tab = open_foxes(club, club.una)
+    fill_in_and_tick(tab, "12:00", "@Leo lost a glove.")
+    tab.reload()
+    expect tab.value("What happened?") == "@Leo lost a glove." and tab.is_checked(box)
+  })
+}
+
+test "while the box is ticked, the form speaks only of the tagged children's families" {
+  play(() => {
+    club = foxes_day().club
+    tab = open_foxes(club, club.ivo)
+    absent = "Not in this group at that time: Zoe. The name is hidden, but their diary won't have this moment."
+    (text, expected) = each<(Text, List<Text>)>(
+      ("@Leo fell.", ["Only Leo's family reads: Leo fell."]),
+      (
+        "@Mia met @Leo.",
+        ["Only the families of Leo and Mia get this. Leo's reads: A friend met Leo."],
+      ),
+      ("@Mia met @Zoe.", ["Only Mia's family reads: Mia met a friend.", absent]),
+      (
+        "@Zoe fell.",
+        ["No tagged child is in this group at that time, so no diary would have this.", absent],
+      ),
+      (
+        "@Leo met Mia.",
+        [
+          "Only Leo's family reads: Leo met Mia.",
+          "Not tagged: Mia. The tagged children's families will read the name, unless it has an @ before it.",
+        ],
+      ),
+    )
+    fill_in_and_tick(tab, "12:00", text)
+    expect tab.texts(css(".moment-form > p")) == expected
+    tab.click(box)
+    expect tab.has_text(css(".preview"), "Other families read:")
+
+    tab.click(box)
+    tab.click("Add moment")
+    expect club.sheet().moments.size == 3 and not tab.screen().contains("Other families")
   })
 }
