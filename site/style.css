@@ -107,7 +107,10 @@
 .releases small { width: 100% }
 /* This stays under the thumb all the way down a long list, and clear of a phone's nav. */
 .release-ticked { position: sticky; bottom: 5rem; align-self: center; min-height: 3rem; padding-inline: 1.5rem; box-shadow: 0 2px 12px rgb(0 0 0 / .3) }
-.checks { --gap: .6rem; margin-block: 1.5rem }
+.warnings-link { display: inline-flex; align-items: center; gap: .35rem; min-height: 2.75rem }
+.warnings-link svg { color: var(--warning) }
+/* The link to these mustn't leave them under the top bar. */
+.checks { --gap: .6rem; margin-block: 1.5rem; scroll-margin-top: 4.5rem }
 .checks > p { max-width: none }
 .check { display: grid; grid-template-columns: auto minmax(0, 1fr); gap: .6rem .75rem; margin: 0; padding: 1rem }
 .check > svg { margin-top: .2rem; color: var(--warning) }

@@ -7,21 +7,29 @@ import ../../src/moments { ListedMoment }
 import ./sheets
 
 // A child or a moment, and the group's account in which to put it right.
-data Finding { text: Text, group_id: Text }
+pub data Finding { text: Text, group_id: Text }
 
-data Check { key title: Text, advice: Text, findings: List<Finding> }
+pub data Check { key title: Text, advice: Text, findings: List<Finding> }
 
-pub view Checks(sheet: DaySheet) {
-  live failed = checks_for(sheet).filter(check => not check.findings.is_empty())
+pub fn warnings(sheet: DaySheet) -> List<Check> {
+  checks_for(sheet).filter(check => not check.findings.is_empty())
+}
+
+// On a phone, the warnings can be several screens down.
+pub view WarningsLink() {
+  <a class="warnings-link" href="#warnings"><Icon name={icons.triangle_alert}/>"See the warnings"</a>
+}
+
+pub view Checks(sheet: DaySheet, failed: [Check]) {
   live unread = sheets.attendees(sheet).filter(child => not child.has_guardian)
 
-  <div class="stack checks">
-    if @failed.is_empty() {
+  <div id="warnings" class="stack checks">
+    if failed.is_empty() {
       <p class="alert success">
         "Every child has a personal mention, and nothing else needs a look."
       </p>
     }
-    for check in @failed {
+    for check in failed {
       <div class="card check">
         <Icon name={icons.triangle_alert}/>
         <hgroup><h2>{check.title}</h2><p>{check.advice}</p></hgroup>

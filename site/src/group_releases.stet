@@ -6,10 +6,11 @@ import ../../src/days { DaySheet }
 import ../../src/groups { ListedGroup }
 import ../../src/releases
 import ./board_screen { ReleaseBadge }
+import ./checks { WarningsLink }
 import ./release_dialog { Proposal, ReleaseDialog }
 import ./sheets
 
-pub view GroupReleases(sheet: DaySheet, is_supervisor: Bool) {
+pub view GroupReleases(sheet: DaySheet, is_supervisor: Bool, has_warnings: Bool) {
   // This doesn't follow the sheet, since the supervisor may not notice a change that it brings.
   var seen_revisions = copy sheet.revisions
   var ticked_ids = List<Text>()
@@ -76,6 +77,7 @@ pub view GroupReleases(sheet: DaySheet, is_supervisor: Bool) {
           <Icon name={icons.send}/>"Release the day"
         </button>
       }
+      if has_warnings { <WarningsLink/> }
     </div>
     <ul>
       for group in @listed {

@@ -14,6 +14,7 @@ view ReviewScreen(date: Date) at "/days/{date}/review" in Shell {
   live sheet = await Server.days.sheet(date)
   live me = await Server.account.me()
   live attendees = sheets.attendees(@sheet)
+  live warnings = checks.warnings(@sheet)
 
   <title>"Diaries for {locale.date(date)}"</title>
   <header>
@@ -33,8 +34,8 @@ view ReviewScreen(date: Date) at "/days/{date}/review" in Shell {
       <div><dt>"Switched groups"</dt><dd>{@attendees.count(has_switched)}</dd></div>
       <div><dt>"Moments"</dt><dd>{@sheet.moments.size}</dd></div>
     </dl>
-    <GroupReleases sheet={@sheet} is_supervisor={@me.role is :supervisor}/>
-    <Checks sheet={@sheet}/>
+    <GroupReleases sheet={@sheet} is_supervisor={@me.role is :supervisor} has_warnings={not @warnings.is_empty()}/>
+    <Checks sheet={@sheet} failed={@warnings}/>
     <JourneyTable sheet={@sheet}/>
   }
 }

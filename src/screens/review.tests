@@ -1,6 +1,6 @@
-import test_tabs { css }
-import server/scenarios { wait }
-import ../club { small_club, today }
+import test_tabs { browser_only, css }
+import server/scenarios { becomes_true, wait }
+import ../club { Club, add_child, add_group, small_club, today }
 import ../main { play }
 import ../three_groups { three_groups }
 import ./sample_day { sample_day }
@@ -32,6 +32,63 @@ test "a supervisor sees the day's figures, and what needs a look" {
       css("dialog"),
       "4 children have no personal mention. 1 moment has a name that won't be hidden.",
     )
+  })
+}
+
+// Foxes and twenty-nine more groups each have a child, who has no mention.
+fn thirty_groups() -> Club {
+  club = small_club()
+  club.join(club.foxes, 9, [club.mia])
+  for number in 1..=29 {
+    group_id = add_group(club.supervisor, "Group {number}", :teal)
+    club.join(group_id, 9, [add_child(club.supervisor, "Kid{number}", "Frei", group_id, [])])
+  }
+
+  club
+}
+
+test "a link by the day's release leads to the warnings, and keeps the ticks" {
+  play(() => {
+    tab = thirty_groups().supervisor.open_tab("/days/2027-03-01/review")
+    tab.resize(360, 640)
+    expect tab.texts(css(".releases > .row > *"))
+      == ["Groups", "Release the day", "See the warnings"]
+    tab.click("Foxes")
+    tab.click("See the warnings")
+    expect tab.address() == "/days/2027-03-01/review#warnings" and tab.is_checked("Foxes")
+    expect tab.texts(css("#warnings h2")).first() == "No personal mention yet"
+  })
+}
+
+// This needs a layout, so run it with `stet test --browser`.
+test "on a phone, that link brings the first warning into view, each time that it's pressed" {
+  browser_only()
+  play(() => {
+    tab = thirty_groups().supervisor.open_tab("/days/2027-03-01/review")
+    tab.resize(360, 640)
+    heading = css("h2", text: "No personal mention yet")
+    for _ in 0..2 {
+      tab.focus("Release the day")
+      expect tab.bounding_box(heading).y > 2.0 * 640.0
+      tab.click("See the warnings")
+      wait(1s)
+      bar = tab.bounding_box(css(".shell > header"))
+      expect max(0.0, bar.y + bar.height) <= tab.bounding_box(heading).y < 320.0
+    }
+  })
+}
+
+test "a day with no warnings has no link to them" {
+  play(() => {
+    club = small_club()
+    club.join(club.owls, 9, [club.zoe])
+    club.leave(club.owls, 15, [club.zoe])
+    tab = club.supervisor.open_tab("/days/2027-03-01/review")
+    expect tab.is_visible("See the warnings")
+    club.write_for_tagged(club.owls, 10, "@Zoe flew.")
+    expect becomes_true(15s, () => not tab.is_visible("See the warnings"))
+    expect tab.is_visible("Release the day")
+      and tab.is_visible("No guardian is linked yet to Zoe Rossi.")
   })
 }
 
