@@ -76,7 +76,7 @@ view ChapterView(chapter: DiaryChapter, title: Str, first_name: Str) {
           <span class="marker kind-{entry.kind.name}" title={entry.kind.label}>
             <KindIcon kind={entry.kind}/>
           </span>
-          <div>
+          <div class="stack tight">
             <EntryText entry={entry} first_name={first_name}/>
             if entry.is_only_for_tagged { <NotShared/> }
           </div>
