@@ -1,7 +1,7 @@
 #!/usr/bin/env python3
 """Runs a large club's day through the built server, restarts it, and compares every diary with a
 minute-by-minute model, as its own guardian reads it and as the supervisor does. The moments are of
-the greatest length that's allowed."""
+the greatest length that's allowed, and a third are only for the tagged children's families."""
 import pathlib
 import random
 import re
@@ -9,7 +9,7 @@ import time
 
 from built_server import clock, invite_guardian, server, wait_for
 
-CHILDREN, GROUPS, GUARDIANS, MOMENTS, MAX_CHARACTERS = 300, 30, 10, 300, 1000
+CHILDREN, GROUPS, GUARDIANS, MOMENTS, MAX_CHARACTERS = 300, 30, 10, 450, 1000
 DATE, UNRELEASED_DATE = "2020-02-01", "2020-02-02"
 OPENS, CLOSES = 9 * 60, 15 * 60
 
@@ -57,9 +57,11 @@ def write_moment(staff, serial, charts, groups):
     tagged = [random.choice(present or range(CHILDREN)), random.randrange(CHILDREN)]
     opening = f"@Kid{tagged[0]} met @Kid{tagged[1]}"
     ending = f" in moment {serial} ".ljust(MAX_CHARACTERS - len(opening), "é")
+    is_ticked = serial % 3 == 0
     writing = {"at": clock(minute), "kind": "skiing", "text": opening + ending}
+    writing["is_only_for_tagged"] = is_ticked
     staff.call("moments/add", date=DATE, group_id=group, writing=writing)
-    return minute, group, tagged, ending
+    return minute, group, tagged, ending, is_ticked
 
 
 def note_unreleased_day(staff, children, groups):
@@ -95,17 +97,24 @@ def expected_story(number, chart, moments):
     def phrase(tagged):
         return "own_name" if tagged == number else "friend"
 
-    return [
-        (clock(minute), group, [phrase(first), {"words": " met "}, phrase(second), {"words": ending}])
-        for minute, group, (first, second), ending in sorted(moments, key=lambda moment: moment[0])
-        if chart.get(minute) == group
-    ]
+    story = []
+    for minute, group, tagged, ending, is_ticked in sorted(moments, key=lambda moment: moment[0]):
+        if chart.get(minute) == group and number in (tagged if is_ticked else range(CHILDREN)):
+            phrases = [phrase(tagged[0]), {"words": " met "}, phrase(tagged[1]), {"words": ending}]
+            story.append((clock(minute), group, phrases, is_ticked))
+    return story
+
+
+def expected_quote(story):
+    """The first moment about the child, or else the first of all, among those that are shared."""
+    shared = [phrases for _, _, phrases, is_ticked in story if not is_ticked]
+    return next(iter([phrases for phrases in shared if "own_name" in phrases] + shared), None)
 
 
 def check_diary(reader, child, story):
     diary = reader.call("diaries/read", child_id=child, date=DATE)
     found = [
-        (entry["at"], chapter["group"]["id"], entry["phrases"])
+        (entry["at"], chapter["group"]["id"], entry["phrases"], entry["is_only_for_tagged"])
         for chapter in diary["chapters"]
         for entry in chapter["entries"]
     ]
@@ -115,7 +124,7 @@ def check_diary(reader, child, story):
 def check_counts(sheet, stories):
     found = {row["id"]: (row["moment_count"], row["mention_count"]) for row in sheet["children"]}
     expected = {
-        child: (len(story), sum("own_name" in phrases for _, _, phrases in story))
+        child: (len(story), sum("own_name" in phrases for _, _, phrases, _ in story))
         for child, story in stories.items()
     }
     assert found == expected
@@ -130,6 +139,9 @@ def check_family(guardian, own, stories):
         for shelf in shelves
     }
     assert covers == {child: [(DATE, len(stories[child]))] for child in own}
+    for shelf in shelves:
+        quoted = shelf["covers"][0].get("highlight")
+        assert (quoted and quoted["phrases"]) == expected_quote(stories[shelf["child_id"]])
     for child in own:
         check_diary(guardian, child, stories[child])
         assert guardian.post("diaries/read", child_id=child, date=UNRELEASED_DATE)[0] == 404

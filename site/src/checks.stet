@@ -17,7 +17,9 @@ pub fn warnings(sheet: DaySheet) -> List<Check> {
 
 // On a phone, the warnings can be several screens down.
 pub view WarningsLink() {
-  <a class="warnings-link" href="#warnings"><Icon name={icons.triangle_alert}/>"See the warnings"</a>
+  <a class="warnings-link" href="#warnings">
+    <Icon name={icons.triangle_alert}/>"See the warnings"
+  </a>
 }
 
 pub view Checks(sheet: DaySheet, failed: [Check]) {

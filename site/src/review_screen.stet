@@ -34,7 +34,11 @@ view ReviewScreen(date: Date) at "/days/{date}/review" in Shell {
       <div><dt>"Switched groups"</dt><dd>{@attendees.count(has_switched)}</dd></div>
       <div><dt>"Moments"</dt><dd>{@sheet.moments.size}</dd></div>
     </dl>
-    <GroupReleases sheet={@sheet} is_supervisor={@me.role is :supervisor} has_warnings={not @warnings.is_empty()}/>
+    <GroupReleases
+      sheet={@sheet}
+      is_supervisor={@me.role is :supervisor}
+      has_warnings={not @warnings.is_empty()}
+    />
     <Checks sheet={@sheet} failed={@warnings}/>
     <JourneyTable sheet={@sheet}/>
   }
