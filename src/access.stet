@@ -115,11 +115,20 @@ pub fn chapters(db: State, pass: DiaryPass, date: Date) -> List<Chapter> {
   prove every stay in itinerary.stays {
     retells(
       pass.child_id,
-      written_during(db, date, stay),
-      story.retold(pass.child_id, written.filter(signed => story.is_during(stay, signed))),
+      chapter_moments(db, date, pass.child_id, stay),
+      story.retold(
+        pass.child_id,
+        written.filter(signed => story.is_in_chapter(pass.child_id, stay, signed)),
+      ),
     )
   } by {
-    sorting_keeps_story(db, date, pass.child_id, written, signed => story.is_during(stay, signed))
+    sorting_keeps_story(
+      db,
+      date,
+      pass.child_id,
+      written,
+      signed => story.is_in_chapter(pass.child_id, stay, signed),
+    )
   }
 
   proof sorting_keeps_story(
@@ -127,7 +136,7 @@ pub fn chapters(db: State, pass: DiaryPass, date: Date) -> List<Chapter> {
     date,
     pass.child_id,
     written,
-    signed => story.was_there(itinerary, signed),
+    signed => story.is_in_diary(pass.child_id, itinerary, signed),
   )
   story.chapters(pass.child_id, itinerary, written)
 }

@@ -82,14 +82,14 @@ pub spec fn written_on(db: State, date: Date) -> [SignedMoment] {
     .map(entry => SignedMoment { id: entry.0.1, author_id: entry.1.owner, moment: open(entry.1) })
 }
 
-pub spec fn written_during(db: State, date: Date, stay: Stay) -> [SignedMoment] {
-  written_on(db, date).filter(signed => story.is_during(stay, signed))
+pub spec fn chapter_moments(db: State, date: Date, child_id: Str, stay: Stay) -> [SignedMoment] {
+  written_on(db, date).filter(signed => story.is_in_chapter(child_id, stay, signed))
 }
 
-// The moments that the child was there for.
-pub spec fn witnessed(db: State, date: Date, child_id: Str) -> [SignedMoment] {
+// The moments that the child was there for, but for those that are only for other families.
+pub spec fn diary_moments(db: State, date: Date, child_id: Str) -> [SignedMoment] {
   written_on(db, date)
-    .filter(signed => story.was_there(saved_itinerary(db, date, child_id), signed))
+    .filter(signed => story.is_in_diary(child_id, saved_itinerary(db, date, child_id), signed))
 }
 
 // ## What a diary has to say
@@ -123,9 +123,9 @@ spec fn keeps_order_of_ties(sorted: [SignedMoment], written: [SignedMoment]) -> 
 
 pub spec fn is_story_of(db: State, date: Date, child_id: Str, told: [Chapter]) -> Bool {
   told.map(chapter => chapter.stay) == saved_itinerary(db, date, child_id).stays
-    and retells(child_id, witnessed(db, date, child_id), story.end_to_end(told))
+    and retells(child_id, diary_moments(db, date, child_id), story.end_to_end(told))
     and every chapter in told {
-      retells(child_id, written_during(db, date, chapter.stay), chapter.entries)
+      retells(child_id, chapter_moments(db, date, child_id, chapter.stay), chapter.entries)
     }
 }
 

@@ -115,8 +115,8 @@ fn childs_day(
 
   itinerary = access.itinerary(db, staff, date, id)
   entries = story.all_entries(story.chapters(id, itinerary, written))
-  spec witnessed = written.filter(signed => story.was_there(itinerary, signed))
-  prove is_permutation(witnessed, access.witnessed(db, date, id))
+  spec due = written.filter(signed => story.is_in_diary(id, itinerary, signed))
+  prove is_permutation(due, access.diary_moments(db, date, id))
   ChildsDay {
     id,
     name: child.named(id),
@@ -186,11 +186,11 @@ pub spec fn only_revises(db: State, before: State) -> Bool {
 // A personal mention is a moment that tags the child, and that they were there for.
 spec fn is_true_to(db: State, date: Date, shown: ChildsDay) -> Bool {
   opaque
-  witnessed = access.witnessed(db, date, shown.id)
+  due = access.diary_moments(db, date, shown.id)
   access.saved_child(db, shown.id) is some(child)
     and shown.name
       == NamedChild { id: shown.id, first_name: child.first_name, last_name: child.last_name }
     and shown.itinerary == access.saved_itinerary(db, date, shown.id)
-    and shown.moment_count == witnessed.size
-    and shown.mention_count == witnessed.count(signed => signed.moment.pieces.has(:tag(shown.id)))
+    and shown.moment_count == due.size
+    and shown.mention_count == due.count(signed => signed.moment.pieces.has(:tag(shown.id)))
 }

@@ -23,7 +23,7 @@ pub data Diary {
   later: Date?,
 }
 
-// A diary goes to exactly those who may read it, and has exactly what its child was there for.
+// A diary goes to exactly those who may read it, and has exactly the moments that are due to it.
 export query read(user: User, db: State, child_id: Text, date: Date) -> Diary {
   spec may_read = access.may_read_about(db, user, child_id)
     and access.came(db, date, child_id)
@@ -42,8 +42,25 @@ export query read(user: User, db: State, child_id: Text, date: Date) -> Diary {
   claim if succeeds {
     every chapter in result.chapters {
       chapter.group.id == chapter.stay.group_id
-        and access.retells(child_id, access.written_during(db, date, chapter.stay), chapter.entries)
+        and access.retells(
+          child_id,
+          access.chapter_moments(db, date, child_id, chapter.stay),
+          chapter.entries,
+        )
     }
+  }
+
+  // No family reads what was meant for others, or can tell that someone else has written.
+  claim if succeeds {
+    every chapter in result.chapters {
+      every entry in chapter.entries {
+        if entry.is_only_for_tagged { entry.phrases.has(:own_name) }
+      }
+    }
+  }
+
+  claim if succeeds {
+    every chapter in result.chapters { names_only_its_authors(db, chapter) }
   }
 
   claim if succeeds {
@@ -104,6 +121,7 @@ fn diary_chapter(db: State, chapter: Chapter) -> DiaryChapter {
     result.stay == chapter.stay
       and result.group.id == chapter.stay.group_id
       and result.entries == chapter.entries
+      and names_only_its_authors(db, result)
   }
 
   group_id = chapter.stay.group_id
@@ -253,18 +271,29 @@ fn cover(db: State, pass: DiaryPass, date: Date) -> Cover {
 
 // ## For the claims
 
+spec fn names_only_its_authors(db: State, chapter: DiaryChapter) -> Bool {
+  every name in chapter.authors {
+    any entry in chapter.entries { name == account.name_of(db, entry.author_id) }
+  }
+}
+
 spec fn is_true_shelf(db: State, listed: Shelf) -> Bool {
   access.saved_child(db, listed.child_id)?.first_name == listed.first_name
     and every cover in listed.covers { is_true_cover(db, listed.child_id, cover) }
 }
 
-// A cover is of an open diary, and it counts and quotes only what the child was there for.
+// A cover is of an open diary, and it counts and quotes only that diary's moments. It quotes one
+// that the whole group gets, if there's any.
 spec fn is_true_cover(db: State, child_id: Str, cover: Cover) -> Bool {
-  witnessed = access.witnessed(db, cover.date, child_id)
+  due = access.diary_moments(db, cover.date, child_id)
   stays = access.saved_itinerary(db, cover.date, child_id).stays
   is_open(db, cover.date, child_id)
-    and cover.moment_count == witnessed.size
-    and (if cover.highlight is some(entry) { story.retold(child_id, witnessed).has(entry) })
+    and cover.moment_count == due.size
+    and (if cover.highlight is some(entry) {
+      story.retold(child_id, due).has(entry) and not entry.is_only_for_tagged
+    } else {
+      every signed in due { signed.moment.is_only_for_tagged }
+    })
     and every group in cover.groups {
       any stay in stays { stay.group_id == group.id }
     }

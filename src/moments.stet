@@ -59,7 +59,7 @@ export mutation add(
   group_id: Text,
   writing: Writing,
 ) {
-  // Its date, group and time decide whose diaries it's in.
+  // Its date, group, time and box decide whose diaries it's in.
   claim if succeeds {
     any id: Text {
       (old db).moments.row((date, id)) is none
@@ -67,6 +67,8 @@ export mutation add(
         and access.saved_moment(db, date, id) is some(written)
         and written.group_id == group_id
         and written.at == writing.at
+        and written.is_only_for_tagged == writing.is_only_for_tagged
+        and is_for_someone(written)
     }
   }
 
@@ -90,6 +92,8 @@ export mutation update(
     access.saved_moment(db, date, id) is some(written)
       and written.group_id == access.saved_moment(old db, date, id)?.group_id
       and written.at == result.at
+      and written.is_only_for_tagged == result.is_only_for_tagged
+      and is_for_someone(written)
   }
 
   saved = access.moment_to_change(db, staff, tx, date, id)
@@ -149,5 +153,13 @@ fn moment_from(writing: Writing, group_id: Str, roster: Roster) -> GroupMoment {
     kind: writing.kind,
     pieces,
     is_only_for_tagged: writing.is_only_for_tagged,
+  }
+}
+
+// ## For the claims
+
+spec fn is_for_someone(moment: GroupMoment) -> Bool {
+  if moment.is_only_for_tagged {
+    any piece in moment.pieces { piece is :tag(_) }
   }
 }

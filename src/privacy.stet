@@ -4,11 +4,11 @@
 part of diaries
 
 import ../share/clock { ClockTime }
-import ./access { came, is_guardian, saved_child, saved_itinerary, told_at, written_during }
+import ./access { came, chapter_moments, is_guardian, saved_child, saved_itinerary, told_at }
 
 // All that a guardian may know. Two clubs can agree on this, and differ in everything else: in
 // their other children, the child's other guardians, which friend was tagged, what was written
-// where the child wasn't, and every day whose diary isn't open.
+// where the child wasn't or only for other families, and every day whose diary isn't open.
 spec fn look_alike(first: State, second: State, guardian: User) -> Bool {
   not access.is_on_staff(guardian)
     and access.stays_have_groups(first)
@@ -31,8 +31,8 @@ spec fn child_looks_alike(first: State, second: State, id: Str) -> Bool {
 spec fn day_looks_alike(first: State, second: State, date: Date, id: Str) -> Bool {
   saved_itinerary(first, date, id) == saved_itinerary(second, date, id)
     and every stay in saved_itinerary(first, date, id).stays {
-      story.retold(id, written_during(first, date, stay))
-        == story.retold(id, written_during(second, date, stay))
+      story.retold(id, chapter_moments(first, date, id, stay))
+        == story.retold(id, chapter_moments(second, date, id, stay))
     }
 }
 
