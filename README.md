@@ -2,7 +2,7 @@
 
 Instructors write one account of each group's day, and every family gets a private story of their own child's, even if the child switched groups at lunch.
 
-- **Instructors** note who joins and leaves, and write timed moments, typing @ to tag a child. They see what other families will read as they type, and who hasn't been mentioned. If a child comes from a group that has noted a later leaving, the form asks whether they left then or stayed on.
+- **Instructors** note who joins and leaves, and write timed moments, typing @ to tag a child. They see what other families will read as they type, and who hasn't been mentioned. Ticking “Only for the tagged children's families” keeps a moment out of the rest of the group's diaries. If a child comes from a group that has noted a later leaving, the form asks whether they left then or stayed on.
 - **A supervisor** sets up the club, checks the day for children with no mention and for names that aren't tagged, and releases each group as soon as it's ready. A group can be taken back, corrected and released again, with or without mail. Any supervisor can demote or disable another.
 - **Guardians** get an email, and read their child's diary. It *opens* once every group that the child was in that day is released. Every other tagged child is “a friend”.
 
@@ -25,12 +25,12 @@ Open http://127.0.0.1:8081, and sign in with those as the first supervisor. Add 
 `stet prove` shows these of the server's queries and mutations, for any saved data. Each is about a call that ends without a panic. They all trust Stet's libraries to say who signed in, to keep the rows and to send the reply.
 
 - **Who reads a diary.** It's served to the staff, and to the child's guardians while every group that the child was in that day is released, and to nobody else. They always get it if the child came.
-- **What's in it.** It has a chapter for each of that child's stays on that day. A chapter has the day's moments from that group during that stay, once each and in order of time, and no others. The child's own tag becomes their name, and every other becomes “a friend”. Its list of authors and its links to other days are only tested.
-- **The list of diaries.** A guardian's home lists just their own children. Paging comes to each day on which the child's diary is open, and to no other day. A cover counts and quotes only moments that the child was there for. The covers' order, and which moment is quoted, are only tested.
-- **What a guardian can't tell.** A diary, the lists and their own account's details come out the same, refusals included, whoever else's children are in the club, whichever friend was tagged, and whatever was written where their child wasn't or on a day whose diary isn't open. Nor do they show whether the child came on such a day. This covers the four queries in src/privacy.stet. It doesn't treat groups or adults' names as secret, and says nothing of how long a reply takes. Nor does it cover the counter in each id, which shows roughly how much the club had saved by then.
+- **What's in it.** It has a chapter for each of that child's stays on that day. A chapter has the day's moments from that group during that stay, once each and in order of time, and no others. It leaves out just those that are only for the tagged children's families and don't tag this child, in a preview too. The child's own tag becomes their name, and every other becomes “a friend”. A chapter is told by nobody but its own moments' authors. That it lists them all, its links to other days, and that the page draws the mark “Not shared with the whole group” are only tested.
+- **The list of diaries.** A guardian's home lists just their own children. Paging comes to each day on which the child's diary is open, and to no other day. A cover counts just its diary's moments. It quotes one of them that the whole group gets, if there is one, and never any other. The covers' order, and which moment is quoted, are only tested.
+- **What a guardian can't tell.** A diary, the lists and their own account's details come out the same, refusals included, whoever else's children are in the club, whichever friend was tagged, and whatever was written where their child wasn't, only for other families, or on a day whose diary isn't open. Nor do they show whether the child came on such a day. This covers the four queries in src/privacy.stet. It doesn't treat groups or adults' names as secret, and says nothing of how long a reply takes. Nor does it cover the counter in each id, which shows roughly how much the club had saved by then.
 - **A child's times.** Joining or leaving changes just the minutes from then until the child's next change, or until their next stay if they “stayed on”, and correcting or removing a stay changes just that stay. None touches another child's times, or another day's. Each is refused if its group is released, if the day hasn't begun, or if it doesn't fit the saved times. So is a join that would cut short a released group's stay, and a removal that would open the diary. Nobody joins a retired group, or joins after leaving the club or while their diary is open. A sound request is accepted. No child is in two groups at once.
 - **Where a join ends.** A new stay ends only where the child's next stay begins, or at a leaving that was sent with the answer “Left at”. A join is refused if a child's question isn't the one that's due, or if no answer to it was sent. That the form shows that question, sends the answer that was picked and picks none itself is only tested.
-- **Moments.** A new one is saved under the day, group and time that were sent, and an edit keeps its day and group. It stays in its author's name, and only they or a supervisor change it. That its words and tags are saved as typed, and that an edit keeps them, is only tested.
+- **Moments.** A new one is saved under the day, group and time that were sent, with its box ticked or clear as it was sent, and an edit keeps its day and group. Neither saves a ticked moment that has no tag. It stays in its author's name, and only they or a supervisor change it. That its words and tags are saved as typed, that an edit keeps them and the box, and that the form sends the box as it's shown, is only tested.
 - **Mentions.** The day's sheet has every child, and counts just the moments that tag them and that they were there for. The page's functions that pick out who came, and who has no mention, pick just those. That the screens use them is only tested.
 - **Releases.** Groups are released or taken back only by a supervisor who sends each one's present revision, and just the diaries that would open or close. No other group or diary is affected. Such a request is accepted if each group had a child and isn't in that state already, unless queuing its mail fails. That the page sends the revisions and the diaries that it showed is only tested.
 - **Locks.** Any change to a group's moments or stays raises its revision, and no revision is used twice. A released group's moments and stays don't change. Nor do the times of a child whose diary is open, and no change to a child's times opens it.
@@ -47,12 +47,13 @@ A change that breaks one of these saves nothing:
 ### Only tested
 The rest is only tested: how tags are read from text, the other warnings, the moments that the staff's screens list, signing in and every screen. So are the refusals' words, the board's list of earlier days, and that the groups of a day that was released whole are released. It's proved that a release asks for mail about just the diaries that it opens, and for none if it's told not to. So are the list of those children's guardians, and the test of whether one still has an open diary. That each is then mailed once, and that those who shouldn't get a mail are skipped, is only tested.
 
-- src/access.tests sends each write to a day from each role. It also plays scenes twice, and fails if any route's reply to a guardian shows which friend was tagged, which other children there are, or what was written in another group or before the release.
+- src/access.tests sends each write to a day from each role. It also plays scenes twice, and fails if any route's reply to a guardian shows which friend was tagged, which other children there are, or what was written in another group, only for other families or before the release.
 - src/notices.tests keeps a mail waiting while a group or the day is taken back, or its guardian is disabled, is unlinked or turns mail off. It also checks that a guardian who hasn't accepted gets none.
 - src/races.tests has two instructors, a supervisor and a guardian use one day at once, in hundreds of orders. Their answers have to fit a model. src/releases.tests races two groups' releases with the removal of a stay.
 - share/tags.tests draws clubs whose names run into ordinary words, and checks that editing a moment keeps its tags and words after children are renamed or added.
-- test/big_club.py compares 300 children's diaries and mentions with a separate model, through the built server, and moves them all in one join. It releases their thirty groups by stages, and checks the open diaries and the mail after each. Ten guardians sign in to read their own, and are refused others'.
-- test/whole_days.py starts the built server on data that was saved when only whole days were released.
+- test/big_club.py compares 300 children's diaries, covers and mentions with a separate model, through the built server, and moves them all in one join. It releases their thirty groups by stages, and checks the open diaries and the mail after each. Ten guardians sign in to read their own, and are refused others'.
+- test/whole_days.py starts the built server on data that was saved when only whole days were released, and moments had no box.
+- That the review's link brings the warnings into view needs a layout, so only `stet test --browser src/screens/review.tests` checks it.
 
 ## Finding your way
 - share/ has what both sides use: a child's itinerary, and tags.
@@ -75,4 +76,4 @@ For a hosting service, run `stet release --verify --target x86_64-linux-gnu` and
 - ADMIN_EMAIL and ADMIN_PASSWORD add a supervisor. Use an address that's yours, since its mail can reset the password. If no supervisor can sign in, a new address adds another.
 - SMTP is the mail relay's HOST:PORT, and SMTP_LOGIN is user:password@HOST if it needs a login. MAIL_FROM is the sender's address, and SITE_URL is where a mail's links lead. Without them, nobody can be invited.
 
-The first start on data from a build that released only whole days gives each group of those days its own release. That build can't open the data afterwards, so back it up first.
+The first start on data from a build that released only whole days gives each group of those days its own release. That build can't open the data afterwards, so back it up first. Nor can a build from before “Only for the tagged children's families” open data that uses that box.
