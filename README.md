@@ -22,19 +22,31 @@ Open http://127.0.0.1:8081, and sign in with those as the first supervisor. Add 
 
 ## What's proved, and what's tested
 ### Proved
-`stet prove` shows these of the server's queries and mutations, for any saved data. Each is about a call that ends without a panic. They all trust Stet's libraries to say who signed in, to keep the rows and to send the reply.
+`stet prove` shows that the server keeps these rules, for any saved data, in each call that ends without a panic. They all share three gaps:
+- They start from tags that are already saved. Finding the tags in what's typed is only tested, and a name with no tag isn't hidden.
+- They cover what the server is sent, and what it replies. That the page sends what its forms show, and draws the replies faithfully, is only tested.
+- They trust Stet's libraries to say who signed in, to keep the rows and to send the reply.
 
-- **Who reads a diary.** It's served to the staff, and to the child's guardians while every group that the child was in that day is released, and to nobody else. They always get it if the child came.
-- **What's in it.** It has a chapter for each of that child's stays on that day. A chapter has the day's moments from that group during that stay, once each and in order of time, and no others. It leaves out just those that are only for the tagged children's families and don't tag this child, in a preview too. The child's own tag becomes their name, and every other becomes “a friend”. A chapter is told by nobody but its own moments' authors. That it lists them all, its links to other days, and that the page draws the mark “Not shared with the whole group” are only tested.
-- **The list of diaries.** A guardian's home lists just their own children. Paging comes to each day on which the child's diary is open, and to no other day. A cover counts just its diary's moments. It quotes one of them that the whole group gets, if there is one, and never any other. The covers' order, and which moment is quoted, are only tested.
-- **What a guardian can't tell.** A diary, the lists and their own account's details come out the same, refusals included, whoever else's children are in the club, whichever friend was tagged, and whatever was written where their child wasn't, only for other families, or on a day whose diary isn't open. Nor do they show whether the child came on such a day. This covers the four queries in src/privacy.stet. It doesn't treat groups or adults' names as secret, and says nothing of how long a reply takes. Nor does it cover the counter in each id, which shows roughly how much the club had saved by then.
-- **A child's times.** Joining or leaving changes just the minutes from then until the child's next change, or until their next stay if they “stayed on”, and correcting or removing a stay changes just that stay. None touches another child's times, or another day's. Each is refused if its group is released, if the day hasn't begun, or if it doesn't fit the saved times. So is a join that would cut short a released group's stay, and a removal that would open the diary. Nobody joins a retired group, or joins after leaving the club or while their diary is open. A sound request is accepted. No child is in two groups at once.
-- **Where a join ends.** A new stay ends only where the child's next stay begins, or at a leaving that was sent with the answer “Left at”. A join is refused if a child's question isn't the one that's due, or if no answer to it was sent. That the form shows that question, sends the answer that was picked and picks none itself is only tested.
-- **Moments.** A new one is saved under the day, group and time that were sent, with its box ticked or clear as it was sent, and an edit keeps its day and group. Neither saves a ticked moment that has no tag. It stays in its author's name, and only they or a supervisor change it. That its words and tags are saved as typed, that an edit keeps them and the box, and that the form sends the box as it's shown, is only tested.
-- **Mentions.** The day's sheet has every child, and counts just the moments that tag them and that they were there for. The page's functions that pick out who came, and who has no mention, pick just those. That the screens use them is only tested.
-- **Releases.** Groups are released or taken back only by a supervisor who sends each one's present revision, and just the diaries that would open or close. No other group or diary is affected. Such a request is accepted if each group had a child and isn't in that state already, unless queuing its mail fails. That the page sends the revisions and the diaries that it showed is only tested.
-- **Locks.** Any change to a group's moments or stays raises its revision, and no revision is used twice. A released group's moments and stays don't change. Nor do the times of a child whose diary is open, and no change to a child's times opens it.
-- **Who changes what.** Only the staff note times and write moments. Only a supervisor changes groups, children and guardians, lists guardians or accounts, or invites, disables or promotes anyone. Joining without an invitation is always refused.
+A *stay* is a child's time in one group. A *ticked* moment is one that's “Only for the tagged children's families”. A *cover* is a diary's card in a family's list.
+
+- **Who reads a diary.** If the child came, the staff can always read it, and the child's guardians can while it's open. Nobody else can.
+- **What's in it.** It has a chapter for each of the child's stays that day. A chapter has that group's moments from during the stay, once each and in order of time, and no others. It leaves out just the ticked ones that don't tag this child, in a preview too. The child's own tag becomes their name, and every other becomes “a friend”. “Told by” names only people who wrote the chapter's moments. That it names all of them is only tested, and so are the links to other days.
+- **The list of diaries.** A guardian's home lists just their own children. Paging reaches every open diary of the child's, and no other. A cover counts just its diary's moments. It quotes one of them that isn't ticked, if there is one, and never anything else. The covers' order, and which moment is quoted, are only tested.
+- **What a guardian can't tell.** Their diaries, lists and account details, and any refusal of those, show nothing about:
+  - which other children are in the club, or which friend was tagged;
+  - what was written where their child wasn't, or only for other families;
+  - a day whose diary isn't open, even whether the child came.
+
+  This covers the four queries in src/privacy.stet. It doesn't hide the groups, the adults' names or how long a reply takes. Nor does it cover ids, each of which shows when its child, group or account was added.
+- **A child's times.** No child is in two groups at once. Joining or leaving changes only the minutes from then until the child's next change, or until their next stay if they “stayed on”. Correcting or removing a stay changes only that stay. None of these touches another child, or another day.
+- **When times are refused.** A change is refused if it doesn't fit the saved times, if the day hasn't begun anywhere on Earth, or if it would break one of the locks below. Nobody joins a retired group, or joins after leaving the club. Any other sound request is accepted.
+- **Where a join ends.** A new stay ends only where the child's next stay begins, or at a leaving for which the answer was “Left at”. A join is refused unless it answers just the question that's due for each child.
+- **Moments.** A new one is saved with the day, group, time and tick that were sent. An edit keeps its day and group. A ticked moment is never saved without a tag. A moment stays in its author's name, and only they or a supervisor can change it. It's only tested that a sound moment is accepted, that its words are saved as typed, and that an edit saves the words, time and tick that were sent.
+- **Mentions.** The staff's figures for a day cover every child. A child's mentions are just the moments that tag them and that they were there for. The page's functions that pick out who came, and who has no mention, are proved too.
+- **Releases.** Only a supervisor releases a group or takes it back. Their request says which version of each group it's for, and which diaries will open or close, and it's refused if either is out of date. Otherwise it's accepted, if each group had a child and isn't in that state already, unless queuing its mail fails. No other group or diary is affected. That the version is the one that the supervisor looked at is up to the page, and isn't proved.
+- **Locks.** A released group's moments and stays don't change. Nor do the times of a child whose diary is open, and no change to a child's times opens it. Any change to a group's moments or stays gives it a new version, which is never used again.
+- **Mail.** A release asks for mail about just the diaries that it opens, and for none if it's told not to. Finding those children's guardians is proved, and so is checking whether one still has an open diary. That each is then mailed once, and that those who shouldn't get a mail are skipped, is only tested.
+- **Who changes what.** Only the staff note times and write moments. Only a supervisor changes groups, children and guardians, lists guardians or accounts, or invites, disables or promotes anyone. Signing up without an invitation is always refused.
 
 The rules in `State.rules` that have a `proved require`, and the list in src/main.stet of who may open a private row, also cover code that's added later. A new query or mutation needs claims of its own for the rest.
 
@@ -45,7 +57,7 @@ A change that breaks one of these saves nothing:
 - A child's stays don't overlap. That's also checked when they're read back from the disk.
 
 ### Only tested
-The rest is only tested: how tags are read from text, the other warnings, the moments that the staff's screens list, signing in and every screen. So are the refusals' words, the board's list of earlier days, and that the groups of a day that was released whole are released. It's proved that a release asks for mail about just the diaries that it opens, and for none if it's told not to. So are the list of those children's guardians, and the test of whether one still has an open diary. That each is then mailed once, and that those who shouldn't get a mail are skipped, is only tested.
+The rest is only tested. That includes the other warnings, the moments that the staff's screens list, the board's list of earlier days, the refusals' words, signing in and every screen. It also includes releasing each group of a day that an older build released whole.
 
 - src/access.tests sends each write to a day from each role. It also plays scenes twice, and fails if any route's reply to a guardian shows which friend was tagged, which other children there are, or what was written in another group, only for other families or before the release.
 - src/notices.tests keeps a mail waiting while a group or the day is taken back, or its guardian is disabled, is unlinked or turns mail off. It also checks that a guardian who hasn't accepted gets none.
