@@ -1,0 +1,106 @@
+// The time that the forms of a group's account offer.
+import test_tabs { BrowserTab }
+import server/scenarios { move_clock, wait }
+import ../../share/clock { clock_text }
+import ../club { Club, small_club }
+import ../main { play }
+import ../three_groups { words_read }
+
+with scenarios, test_tabs
+
+const words = "What happened?"
+const time_field = "Time of the moment"
+const box = "Only for the tagged children's families"
+
+// Mia and Leo are in Foxes from 09:00, and Ivo opens its account at 09:30.
+fn foxes_at_half_past_nine() -> (Club, BrowserTab) {
+  club = small_club()
+  club.join(club.foxes, 9, [club.mia, club.leo])
+  move_clock(30m)
+  tab = club.ivo.open_tab("/days/2027-03-01/groups/{club.foxes}")
+  (club, tab)
+}
+
+// The clock moves on, but the page's timers don't.
+fn sleep_phone(tab: BrowserTab, time: Duration) {
+  tab.hide()
+  move_clock(time)
+  tab.show()
+}
+
+fn write_on(tab: BrowserTab, text: Str) {
+  tab.focus(words)
+  for c in text.chars {
+    tab.press(if c == ' ' { "space" } else { "{c}" })
+  }
+}
+
+fn erase_words(tab: BrowserTab) {
+  for _ in tab.value(words).chars { tab.press_in(words, "backspace") }
+}
+
+fn saved_times(club: Club) -> List<Text> {
+  club.sheet().moments.map(moment => clock_text(moment.writing.at))
+}
+
+type Touch = letter | box | kind | tag
+
+test "a form that was touched and has no words follows the clock, so a child who left is left out" {
+  play(() => {
+    (club, tab) = foxes_at_half_past_nine()
+    match each(Touch.all) {
+      :letter => write_on(tab, "x")
+      :box => for _ in 0..2 { tab.click(box) }
+      :kind => tab.click("Lift")
+      :tag => tab.click("Tag Leo")
+    }
+
+    erase_words(tab)
+    club.join(club.owls, 11, [club.mia])
+    wait(4h + 20s)
+    expect tab.value(time_field) == "13:30"
+    tab.type(words, "We did the black run.")
+    tab.click("Add moment")
+    club.release()
+    expect saved_times(club) == ["13:30"]
+    expect words_read(club.bob, club.leo) == "We did the black run."
+    expect words_read(club.ann, club.mia) == ""
+  })
+}
+
+test "a moment that's begun as soon as the phone wakes has the present time" {
+  play(() => {
+    (club, tab) = foxes_at_half_past_nine()
+    sleep_phone(tab, 4h)
+    tab.type(words, "We did the black run.")
+    wait(5m)
+    tab.click("Add moment")
+    expect saved_times(club) == ["13:30"]
+  })
+}
+
+test "a dialog that's opened as soon as the phone wakes offers the present time" {
+  play(() => {
+    (_, tab) = foxes_at_half_past_nine()
+    sleep_phone(tab, 4h)
+    tab.click(each("Children leave", "Children join"))
+    expect tab.value("Time") == "13:30"
+  })
+}
+
+test "a moment keeps the time at which its words began, or the one that its writer set" {
+  play(() => {
+    (club, tab) = foxes_at_half_past_nine()
+    write_on(tab, "We rode")
+    wait(10m)
+    write_on(tab, " up.")
+    tab.click("Add moment")
+    expect saved_times(club) == ["09:30"]
+
+    tab.type(time_field, "09:15")
+    write_on(tab, "x")
+    erase_words(tab)
+    wait(20m)
+    expect tab.value(time_field) == "09:15"
+  })
+}
