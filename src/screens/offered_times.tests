@@ -1,7 +1,7 @@
 // The time that the forms of a group's account offer.
 import test_tabs { BrowserTab }
 import server/scenarios { move_clock, wait }
-import ../../share/clock { clock_text }
+import ../../share/clock { clock_text, time_at }
 import ../club { Club, small_club }
 import ../main { play }
 import ../three_groups { words_read }
@@ -102,5 +102,72 @@ test "a moment keeps the time at which its words began, or the one that its writ
     erase_words(tab)
     wait(20m)
     expect tab.value(time_field) == "09:15"
+  })
+}
+
+type Step =
+  | write_letter
+  | write_space
+  | press_tag
+  | erase
+  | press_box
+  | choose_kind
+  | set_time
+  | add
+  | look_at_dialogs
+  | stay_awake
+  | sleep
+
+// What the writer has done, as they'd remember it. The times are in minutes since midnight.
+type Writer { now: Int = 9 * 60 + 30, began_at: Int? = none, chosen: Int? = none }
+
+fn as_clock(minutes: Int) -> Text { clock_text(time_at(minutes / 60, minutes % 60)) }
+
+test "whatever the writer does, the time is the one they set, or when the words began, or now" (
+  steps: [Step; 16],
+) {
+  set_time_limit(2m)
+  play(() => {
+    (club, tab) = foxes_at_half_past_nine()
+    var writer = Writer {}
+    for step in steps {
+      match step {
+        :write_letter | :press_tag => {
+          if step is :press_tag { tab.click("Tag Leo") } else { write_on(tab, "x") }
+          writer.began_at = writer.began_at else writer.now
+        }
+        :write_space => write_on(tab, " ")
+        :erase => {
+          erase_words(tab)
+          writer.began_at = none
+        }
+        :press_box => for _ in 0..2 { tab.click(box) }
+        :choose_kind => tab.click("Lift")
+        :set_time => {
+          tab.type(time_field, "09:15")
+          writer.chosen = 9 * 60 + 15
+        }
+        :add => if writer.began_at is some(began_at) {
+          tab.click("Add moment")
+          expect saved_times(club).has(as_clock(writer.chosen else began_at))
+          writer = Writer { now: writer.now }
+        }
+        :look_at_dialogs => for name in ["Children join", "Children leave"] {
+          tab.click(name)
+          expect tab.value("Time") == as_clock(writer.now)
+          tab.click("Cancel")
+        }
+        :stay_awake => {
+          wait(1m)
+          writer.now += 1
+        }
+        :sleep => {
+          sleep_phone(tab, 45m)
+          writer.now += 45
+        }
+      }
+
+      expect tab.value(time_field) == as_clock(writer.chosen else writer.began_at else writer.now)
+    }
   })
 }
