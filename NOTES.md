@@ -32,6 +32,8 @@ Nobody gets an account without a supervisor's invitation, and a visitor sees not
 
 ## Other rules
 - Times are the club's wall clock, to the minute. A child is in a group from the minute that they join, up to but not including the minute that they leave. So a moment at the minute of a switch comes from the new group. Moments of one minute are in the order that they were written.
+- A new moment is offered the present time while its group is out, and otherwise the time of the group's last moment. That follows the clock whenever the moment has no words, and stops when they begin. A tag is a word, and spaces aren't. A time that the writer set stays until the moment is added.
+- “Children join” and “Children leave” offer the time at which they're opened. If the phone wakes with one open, and no child ticked and no time set, it offers the present time.
 - A child has a personal mention if they're tagged in a moment that they were there for. A tag from another group only hides their name.
 - A moment that's only for the tagged children's families is marked “Not shared with the whole group” wherever it's shown. It's a personal mention, and their covers count it. A cover with no other moment quotes nothing.
 - That box starts clear for each new moment, and an edit keeps it unless the writer changes it. With it ticked, a moment that has no tag is refused.

@@ -1,5 +1,7 @@
 // The forms that note children joining and leaving a group.
+import tab
 import text_search
+import time { Date }
 import widgets/combobox
 import widgets/dialog
 import ../../share/clock { ClockTime, clock_text, time_at }
@@ -45,7 +47,7 @@ pub view ArrivalsDialog(sheet: DaySheet, group: ListedGroup, on.close) {
   <dialog.Dialog aria-label="Children join" on.close={on.close()}>
     <form on.submit={await save(@at)}>
       <h2>"Who joins {group.name}?"</h2>
-      <Field label="Time" type="time" value={edit @at} required/>
+      <TimeField date={sheet.date} at={edit @at} has_ticks={not @chosen_ids.is_empty()}/>
       <Checklist
         sheet={@shown}
         children={@listed}
@@ -128,7 +130,7 @@ pub view DeparturesDialog(sheet: DaySheet, group: ListedGroup, on.close) {
       }
     >
       <h2>"Who leaves {group.name}?"</h2>
-      <Field label="Time" type="time" value={edit @at} required/>
+      <TimeField date={sheet.date} at={edit @at} has_ticks={not @chosen_ids.is_empty()}/>
       if @present.is_empty() {
         <p class="muted">"Nobody is in {group.name} at {clock_text(@at)}."</p>
       }
@@ -145,6 +147,21 @@ pub view DeparturesDialog(sheet: DaySheet, group: ListedGroup, on.close) {
       <DialogButtons accept="Save" on.cancel={on.close()}/>
     </form>
   </dialog.Dialog>
+}
+
+// It offers the present time as its dialog opens, and again if the phone wakes with that untouched.
+view TimeField(date: Date, edit at: ClockTime, has_ticks: Bool) {
+  var is_set = false
+
+  task offer_time {
+    run while tab.visible
+
+    if @is_set or has_ticks { return }
+    local_time.catch_up()
+    @at = local_time.suggested_time(date, otherwise: @at)
+  }
+
+  <Field label="Time" type="time" value={edit @at} required on.input={@is_set = true}/>
 }
 
 view Checklist(

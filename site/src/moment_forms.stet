@@ -1,5 +1,6 @@
 // The forms that write a moment and correct one.
 import editing { Draft }
+import unicode
 import widgets/toasts
 import ../../share/clock { ClockTime, clock_text, time_at }
 import ../../share/kinds { Kind }
@@ -14,6 +15,19 @@ import ./tag_field { TagField }
 pub view NewMomentForm(sheet: DaySheet, group_id: Text) {
   live usual_time = likely_time(sheet, group_id)
   var draft = Draft<Writing>.blank().preset((edit new) => new.at.set(@usual_time))
+  var is_time_set = false
+  live has_words = not unicode.trim(@draft.text.text()).is_empty()
+  live followed_time = if @has_words { none } else { some(@usual_time) }
+
+  // A preset stops following at any edit, even one that's undone. This follows while there are no
+  // words, and runs once more as they begin.
+  task offer_time {
+    run while not @is_time_set
+    restart on @followed_time
+
+    local_time.catch_up()
+    @draft.at.set(@usual_time)
+  }
 
   // If the group is released while someone is writing, their words stay where they can see them.
   if sheet.released_by.has(group_id) and @draft.text.text().is_blank() { return }
@@ -22,9 +36,11 @@ pub view NewMomentForm(sheet: DaySheet, group_id: Text) {
     class="card moment-form"
     edits={edit @draft}
     key={group_id}
+    on.mount={@is_time_set = false}
     on.submit={
       await Server.moments.add(sheet.date, group_id, form)
       form.reset()
+      @is_time_set = false
       toasts.show("Moment added", kind: :success)
     }
   >
@@ -34,6 +50,7 @@ pub view NewMomentForm(sheet: DaySheet, group_id: Text) {
       writing={edit @draft}
       sheet={sheet}
       group_id={group_id}
+      on.set_time={@is_time_set = true}
     />
     <footer><button class="primary">"Add moment"</button></footer>
   </form>
@@ -75,6 +92,7 @@ view MomentFields(
   edit writing: Draft<Writing>,
   sheet: DaySheet,
   group_id: Str,
+  on.set_time,
 ) {
   live present = if @writing.at.value() is some(at) {
     sheets.children_at(sheet, group_id, at)
@@ -84,7 +102,13 @@ view MomentFields(
 
   <div class="row when">
     <div>
-      <input type="time" aria-label="Time of the moment" value={edit @writing.at} required/>
+      <input
+        type="time"
+        aria-label="Time of the moment"
+        value={edit @writing.at}
+        required
+        on.input={on.set_time()}
+      />
     </div>
     <fieldset class="choices" aria-label="Kind of moment">
       for kind in Kind.all {

@@ -57,7 +57,8 @@ test "a form that was touched and has no words follows the clock, so a child who
 
     erase_words(tab)
     club.join(club.owls, 11, [club.mia])
-    wait(4h + 20s)
+    move_clock(4h)
+    wait(10s)
     expect tab.value(time_field) == "13:30"
     tab.type(words, "We did the black run.")
     tab.click("Add moment")
@@ -88,6 +89,49 @@ test "a dialog that's opened as soon as the phone wakes offers the present time"
   })
 }
 
+test "the forms have the present time even if the device wakes without saying so" {
+  play(() => {
+    (_, tab) = foxes_at_half_past_nine()
+    move_clock(4h)
+    if each(none, some("Children leave"), some("Children join")) is some(dialog) {
+      tab.click(dialog)
+      expect tab.value("Time") == "13:30"
+    } else {
+      write_on(tab, "W")
+      expect tab.value(time_field) == "13:30"
+    }
+  })
+}
+
+type Begun = nothing | tick | time
+
+test "a dialog that's left open keeps its time, unless the phone wakes with it untouched" {
+  play(() => {
+    (club, tab) = foxes_at_half_past_nine()
+    club.leave(club.foxes, 9, [club.leo], minute: 10)
+    tab.reload()
+    (dialog, child) = each(("Children leave", "Mia Keller"), ("Children join", "Leo Berg"))
+    tab.click(dialog)
+    wait(2m)
+    expect tab.value("Time") == "09:30"
+    (begun, expected) = each((Begun.nothing, "13:32"), (Begun.tick, "09:30"), (Begun.time, "09:15"))
+    if begun is :tick { tab.click(child) }
+    if begun is :time { tab.type("Time", "09:15") }
+    sleep_phone(tab, 4h)
+    expect tab.value("Time") == expected
+  })
+}
+
+test "an empty form's time turns with the minute, whenever the page was opened" {
+  play(() => {
+    (_, tab) = foxes_at_half_past_nine()
+    wait(7s)
+    tab.reload()
+    wait(53s)
+    expect tab.value(time_field) == "09:31"
+  })
+}
+
 test "a moment keeps the time at which its words began, or the one that its writer set" {
   play(() => {
     (club, tab) = foxes_at_half_past_nine()
@@ -102,6 +146,20 @@ test "a moment keeps the time at which its words began, or the one that its writ
     erase_words(tab)
     wait(20m)
     expect tab.value(time_field) == "09:15"
+  })
+}
+
+test "a form that comes back after a release starts afresh, and follows the clock" {
+  play(() => {
+    (club, tab) = foxes_at_half_past_nine()
+    tab.type(time_field, "09:15")
+    club.release()
+    wait(1m)
+    club.take_back()
+    wait(1m)
+    tab.click("Lift")
+    wait(1m)
+    expect tab.value(time_field) == "09:33"
   })
 }
 
