@@ -2,14 +2,12 @@
 import editing { Draft }
 import icons { Icon }
 import locale
-import text_search
 import widgets/combobox
-import ../../share/tags { NamedChild, Piece, Roster }
+import ../../share/tags { Piece, Roster }
 import ../../src/days { ChildsDay, DaySheet }
 import ./prose
 import ./sheets
-
-const max_suggestions = 8
+import ./tagging { Typing }
 
 // `present` is who was in the group at the moment's time.
 pub view TagField(
@@ -22,35 +20,18 @@ pub view TagField(
 ) {
   var caret = 0
   live roster = sheets.roster(sheet)
-  live typed = combobox.word_at(@text.text(), @caret, "@")
-  live offered = if @typed is some(tag) { suggestions(sheet, present, tag.word) } else { [] }
-  live list = combobox.choices(@offered, mode: :in_text, on.pick: finish_tag(value.id))
+  live offered = tagging.suggestions(sheet.children, present, @text.text(), @caret)
+  live list = combobox.choices(@offered, mode: :in_text, on.pick: pick(value.id))
 
-  fn finish_tag(child_id: Str) {
-    tag = copy (@typed else return)
-    insert_tag(tag.before, child_id, tag.after)
+  fn pick(child_id: Str) {
+    enter(tagging.after_pick(@roster, @text.text(), @caret, child_id) else return)
   }
 
-  // A button finishes a tag that begins that child's name, and leaves any other tag alone.
-  fn add_tag(child_id: Str) {
-    if @typed is some(tag) and begins_with(@roster.short_name(child_id), tag.word) {
-      return finish_tag(child_id)
-    }
-
-    before = @text.text()
-    insert_tag(
-      if before.is_empty() or before.ends_with(" ") { before } else { "{before} " },
-      child_id,
-      "",
-    )
-  }
-
-  fn insert_tag(before: Str, child_id: Str, after: Str) {
-    start: Text = "{before}@{@roster.short_name(child_id)} "
-    @text.set("{start}{after.strip_prefix(" ") else after}")
-    @caret = start.size
+  fn enter(typing: Typing) {
+    @text.set("{typing.before}{typing.after}")
+    @caret = typing.before.size
     Window.focus(id)
-    Window.place_caret(id, start)
+    Window.place_caret(id, typing.before)
   }
 
   <div class="stack tight">
@@ -78,7 +59,7 @@ pub view TagField(
         <TagButton
           name={@roster.short_name(child.id)}
           is_waiting={child.mention_count == 0}
-          on.click={add_tag(child.id)}
+          on.click={enter(tagging.after_button(@roster, @text.text(), @caret, child.id))}
         />
       }
     </div>
@@ -97,20 +78,6 @@ pub view TagField(
       is_only_for_tagged={@is_only_for_tagged.value() == true}
     />
   }
-}
-
-// The children who were there come first.
-fn suggestions(sheet: DaySheet, present: [ChildsDay], typed: Str) -> List<NamedChild> {
-  var matches = sheet.children.filter(
-    child => not child.has_left and text_search.contains(child.name.full_name(), typed)
-  )
-  matches.sort_by(child => (not present.has(child), not begins_with(child.name.first_name, typed)))
-  matches.truncate(max_suggestions)
-  matches.map(child => copy child.name)
-}
-
-fn begins_with(name: Str, typed: Str) -> Bool {
-  text_search.fold(name).starts_with(text_search.fold(typed))
 }
 
 view TagButton(name: Str, is_waiting: Bool, ...button) {
