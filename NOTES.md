@@ -47,6 +47,8 @@ Nobody gets an account without a supervisor's invitation, and a visitor sees not
 - Two stays in one group that are end to end, as when an arrival is noted again at an earlier time, stay two chapters. The second is called “Still with …”, and the group's account doesn't say that the child left.
 - Any past day can be written up. A day can't be changed until it has begun somewhere on Earth, and “today” is the date on the person's device.
 - A tag is @ and a child's first name, or their full name if two share the first. Case and accents don't count, and no two children may have the same full name. An @ directly before any other word is refused, even in an email address.
+- Adding a tag leaves the other tags and words as they were. A button finishes its child's tag, or a half-typed one that begins their name, if that's where the writer last typed. Otherwise it adds a tag at the end, so it never changes one that names another child.
+- If a tag already names a child, the list offers them first, even if they've left the club, and choosing them doesn't repeat the name. Choosing another child from the list replaces the whole tag.
 - A word in lower case after a tag is read as part of the name if it fits, since hiding a name matters more than keeping a word. That can also pick a namesake: if the club has a Mia Keller A, “gave @Mia Keller a high five” tags her.
 - A brother or a sister is “a friend” too. A diary names one child, and reads the same for each of that child's guardians.
 - An untagged name reaches other families as it was typed. The writer and the supervisor are warned, but can go on. A nickname, an initial, or a name that runs into other letters, as in “Mias”, goes unnoticed.

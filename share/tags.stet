@@ -109,18 +109,23 @@ pub fn Roster.read(self, text: Str) -> List<Piece> {
 // A full name has two parts of up to 40 characters, each of which may take four bytes.
 const max_name_bytes = 2 * 40 * 4 + 1
 
-// Returns the child with the longest name that `text` begins with, and that name's size. It's none
-// if no name was meant, as in "lunch @ noon".
-fn Roster.tag_at_start(self, text: Str) -> (Text, Size)? {
-  ends = word_ends(text).filter(end => end <= max_name_bytes)
-  for end in reverse ends {
+// Returns the children with the longest name that `text` begins with, and that name's size.
+pub fn Roster.name_at_start(self, text: Str) -> (List<Text>, Size) {
+  for end in reverse word_ends(text).filter(end => end <= max_name_bytes) {
     ids = @ids_for(text[..end])
-    if ids.size > 1 { fail BadTag.ambiguous(text[..end]) }
-    if ids.first() is some(id) { return (id, end) }
+    if not ids.is_empty() { return (ids, end) }
   }
 
+  ([], 0)
+}
+
+// The same for one child. It's none if no name was meant, as in "lunch @ noon".
+fn Roster.tag_at_start(self, text: Str) -> (Text, Size)? {
+  (ids, size) = @name_at_start(text)
+  if ids.size > 1 { fail BadTag.ambiguous(text[..size]) }
+  if ids.first() is some(id) { return (id, size) }
   if text.chars.first() is some(c) and unicode.is_letter(c) {
-    fail BadTag.unknown(text[..ends.first() else text.size])
+    fail BadTag.unknown(text[..word_ends(text)[0]])
   }
 
   none

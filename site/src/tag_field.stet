@@ -20,7 +20,7 @@ pub view TagField(
 ) {
   var caret = 0
   live roster = sheets.roster(sheet)
-  live offered = tagging.suggestions(sheet.children, present, @text.text(), @caret)
+  live offered = tagging.suggestions(@roster, sheet.children, present, @text.text(), @caret)
   live list = combobox.choices(@offered, mode: :in_text, on.pick: pick(value.id))
 
   fn pick(child_id: Str) {

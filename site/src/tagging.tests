@@ -35,7 +35,8 @@ fn club() -> Roster { Roster(Pupil.all.map(pupil => pupil.named())) }
 
 fn offered(present: [Pupil], text: Str, caret: Int) -> List<Text> {
   everyone = Pupil.all.map(pupil => pupil.day())
-  suggestions(everyone, present.map(pupil => pupil.day()), text, caret).map(child => copy child.id)
+  suggestions(club(), everyone, present.map(pupil => pupil.day()), text, caret)
+    .map(child => copy child.id)
 }
 
 fn Typing.text(self) -> Text { @before + @after }
@@ -129,4 +130,22 @@ test "a half-typed tag is finished by the list or by its child's button, and the
   expect offered([pupil], text, caret).first() == pupil.name
   expect after_pick(club(), text, caret, pupil.name) == finished
   expect after_button(club(), text, caret, pupil.name) == finished
+}
+
+test "a name that two children share is finished without being repeated, or left as a word" {
+  text = "@Mia raced"
+  expect offered([:leo, :mia_n], text, 1)[..3] == ["mia_n", "mia_k", "leo"]
+  expect after_pick(club(), text, 1, "mia_k")?.text() == "@Mia Keller raced"
+  expect after_button(club(), text, 1, "mia_k").text() == "@Mia Keller raced"
+  expect after_button(club(), text, 1, "leo").text() == "@Mia raced @Leo "
+}
+
+test "nobody is offered after a tag's full stop, so Enter begins a line" {
+  expect offered([:leo], "@Leo.", 5) == []
+}
+
+test "a child who has left the club is offered only if the tag already names them" {
+  everyone = [ChildsDay { ..Pupil.leo.day(), has_left: true }, Pupil.leonie.day()]
+  (text, expected) = each<(Text, List<Text>)>(("@Le", ["leonie"]), ("@Leo", ["leo", "leonie"]))
+  expect suggestions(club(), everyone, [], text, text.size).map(child => copy child.id) == expected
 }

@@ -22,6 +22,11 @@ fn open_foxes(club: Club) -> BrowserTab {
   club.ivo.open_tab("/days/2027-03-01/groups/{club.foxes}")
 }
 
+// This stands for Home or End, which would need Chromium.
+fn cross_words(tab: BrowserTab, field: Str, arrow: Str) {
+  for _ in "Leo raced".chars { tab.press_in(field, arrow) }
+}
+
 // Types an @ before “Leo raced”, in a new moment or in an edit. It gives the field's label too.
 fn mark_leo(club: Club) -> (BrowserTab, Text) {
   is_edit = each(true, false)
@@ -29,13 +34,14 @@ fn mark_leo(club: Club) -> (BrowserTab, Text) {
   tab = open_foxes(club)
   if is_edit { tab.click("Edit the moment at 10:00") } else { tab.type(new_text, "Leo raced") }
   field: Text = if is_edit { "Corrected text" } else { new_text }
-  tab.press_in(field, "home")
+  cross_words(tab, field, "left")
   tab.press("@")
   (tab, field)
 }
 
-// The button is in the form that has this field.
+// The button is in the form that has this field. An open list would cover it.
 fn press_button(tab: BrowserTab, field: Str, name: Str) {
+  tab.press("escape")
   within = if field == new_text { ".stack > .moment-form" } else { ".timeline" }
   tab.click(css("{within} .tag-button", text: "@{name}"))
 }
@@ -45,7 +51,7 @@ test "tagging Mia keeps the tag that an @ has just made of Leo's name" {
     club = foxes_with()
     (tab, field) = mark_leo(club)
     tab.press("escape")
-    tab.press("end")
+    cross_words(tab, field, "right")
     press_button(tab, field, "Mia")
     expect tab.value(field) == "@Leo raced @Mia "
     tab.click(if field == new_text { "Add moment" } else { "Save" })
@@ -79,7 +85,6 @@ test "a button leaves a whole tag that begins its child's name, and the list rep
       ("Well done @Leon", "Well done @Leonie "),
     ] {
       tab.type(new_text, typed)
-      tab.press("escape")  // The list covers the buttons.
       press_button(tab, new_text, "Leonie")
       expect tab.value(new_text) == expected
     }
