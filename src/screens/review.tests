@@ -103,6 +103,47 @@ test "a last name that a tag leaves showing is pointed out, even if it's misspel
   })
 }
 
+test "an untagged name is pointed out everywhere, beside an emoji or if it's one character" {
+  play(() => {
+    club = small_club()
+    _ = add_child(club.supervisor, "蓮", "林", club.owls, [])
+    _ = add_child(club.supervisor, "Mia", "Keller A", club.owls, [])
+    club.join(club.foxes, 9, [club.mia, club.leo])
+    (text, name) = each<(Text, Text?)>(
+      ("⛷️Leo fell over.", "Leo"),
+      ("❄️Leo fell.", "Leo"),
+      ("1️⃣Leo won.", "Leo"),
+      ("Well done ❤️Leo❤️", "Leo"),
+      ("蓮 fell over.", "蓮"),
+      ("⛷️@Leo fell over.", none),
+      ("A great run.", none),
+    )
+    tab = club.supervisor.open_tab("/days/2027-03-01/groups/{club.foxes}")
+    tab.paste("What happened?", text)
+    warning = tab.texts(css(".moment-form .warning")).first()
+    expect warning.map(it => Text(it.cut('.').0)) == name.map(it => "Not tagged: {it}")
+    tab.click("Add moment")
+
+    tab.visit("/days/2027-03-01/review")
+    listed = tab.texts(css(".check li", showing: " at ")).first()
+    expect listed == name.map(it => "{it} at 09:00 · Foxes")
+    tab.click("Release the day")
+    expect tab.has_text(css("dialog"), "1 moment has a name that won't be hidden.")
+      == (name is not none)
+  })
+}
+
+test "a tag straight after an emoji hides the name" {
+  play(() => {
+    club = small_club()
+    club.join(club.foxes, 9, [club.mia, club.leo])
+    club.write(club.foxes, 10, "⛷️@Leo fell over.")
+    club.release()
+    diary = club.ann.open_tab("/diaries/{club.mia}/2027-03-01")
+    expect diary.texts(css(".chapter .prose")) == ["⛷️A friend fell over."]
+  })
+}
+
 test "each child's row draws their day, and those without a mention come first" {
   play(() => {
     club = small_club()
