@@ -69,6 +69,14 @@ table Pupil  | first_name: Str | last_name: Str {
   two_words  | "Mia Rose"      | "Da Silva"
   cyrillic   | "Оля"           | "Петрова"
   hebrew     | "נועה"          | "ברקוביץ"
+  devanagari | "मीरा"          | "शर्मा"
+  han        | "蓮"            | "林"
+  hangul     | "솔"            | "김"
+  one_letter | "Ý"             | "Nguyễn"
+}
+
+fn Pupil.named(self) -> NamedChild {
+  NamedChild { id: "child", first_name: @first_name, last_name: @last_name }
 }
 
 table Gap        | text: Str {
@@ -92,7 +100,7 @@ test "whatever a tag leaves of the last name that follows it is pointed out" (
   slip: u8?,
   filler: Filler,
 ) {
-  child = NamedChild { id: "child", first_name: pupil.first_name, last_name: pupil.last_name }
+  child = pupil.named()
   roster = Roster([child])
   last_name = slip.map(position => misspelled(child.last_name, position)) else child.last_name
   pieces = roster.read("@{child.first_name}{gap.text}{last_name}{filler.text}")
@@ -104,6 +112,60 @@ test "whatever a tag leaves of the last name that follows it is pointed out" (
 test "what ordinarily follows a tag isn't taken for a last name" {
   rest = each(" led.", ". Then lunch.", " \nThen lunch.", ", Queen of the snow", " I'll say", " ⛷️")
   expect untagged("Well done @Mia{rest}") == []
+}
+
+// Each character that Unicode calls an emoji, in each form that it may take.
+fn all_emoji() -> List<Text> {
+  var found = List<Text>()
+  for range in (unicode.property_ranges("Emoji") else never).chunks(2) {
+    for code in range[0]..=range[1] {
+      c = Char(u32(code))
+      endings: List<Text> = if c is '0'..='9' | '#' | '*' {
+        ["\u{fe0f}\u{20e3}", "\u{20e3}", "\u{fe0f}"]
+      } else {
+        ["", "\u{fe0f}", "\u{fe0e}", "🏽", "\u{200d}♀\u{fe0f}"]
+      }
+
+      for ending in endings { found.push("{c}{ending}") }
+    }
+  }
+
+  found
+}
+
+test "a name is pointed out, and a tag is read, whichever emoji it touches" {
+  child = each(Pupil.plain, Pupil.devanagari, Pupil.han).named()
+  roster = Roster([child])
+  for emoji in all_emoji() {
+    for name in [child.first_name, child.last_name] {
+      for text in ["{emoji}{name} fell", "Go {name}{emoji}", "Go{emoji}{name}{emoji}go"] {
+        expect (text, roster.untagged_names([:words(text)])) == (text, [name])
+      }
+    }
+
+    expect roster.read("{emoji}@{child.first_name}{emoji}")
+      == [:words(emoji), :tag("child"), :words(emoji)]
+  }
+}
+
+test "a first or last name is pointed out, however short it is" {
+  child = each(Pupil.all).named()
+  name = each(copy child.first_name, copy child.last_name)
+  warned = Roster([child]).untagged_names([:words("Today {name} fell.")])
+  expect not warned.is_empty() and warned.all(word => name.contains(word))
+}
+
+test "an initial isn't pointed out, in any alphabet" {
+  initial = each("A", "É", "Я", "א", "2")
+  (first_name, last_name) = each<(Text, Text)>(
+    ("Mia", "Keller {initial}"),
+    ("Mia", initial),
+    ("Mia {initial}", "Keller"),
+    ("{initial}.{initial}.", "Keller"),
+  )
+  roster = Roster([NamedChild { id: "mia", first_name, last_name }])
+  text: Text = "{initial} great run, ⛷️{initial}. @{first_name} {last_name} {initial}"
+  expect roster.untagged_names(roster.read(text)) == []
 }
 
 // Names and text are drawn from the same few words, so that they often run into each other.
