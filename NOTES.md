@@ -53,6 +53,7 @@ Nobody gets an account without a supervisor's invitation, and a visitor sees not
 - A brother or a sister is “a friend” too. A diary names one child, and reads the same for each of that child's guardians.
 - An untagged name reaches other families as it was typed. The writer and the supervisor are warned, but can go on. A nickname, an initial, or a name that runs into other letters, as in “Mias”, goes unnoticed.
 - The warning of an untagged name is for any word of a child's first name, any word of a last name that isn't in lower case, and any word with a capital straight after a tag, which may be a misspelled last name.
+- An emoji is never part of a word, so it doesn't stop that warning, or a tag that it touches. A word of one character is an initial, unless it's a child's whole first name, or is Chinese, Japanese or Korean, as the last name 林 is.
 - A moment has up to 1,000 characters, counting its tags as they're typed. So once a namesake joins the club, one of that length has to be shortened when it's edited.
 - An edit keeps every tag and word that the writer leaves alone. Its form shows a child's full name wherever the first would be misread.
 - Warnings never stop a release. A group that had no child that day can't be released, and isn't counted in “1 of 3 groups released”.

@@ -44,8 +44,15 @@ pub fn Roster.new(children: [NamedChild]) -> Roster {
       }
     }
 
-    for word in words_in(child.first_name) { roster.first_name_words.add(text_search.fold(word)) }
-    for word in words_in(child.last_name) { roster.last_name_words.add(text_search.fold(word)) }
+    for word in words_in(child.first_name) {
+      if word == child.first_name or not is_initial(word) {
+        roster.first_name_words.add(text_search.fold(word))
+      }
+    }
+
+    for word in words_in(child.last_name) {
+      if not is_initial(word) { roster.last_name_words.add(text_search.fold(word)) }
+    }
   }
 
   roster
@@ -137,7 +144,7 @@ fn word_ends(text: Str) -> List<Size> {
   for (at, c) in unicode.char_indices(text) {
     is_inner_hyphen =
       c == '-' and text[at + 1..].chars.first() is some(next) and unicode.is_letter(next)
-    if at > 0 and not unicode.is_word_char(c) and not is_inner_hyphen { ends.push(at) }
+    if at > 0 and not is_in_word(text, at, c) and not is_inner_hyphen { ends.push(at) }
   }
 
   ends.push(text.size)
@@ -177,15 +184,32 @@ fn likely_last_name(after_tag: Str) -> List<Text> {
   (line, _) = after_tag.cut('\n')
   next = unicode.words(line).first() else return []
   is_after_space = not line.starts_with(next)
-  if is_after_space { words_in(next).filter(word => word != unicode.lower(word)) } else { [] }
+  if not is_after_space { return [] }
+  words_in(next).filter(word => word != unicode.lower(word) and not is_initial(word))
 }
 
-// The runs of letters in a text, apart from initials.
+// In these scripts one character can be a whole name, as 蓮 is.
+fn is_initial(word: Str) -> Bool {
+  word.char_count() == 1
+    and word.chars.all(c => unicode.script(c) is not :han | :hangul | :hiragana | :katakana)
+}
+
+// The runs of letters in a text.
 fn words_in(text: Str) -> List<Text> {
   var spaced = ""
-  for c in text.chars {
-    spaced.push_char(if unicode.is_word_char(c) { c } else { ' ' })
+  for (at, c) in unicode.char_indices(text) {
+    spaced.push_char(if is_in_word(text, at, c) { c } else { ' ' })
   }
 
-  spaced.words().list().filter(word => word.char_count() > 1).map(word => Text(word))
+  spaced.words().list().map(word => Text(word))
 }
+
+// `c` is the character at `at`. No emoji is part of a word, though Unicode counts ℹ️ as a letter,
+// 1️⃣ begins with a digit, and many end in a mark as an accented letter may.
+fn is_in_word(text: Str, at: Size, c: Char) -> Bool {
+  is_keycap = c is '0'..='9' and text[at + 1..].chars.first() is some(next) and is_emoji_mark(next)
+  unicode.is_word_char(c) and c != 'ℹ' and not is_keycap and not is_emoji_mark(c)
+}
+
+// These draw the character before them as text, as a picture, or on a key.
+fn is_emoji_mark(c: Char) -> Bool { c is '\u{fe0e}' | '\u{fe0f}' | '\u{20e3}' }
