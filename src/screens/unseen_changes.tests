@@ -1,7 +1,8 @@
 // A change that's made after a supervisor opened the review stops their release, until it's named.
-import test_tabs { BrowserTab, css }
+import test_tabs { BrowserTab, role }
 import server/scenarios { wait }
-import ../club { Club, small_club }
+import ../attendance
+import ../club { Club, small_club, today }
 import ../main { play }
 import ../people { invited }
 
@@ -22,16 +23,17 @@ fn open_review() -> BrowserTab {
 
 fn let_screen_follow() { wait(5s) }
 
-// Gives the groups that the screen says have changed, as in "Foxes, Owls".
-fn named_as_changed(tab: BrowserTab) -> Text {
+// Gives the groups that a refusal says have changed, as in "Foxes, Owls", and dismisses it.
+fn read_refusal(tab: BrowserTab) -> Text {
   (_, some(rest)) = tab.screen().cut_text("has changed since you saw it, in ") else return ""
+  tab.click("Dismiss")
   rest.cut('.').0
 }
 
 fn release_day(tab: BrowserTab) -> Text {
   tab.click("Release the day")
   tab.click("Release")
-  named_as_changed(tab)
+  read_refusal(tab)
 }
 
 fn take_back(tab: BrowserTab, name: Str) {
@@ -69,5 +71,108 @@ test "a review that was opened before anyone had joined hasn't looked at what ca
     let_screen_follow()
     expect release_day(tab) == "Foxes" and released(club) == []
     expect release_day(tab) == "" and released(club) == ["Foxes"]
+  })
+}
+
+table Team | label: Str {
+  foxes    | "Foxes"
+  owls     | "Owls"
+}
+
+fn Team.id(self, club: Club) -> Text {
+  if self is :foxes { club.foxes } else { club.owls }
+}
+
+fn Team.child(self, club: Club) -> Text {
+  if self is :foxes { club.mia } else { club.zoe }
+}
+
+// A step that would be refused, such as writing in a released group, is skipped.
+type Step =
+  | write(Team)
+  | add_or_remove_child(Team)
+  | other_releases_or_takes_back(Team)
+  | sue_takes_back(Team)
+  | sue_releases(List<Team>)
+
+// `is_news` is whether it has changed since Sue opened the review, or a refusal last named it.
+type Known { has_child: Bool, is_released: Bool = false, is_news: Bool = false }
+type Review { club: Club, tab: BrowserTab, teams: [Known; 2] }
+
+fn Review.write(edit self, team: Team) {
+  if @teams[Int(team)].is_released { return }
+  @club.write(team.id(@club), 10, "Cocoa.")
+  @teams[Int(team)].is_news = true
+}
+
+fn Review.release(edit self, wanted: [Team]) {
+  ready =
+    Team.all.filter(team => @teams[Int(team)] is Known { has_child: true, is_released: false, .. })
+  chosen = ready.filter(team => wanted.has(team))
+  if chosen.is_empty() { return }
+  for team in ready {
+    box = role(:checkbox, team.label)
+    if @tab.is_checked(box) != chosen.has(team) { @tab.click(box) }
+  }
+
+  @tab.click("Release {chosen.size.with_noun("group", "groups")}")
+  @tab.click("Release")
+  news = chosen.filter(team => @teams[Int(team)].is_news)
+  expect read_refusal(@tab) == news.map(team => Text(team.label)).join(", ")
+  for team in chosen {
+    @teams[Int(team)] = Known { has_child: true, is_released: news.is_empty() }
+  }
+}
+
+fn Review.play(edit self, step: Step) {
+  match step {
+    :write(team) => @write(team)
+    :add_or_remove_child(team) if not @teams[Int(team)].is_released => {
+      child = team.child(@club)
+      match @club.day_of(child).itinerary.stays.first() {
+        some(stay) => @club.ivo.send(Server.attendance.remove(today, child, stay))
+        none => @club.join(team.id(@club), 9, [child])
+      }
+
+      @teams[Int(team)] = Known { has_child: not @teams[Int(team)].has_child, is_news: true }
+    }
+    :other_releases_or_takes_back(team) if @teams[Int(team)].is_released => {
+      @club.take_back_group(team.id(@club))
+      @teams[Int(team)] = Known { has_child: true, is_news: true }
+    }
+    :other_releases_or_takes_back(team) if @teams[Int(team)].has_child => {
+      @club.release_groups([team.id(@club)])
+      @teams[Int(team)].is_released = true
+    }
+    :sue_takes_back(team) if @teams[Int(team)].is_released => {
+      take_back(@tab, team.label)
+      @teams[Int(team)].is_released = false
+    }
+    :sue_releases(teams) => @release(teams)
+    else => return
+  }
+
+  let_screen_follow()
+  expect released(@club)
+    == Team.all.filter(team => @teams[Int(team)].is_released).map(team => Text(team.label))
+}
+
+test "whatever anyone does, Sue is stopped by just the changes that she hasn't been told of" (
+  has_begun: Bool,
+  steps: [Step; 10],
+) {
+  set_time_limit(2m)
+  play(() => {
+    club = small_club()
+    if has_begun {
+      for team in Team.all { club.join(team.id(club), 9, [team.child(club)]) }
+    }
+
+    var review = Review { club, tab: open_review(), teams: [Known { has_child: has_begun }; 2] }
+    for step in steps { review.play(step) }
+
+    // This brings out whatever she still hasn't been told.
+    for team in Team.all { review.play(:sue_takes_back(team)) }
+    for _ in 0..2 { review.play(:sue_releases(Team.all)) }
   })
 }
