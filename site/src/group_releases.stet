@@ -10,9 +10,12 @@ import ./checks { WarningsLink }
 import ./release_dialog { Proposal, ReleaseDialog }
 import ./sheets
 
-pub view GroupReleases(sheet: DaySheet, is_supervisor: Bool, has_warnings: Bool) {
-  // This doesn't follow the sheet, since the supervisor may not notice a change that it brings.
-  var seen_revisions = copy sheet.revisions
+pub view GroupReleases(
+  sheet: DaySheet,
+  edit seen_revisions: Map<Text, Int>,
+  is_supervisor: Bool,
+  has_warnings: Bool,
+) {
   var ticked_ids = List<Text>()
   var proposal: Proposal? = none
   live listed = sheets.attended_groups(sheet)
@@ -56,8 +59,13 @@ pub view GroupReleases(sheet: DaySheet, is_supervisor: Bool, has_warnings: Bool)
     if await dialog.confirm(title, detail: detail, accept: "Take back") {
       await Server.releases.take_back(sheet.date, choice)
 
-      // That has raised each revision by one, and is no news to them.
-      for group in choice.groups { @seen_revisions[group.id] = group.revision + 1 }
+      // The release and its taking back each raised the revision by one, and neither is news to
+      // them. A change from before the release still is.
+      for group in choice.groups {
+        if (@seen_revisions.get(group.id) else 0) >= group.revision - 1 {
+          @seen_revisions[group.id] = group.revision + 1
+        }
+      }
     }
   }
 

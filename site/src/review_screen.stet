@@ -16,6 +16,10 @@ view ReviewScreen(date: Date) at "/days/{date}/review" in Shell {
   live attendees = sheets.attendees(@sheet)
   live warnings = checks.warnings(@sheet)
 
+  // This lasts as long as the screen, even while no child has joined. It doesn't follow the sheet,
+  // since the supervisor may not notice a change that it brings.
+  var seen_revisions = copy @sheet.revisions
+
   <title>"Diaries for {locale.date(date)}"</title>
   <header>
     <hgroup>
@@ -36,6 +40,7 @@ view ReviewScreen(date: Date) at "/days/{date}/review" in Shell {
     </dl>
     <GroupReleases
       sheet={@sheet}
+      seen_revisions={edit @seen_revisions}
       is_supervisor={@me.role is :supervisor}
       has_warnings={not @warnings.is_empty()}
     />
