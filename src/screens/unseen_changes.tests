@@ -74,6 +74,38 @@ test "a review that was opened before anyone had joined hasn't looked at what ca
   })
 }
 
+test "a group that changes while a refusal is on its way stops the next try" {
+  play(() => {
+    club = two_groups()
+    tab = open_review()
+    club.write(club.foxes, 10, "Cocoa.")
+    tab.set_network(:late_reply(3s))
+    expect release_day(tab) == ""
+    club.write(club.owls, 10, "Nobody has read this.")
+    let_screen_follow()
+    expect read_refusal(tab) == "Foxes"
+    expect release_day(tab) == "Owls" and released(club) == []
+    expect release_day(tab) == "" and released(club) == ["Foxes", "Owls"]
+  })
+}
+
+test "a refusal that names no group doesn't count as looking at one" {
+  play(() => {
+    club = two_groups()
+    tab = open_review()
+    tab.click(role(:checkbox, "Foxes"))
+    tab.click("Release 1 group")
+    club.join(club.owls, 8, [club.mia])
+    tab.set_network(:late_reply(3s))
+    tab.click("Release")
+    club.write(club.foxes, 10, "Nobody has read this.")
+    let_screen_follow()
+    expect tab.screen().contains("That would now open other diaries than you saw.")
+    tab.click("Dismiss")
+    expect release_day(tab) == "Foxes, Owls" and released(club) == []
+  })
+}
+
 table Team | label: Str {
   foxes    | "Foxes"
   owls     | "Owls"
