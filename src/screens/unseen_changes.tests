@@ -125,7 +125,10 @@ type Step =
   | add_or_remove_child(Team)
   | other_releases_or_takes_back(Team)
   | sue_takes_back(Team)
-  | sue_releases(List<Team>)
+  | sue_releases(List<Team>, Connection)
+
+// On a slow one, an instructor writes in that group while the request or its reply is on its way.
+type Connection = quick | slow_request(Team) | slow_reply(Team)
 
 // `is_news` is whether it has changed since Sue opened the review, or a refusal last named it.
 type Known { has_child: Bool, is_released: Bool = false, is_news: Bool = false }
@@ -137,7 +140,7 @@ fn Review.write(edit self, team: Team) {
   @teams[Int(team)].is_news = true
 }
 
-fn Review.release(edit self, wanted: [Team]) {
+fn Review.release(edit self, wanted: [Team], connection: Connection) {
   ready =
     Team.all.filter(team => @teams[Int(team)] is Known { has_child: true, is_released: false, .. })
   chosen = ready.filter(team => wanted.has(team))
@@ -148,12 +151,20 @@ fn Review.release(edit self, wanted: [Team]) {
   }
 
   @tab.click("Release {chosen.size.with_noun("group", "groups")}")
+  if connection is :slow_request(_) { @tab.set_network(:late_request(3s)) }
+  if connection is :slow_reply(_) { @tab.set_network(:late_reply(3s)) }
   @tab.click("Release")
+  if connection is :slow_request(team) { @write(team) }
+
+  // This is where the server decides.
   news = chosen.filter(team => @teams[Int(team)].is_news)
-  expect read_refusal(@tab) == news.map(team => Text(team.label)).join(", ")
   for team in chosen {
     @teams[Int(team)] = Known { has_child: true, is_released: news.is_empty() }
   }
+
+  if connection is :slow_reply(team) { @write(team) }
+  let_screen_follow()
+  expect read_refusal(@tab) == news.map(team => Text(team.label)).join(", ")
 }
 
 fn Review.play(edit self, step: Step) {
@@ -180,7 +191,7 @@ fn Review.play(edit self, step: Step) {
       take_back(@tab, team.label)
       @teams[Int(team)].is_released = false
     }
-    :sue_releases(teams) => @release(teams)
+    :sue_releases(teams, connection) => @release(teams, connection)
     else => return
   }
 
@@ -189,22 +200,47 @@ fn Review.play(edit self, step: Step) {
     == Team.all.filter(team => @teams[Int(team)].is_released).map(team => Text(team.label))
 }
 
+fn Review.new(has_begun: Bool) -> Review {
+  club = small_club()
+  if has_begun {
+    for team in Team.all { club.join(team.id(club), 9, [team.child(club)]) }
+  }
+
+  Review { club, tab: open_review(), teams: [Known { has_child: has_begun }; 2] }
+}
+
+// This brings out whatever Sue still hasn't been told, and ends with the day released.
+fn Review.finish(edit self) {
+  for team in Team.all { @play(:sue_takes_back(team)) }
+  for _ in 0..2 { @play(:sue_releases(Team.all, :quick)) }
+}
+
 test "whatever anyone does, Sue is stopped by just the changes that she hasn't been told of" (
   has_begun: Bool,
   steps: [Step; 10],
 ) {
   set_time_limit(2m)
   play(() => {
-    club = small_club()
-    if has_begun {
-      for team in Team.all { club.join(team.id(club), 9, [team.child(club)]) }
-    }
-
-    var review = Review { club, tab: open_review(), teams: [Known { has_child: has_begun }; 2] }
+    var review = Review(has_begun)
     for step in steps { review.play(step) }
+    review.finish()
+  })
+}
 
-    // This brings out whatever she still hasn't been told.
-    for team in Team.all { review.play(:sue_takes_back(team)) }
-    for _ in 0..2 { review.play(:sue_releases(Team.all)) }
+// Drawn steps seldom line these up.
+test "so she is whichever groups had changed, she chose, and change while she waits" {
+  set_time_limit(2m)
+  play(() => {
+    var review = Review(true)
+    connection = each(Connection.slow_request(:owls), Connection.slow_reply(:owls))
+    choices: List<List<Team>> = [[:foxes], [:owls], [:foxes, :owls]]
+    for changed in choices + [[]] {
+      for chosen in choices {
+        for team in changed { review.write(team) }
+        review.play(:sue_releases(chosen, connection))
+        review.finish()
+        for team in Team.all { review.play(:sue_takes_back(team)) }
+      }
+    }
   })
 }
