@@ -59,7 +59,7 @@ Nobody gets an account without a supervisor's invitation, and a visitor sees not
 - Warnings never stop a release. A group that had no child that day can't be released, and isn't counted in “1 of 3 groups released”.
 - While the review has warnings, a link by “Release the day” leads to them. It's there for all the staff, even when that button isn't. A child with no guardian isn't a warning.
 - A release is refused whole if a chosen group has changed since the supervisor looked, or if it would open other diaries than its confirmation counted. A join that cuts a stay short changes that stay's group too. “Release the day” chooses the groups that were on the screen when it was pressed.
-- A supervisor has looked at a group as it was when they opened the review, even if nobody had joined by then. A later change stops its release once, even if the screen has followed it, and the message names the groups to look over.
+- A supervisor has looked at a group as it was when they opened the review, even if nobody had joined by then. Each later change stops its release, even if the screen has followed it, until a refusal that the server made after that change has named the group. A refusal to take it back counts too.
 - Taking a group back on that screen isn't a change, and doesn't count as looking at one. Taking it back anywhere else is a change, as another supervisor's is. A release isn't one, whoever makes it.
 - Taking back is refused whole if a chosen group has been taken back since the button was pressed, or if it would close other diaries than its confirmation counted.
 - A new name or guardian doesn't stop a release, as a change to the group's own moments or times does. So a guardian who is linked while the supervisor confirms gets the diary too.

@@ -3,6 +3,7 @@
 import calls
 import time { Date }
 import server/backend { Staff, Tx }
+import ../share/named_groups
 import ./access
 import ./access { is_open, saved_revision, was_released }
 import ./groups
@@ -129,7 +130,10 @@ fn check_revisions(db: State, date: Date, chosen: [ChosenGroup]) {
   changed = chosen.filter(group => db.group_day(date, group.id).revision != group.revision)
   if changed.is_empty() { return }
   names = changed.map(group => groups.find(db, group.id).name).join(", ")
-  fail out_of_date("The day has changed since you saw it, in {names}.")
+  fail named_groups.with_revisions(
+    out_of_date("The day has changed since you saw it, in {names}."),
+    changed.map(group => (copy group.id, db.group_day(date, group.id).revision)),
+  )
 }
 
 fn check_attended(db: State, date: Date, chosen: [ChosenGroup]) {

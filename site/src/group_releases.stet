@@ -1,7 +1,9 @@
 // The review's list of groups, from which a supervisor releases them or takes them back.
+import calls { CallError }
 import icons { Icon }
 import widgets/dialog
 import widgets/toasts
+import ../../share/named_groups
 import ../../src/days { DaySheet }
 import ../../src/groups { ListedGroup }
 import ../../src/releases
@@ -29,6 +31,11 @@ pub view GroupReleases(
     if is_ticked { @ticked_ids.push(id) }
   }
 
+  // They're being told of these changes, so those won't stop their next try.
+  fn note_told(refusal: CallError) {
+    for (id, revision) in named_groups.revisions_in(refusal) { @seen_revisions[id] = revision }
+  }
+
   fn release(confirmed: Proposal, sends_mail: Bool) {
     var choice = sheets.choice_of(confirmed.sheet, confirmed.group_ids)
     for edit group in choice.groups {
@@ -36,13 +43,8 @@ pub view GroupReleases(
     }
 
     await Server.releases.release(sheet.date, choice, sends_mail) catch refusal {
-      // They're being told of the change, so it won't stop their next try.
-      if refusal.code == "changed_elsewhere" {
-        latest = await Server.days.sheet(sheet.date)
-        for id in confirmed.group_ids { @seen_revisions[id] = latest.revisions.get(id) else 0 }
-        @proposal = none
-      }
-
+      note_told(refusal)
+      if refusal.code == "changed_elsewhere" { @proposal = none }
       fail refusal
     }
 
@@ -57,7 +59,10 @@ pub view GroupReleases(
       + if closing > 0 { " Families may have read theirs already." } else { "" }
     title = "Take back {sheets.group_names(sheet, group_ids)}?"
     if await dialog.confirm(title, detail: detail, accept: "Take back") {
-      await Server.releases.take_back(sheet.date, choice)
+      await Server.releases.take_back(sheet.date, choice) catch refusal {
+        note_told(refusal)
+        fail refusal
+      }
 
       // The release and its taking back each raised the revision by one, and neither is news to
       // them. A change from before the release still is.

@@ -106,6 +106,34 @@ test "a refusal that names no group doesn't count as looking at one" {
   })
 }
 
+test "a refusal whose reply was lost doesn't cover what changed before it was sent again" {
+  play(() => {
+    club = two_groups()
+    tab = open_review()
+    club.write(club.foxes, 10, "Cocoa.")
+    tab.set_network(:lost_reply(2))
+    expect release_day(tab) == ""
+    club.write(club.foxes, 11, "Nobody has read this.")
+    wait(30s)
+    expect read_refusal(tab) == "Foxes"
+    expect release_day(tab) == "Foxes" and released(club) == []
+  })
+}
+
+test "a refusal to take a group back tells of its changes too" {
+  play(() => {
+    club = two_groups()
+    club.release()
+    tab = open_review()
+    tab.click("Take back Foxes")
+    club.take_back_group(club.foxes)
+    club.write(club.foxes, 10, "Cocoa.")
+    tab.click("Take back")
+    expect read_refusal(tab) == "Foxes"
+    expect release_day(tab) == "" and released(club) == ["Foxes", "Owls"]
+  })
+}
+
 table Team | label: Str {
   foxes    | "Foxes"
   owls     | "Owls"
