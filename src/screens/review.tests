@@ -60,6 +60,19 @@ test "a link by the day's release leads to the warnings, and keeps the ticks" {
   })
 }
 
+test "thirty groups that have all changed stop the day's release once" {
+  play(() => {
+    club = thirty_groups()
+    tab = club.supervisor.open_tab("/days/2027-03-01/review")
+    for group in club.sheet().groups { club.write(group.id, 10, "Cocoa.") }
+    for released in [0, 30] {
+      tab.click("Release the day")
+      tab.click("Release")
+      expect club.sheet().released_by.size == released
+    }
+  })
+}
+
 // This needs a layout, so run it with `stet test --browser`.
 test "on a phone, that link brings the first warning into view, each time that it's pressed" {
   browser_only()
