@@ -9,9 +9,24 @@ Instructors write one account of each group's day, and every family gets a priva
 NOTES.md has the rules, and any question that's still open.
 
 ## Limits
-- **Only a tagged name is hidden.** “Leo fell over”, with no @, reaches other families as it was typed. The writer and the supervisor are warned, but that doesn't stop a release. Nicknames, initials and a name that runs into other letters, as in “Mimi”, “M.K.” and “Mias”, get no warning.
-- **A word in lower case after a tag can be read as part of the name.** For Ava Rose, “@Ava rose early” reads “Ava early”, and only the writer's preview shows it. That's so that “@mia keller” hides both names, since hiding a name matters more than keeping a word.
-- **A join never changes the second of two stays that are end to end in one group.** An arrival that's noted again at an earlier time leaves two, such as Foxes 09:00–10:00 and Foxes from 10:00. If Owls then note that she joined at 09:30, nothing is asked, and she's back in Foxes at 10:00 until someone corrects it.
+### Names
+- **Only a tagged name is hidden,** so “Leo fell over” reaches other families as it was typed, with a warning that doesn't stop a release. Put an @ before the name.
+- **Some names get no warning:** a nickname, an initial, a last name in lower case, and a name that runs into other letters, as in “Mimi”, “M.K.”, “keller” and “Mias”. Tag the child in place of those, and read each account for them before releasing it.
+- **A word after a tag can be read as part of the name,** so “@Ava rose early” loses “rose” for Ava Rose, and “gave @Mia Keller a hug” tags Mia Keller A, whose family then gets a moment that was only for Mia Keller's. Check the preview, and if it's wrong, put a comma after the tag or choose other words.
+
+### Times
+- **Noting an arrival again at an earlier time leaves two stays,** such as Foxes 09:00–10:00 and Foxes from 10:00, and a switch or a leaving at 09:30 then ends only the first, so the child is back in Foxes at 10:00. Correct an arrival by pressing its time under “Children”, and remove a stay that's left over with “Wasn't here”.
+- **Removing a mistaken switch doesn't give the day back to the first group,** so the diary ends at the switch, and nothing warns of it. After “Wasn't here”, correct when the child left the first group.
+- **A moment that's only for the tagged children's families misses a child who wasn't there,** even one who left at that very minute, and the review warns only if all of them were away. If the form says “Not in this group at that time”, give the moment a time when the child was there.
+- **A phone that slept before its group had any children offers the last moment's time, or 09:00,** until it has heard that they joined. Check the time if you begin to type before they appear.
+
+### Unsaved words
+- **During a slow save, the form keeps what's typed for the next moment, but drops a tick** of “Only for the tagged children's families”. Wait for “Moment added”, and tick the box then.
+- **Words that come back after a reload or Back can have a new time,** which may change whose diaries get them. Check the time, and set it back before adding the moment.
+- **Unsaved words may come back only as a quote in a notice,** which doesn't say that the box was ticked, as after a link or a closed tab. Tick it again when you copy them into the form.
+
+### Releases
+- **Opening the review counts as looking at every group, even by Back or a reload,** so a supervisor who reads the accounts one by one isn't told of a change to one that they've already read. Leave the review open, and read the accounts in other tabs.
 
 ## Starting it
 It needs Node 22.15 or later.
@@ -43,7 +58,7 @@ A *stay* is a child's time in one group. A *ticked* moment is one that's “Only
 - **Where a join ends.** A new stay ends only where the child's next stay begins, or at a leaving for which the answer was “Left at”. A join is refused unless it answers just the question that's due for each child.
 - **Moments.** A new one is saved with the day, group, time and tick that were sent. An edit keeps its day and group. A ticked moment is never saved without a tag. A moment stays in its author's name, and only they or a supervisor can change it. It's only tested that a sound moment is accepted, that its words are saved as typed, and that an edit saves the words, time and tick that were sent.
 - **Mentions.** The staff's figures for a day cover every child. A child's mentions are just the moments that tag them and that they were there for. The page's functions that pick out who came, and who has no mention, are proved too.
-- **Releases.** Only a supervisor releases a group or takes it back. Their request says which version of each group it's for, and which diaries will open or close, and it's refused if either is out of date. Otherwise it's accepted, if each group had a child and isn't in that state already, unless queuing its mail fails. No other group or diary is affected. That the version is the one that the supervisor looked at is up to the page, and isn't proved.
+- **Releases.** Only a supervisor releases a group or takes it back. Their request says which version of each group it's for, and which diaries will open or close, and it's refused if either is out of date. Otherwise it's accepted, if each group had a child and isn't in that state already, unless queuing its mail fails. No other group or diary is affected. That the version is the one that the supervisor looked at, or was told of, is up to the page, and is only tested.
 - **Locks.** A released group's moments and stays don't change. Nor do the times of a child whose diary is open, and no change to a child's times opens it. Any change to a group's moments or stays gives it a new version, which is never used again.
 - **Mail.** A release asks for mail about just the diaries that it opens, and for none if it's told not to. Finding those children's guardians is proved, and so is checking whether one still has an open diary. That each is then mailed once, and that those who shouldn't get a mail are skipped, is only tested.
 - **Who changes what.** Only the staff note times and write moments. Only a supervisor changes groups, children and guardians, lists guardians or accounts, or invites, disables or promotes anyone. Signing up without an invitation is always refused.
@@ -62,13 +77,16 @@ The rest is only tested. That includes the other warnings, the moments that the 
 - src/access.tests sends each write to a day from each role. It also plays scenes twice, and fails if any route's reply to a guardian shows which friend was tagged, which other children there are, or what was written in another group, only for other families or before the release.
 - src/notices.tests keeps a mail waiting while a group or the day is taken back, or its guardian is disabled, is unlinked or turns mail off. It also checks that a guardian who hasn't accepted gets none.
 - src/races.tests has two instructors, a supervisor and a guardian use one day at once, in hundreds of orders. Their answers have to fit a model. src/releases.tests races two groups' releases with the removal of a stay.
-- share/tags.tests draws clubs whose names run into ordinary words, and checks that editing a moment keeps its tags and words after children are renamed or added.
+- share/tags.tests draws clubs whose names run into ordinary words, and checks that editing a moment keeps its tags and words after children are renamed or added. It also puts every emoji beside a name and a tag.
+- site/src/tagging.tests draws texts and carets, and checks that adding a tag changes no other tag or word.
+- src/screens/offered_times.tests draws what a writer does while time passes or their phone sleeps, and checks the time that each form offers.
+- src/screens/unseen_changes.tests draws what the others do while a supervisor has the review open, on a slow connection too. She has to be stopped by just the changes that she hasn't been told of.
 - test/big_club.py compares 300 children's diaries, covers and mentions with a separate model, through the built server, and moves them all in one join. It releases their thirty groups by stages, and checks the open diaries and the mail after each. Ten guardians sign in to read their own, and are refused others'.
 - test/whole_days.py starts the built server on data that was saved when only whole days were released, and moments had no box.
 - That the review's link brings the warnings into view needs a layout, so only `stet test --browser src/screens/review.tests` checks it.
 
 ## Finding your way
-- share/ has what both sides use: a child's itinerary, and tags.
+- share/ has what both sides use: a child's itinerary, tags, and the versions that a refused release carries.
 - src/ is the server. Start with state.stet for the data and its rules, access.stet for who may see what, story.stet for how a diary is built, and releases.stet for how it opens. access_specs.stet and privacy.stet are only for the proofs.
 - site/ is the page, which starts in site/src/app.stet. Its tests are in src/screens/.
 
