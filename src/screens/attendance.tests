@@ -2,6 +2,7 @@ import test_tabs { css }
 import server/scenarios { becomes_true }
 import ../club { small_club }
 import ../main { play }
+import ./tabs { open_group }
 
 with scenarios, test_tabs
 
@@ -42,7 +43,7 @@ test "an instructor notes the usual children, one who switches, and then the end
 test "a child whom another instructor has just noted isn't taken from them unawares" {
   play(() => {
     club = small_club()
-    tab = club.una.open_tab("/days/2027-03-01/groups/{club.foxes}")
+    tab = open_group(club.una, club.foxes)
     tab.click("Children join")
     tab.click("Mia Keller")
     club.join(club.owls, 8, [club.mia])
@@ -60,7 +61,7 @@ test "an instructor corrects a stay, is stopped at an overlap, and removes one" 
     club = small_club()
     club.join(club.foxes, 9, [club.mia, club.leo])
     club.join(club.owls, 11, [club.mia])
-    tab = club.ivo.open_tab("/days/2027-03-01/groups/{club.foxes}")
+    tab = open_group(club.ivo, club.foxes)
     tab.click("Correct Mia Keller, 09:00–11:00")
     tab.type("Left", "11:30")
     tab.click("Save")

@@ -2,10 +2,11 @@ import calls { Edit }
 import test_tabs { css, open_blank_tab }
 import server/scenarios { wait }
 import ../account { sign_in_by_form, signed_in }
-import ../club { add_child, add_group, small_club }
+import ../club { add_child, add_group, small_club, today }
 import ../groups { GroupDetails }
 import ../main { play }
 import ../three_groups { three_groups }
+import ./tabs { board_address }
 
 with scenarios, test_tabs
 
@@ -106,7 +107,7 @@ test "each group shows its own state, and the day counts those that had a child"
       expect tab.is_visible(label)
     }
 
-    tab.visit("/days/2027-03-02")
+    tab.visit(board_address(today.plus_days(1) else never))
     expect tab.texts(css(".waiting-days a")) == ["Mar 1, 2027"]
 
     // A moment alone doesn't make a group count.

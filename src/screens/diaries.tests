@@ -1,12 +1,11 @@
-import calls { Edit }
 import test_tabs { css }
 import server/scenarios { becomes_true }
 import ../../share/clock { clock_text, time_at }
-import ../children { ChildDetails }
 import ../club { add_child, small_club, today }
 import ../main { play }
 import ../people { invited }
 import ./sample_day { sample_day }
+import ./tabs { board_address, diary_address, group_address, open_diary, open_group }
 
 with scenarios, test_tabs
 
@@ -41,9 +40,9 @@ test "a child whose arrival is noted again, at an earlier time, isn't said to ha
     club.join(club.foxes, 10, [club.mia])
     club.join(club.foxes, 9, [club.mia])
     club.release()
-    diary = club.ann.open_tab("/diaries/{club.mia}/2027-03-01")
+    diary = open_diary(club.ann, club.mia)
     expect diary.texts(css(".chapter h2")) == ["With Foxes", "Still with Foxes"]
-    account = club.ivo.open_tab("/days/2027-03-01/groups/{club.foxes}")
+    account = open_group(club.ivo, club.foxes)
     expect account.texts(css(".timeline > li")) == ["09:00 Mia joined"]
   })
 }
@@ -69,9 +68,9 @@ test "the diary and the group's account tell of a move just when the child made 
       }
     }
 
-    tab = club.ivo.open_tab("/diaries/{club.mia}/2027-03-01")
+    tab = open_diary(club.ivo, club.mia)
     expect tab.texts(css(".chapter h2")).map(title => not title.starts_with("Still")) == says_moved
-    tab.visit("/days/2027-03-01/groups/{club.foxes}")
+    tab.visit(group_address(club.foxes))
     expect tab.texts(css(".timeline time")) == foxes_news
   })
 }
@@ -82,14 +81,14 @@ test "two families read the same moment, each with their own child's name" {
     club.join(club.foxes, 9, [club.mia, club.leo])
     club.write(club.foxes, 10, "@Mia raced @Leo.")
     club.release()
-    anns = club.ann.open_tab("/diaries/{club.mia}/2027-03-01")
-    bobs = club.bob.open_tab("/diaries/{club.leo}/2027-03-01")
+    anns = open_diary(club.ann, club.mia)
+    bobs = open_diary(club.bob, club.leo)
     expect anns.texts(css(".prose")) == ["Mia raced a friend."]
     expect bobs.texts(css(".prose")) == ["A friend raced Leo."]
 
-    bobs.visit("/diaries/{club.mia}/2027-03-01")
+    bobs.visit(diary_address(club.mia))
     expect bobs.is_visible("There's no such diary.")
-    bobs.visit("/days/2027-03-01")
+    bobs.visit(board_address())
     expect not bobs.screen().contains("Mia")
 
     club.take_back()
@@ -103,7 +102,7 @@ test "the staff preview a diary, in which a child comes back to their first grou
     club.join(club.foxes, 9, [club.mia])
     club.join(club.owls, 11, [club.mia])
     club.join(club.foxes, 13, [club.mia])
-    tab = club.ivo.open_tab("/diaries/{club.mia}/2027-03-01")
+    tab = open_diary(club.ivo, club.mia)
     expect tab.has_text(
       css(".diary"),
       "This is a preview, which the family can't read yet. It's waiting for Foxes and Owls to be released.",
@@ -136,7 +135,7 @@ test "a guardian turns from one day to another, and each has only its own moment
       club.release(date)
     }
 
-    tab = club.ann.open_tab("/diaries/{club.mia}/2027-03-01")
+    tab = open_diary(club.ann, club.mia)
     tab.click("Feb 27")
     expect tab.texts(css(".prose")) == ["Snow."]
     tab.click("Mar 1")

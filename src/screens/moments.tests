@@ -4,12 +4,9 @@ import server/scenarios { TestClient, becomes_true, wait }
 import ../club { Club, add_child, small_club, today }
 import ../main { play }
 import ../moments { ListedMoment, Writing }
+import ./tabs { edited_text_field, group_address, open_group, text_field, time_field }
 
 with scenarios, test_tabs
-
-fn open_foxes(club: Club, instructor: TestClient) -> BrowserTab {
-  instructor.open_tab("/days/2027-03-01/groups/{club.foxes}")
-}
 
 // Moves the moment at 10:00 to 10:30, and leaves its text alone.
 fn correct_time(tab: BrowserTab) {
@@ -23,19 +20,19 @@ test "an instructor tags one child from the list and one by a button" {
   play(() => {
     club = small_club()
     club.join(club.foxes, 9, [club.mia, club.leo])
-    tab = open_foxes(club, club.ivo)
+    tab = open_group(club.ivo, club.foxes)
     expect tab.texts(css(".tag-button.waiting")) == ["@Leo", "@Mia"]
-    tab.type("What happened?", "@mi")
+    tab.type(text_field, "@mi")
     tab.click(css("[role=option]", text: "Mia Keller"))
-    expect tab.value("What happened?") == "@Mia "
-    tab.type("What happened?", "@Mia raced")
+    expect tab.value(text_field) == "@Mia "
+    tab.type(text_field, "@Mia raced")
     tab.click("Tag Leo")
     expect tab.texts(css(".preview q")) == ["A friend raced a friend"]
-    tab.type("Time of the moment", "10:20")
+    tab.type(time_field, "10:20")
     tab.click("Milestone")
     tab.click("Add moment")
 
-    expect tab.value("What happened?") == "" and tab.count(css(".tag-button.waiting")) == 0
+    expect tab.value(text_field) == "" and tab.count(css(".tag-button.waiting")) == 0
     expect tab.texts(css(".timeline mark")) == ["Mia", "Leo"]
     expect club.sheet().moments[0].writing.kind is :milestone
   })
@@ -52,7 +49,7 @@ test "the timeline has the group's own moments, between its comings and goings" 
     club.write(club.foxes, 11, "Cocoa.")
     club.write(club.foxes, 10, "@Mia led.")
     club.write(club.owls, 10, "Hoot.")
-    expect open_foxes(club, club.una).texts(css(".timeline > li")) == [
+    expect open_group(club.una, club.foxes).texts(css(".timeline > li")) == [
       "09:00 Leo and Mia joined",
       "10:00 Mia led. ivo · in 2 diaries",
       "11:00 Mia switched to Owls",
@@ -67,28 +64,28 @@ test "a writer is warned of an untagged name, an absent child, an empty group an
   play(() => {
     club = small_club()
     club.join(club.foxes, 9, [club.mia])
-    tab = open_foxes(club, club.ivo)
-    tab.type("What happened?", "Mia waved at @Zoe.")
+    tab = open_group(club.ivo, club.foxes)
+    tab.type(text_field, "Mia waved at @Zoe.")
     expect tab.has_text(css(".moment-form"), "Not tagged: Mia.")
     expect tab.has_text(css(".moment-form"), "Not in this group at that time: Zoe.")
-    tab.type("Time of the moment", "08:00")
+    tab.type(time_field, "08:00")
     expect tab.has_text(css(".moment-form"), "Nobody is in this group at 08:00")
-    tab.type("What happened?", "@Miah waved.")
+    tab.type(text_field, "@Miah waved.")
     tab.click("Add moment")
     expect tab.is_visible("No child is called Miah. Check the spelling, or remove the @.")
-    expect tab.value("What happened?") == "@Miah waved."
+    expect tab.value(text_field) == "@Miah waved."
   })
 }
 
 test "a moment is added once, whatever the network does" {
   play(() => {
     club = small_club()
-    tab = open_foxes(club, club.ivo)
-    tab.type("What happened?", "Cocoa.")
+    tab = open_group(club.ivo, club.foxes)
+    tab.type(text_field, "Cocoa.")
     tab.set_network(each(:lost_request(1), :lost_reply(1), :repeat(5s)))
     tab.click("Add moment")
     wait(45s)
-    expect club.sheet().moments.size == 1 and tab.value("What happened?") == ""
+    expect club.sheet().moments.size == 1 and tab.value(text_field) == ""
   })
 }
 
@@ -96,11 +93,11 @@ test "an author corrects a moment without undoing a supervisor's change" {
   play(() => {
     club = small_club()
     club.write(club.foxes, 10, "@Mia led.")
-    expect not open_foxes(club, club.una).is_visible("Edit the moment at 10:00")
-    tab = club.ivo.open_tab("/days/2027-03-01/groups/{club.foxes}", browser: "phone")
+    expect not open_group(club.una, club.foxes).is_visible("Edit the moment at 10:00")
+    tab = club.ivo.open_tab(group_address(club.foxes), browser: "phone")
     tab.click("Edit the moment at 10:00")
-    expect tab.value("Corrected text") == "@Mia led."
-    tab.type("Corrected text", "@Leo led.")
+    expect tab.value(edited_text_field) == "@Mia led."
+    tab.type(edited_text_field, "@Leo led.")
 
     ListedMoment { id, writing, .. } = copy club.sheet().moments[0]
     _ = club.supervisor.send(Server.moments.update(today, id, Edit.of(writing, Writing {
@@ -121,7 +118,7 @@ test "correcting a moment's time doesn't give its tag to a child who has joined 
     club = small_club()
     club.write(club.foxes, 10, "We gave @Mia a high five.")
     _ = add_child(club.supervisor, "Mia", "Keller A", club.owls, [])
-    tab = open_foxes(club, club.ivo)
+    tab = open_group(club.ivo, club.foxes)
     correct_time(tab)
     expect club.sheet().moments[0].pieces.has(:tag(club.mia))
     expect tab.texts(css(".timeline .prose")) == ["We gave Mia Keller a high five."]
@@ -133,7 +130,7 @@ test "correcting a moment's time keeps a word that's spelled like the child's la
     club = small_club()
     ava = add_child(club.supervisor, "Ava", "Rose", club.foxes, [])
     club.write(club.foxes, 10, "@Ava Rose rose to the challenge.")
-    correct_time(open_foxes(club, club.ivo))
+    correct_time(open_group(club.ivo, club.foxes))
     expect club.sheet().moments[0].pieces == [:tag(ava), :words(" rose to the challenge.")]
   })
 }
@@ -142,7 +139,7 @@ test "an author deletes a moment once they've confirmed" {
   play(() => {
     club = small_club()
     club.write(club.foxes, 10, "Cocoa.")
-    tab = open_foxes(club, club.ivo)
+    tab = open_group(club.ivo, club.foxes)
     tab.click("Delete the moment at 10:00")
     tab.click("Cancel")
     expect tab.is_visible("Cocoa.")
@@ -156,13 +153,13 @@ test "what's being written stays on the screen when the day is released" {
   play(() => {
     club = small_club()
     club.join(club.foxes, 9, [club.mia])
-    tab = open_foxes(club, club.ivo)
-    tab.type("What happened?", "Nearly done.")
+    tab = open_group(club.ivo, club.foxes)
+    tab.type(text_field, "Nearly done.")
     club.release()
     expect becomes_true(15s, () => tab.is_visible("Released"))
     tab.click("Add moment")
     expect tab.has_text(css(".moment-form"), "This group has been released.")
-    expect tab.value("What happened?") == "Nearly done."
+    expect tab.value(text_field) == "Nearly done."
   })
 }
 
@@ -170,12 +167,12 @@ test "a tag's button finishes that child's name, but doesn't replace another's" 
   play(() => {
     club = small_club()
     club.join(club.foxes, 9, [club.mia, club.leo])
-    tab = open_foxes(club, club.ivo)
+    tab = open_group(club.ivo, club.foxes)
     (typed, expected) = each(("@le", "@Leo "), ("@Mia,", "@Mia, @Leo "))
-    tab.type("What happened?", typed)
+    tab.type(text_field, typed)
     tab.press("escape")
     tab.click("Tag Leo")
-    expect tab.value("What happened?") == expected
+    expect tab.value(text_field) == expected
   })
 }
 
@@ -184,9 +181,9 @@ test "a moment is timed now while the group is out, and afterward where the acco
     club = small_club()
     club.join(club.foxes, 7, [club.mia])
     club.write(club.foxes, 7, "First tracks.")
-    tab = open_foxes(club, club.ivo)
-    expect tab.value("Time of the moment") == "09:00"
+    tab = open_group(club.ivo, club.foxes)
+    expect tab.value(time_field) == "09:00"
     club.leave(club.foxes, 8, [club.mia])
-    expect becomes_true(15s, () => tab.value("Time of the moment") == "07:00")
+    expect becomes_true(15s, () => tab.value(time_field) == "07:00")
   })
 }

@@ -5,19 +5,16 @@ import ../../share/clock { clock_text, time_at }
 import ../club { Club, small_club }
 import ../main { play }
 import ../three_groups { words_read }
+import ./tabs { box, open_group, text_field, time_field }
 
 with scenarios, test_tabs
-
-const words = "What happened?"
-const time_field = "Time of the moment"
-const box = "Only for the tagged children's families"
 
 // Mia and Leo are in Foxes from 09:00, and Ivo opens its account at 09:30.
 fn foxes_at_half_past_nine() -> (Club, BrowserTab) {
   club = small_club()
   club.join(club.foxes, 9, [club.mia, club.leo])
   move_clock(30m)
-  tab = club.ivo.open_tab("/days/2027-03-01/groups/{club.foxes}")
+  tab = open_group(club.ivo, club.foxes)
   (club, tab)
 }
 
@@ -29,14 +26,14 @@ fn sleep_phone(tab: BrowserTab, time: Duration) {
 }
 
 fn write_on(tab: BrowserTab, text: Str) {
-  tab.focus(words)
+  tab.focus(text_field)
   for c in text.chars {
     tab.press(if c == ' ' { "space" } else { "{c}" })
   }
 }
 
 fn erase_words(tab: BrowserTab) {
-  for _ in tab.value(words).chars { tab.press_in(words, "backspace") }
+  for _ in tab.value(text_field).chars { tab.press_in(text_field, "backspace") }
 }
 
 fn saved_times(club: Club) -> List<Text> {
@@ -60,7 +57,7 @@ test "a form that was touched and has no words follows the clock, so a child who
     move_clock(4h)
     wait(10s)
     expect tab.value(time_field) == "13:30"
-    tab.type(words, "We did the black run.")
+    tab.type(text_field, "We did the black run.")
     tab.click("Add moment")
     club.release()
     expect saved_times(club) == ["13:30"]
@@ -73,7 +70,7 @@ test "a moment that's begun as soon as the phone wakes has the present time" {
   play(() => {
     (club, tab) = foxes_at_half_past_nine()
     sleep_phone(tab, 4h)
-    tab.type(words, "We did the black run.")
+    tab.type(text_field, "We did the black run.")
     wait(5m)
     tab.click("Add moment")
     expect saved_times(club) == ["13:30"]

@@ -6,10 +6,9 @@ import ../club { Club, add_child, add_group, today }
 import ../main { play }
 import ../moments { Writing }
 import ../three_groups { three_groups, words_read }
+import ./tabs { open_review }
 
 with scenarios, test_tabs
-
-fn open_review(club: Club) -> BrowserTab { club.supervisor.open_tab("/days/2027-03-01/review") }
 
 // Ticks these groups, and opens the confirmation.
 fn propose(tab: BrowserTab, names: [Str]) {
@@ -30,7 +29,7 @@ fn rewrite_last_moment(club: Club, group_id: Str, text: Str) {
 test "a supervisor releases the groups that they tick, and then the rest of the day" {
   play(() => {
     day = three_groups()
-    tab = open_review(day.club)
+    tab = open_review(day.club.supervisor)
     propose(tab, ["Foxes"])
     expect confirmation(tab).contains("Release Foxes? 1 diary will open, and 1 will still wait")
     tab.click("Release")
@@ -57,7 +56,7 @@ test "the confirmation's warnings count only the chosen groups' children and mom
       ("Owls", "2 children have no personal mention. 1 moment has a name that won't be hidden."),
       ("Bears", ""),
     )
-    tab = open_review(club)
+    tab = open_review(club.supervisor)
     propose(tab, [name])
     expect tab.texts(css("dialog .alert")).join("") == warnings
   })
@@ -66,7 +65,7 @@ test "the confirmation's warnings count only the chosen groups' children and mom
 test "work in another group doesn't stop a release, but stops that group's own once" {
   play(() => {
     club = three_groups().club
-    tab = open_review(club)
+    tab = open_review(club.supervisor)
     propose(tab, ["Foxes"])
     club.write(club.owls, 14, "@Mia flew.")
     wait(each(0s, 15s))  // The page has followed the change, or not yet.
@@ -85,7 +84,7 @@ test "work in another group doesn't stop a release, but stops that group's own o
 test "a change to one of the chosen groups stops them all" {
   play(() => {
     day = three_groups()
-    tab = open_review(day.club)
+    tab = open_review(day.club.supervisor)
     propose(tab, ["Foxes", "Bears"])
     rewrite_last_moment(day.club, day.bears, "Ida fell.")
     wait(each(0s, 15s))
@@ -103,7 +102,7 @@ test "a change to one of the chosen groups stops them all" {
 test "a release is stopped if it would open a diary that its confirmation didn't count" {
   play(() => {
     club = three_groups().club
-    tab = open_review(club)
+    tab = open_review(club.supervisor)
     propose(tab, ["Foxes"])
     club.ivo.send(
       Server.attendance.remove(today, club.mia, club.day_of(club.mia).itinerary.stays[1])
@@ -121,7 +120,7 @@ test "releasing the day leaves out a group that wasn't on the screen" {
   play(() => {
     club = three_groups().club
     racers = add_group(club.supervisor, "Racers", :red)
-    tab = open_review(club)
+    tab = open_review(club.supervisor)
     tab.click("Release the day")
     club.join(racers, 9, [add_child(club.supervisor, "Theo", "Brandt", racers, [])])
     wait(each(0s, 15s))
@@ -135,7 +134,7 @@ test "a supervisor takes back one group or the whole day, and is told how many d
   play(() => {
     day = three_groups()
     day.club.release()
-    tab = open_review(day.club)
+    tab = open_review(day.club.supervisor)
     tab.click("Take back Owls")
     expect confirmation(tab).contains("Take back Owls? 2 diaries will close.")
     tab.click("Take back")
@@ -163,7 +162,7 @@ test "a typo is corrected without mailing anyone again, unless the box is left t
     club.take_back_group(club.owls)
     rewrite_last_moment(club, club.owls, "Corrected.")
 
-    (tab, is_cleared) = (open_review(club), each(true, false))
+    (tab, is_cleared) = (open_review(club.supervisor), each(true, false))
     propose(tab, ["Owls"])
     if is_cleared { tab.click("Email the families") }
     tab.click("Release")

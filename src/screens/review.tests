@@ -4,6 +4,7 @@ import ../club { Club, add_child, add_group, small_club, today }
 import ../main { play }
 import ../three_groups { three_groups }
 import ./sample_day { sample_day }
+import ./tabs { open_diary, open_group, open_review, review_address, text_field }
 
 with scenarios, test_tabs
 
@@ -49,13 +50,13 @@ fn thirty_groups() -> Club {
 
 test "a link by the day's release leads to the warnings, and keeps the ticks" {
   play(() => {
-    tab = thirty_groups().supervisor.open_tab("/days/2027-03-01/review")
+    tab = open_review(thirty_groups().supervisor)
     tab.resize(360, 640)
     expect tab.texts(css(".releases > .row > *"))
       == ["Groups", "Release the day", "See the warnings"]
     tab.click("Foxes")
     tab.click("See the warnings")
-    expect tab.address() == "/days/2027-03-01/review#warnings" and tab.is_checked("Foxes")
+    expect tab.address() == "{review_address()}#warnings" and tab.is_checked("Foxes")
     expect tab.texts(css("#warnings h2")).first() == "No personal mention yet"
   })
 }
@@ -63,7 +64,7 @@ test "a link by the day's release leads to the warnings, and keeps the ticks" {
 test "thirty groups that have all changed stop the day's release once" {
   play(() => {
     club = thirty_groups()
-    tab = club.supervisor.open_tab("/days/2027-03-01/review")
+    tab = open_review(club.supervisor)
     for group in club.sheet().groups { club.write(group.id, 10, "Cocoa.") }
     for released in [0, 30] {
       tab.click("Release the day")
@@ -77,7 +78,7 @@ test "thirty groups that have all changed stop the day's release once" {
 test "on a phone, that link brings the first warning into view, each time that it's pressed" {
   browser_only()
   play(() => {
-    tab = thirty_groups().supervisor.open_tab("/days/2027-03-01/review")
+    tab = open_review(thirty_groups().supervisor)
     tab.resize(360, 640)
     heading = css("h2", text: "No personal mention yet")
     for _ in 0..2 {
@@ -96,7 +97,7 @@ test "a day with no warnings has no link to them" {
     club = small_club()
     club.join(club.owls, 9, [club.zoe])
     club.leave(club.owls, 15, [club.zoe])
-    tab = club.supervisor.open_tab("/days/2027-03-01/review")
+    tab = open_review(club.supervisor)
     expect tab.is_visible("See the warnings")
     club.write_for_tagged(club.owls, 10, "@Zoe flew.")
     expect becomes_true(15s, () => not tab.is_visible("See the warnings"))
@@ -111,7 +112,7 @@ test "a last name that a tag leaves showing is pointed out, even if it's misspel
     club.join(club.foxes, 9, [club.mia])
     club.leave(club.foxes, 15, [club.mia])
     club.write(club.foxes, 10, "@Mia Kellar cried on the lift.")
-    tab = club.supervisor.open_tab("/days/2027-03-01/review")
+    tab = open_review(club.supervisor)
     expect tab.texts(css(".check ul")) == ["Kellar at 10:00 · Foxes"]
   })
 }
@@ -131,13 +132,13 @@ test "an untagged name is pointed out everywhere, beside an emoji or if it's one
       ("⛷️@Leo fell over.", none),
       ("A great run.", none),
     )
-    tab = club.supervisor.open_tab("/days/2027-03-01/groups/{club.foxes}")
-    tab.paste("What happened?", text)
+    tab = open_group(club.supervisor, club.foxes)
+    tab.paste(text_field, text)
     warning = tab.texts(css(".moment-form .warning")).first()
     expect warning.map(it => Text(it.cut('.').0)) == name.map(it => "Not tagged: {it}")
     tab.click("Add moment")
 
-    tab.visit("/days/2027-03-01/review")
+    tab.visit(review_address())
     listed = tab.texts(css(".check li", showing: " at ")).first()
     expect listed == name.map(it => "{it} at 09:00 · Foxes")
     tab.click("Release the day")
@@ -152,7 +153,7 @@ test "a tag straight after an emoji hides the name" {
     club.join(club.foxes, 9, [club.mia, club.leo])
     club.write(club.foxes, 10, "⛷️@Leo fell over.")
     club.release()
-    diary = club.ann.open_tab("/diaries/{club.mia}/2027-03-01")
+    diary = open_diary(club.ann, club.mia)
     expect diary.texts(css(".chapter .prose")) == ["⛷️A friend fell over."]
   })
 }
@@ -165,7 +166,7 @@ test "each child's row draws their day, and those without a mention come first" 
     club.leave(club.owls, 13, [club.mia])
     club.write(club.foxes, 9, "@Mia waved at @Zoe.")
     club.write(club.owls, 11, "Cocoa.")
-    tab = club.supervisor.open_tab("/days/2027-03-01/review")
+    tab = open_review(club.supervisor)
     expect tab.texts(css("tbody td")) == [
       "Zoe Rossi", "Waiting for Owls", "Owls from 10:00", "1", "No mention",
       "Mia Keller", "Waiting for Foxes and Owls", "Foxes 09:00–10:00 Owls 10:00–13:00", "2",
@@ -185,7 +186,7 @@ test "a diary's row and its preview say which groups it's waiting for" {
   play(() => {
     club = three_groups().club
     club.release_groups([club.foxes])
-    tab = club.ivo.open_tab("/days/2027-03-01/review")
+    tab = open_review(club.ivo)
     expect tab.is_visible("1 of 3 groups released")
     expect tab.texts(css("tbody a")) == ["Ida Novak", "Leo Berg", "Mia Keller", "Zoe Rossi"]
     expect tab.texts(css("tbody .status"))
@@ -202,7 +203,7 @@ test "a release is stopped by a moment that's written while the supervisor confi
   play(() => {
     club = small_club()
     club.join(club.foxes, 9, [club.mia])
-    tab = club.supervisor.open_tab("/days/2027-03-01/review")
+    tab = open_review(club.supervisor)
     tab.click("Release the day")
     club.write(club.foxes, 10, "@Mia flew.")
     wait(each(0s, 15s))

@@ -6,6 +6,7 @@ import ../../share/itinerary { Answer }
 import ../attendance
 import ../club { Club, add_group, small_club, today }
 import ../main { play }
+import ./tabs { diary_lines, open_group, open_review }
 
 with scenarios, test_tabs
 
@@ -19,7 +20,7 @@ fn club_where_mia_left() -> Club {
 
 // Opens Owls' form for that time, and ticks these children.
 fn owls_form(club: Club, time: Str, names: [Str]) -> BrowserTab {
-  tab = club.una.open_tab("/days/2027-03-01/groups/{club.owls}")
+  tab = open_group(club.una, club.owls)
   tab.click("Children join")
   tab.type("Time", time)
   for name in names {
@@ -60,10 +61,6 @@ fn put_mia_in_bears(club: Club) {
   club.leave(bears, 15, [club.mia])
 }
 
-fn diary_of(club: Club, child_id: Str) -> List<Text> {
-  club.ivo.open_tab("/diaries/{child_id}/2027-03-01").texts(css(".chapter li"))
-}
-
 test "a child keeps her afternoon when two instructors time her switch differently" {
   play(() => {
     club = club_where_mia_left()
@@ -78,10 +75,15 @@ test "a child keeps her afternoon when two instructors time her switch different
     tab.click("Stayed on")
     tab.click("Save")
     expect club.stays_of(club.mia) == "Foxes 09:00–11:00, Owls from 11:00"
-    expect diary_of(club, club.mia)
-      == ["10:00 Foxes warmed up.", "11:02 Owls took the lift.", "14:00 Mia did her first jump."]
+    expect diary_lines(club.ivo, club.mia) == [
+      "09:00–11:00 · told by ivo",
+      "10:00 Foxes warmed up.",
+      "from 11:00 · told by ivo",
+      "11:02 Owls took the lift.",
+      "14:00 Mia did her first jump.",
+    ]
 
-    review = club.supervisor.open_tab("/days/2027-03-01/review")
+    review = open_review(club.supervisor)
     expect review.texts(css(".check h2")) == ["Not noted as leaving", "Moments in no diary"]
     expect review.texts(css(".check li"))[0] == "Mia Keller · Owls"
     club.leave(club.owls, 15, [club.mia])
@@ -101,7 +103,8 @@ test "a child who did leave at the noted time gets nothing from after it" {
     tab.click("Left at 15:00")
     tab.click("Save")
     expect club.stays_of(club.leo) == "Foxes 09:00–13:00, Owls 13:00–15:00"
-    expect diary_of(club, club.leo) == ["14:00 Slalom."]
+    expect diary_lines(club.ivo, club.leo)
+      == ["09:00–13:00", "13:00–15:00 · told by ivo", "14:00 Slalom."]
   })
 }
 

@@ -3,10 +3,10 @@ import test_tabs { BrowserTab, css }
 import server/scenarios
 import ../club { Club, add_child, small_club }
 import ../main { play }
+import ./tabs { edited_text_field, open_diary, open_group, text_field }
 
 with scenarios, test_tabs
 
-const new_text = "What happened?"
 const options = "[role=option]"
 
 // Elif, Mia and Leo are in Foxes, and so are any others that are named.
@@ -18,10 +18,6 @@ fn foxes_with(others: [(Str, Str)] = []) -> Club {
   club
 }
 
-fn open_foxes(club: Club) -> BrowserTab {
-  club.ivo.open_tab("/days/2027-03-01/groups/{club.foxes}")
-}
-
 // This stands for Home or End, which would need Chromium.
 fn cross_words(tab: BrowserTab, field: Str, arrow: Str) {
   for _ in "Leo raced".chars { tab.press_in(field, arrow) }
@@ -31,9 +27,9 @@ fn cross_words(tab: BrowserTab, field: Str, arrow: Str) {
 fn mark_leo(club: Club) -> (BrowserTab, Text) {
   is_edit = each(true, false)
   if is_edit { club.write(club.foxes, 10, "Leo raced") }
-  tab = open_foxes(club)
-  if is_edit { tab.click("Edit the moment at 10:00") } else { tab.type(new_text, "Leo raced") }
-  field: Text = if is_edit { "Corrected text" } else { new_text }
+  tab = open_group(club.ivo, club.foxes)
+  if is_edit { tab.click("Edit the moment at 10:00") } else { tab.type(text_field, "Leo raced") }
+  field: Text = if is_edit { edited_text_field } else { text_field }
   cross_words(tab, field, "left")
   tab.press("@")
   (tab, field)
@@ -42,7 +38,7 @@ fn mark_leo(club: Club) -> (BrowserTab, Text) {
 // The button is in the form that has this field. An open list would cover it.
 fn press_button(tab: BrowserTab, field: Str, name: Str) {
   tab.press("escape")
-  within = if field == new_text { ".stack > .moment-form" } else { ".timeline" }
+  within = if field == text_field { ".stack > .moment-form" } else { ".timeline" }
   tab.click(css("{within} .tag-button", text: "@{name}"))
 }
 
@@ -54,9 +50,9 @@ test "tagging Mia keeps the tag that an @ has just made of Leo's name" {
     cross_words(tab, field, "right")
     press_button(tab, field, "Mia")
     expect tab.value(field) == "@Leo raced @Mia "
-    tab.click(if field == new_text { "Add moment" } else { "Save" })
+    tab.click(if field == text_field { "Add moment" } else { "Save" })
     club.release()
-    diary = club.ann.open_tab("/diaries/{club.mia}/2027-03-01")
+    diary = open_diary(club.ann, club.mia)
     expect diary.texts(css(".chapter .prose")) == ["A friend raced Mia"]
   })
 }
@@ -79,19 +75,20 @@ test "choosing the child whom a tag already names doesn't repeat the name" {
 
 test "a button leaves a whole tag that begins its child's name, and the list replaces it" {
   play(() => {
-    tab = open_foxes(foxes_with([("Leonie", "Frei")]))
+    club = foxes_with([("Leonie", "Frei")])
+    tab = open_group(club.ivo, club.foxes)
     for (typed, expected) in [
       ("Well done @Leo", "Well done @Leo @Leonie "),
       ("Well done @Leon", "Well done @Leonie "),
     ] {
-      tab.type(new_text, typed)
-      press_button(tab, new_text, "Leonie")
-      expect tab.value(new_text) == expected
+      tab.type(text_field, typed)
+      press_button(tab, text_field, "Leonie")
+      expect tab.value(text_field) == expected
     }
 
-    tab.type(new_text, "@Leo")
+    tab.type(text_field, "@Leo")
     tab.click(css(options, text: "Leonie Frei"))
-    expect tab.value(new_text) == "@Leonie "
+    expect tab.value(text_field) == "@Leonie "
   })
 }
 
@@ -99,9 +96,9 @@ test "Tab keeps a whole tag, even if its child wasn't there and a likelier one w
   play(() => {
     club = foxes_with([("Ruben", "Frei")])
     _ = add_child(club.supervisor, "Ben", "Roth", club.owls, [])
-    tab = open_foxes(club)
-    tab.type(new_text, "Tears at the top for @Ben")
+    tab = open_group(club.ivo, club.foxes)
+    tab.type(text_field, "Tears at the top for @Ben")
     tab.press("tab")
-    expect tab.value(new_text) == "Tears at the top for @Ben "
+    expect tab.value(text_field) == "Tears at the top for @Ben "
   })
 }

@@ -1,10 +1,11 @@
 // A change that's made after a supervisor opened the review stops their release, until it's named.
 import test_tabs { BrowserTab, role }
-import server/scenarios { wait }
+import server/scenarios { TestClient, wait }
 import ../attendance
 import ../club { Club, small_club, today }
 import ../main { play }
 import ../people { invited }
+import ./tabs { open_review }
 
 with scenarios, test_tabs
 
@@ -16,10 +17,8 @@ fn two_groups() -> Club {
   club
 }
 
-// The tab is Sue's, so the club's own supervisor is a second one.
-fn open_review() -> BrowserTab {
-  invited("sue", :supervisor).0.open_tab("/days/2027-03-01/review")
-}
+// Sue reviews the day, so the club's own supervisor is a second one.
+fn invite_sue() -> TestClient { invited("sue", :supervisor).0 }
 
 fn let_screen_follow() { wait(5s) }
 
@@ -49,7 +48,7 @@ fn released(club: Club) -> List<Text> {
 test "taking a group back doesn't count as looking at what changed before its release" {
   play(() => {
     club = two_groups()
-    tab = open_review()
+    tab = open_review(invite_sue())
     club.write(club.foxes, 10, "Nobody has read this.")
     club.release_groups([club.foxes])
     let_screen_follow()
@@ -65,7 +64,7 @@ test "taking a group back doesn't count as looking at what changed before its re
 test "a review that was opened before anyone had joined hasn't looked at what came since" {
   play(() => {
     club = small_club()
-    tab = open_review()
+    tab = open_review(invite_sue())
     club.write(club.foxes, 10, "Nobody has read this.")
     club.join(club.foxes, 9, [club.mia, club.leo])
     let_screen_follow()
@@ -77,7 +76,7 @@ test "a review that was opened before anyone had joined hasn't looked at what ca
 test "a group that changes while a refusal is on its way stops the next try" {
   play(() => {
     club = two_groups()
-    tab = open_review()
+    tab = open_review(invite_sue())
     club.write(club.foxes, 10, "Cocoa.")
     tab.set_network(:late_reply(3s))
     expect release_day(tab) == ""
@@ -92,7 +91,7 @@ test "a group that changes while a refusal is on its way stops the next try" {
 test "a refusal that names no group doesn't count as looking at one" {
   play(() => {
     club = two_groups()
-    tab = open_review()
+    tab = open_review(invite_sue())
     tab.click(role(:checkbox, "Foxes"))
     tab.click("Release 1 group")
     club.join(club.owls, 8, [club.mia])
@@ -109,7 +108,7 @@ test "a refusal that names no group doesn't count as looking at one" {
 test "a refusal whose reply was lost doesn't cover what changed before it was sent again" {
   play(() => {
     club = two_groups()
-    tab = open_review()
+    tab = open_review(invite_sue())
     club.write(club.foxes, 10, "Cocoa.")
     tab.set_network(:lost_reply(2))
     expect release_day(tab) == ""
@@ -124,7 +123,7 @@ test "a refusal to take a group back tells of its changes too" {
   play(() => {
     club = two_groups()
     club.release()
-    tab = open_review()
+    tab = open_review(invite_sue())
     tab.click("Take back Foxes")
     club.take_back_group(club.foxes)
     club.write(club.foxes, 10, "Cocoa.")
@@ -234,7 +233,7 @@ fn Review.new(has_begun: Bool) -> Review {
     for team in Team.all { club.join(team.id(club), 9, [team.child(club)]) }
   }
 
-  Review { club, tab: open_review(), teams: [Known { has_child: has_begun }; 2] }
+  Review { club, tab: open_review(invite_sue()), teams: [Known { has_child: has_begun }; 2] }
 }
 
 // This brings out whatever Sue still hasn't been told, and ends with the day released.
