@@ -6,6 +6,7 @@ import ./account { signed_in }
 import ./attendance { Arrival }
 import ./children { ChildDetails }
 import ./days { ChildsDay, DaySheet }
+import ./diaries
 import ./groups { BibColor, GroupDetails }
 import ./moments { Writing }
 import ./people { invited }
@@ -99,6 +100,15 @@ pub fn Club.write(self, group_id: Str, hour: Int, text: Str, date: Date = today,
 pub fn Club.write_for_tagged(self, group_id: Str, hour: Int, text: Str) {
   writing = Writing { at: time_at(hour), text, is_only_for_tagged: true }
   @una.send(Server.moments.add(today, group_id, writing))
+}
+
+// The words of today's diary, without its tags.
+pub fn words_read(guardian: TestClient, child_id: Str) -> Text {
+  guardian.send(Server.diaries.read(child_id, today)).chapters
+    .flat_map(chapter => copy chapter.entries)
+    .flat_map(entry => copy entry.phrases)
+    .map(phrase => if phrase is :words(words) { copy words } else { "" })
+    .join(" ")
 }
 
 // What a supervisor who looks now sends, to release these groups or to take them back.

@@ -5,12 +5,12 @@ import server/scenarios
 import ../share/clock { time_at }
 import ../share/itinerary { Leaving }
 import ./attendance { Arrival, Question }
-import ./club { add_child, add_group, choice_on, small_club, today, whole_day }
+import ./club { add_child, add_group, choice_on, small_club, today, whole_day, words_read }
 import ./diaries
 import ./main { play }
 import ./moments { ListedMoment, Writing }
 import ./people { invited }
-import ./three_groups { three_groups, words_read }
+import ./three_groups { three_groups }
 
 with scenarios
 

@@ -48,12 +48,3 @@ pub fn ThreeGroups.mail_counts(self) -> List<Int> {
   wait(1m)
   ["ann", "bob", "cy"].map(name => @since.outgoing_calls("MAIL {name}@example.com").size)
 }
-
-// The words of today's diary, without its tags.
-pub fn words_read(guardian: TestClient, child_id: Str) -> Text {
-  guardian.send(Server.diaries.read(child_id, today)).chapters
-    .flat_map(chapter => copy chapter.entries)
-    .flat_map(entry => copy entry.phrases)
-    .map(phrase => if phrase is :words(words) { copy words } else { "" })
-    .join(" ")
-}

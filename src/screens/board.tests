@@ -83,6 +83,18 @@ test "a retired group shows only on the days that it ran" {
   })
 }
 
+test "the board points to earlier days that nobody has released" {
+  play(() => {
+    club = small_club()
+    for days_ago in 0..=2 {
+      club.join(club.foxes, 9, [club.mia], date: today.plus_days(-days_ago) else never)
+    }
+
+    club.release(today.plus_days(-1) else never)
+    expect club.supervisor.open_tab("/").texts(css(".waiting-days a")) == ["Feb 27, 2027"]
+  })
+}
+
 test "each group shows its own state, and the day counts those that had a child" {
   play(() => {
     club = three_groups().club

@@ -96,6 +96,17 @@ test "two families read the same moment, each with their own child's name" {
   })
 }
 
+test "a tag straight after an emoji hides the name" {
+  play(() => {
+    club = small_club()
+    club.join(club.foxes, 9, [club.mia, club.leo])
+    club.write(club.foxes, 10, "⛷️@Leo fell over.")
+    club.release()
+    diary = open_diary(club.ann, club.mia)
+    expect diary.texts(css(".chapter .prose")) == ["⛷️A friend fell over."]
+  })
+}
+
 test "the staff preview a diary, in which a child comes back to their first group" {
   play(() => {
     club = small_club()

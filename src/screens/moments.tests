@@ -1,7 +1,7 @@
 import calls { Edit }
 import test_tabs { BrowserTab, css }
-import server/scenarios { TestClient, becomes_true, wait }
-import ../club { Club, add_child, small_club, today }
+import server/scenarios { becomes_true, wait }
+import ../club { add_child, small_club, today }
 import ../main { play }
 import ../moments { ListedMoment, Writing }
 import ./tabs { edited_text_field, group_address, open_group, text_field, time_field }
@@ -14,28 +14,6 @@ fn correct_time(tab: BrowserTab) {
   tab.type(css(".timeline input[type=time]"), "10:30")
   tab.click("Save")
   expect tab.is_visible("Edit the moment at 10:30")
-}
-
-test "an instructor tags one child from the list and one by a button" {
-  play(() => {
-    club = small_club()
-    club.join(club.foxes, 9, [club.mia, club.leo])
-    tab = open_group(club.ivo, club.foxes)
-    expect tab.texts(css(".tag-button.waiting")) == ["@Leo", "@Mia"]
-    tab.type(text_field, "@mi")
-    tab.click(css("[role=option]", text: "Mia Keller"))
-    expect tab.value(text_field) == "@Mia "
-    tab.type(text_field, "@Mia raced")
-    tab.click("Tag Leo")
-    expect tab.texts(css(".preview q")) == ["A friend raced a friend"]
-    tab.type(time_field, "10:20")
-    tab.click("Milestone")
-    tab.click("Add moment")
-
-    expect tab.value(text_field) == "" and tab.count(css(".tag-button.waiting")) == 0
-    expect tab.texts(css(".timeline mark")) == ["Mia", "Leo"]
-    expect club.sheet().moments[0].writing.kind is :milestone
-  })
 }
 
 test "the timeline has the group's own moments, between its comings and goings" {
@@ -160,30 +138,5 @@ test "what's being written stays on the screen when the day is released" {
     tab.click("Add moment")
     expect tab.has_text(css(".moment-form"), "This group has been released.")
     expect tab.value(text_field) == "Nearly done."
-  })
-}
-
-test "a tag's button finishes that child's name, but doesn't replace another's" {
-  play(() => {
-    club = small_club()
-    club.join(club.foxes, 9, [club.mia, club.leo])
-    tab = open_group(club.ivo, club.foxes)
-    (typed, expected) = each(("@le", "@Leo "), ("@Mia,", "@Mia, @Leo "))
-    tab.type(text_field, typed)
-    tab.press("escape")
-    tab.click("Tag Leo")
-    expect tab.value(text_field) == expected
-  })
-}
-
-test "a moment is timed now while the group is out, and afterward where the account has got to" {
-  play(() => {
-    club = small_club()
-    club.join(club.foxes, 7, [club.mia])
-    club.write(club.foxes, 7, "First tracks.")
-    tab = open_group(club.ivo, club.foxes)
-    expect tab.value(time_field) == "09:00"
-    club.leave(club.foxes, 8, [club.mia])
-    expect becomes_true(15s, () => tab.value(time_field) == "07:00")
   })
 }

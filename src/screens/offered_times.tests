@@ -1,10 +1,9 @@
 // The time that the forms of a group's account offer.
 import test_tabs { BrowserTab }
-import server/scenarios { move_clock, wait }
+import server/scenarios { becomes_true, move_clock, wait }
 import ../../share/clock { clock_text, time_at }
-import ../club { Club, small_club }
+import ../club { Club, small_club, words_read }
 import ../main { play }
-import ../three_groups { words_read }
 import ./tabs { box, open_group, text_field, time_field }
 
 with scenarios, test_tabs
@@ -38,6 +37,18 @@ fn erase_words(tab: BrowserTab) {
 
 fn saved_times(club: Club) -> List<Text> {
   club.sheet().moments.map(moment => clock_text(moment.writing.at))
+}
+
+test "a moment is timed now while the group is out, and afterward where the account has got to" {
+  play(() => {
+    club = small_club()
+    club.join(club.foxes, 7, [club.mia])
+    club.write(club.foxes, 7, "First tracks.")
+    tab = open_group(club.ivo, club.foxes)
+    expect tab.value(time_field) == "09:00"
+    club.leave(club.foxes, 8, [club.mia])
+    expect becomes_true(15s, () => tab.value(time_field) == "07:00")
+  })
 }
 
 type Touch = letter | box | kind | tag

@@ -1,6 +1,6 @@
 // Moments that are only for the tagged children's families.
 import test_tabs { BrowserTab, css }
-import server/scenarios { TestClient, wait }
+import server/scenarios { wait }
 import ../children
 import ../club { Club, add_child, small_club }
 import ../main { play }

@@ -2,10 +2,10 @@ import calls { Edit }
 import test_tabs { BrowserTab, css }
 import server/scenarios { wait }
 import ../attendance
-import ../club { Club, add_child, add_group, today }
+import ../club { Club, add_child, add_group, small_club, today, words_read }
 import ../main { play }
 import ../moments { Writing }
-import ../three_groups { three_groups, words_read }
+import ../three_groups { three_groups }
 import ./tabs { open_review }
 
 with scenarios, test_tabs
@@ -59,6 +59,26 @@ test "the confirmation's warnings count only the chosen groups' children and mom
     tab = open_review(club.supervisor)
     propose(tab, [name])
     expect tab.texts(css("dialog .alert")).join("") == warnings
+  })
+}
+
+test "a release is stopped by a moment that's written while the supervisor confirms" {
+  play(() => {
+    club = small_club()
+    club.join(club.foxes, 9, [club.mia])
+    tab = open_review(club.supervisor)
+    tab.click("Release the day")
+    club.write(club.foxes, 10, "@Mia flew.")
+    wait(each(0s, 15s))
+    tab.click("Release")
+    expect tab.screen().contains("has changed since") and club.sheet().released_by.is_empty()
+
+    tab.click("Release the day")
+    tab.click("Release")
+    expect tab.is_visible("Released") and club.sheet().released_by.get(club.foxes) == "Supervisor"
+    tab.click("Take the day back")
+    tab.click("Take back")
+    expect tab.is_visible("Not released")
   })
 }
 

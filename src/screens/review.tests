@@ -1,10 +1,10 @@
 import test_tabs { browser_only, css }
 import server/scenarios { becomes_true, wait }
-import ../club { Club, add_child, add_group, small_club, today }
+import ../club { Club, add_child, add_group, small_club }
 import ../main { play }
 import ../three_groups { three_groups }
 import ./sample_day { sample_day }
-import ./tabs { open_diary, open_group, open_review, review_address, text_field }
+import ./tabs { open_group, open_review, review_address, text_field }
 
 with scenarios, test_tabs
 
@@ -147,17 +147,6 @@ test "an untagged name is pointed out everywhere, beside an emoji or if it's one
   })
 }
 
-test "a tag straight after an emoji hides the name" {
-  play(() => {
-    club = small_club()
-    club.join(club.foxes, 9, [club.mia, club.leo])
-    club.write(club.foxes, 10, "⛷️@Leo fell over.")
-    club.release()
-    diary = open_diary(club.ann, club.mia)
-    expect diary.texts(css(".chapter .prose")) == ["⛷️A friend fell over."]
-  })
-}
-
 test "each child's row draws their day, and those without a mention come first" {
   play(() => {
     club = small_club()
@@ -199,26 +188,6 @@ test "a diary's row and its preview say which groups it's waiting for" {
   })
 }
 
-test "a release is stopped by a moment that's written while the supervisor confirms" {
-  play(() => {
-    club = small_club()
-    club.join(club.foxes, 9, [club.mia])
-    tab = open_review(club.supervisor)
-    tab.click("Release the day")
-    club.write(club.foxes, 10, "@Mia flew.")
-    wait(each(0s, 15s))
-    tab.click("Release")
-    expect tab.screen().contains("has changed since") and club.sheet().released_by.is_empty()
-
-    tab.click("Release the day")
-    tab.click("Release")
-    expect tab.is_visible("Released") and club.sheet().released_by.get(club.foxes) == "Supervisor"
-    tab.click("Take the day back")
-    tab.click("Take back")
-    expect tab.is_visible("Not released")
-  })
-}
-
 test "an instructor sees the diaries, but no way to release them" {
   play(() => {
     club = small_club()
@@ -230,17 +199,5 @@ test "an instructor sees the diaries, but no way to release them" {
     club.release()
     tab.reload()
     expect tab.count(css(".releases button")) == 0
-  })
-}
-
-test "the board points to earlier days that nobody has released" {
-  play(() => {
-    club = small_club()
-    for days_ago in 0..=2 {
-      club.join(club.foxes, 9, [club.mia], date: today.plus_days(-days_ago) else never)
-    }
-
-    club.release(today.plus_days(-1) else never)
-    expect club.supervisor.open_tab("/").texts(css(".waiting-days a")) == ["Feb 27, 2027"]
   })
 }

@@ -3,7 +3,7 @@ import test_tabs { BrowserTab, css }
 import server/scenarios
 import ../club { Club, add_child, small_club }
 import ../main { play }
-import ./tabs { edited_text_field, open_diary, open_group, text_field }
+import ./tabs { edited_text_field, open_diary, open_group, text_field, time_field }
 
 with scenarios, test_tabs
 
@@ -40,6 +40,41 @@ fn press_button(tab: BrowserTab, field: Str, name: Str) {
   tab.press("escape")
   within = if field == text_field { ".stack > .moment-form" } else { ".timeline" }
   tab.click(css("{within} .tag-button", text: "@{name}"))
+}
+
+test "an instructor tags one child from the list and one by a button" {
+  play(() => {
+    club = small_club()
+    club.join(club.foxes, 9, [club.mia, club.leo])
+    tab = open_group(club.ivo, club.foxes)
+    expect tab.texts(css(".tag-button.waiting")) == ["@Leo", "@Mia"]
+    tab.type(text_field, "@mi")
+    tab.click(css("[role=option]", text: "Mia Keller"))
+    expect tab.value(text_field) == "@Mia "
+    tab.type(text_field, "@Mia raced")
+    tab.click("Tag Leo")
+    expect tab.texts(css(".preview q")) == ["A friend raced a friend"]
+    tab.type(time_field, "10:20")
+    tab.click("Milestone")
+    tab.click("Add moment")
+
+    expect tab.value(text_field) == "" and tab.count(css(".tag-button.waiting")) == 0
+    expect tab.texts(css(".timeline mark")) == ["Mia", "Leo"]
+    expect club.sheet().moments[0].writing.kind is :milestone
+  })
+}
+
+test "a tag's button finishes that child's name, but doesn't replace another's" {
+  play(() => {
+    club = small_club()
+    club.join(club.foxes, 9, [club.mia, club.leo])
+    tab = open_group(club.ivo, club.foxes)
+    (typed, expected) = each(("@le", "@Leo "), ("@Mia,", "@Mia, @Leo "))
+    tab.type(text_field, typed)
+    tab.press("escape")
+    tab.click("Tag Leo")
+    expect tab.value(text_field) == expected
+  })
 }
 
 test "tagging Mia keeps the tag that an @ has just made of Leo's name" {

@@ -254,8 +254,8 @@ test "whatever anyone does, Sue is stopped by just the changes that she hasn't b
   })
 }
 
-// Drawn steps seldom line these up.
-test "so she is whichever groups had changed, she chose, and change while she waits" {
+// The drawn steps above seldom line these up.
+test "on a slow connection, a refusal names just the chosen groups that have unseen changes" {
   set_time_limit(2m)
   play(() => {
     var review = Review(true)
