@@ -7,7 +7,7 @@ import ../share/itinerary { Leaving, Stay }
 import ./account { joined, signed_in }
 import ./attendance { Arrival, Question }
 import ./children { ChildDetails }
-import ./club { Club, add_child, add_group, small_club, today, whole_day }
+import ./club { Club, add_child, add_group, small_club, today, whole_day, yesterday }
 import ./main { play }
 import ./moments { Writing }
 import ./people { invited }
@@ -66,7 +66,7 @@ test "a guardian can't tell which friend was tagged" with scenarios {
 test "a guardian can't tell what's written in another group, or before the release" with scenarios {
   set_time_limit(5m)
   two_worlds.run(play, worlds => {
-    (club, yesterday) = (small_club(), today.plus_days(-1) else never)
+    club = small_club()
     club.join(club.foxes, 9, [club.mia])
     club.join(club.foxes, 9, [club.mia], date: yesterday)
     _ = worlds.secretly_either(

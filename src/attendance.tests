@@ -4,7 +4,7 @@ import tasks
 import server/scenarios
 import ../share/clock { time_at }
 import ./children { ChildDetails }
-import ./club { Club, small_club, today }
+import ./club { Club, small_club, today, yesterday }
 import ./groups { GroupDetails }
 import ./main { play }
 
@@ -175,7 +175,7 @@ test "a correction can't overlap another stay, end before it begins, or undo a n
 test "yesterday can be written up, but tomorrow can't" {
   play(() => {
     club = small_club()
-    club.join(club.foxes, 9, [club.mia], date: today.plus_days(-1) else never)
+    club.join(club.foxes, 9, [club.mia], date: yesterday)
     expect club.join(club.foxes, 9, [club.mia], date: today.plus_days(1) else never) fails e
       and e.message == "That day hasn't begun yet."
     expect club.stays_of(club.mia) == ""

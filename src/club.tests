@@ -13,6 +13,7 @@ import ./people { invited }
 import ./releases { Choice, ChosenGroup }
 
 pub const today = Date { year: 2027, month: 3, day: 1 }
+pub const yesterday = Date { year: 2027, month: 2, day: 28 }
 
 // Mia and Leo are usually in Foxes, and Zoe in Owls. Ann is Mia's guardian, and Bob is Leo's.
 pub data Club {

@@ -2,7 +2,7 @@ import calls { Edit }
 import test_tabs
 import server/scenarios { Checkpoint, checkpoint, last_as_reply, set_peer, wait }
 import ./children { ChildDetails }
-import ./club { small_club, today }
+import ./club { small_club, today, yesterday }
 import ./main { play }
 import ./people { invited }
 import ./three_groups { three_groups }
@@ -123,7 +123,6 @@ test "a mail that has waited is sent just if it's still due, whatever has happen
   play(() => {
     (club, (cy, cy_id)) = (small_club(), invited("cy"))
     club.supervisor.send(Server.people.invite_guardian(club.zoe, "cy", "cy@example.com"))
-    yesterday = today.plus_days(-1) else never
     club.join(club.foxes, 9, [club.mia], date: yesterday)
     club.join(club.owls, 9, [club.zoe])
     since = checkpoint()

@@ -5,7 +5,9 @@ import server/scenarios
 import ../share/clock { time_at }
 import ../share/itinerary { Leaving }
 import ./attendance { Arrival, Question }
-import ./club { add_child, add_group, choice_on, small_club, today, whole_day, words_read }
+import ./club {
+  add_child, add_group, choice_on, small_club, today, whole_day, words_read, yesterday,
+}
 import ./diaries
 import ./main { play }
 import ./moments { ListedMoment, Writing }
@@ -115,7 +117,7 @@ test "an empty day or group isn't released, and an instructor releases nothing" 
 test "a diary opens, and is mailed, once every group that the child was in is released" {
   play(() => {
     day = three_groups()
-    (club, yesterday) = (day.club, today.plus_days(-1) else never)
+    club = day.club
     club.release_groups([club.foxes])
     expect day.open_diaries() == ["Leo"] and day.mail_counts() == [0, 1, 0]
     expect club.ann.send(Server.diaries.shelf(club.mia, none)).covers.is_empty()
@@ -130,7 +132,7 @@ test "a diary opens, and is mailed, once every group that the child was in is re
 
 test "another day's diary has no link to one that's waiting" {
   play(() => {
-    (club, yesterday) = (three_groups().club, today.plus_days(-1) else never)
+    club = three_groups().club
     club.join(club.foxes, 9, [club.mia, club.leo], date: yesterday)
     club.release(yesterday)
     club.release_groups([club.foxes])

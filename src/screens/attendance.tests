@@ -1,6 +1,6 @@
 import test_tabs { css }
 import server/scenarios { becomes_true }
-import ../club { small_club }
+import ../club { add_child, add_group, small_club }
 import ../main { play }
 import ./tabs { open_group }
 
@@ -40,6 +40,22 @@ test "an instructor notes the usual children, one who switches, and then the end
   })
 }
 
+test "“Select all” leaves out a child who would switch from another group" {
+  play(() => {
+    club = small_club()
+    _ = add_child(club.supervisor, "Elif", "Demir", club.foxes, [])
+    club.join(club.owls, 8, [club.leo])
+    tab = open_group(club.ivo, club.foxes)
+    tab.click("Children join")
+    expect tab.value("Time") == "09:00"
+    expect tab.texts(css(".checklist label"))
+      == ["Elif Demir", "Leo Berg Switches from Owls", "Mia Keller"]
+    tab.click("Select all")
+    expect tab.is_checked("Elif Demir") and tab.is_checked("Mia Keller")
+    expect not tab.is_checked("Leo Berg")
+  })
+}
+
 test "a child whom another instructor has just noted isn't taken from them unawares" {
   play(() => {
     club = small_club()
@@ -53,6 +69,37 @@ test "a child whom another instructor has just noted isn't taken from them unawa
     expect tab.is_visible("Switches from Owls") and club.stays_of(club.mia) == "Owls from 08:00"
     tab.click("Save")
     expect club.stays_of(club.mia) == "Owls 08:00–09:00, Foxes from 09:00"
+  })
+}
+
+test "a join is refused for a later child's open diary before anything about an earlier child" {
+  play(() => {
+    club = small_club()
+    bears = add_group(club.supervisor, "Bears", :teal)
+    club.join(club.foxes, 9, [club.mia, club.leo])
+    club.join(club.owls, 9, [club.zoe])
+    club.leave(club.foxes, 15, [club.leo])
+    club.leave(club.owls, 12, [club.zoe])
+    club.release_groups([club.owls])
+    tab = open_group(club.ivo, bears)
+    tab.click("Children join")
+    tab.type("Time", "13:00")
+    for name in ["Leo", "Mia", "Zoe"] {
+      tab.type("Another child", name)
+      tab.press("enter")
+    }
+
+    // Leo's question has no answer, and the form is now out of date about Mia.
+    club.leave(club.foxes, 14, [club.mia])
+    tab.click("Save")
+    expect tab.is_visible(
+      "Zoe Rossi's diary is already open. A supervisor has to take Owls back first."
+    )
+    tab.click("Zoe Rossi")
+    tab.click("Save")
+    expect tab.is_visible("Choose whether Leo Berg left at 15:00 or stayed on.")
+    expect [club.mia, club.leo, club.zoe].map(id => club.stays_of(id))
+      == ["Foxes 09:00–14:00", "Foxes 09:00–15:00", "Owls 09:00–12:00"]
   })
 }
 

@@ -2,7 +2,7 @@ import calls { Edit }
 import test_tabs { css, open_blank_tab }
 import server/scenarios { wait }
 import ../account { sign_in_by_form, signed_in }
-import ../club { add_child, add_group, small_club, today }
+import ../club { add_child, add_group, small_club, today, yesterday }
 import ../groups { GroupDetails }
 import ../main { play }
 import ../three_groups { three_groups }
@@ -90,7 +90,7 @@ test "the board points to earlier days that nobody has released" {
       club.join(club.foxes, 9, [club.mia], date: today.plus_days(-days_ago) else never)
     }
 
-    club.release(today.plus_days(-1) else never)
+    club.release(yesterday)
     expect club.supervisor.open_tab("/").texts(css(".waiting-days a")) == ["Feb 27, 2027"]
   })
 }

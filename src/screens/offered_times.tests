@@ -2,7 +2,7 @@
 import test_tabs { BrowserTab }
 import server/scenarios { becomes_true, move_clock, wait }
 import ../../share/clock { clock_text, time_at }
-import ../club { Club, small_club, words_read }
+import ../club { Club, small_club, words_read, yesterday }
 import ../main { play }
 import ./tabs { box, open_group, text_field, time_field }
 
@@ -130,6 +130,28 @@ test "a dialog that's left open keeps its time, unless the phone wakes with it u
   })
 }
 
+test "an earlier day's forms offer its usual hours, or the time of its last moment" {
+  play(() => {
+    club = small_club()
+    club.join(club.foxes, 9, [club.mia, club.leo], date: yesterday)
+    move_clock(4h)
+    tab = open_group(club.ivo, club.foxes, yesterday)
+    for (dialog, expected) in [("Children leave", "15:00"), ("Children join", "09:00")] {
+      tab.click(dialog)
+      expect tab.value("Time") == expected
+      sleep_phone(tab, 1h)
+      expect tab.value("Time") == expected
+      tab.click("Cancel")
+    }
+
+    expect tab.value(time_field) == "09:00"
+    tab.type(time_field, "14:15")
+    tab.type(text_field, "Cocoa.")
+    tab.click("Add moment")
+    expect tab.value(text_field) == "" and tab.value(time_field) == "14:15"
+  })
+}
+
 test "an empty form's time turns with the minute, whenever the page was opened" {
   play(() => {
     (_, tab) = foxes_at_half_past_nine()
@@ -154,6 +176,22 @@ test "a moment keeps the time at which its words began, or the one that its writ
     erase_words(tab)
     wait(20m)
     expect tab.value(time_field) == "09:15"
+  })
+}
+
+test "a time that the writer set lasts through a refusal, and only until the moment is added" {
+  play(() => {
+    (club, tab) = foxes_at_half_past_nine()
+    wait(30m)
+    tab.type(time_field, "09:15")
+    tab.type(text_field, "@Miah fell.")
+    tab.click("Add moment")
+    expect tab.screen().contains("No child is called Miah.")
+    wait(5m)
+    expect tab.value(time_field) == "09:15"
+    tab.type(text_field, "@Mia fell.")
+    tab.click("Add moment")
+    expect saved_times(club) == ["09:15"] and tab.value(time_field) == "10:05"
   })
 }
 

@@ -45,6 +45,22 @@ test "a supervisor releases the groups that they tick, and then the rest of the 
   })
 }
 
+test "the confirmation names up to three groups, and counts any more" {
+  play(() => {
+    club = three_groups().club
+    (has_racers, title) =
+      each((false, "Release Foxes, Owls, and Bears?"), (true, "Release 4 groups?"))
+    if has_racers {
+      racers = add_group(club.supervisor, "Racers", :red)
+      club.join(racers, 9, [add_child(club.supervisor, "Theo", "Brandt", racers, [])])
+    }
+
+    tab = open_review(club.supervisor)
+    tab.click("Release the day")
+    expect tab.texts(css("dialog h2")) == [title]
+  })
+}
+
 test "the confirmation's warnings count only the chosen groups' children and moments" {
   play(() => {
     day = three_groups()

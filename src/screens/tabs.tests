@@ -10,13 +10,11 @@ pub const time_field = "Time of the moment"
 pub const box = "Only for the tagged children's families"
 
 pub fn board_address(date: Date = today) -> Text { "/days/{date}" }
-pub fn review_address(date: Date = today) -> Text { "/days/{date}/review" }
+pub fn review_address() -> Text { "/days/{today}/review" }
 pub fn group_address(group_id: Str, date: Date = today) -> Text { "/days/{date}/groups/{group_id}" }
 pub fn diary_address(child_id: Str) -> Text { "/diaries/{child_id}/{today}" }
 
-pub fn open_review(reader: TestClient, date: Date = today) -> BrowserTab {
-  reader.open_tab(review_address(date))
-}
+pub fn open_review(reader: TestClient) -> BrowserTab { reader.open_tab(review_address()) }
 
 pub fn open_group(reader: TestClient, group_id: Str, date: Date = today) -> BrowserTab {
   reader.open_tab(group_address(group_id, date))

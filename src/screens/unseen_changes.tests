@@ -61,6 +61,29 @@ test "taking a group back doesn't count as looking at what changed before its re
   })
 }
 
+test "another supervisor's release isn't a change, and nor is Sue's taking it back" {
+  play(() => {
+    club = two_groups()
+    tab = open_review(invite_sue())
+    club.release_groups([club.foxes])
+    let_screen_follow()
+    take_back(tab, "Foxes")
+    expect release_day(tab) == "" and released(club) == ["Foxes", "Owls"]
+  })
+}
+
+test "Sue's taking a group back in one tab stops her release in another, once" {
+  play(() => {
+    (club, sue) = (two_groups(), invite_sue())
+    club.release_groups([club.foxes])
+    (first, second) = (open_review(sue), open_review(sue))
+    take_back(second, "Foxes")
+    let_screen_follow()
+    expect release_day(first) == "Foxes" and released(club) == []
+    expect release_day(first) == "" and released(club) == ["Foxes", "Owls"]
+  })
+}
+
 test "a review that was opened before anyone had joined hasn't looked at what came since" {
   play(() => {
     club = small_club()
