@@ -3,7 +3,7 @@
 import calls
 import time { Date }
 import server/backend { Staff, Tx }
-import ../share/named_groups
+import ../share/out_of_date
 import ./access
 import ./access { is_open, saved_revision, was_released }
 import ./groups
@@ -118,7 +118,7 @@ fn decide(edit db: State, date: Date, seen: Choice, released_by: Text?) -> List<
 
   if Set.of(affected) != seen.child_ids {
     verb = if is_release { "open" } else { "close" }
-    fail out_of_date("That would now {verb} other diaries than you saw.")
+    fail out_of_date.refusal("That would now {verb} other diaries than you saw.")
   }
 
   affected
@@ -130,9 +130,9 @@ fn check_revisions(db: State, date: Date, chosen: [ChosenGroup]) {
   changed = chosen.filter(group => db.group_day(date, group.id).revision != group.revision)
   if changed.is_empty() { return }
   names = changed.map(group => groups.find(db, group.id).name).join(", ")
-  fail named_groups.with_revisions(
-    out_of_date("The day has changed since you saw it, in {names}."),
-    changed.map(group => (copy group.id, db.group_day(date, group.id).revision)),
+  fail out_of_date.refusal(
+    "The day has changed since you saw it, in {names}.",
+    revisions: changed.map(group => (copy group.id, db.group_day(date, group.id).revision)),
   )
 }
 
@@ -144,11 +144,6 @@ fn check_attended(db: State, date: Date, chosen: [ChosenGroup]) {
     name = groups.find(db, empty.id).name
     fail calls.invalid("No child was in {name} on this day, so there's nothing to release.")
   }
-}
-
-// This has the code that `Seen.check_unchanged` gives.
-fn out_of_date(news: Str) -> calls.CallError {
-  calls.invalid("{news} Look it over, and try again.").with_code("changed_elsewhere")
 }
 
 // ## For the claims

@@ -1,20 +1,20 @@
 // The review's list of groups, from which a supervisor releases them or takes them back.
-import calls { CallError }
 import icons { Icon }
 import widgets/dialog
 import widgets/toasts
-import ../../share/named_groups
+import ../../share/out_of_date
 import ../../src/days { DaySheet }
 import ../../src/groups { ListedGroup }
 import ../../src/releases
 import ./board_screen { ReleaseBadge }
 import ./checks { WarningsLink }
 import ./release_dialog { Proposal, ReleaseDialog }
+import ./seen_revisions { SeenRevisions }
 import ./sheets
 
 pub view GroupReleases(
   sheet: DaySheet,
-  edit seen_revisions: Map<Text, Int>,
+  edit seen: SeenRevisions,
   is_supervisor: Bool,
   has_warnings: Bool,
 ) {
@@ -31,20 +31,11 @@ pub view GroupReleases(
     if is_ticked { @ticked_ids.push(id) }
   }
 
-  // They're being told of these changes, so those won't stop their next try.
-  fn note_told(refusal: CallError) {
-    for (id, revision) in named_groups.revisions_in(refusal) { @seen_revisions[id] = revision }
-  }
-
   fn release(confirmed: Proposal, sends_mail: Bool) {
-    var choice = sheets.choice_of(confirmed.sheet, confirmed.group_ids)
-    for edit group in choice.groups {
-      group.revision = min(group.revision, @seen_revisions.get(group.id) else 0)
-    }
-
+    choice = @seen.choice_to_release(confirmed.sheet, confirmed.group_ids)
     await Server.releases.release(sheet.date, choice, sends_mail) catch refusal {
-      note_told(refusal)
-      if refusal.code == "changed_elsewhere" { @proposal = none }
+      @seen.note_refusal(refusal)
+      if out_of_date.is_cause_of(refusal) { @proposal = none }
       fail refusal
     }
 
@@ -53,24 +44,18 @@ pub view GroupReleases(
   }
 
   fn take_back(group_ids: [Text]) {
-    choice = sheets.choice_of(sheet, group_ids)
+    choice = seen_revisions.choice_to_take_back(sheet, group_ids)
     closing = choice.child_ids.size
     detail = "{closing.with_noun("diary", "diaries")} will close."
       + if closing > 0 { " Families may have read theirs already." } else { "" }
     title = "Take back {sheets.group_names(sheet, group_ids)}?"
     if await dialog.confirm(title, detail: detail, accept: "Take back") {
       await Server.releases.take_back(sheet.date, choice) catch refusal {
-        note_told(refusal)
+        @seen.note_refusal(refusal)
         fail refusal
       }
 
-      // The release and its taking back each raised the revision by one, and neither is news to
-      // them. A change from before the release still is.
-      for group in choice.groups {
-        if (@seen_revisions.get(group.id) else 0) >= group.revision - 1 {
-          @seen_revisions[group.id] = group.revision + 1
-        }
-      }
+      @seen.note_taken_back(choice)
     }
   }
 

@@ -31,7 +31,7 @@ fn Proposal.children(self) -> List<days.ChildsDay> {
 }
 
 fn Proposal.consequences(self) -> Text {
-  opening = sheets.choice_of(@sheet, @group_ids).child_ids.size
+  opening = sheets.diaries_decided_by(@sheet, @group_ids).size
   waiting = @children().size - opening
   locked = if @group_ids.size == 1 { "The group" } else { "These groups" }
   "{opening.with_noun("diary", "diaries")} will open, and {waiting} will still wait for another group. {locked} will be locked."

@@ -2,12 +2,13 @@
 import locale
 import time { Date }
 import ../../src/account
-import ../../src/days { DaySheet }
+import ../../src/days
 import ./board_screen { DayStatus }
 import ./checks { Checks }
 import ./group_releases { GroupReleases }
 import ./journeys { JourneyTable }
 import ./layout { Shell }
+import ./seen_revisions { SeenRevisions }
 import ./sheets
 
 view ReviewScreen(date: Date) at "/days/{date}/review" in Shell {
@@ -16,9 +17,8 @@ view ReviewScreen(date: Date) at "/days/{date}/review" in Shell {
   live attendees = sheets.attendees(@sheet)
   live warnings = checks.warnings(@sheet)
 
-  // This lasts as long as the screen, even while no child has joined. It doesn't follow the sheet,
-  // since the supervisor may not notice a change that it brings.
-  var seen_revisions = copy @sheet.revisions
+  // This is kept here, since the list of groups isn't drawn until a child has joined.
+  var seen = SeenRevisions(@sheet)
 
   <title>"Diaries for {locale.date(date)}"</title>
   <header>
@@ -40,7 +40,7 @@ view ReviewScreen(date: Date) at "/days/{date}/review" in Shell {
     </dl>
     <GroupReleases
       sheet={@sheet}
-      seen_revisions={edit @seen_revisions}
+      seen={edit @seen}
       is_supervisor={@me.role is :supervisor}
       has_warnings={not @warnings.is_empty()}
     />

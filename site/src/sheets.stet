@@ -5,7 +5,6 @@ import ../../share/tags { Roster }
 import ../../src/days { ChildsDay, DaySheet }
 import ../../src/groups { ListedGroup }
 import ../../src/moments { ListedMoment }
-import ../../src/releases { Choice, ChosenGroup }
 
 pub fn roster(sheet: DaySheet) -> Roster { Roster(sheet.children.map(child => copy child.name)) }
 
@@ -70,19 +69,16 @@ pub fn waiting_for(sheet: DaySheet, child: ChildsDay) -> List<Text> {
     .map(id => group_with_id(sheet, id).name)
 }
 
-// What releasing these groups, or taking them back, comes to. Either way, the diaries are those of
-// their children who wait for no other group.
-pub fn choice_of(sheet: DaySheet, group_ids: [Text]) -> Choice {
+// The children whose diaries open if these groups are released, or close if they're taken back.
+// Either way, that's those of their children who wait for no other group.
+pub fn diaries_decided_by(sheet: DaySheet, group_ids: [Text]) -> Set<Text> {
   affected = sheet.children.filter(child => {
     is_in_any(child, group_ids) and child.itinerary.stays.all(stay => {
       group_ids.has(stay.group_id) or sheet.released_by.has(stay.group_id)
     })
   })
 
-  Choice {
-    groups: group_ids.map(id => ChosenGroup { id, revision: sheet.revisions.get(id) else 0 }),
-    child_ids: Set.of(affected.map(child => copy child.id)),
-  }
+  Set.of(affected.map(child => copy child.id))
 }
 
 pub fn without_mention(children: [ChildsDay]) -> List<ChildsDay> {
