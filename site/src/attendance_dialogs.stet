@@ -1,20 +1,18 @@
 // The forms that note children joining and leaving a group.
-import tab
 import text_search
-import time { Date }
 import widgets/combobox
 import widgets/dialog
-import ../../share/clock { ClockTime, clock_text, time_at }
+import ../../share/clock { ClockTime, clock_text }
 import ../../share/itinerary { Answer }
 import ../../src/attendance { Arrival, Question }
 import ../../src/days { ChildsDay, DaySheet }
 import ../../src/groups { ListedGroup }
 import ./layout { DialogButtons, Field }
-import ./local_time
+import ./offered_time { DialogTimeField }
 import ./sheets
 
 pub view ArrivalsDialog(sheet: DaySheet, group: ListedGroup, on.close) {
-  var at = local_time.suggested_time(sheet.date, otherwise: time_at(9))
+  var at = offered_time.for_arrivals(sheet.date)
   var chosen_ids = List<Text>()
   var answered = Map<Text, Question>()  // by child
 
@@ -47,7 +45,7 @@ pub view ArrivalsDialog(sheet: DaySheet, group: ListedGroup, on.close) {
   <dialog.Dialog aria-label="Children join" on.close={on.close()}>
     <form on.submit={await save(@at)}>
       <h2>"Who joins {group.name}?"</h2>
-      <TimeField date={sheet.date} at={edit @at} has_ticks={not @chosen_ids.is_empty()}/>
+      <DialogTimeField date={sheet.date} at={edit @at} has_ticks={not @chosen_ids.is_empty()}/>
       <Checklist
         sheet={@shown}
         children={@listed}
@@ -117,7 +115,7 @@ view LeavingQuestion(
 }
 
 pub view DeparturesDialog(sheet: DaySheet, group: ListedGroup, on.close) {
-  var at = local_time.suggested_time(sheet.date, otherwise: time_at(15))
+  var at = offered_time.for_departures(sheet.date)
   var chosen_ids = List<Text>()
   live present = sheets.children_at(sheet, group.id, @at)
   live leaving_ids = @present.map(child => copy child.id).filter(id => @chosen_ids.has(id))
@@ -130,7 +128,7 @@ pub view DeparturesDialog(sheet: DaySheet, group: ListedGroup, on.close) {
       }
     >
       <h2>"Who leaves {group.name}?"</h2>
-      <TimeField date={sheet.date} at={edit @at} has_ticks={not @chosen_ids.is_empty()}/>
+      <DialogTimeField date={sheet.date} at={edit @at} has_ticks={not @chosen_ids.is_empty()}/>
       if @present.is_empty() {
         <p class="muted">"Nobody is in {group.name} at {clock_text(@at)}."</p>
       }
@@ -147,21 +145,6 @@ pub view DeparturesDialog(sheet: DaySheet, group: ListedGroup, on.close) {
       <DialogButtons accept="Save" on.cancel={on.close()}/>
     </form>
   </dialog.Dialog>
-}
-
-// It offers the present time as its dialog opens, and again if the phone wakes with that untouched.
-view TimeField(date: Date, edit at: ClockTime, has_ticks: Bool) {
-  var is_set = false
-
-  task offer_time {
-    run while tab.visible
-
-    if @is_set or has_ticks { return }
-    local_time.catch_up()
-    @at = local_time.suggested_time(date, otherwise: @at)
-  }
-
-  <Field label="Time" type="time" value={edit @at} required on.input={@is_set = true}/>
 }
 
 view Checklist(

@@ -1,8 +1,8 @@
 // The date and time on this device, which the app takes to be the club's.
 import locale
 import tab
-import time { Date }
-import ../../share/clock { ClockTime, time_at }
+import time
+import ../../share/clock { time_at }
 
 var now = Clock.now()
 
@@ -26,8 +26,3 @@ live local_now = @now + (locale.utc_offset(@now) else 0s)
 pub live today = time.date(@local_now)
 
 pub live time_now = time_at(time.time_of_day(@local_now).hour, time.time_of_day(@local_now).minute)
-
-// The time to offer in a form. Another day is being written up afterward, so it gets `otherwise`.
-pub fn suggested_time(date: Date, otherwise: ClockTime) -> ClockTime {
-  if date == @today { @time_now } else { otherwise }
-}
