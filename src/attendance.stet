@@ -1,4 +1,6 @@
 // Instructors note when children join and leave their groups.
+part attendance_specs
+
 import calls
 import time { Date }
 import server/backend { Staff, Tx }
@@ -52,7 +54,7 @@ export mutation join(
   claim if succeeds {
     every id in child_ids {
       any arrival in arrivals {
-        arrival.child_id == id and is_carried_out(db, old db, date, group_id, at, arrival)
+        arrival.child_id == id and is_saved_as_sent(db, old db, date, group_id, at, arrival)
       }
     }
   }
@@ -66,7 +68,7 @@ export mutation join(
     invariant every id in child_ids[..done] {
       days.may_change(old db, date, group_id, tx.now)
         and is_free_to_join(old db, date, id, at)
-        and is_begun(db, old db, date, group_id, at, id)
+        and revises_both_groups(db, old db, date, group_id, at, id)
     }
 
     begin_join(edit db, staff, tx.now, date, group_id, at, arrival.child_id)
@@ -85,7 +87,7 @@ export mutation join(
     invariant if access.stays_have_groups(old db) { access.stays_have_groups(db) }
     invariant every id in child_ids[..done] {
       saved_itinerary(db, date, id).group_at(at) == group_id and any shown in arrivals {
-        shown.child_id == id and is_carried_out(db, old db, date, group_id, at, shown)
+        shown.child_id == id and is_saved_as_sent(db, old db, date, group_id, at, shown)
       }
     }
 
@@ -108,7 +110,7 @@ export mutation join(
     }
 
     prove child_ids[..done].has(arrival.child_id)
-      or is_carried_out(db, old db, date, group_id, at, arrival)
+      or is_saved_as_sent(db, old db, date, group_id, at, arrival)
   }
 
   proof locks_are_kept(db, old db, date, group_id, at, child_ids)
@@ -129,7 +131,9 @@ fn begin_join(
       and is_free_to_join(old db, date, child_id, at))
   claim identical(db, State { ..old db, group_days: db.group_days })
   claim days.only_revises(db, old db)
-  claim if succeeds { is_begun(db, old db, date, group_id, at, child_id) }
+  claim if succeeds {
+    revises_both_groups(db, old db, date, group_id, at, child_id)
+  }
 
   days.begin_change(edit db, staff, now, date, group_id, child_id: child_id)
   itinerary = access.itinerary(db, staff, date, child_id)
@@ -153,7 +157,7 @@ fn after_arrival(
   spec was_asked = arrival.question?.leaving == itinerary.leaving_in_doubt(group_id, at)
   claim if was_asked { succeeds == arrival.is_answered() }
   claim if was_asked and succeeds {
-    has_joined(result, itinerary, group_id, at, arrival)
+    follows_answer(result, itinerary, group_id, at, arrival)
       and is_not_cut_short(result, itinerary, at, arrival)
   }
 
@@ -376,159 +380,5 @@ fn save(edit itineraries: Itineraries, date: Date, child_id: Str, itinerary: Iti
     itineraries.remove((date, child_id))
   } else {
     itineraries.put((date, child_id), Private(child_id, itinerary))
-  }
-}
-
-// ## For the claims
-
-// Whether every other child's times, and every other day's, are as they were.
-spec fn changes_only(date: Date, child_ids: [Text], db: State, before: State) -> Bool {
-  every key: (Date, Text) {
-    (key.0 == date and child_ids.has(key.1))
-      or identical(db.itineraries.row(key), before.itineraries.row(key))
-  }
-}
-
-// Whether the child's diary is closed, and they aren't in a released group at that time.
-spec fn is_free_to_join(db: State, date: Date, child_id: Str, at: ClockTime) -> Bool {
-  not access.is_open(db, date, child_id)
-    and every stay in saved_itinerary(db, date, child_id).stays {
-      not (stay.covers(at) and access.was_released(db, date, stay.group_id))
-    }
-}
-
-// Whether the group that the child joins has a new revision, and so has any that they leave.
-spec fn is_begun(
-  db: State,
-  before: State,
-  date: Date,
-  group_id: Str,
-  at: ClockTime,
-  child_id: Str,
-) -> Bool {
-  days.was_revised(db, before, date, group_id)
-    and every stay in saved_itinerary(before, date, child_id).stays {
-      if stay.covers(at) { days.was_revised(db, before, date, stay.group_id) }
-    }
-}
-
-// Whether the child has a stay in the group, and the only stays that have changed are in that
-// group, or in the one that they were in at that time.
-spec fn touches_only(now: Itinerary, was: Itinerary, group_id: Str, at: ClockTime) -> Bool {
-  opaque
-  (any stay in now.stays { stay.group_id == group_id })
-    and (every stay in now.stays {
-      was.stays.has(stay) or stay.group_id == group_id or was.group_at(at) == stay.group_id
-    })
-    and every stay in was.stays { now.stays.has(stay) or was.group_at(at) == stay.group_id }
-}
-
-// Whether the instructor knew of any other group that they're taking the child from, and was
-// asked just the question that's due.
-spec fn is_as_shown(db: State, date: Date, group_id: Str, at: ClockTime, arrival: Arrival) -> Bool {
-  itinerary = saved_itinerary(db, date, arrival.child_id)
-  arrival.question?.leaving == itinerary.leaving_in_doubt(group_id, at)
-    and if itinerary.group_at(at) is some(current) {
-      current == group_id or current == arrival.from_group_id
-    }
-}
-
-spec fn Arrival.is_answered(self) -> Bool {
-  if @question is some(question) { question.answer is not none }
-}
-
-spec fn is_carried_out(
-  db: State,
-  before: State,
-  date: Date,
-  group_id: Str,
-  at: ClockTime,
-  arrival: Arrival,
-) -> Bool {
-  now = saved_itinerary(db, date, arrival.child_id)
-  was = saved_itinerary(before, date, arrival.child_id)
-  has_joined(now, was, group_id, at, arrival) and is_not_cut_short(now, was, at, arrival)
-}
-
-// Whether the child has joined as the answer says, and none of their other stays has changed.
-spec fn has_joined(
-  now: Itinerary,
-  was: Itinerary,
-  group_id: Str,
-  at: ClockTime,
-  arrival: Arrival,
-) -> Bool {
-  opaque
-  arrival.is_answered()
-    and now.is_after_joining(was, group_id, at, arrival.question?.answer)
-    and every stay in was.stays { stay.covers(at) or now.stays.has(stay) }
-}
-
-// No child loses the rest of their day to a leaving that nobody meant for this group. So a new stay
-// ends only where their next begins, or at a time that the instructor saw and chose.
-spec fn is_not_cut_short(now: Itinerary, was: Itinerary, at: ClockTime, arrival: Arrival) -> Bool {
-  opaque
-  every stay in now.stays {
-    if stay.covers(at) and not was.stays.has(stay) and stay.left is some(end) {
-      (any next in was.stays { next.joined == end })
-        or (arrival.question?.leaving.at == end and arrival.question?.answer == :left_then)
-    }
-  }
-}
-
-spec fn keeps_locks(db: State, before: State, date: Date, child_id: Str) -> Bool {
-  now = saved_itinerary(db, date, child_id).stays
-  was = saved_itinerary(before, date, child_id).stays
-  not access.is_open(before, date, child_id)
-    and not access.is_open(db, date, child_id)
-    and (every stay in was {
-      now.has(stay) or days.was_revised(db, before, date, stay.group_id)
-    })
-    and every stay in now {
-      was.has(stay) or days.was_revised(db, before, date, stay.group_id)
-    }
-}
-
-spec fn can_leave(db: State, date: Date, child_id: Str, group_id: Str, at: ClockTime) -> Bool {
-  access.saved_child(db, child_id) is not none
-    and any stay in saved_itinerary(db, date, child_id).stays {
-      stay.group_id == group_id and stay.joined < at and stay.covers(at)
-    }
-}
-
-// ## Lemmas
-
-proof fn leaving_touches_one_group(now: Itinerary, was: Itinerary, group_id: Str, at: ClockTime) {
-  require was.group_at(at) == group_id, now.only_ends_stay_at(was, at)
-  claim touches_only(now, was, group_id, at)
-  claim every stay in now.stays {
-    any earlier in was.stays { earlier.group_id == stay.group_id }
-  }
-}
-
-// This is what `State.rules` asks of a change to the children's times.
-proof fn locks_are_kept(
-  db: State,
-  before: State,
-  date: Date,
-  group_id: Str,
-  at: ClockTime,
-  child_ids: [Text],
-) {
-  require changes_only(date, child_ids, db, before)
-  require every id in child_ids {
-    not access.is_open(before, date, id)
-      and is_begun(db, before, date, group_id, at, id)
-      and touches_only(
-        saved_itinerary(db, date, id),
-        saved_itinerary(before, date, id),
-        group_id,
-        at,
-      )
-  }
-
-  claim every key: (Date, Text) {
-    identical(db.itineraries.row(key), before.itineraries.row(key))
-      or keeps_locks(db, before, key.0, key.1)
   }
 }
