@@ -11,7 +11,7 @@ import ./access
 import ./access { saved_itinerary }
 import ./days
 import ./groups
-import ./state { Itineraries, State }
+import ./state { State }
 
 // Did a child who switches groups leave the new one when the old one says that they left?
 pub data Question { leaving: Leaving, answer: Answer? = none }
@@ -62,38 +62,25 @@ export mutation join(
   group = groups.find(db, group_id)
   if group.is_retired { fail calls.invalid("{group.name} no longer runs.") }
   if arrivals.is_empty() { fail calls.invalid("Choose at least one child.") }
+
+  // The arrivals are walked three times, so that the refusals come in a useful order. Any child's
+  // lock comes first, since nothing that the instructor looks over or answers can get past it.
   for done, arrival in arrivals {
-    invariant identical(db, State { ..old db, group_days: db.group_days })
-    invariant days.only_revises(db, old db)
-    invariant every id in child_ids[..done] {
-      days.may_change(old db, date, group_id, tx.now)
-        and is_free_to_join(old db, date, id, at)
-        and revises_both_groups(db, old db, date, group_id, at, id)
-    }
+    invariant are_past_locks(db, old db, tx.now, date, group_id, at, child_ids[..done])
 
     begin_join(edit db, staff, tx.now, date, group_id, at, arrival.child_id)
   }
 
-  // A refusal brings the form up to date, so a change has to be reported before a missing answer.
+  // A refusal brings the form up to date, so any child's change comes before a missing answer.
   for done, arrival in arrivals {
-    invariant every id in child_ids[..done] { access.saved_child(old db, id)?.has_left == false }
-    invariant every shown in arrivals[..done] { is_as_shown(old db, date, group_id, at, shown) }
+    invariant are_as_shown(old db, date, group_id, at, child_ids[..done], arrivals[..done])
 
     check_as_shown(db, staff, date, group_id, at, arrival)
   }
 
+  // Only a missing answer can stop it now, and that undoes what was saved for earlier children.
   for done, arrival in arrivals {
-    invariant changes_only(date, child_ids[..done], db, old db)
-    invariant if access.stays_have_groups(old db) { access.stays_have_groups(db) }
-    invariant every id in child_ids[..done] {
-      saved_itinerary(db, date, id).group_at(at) == group_id and any shown in arrivals {
-        shown.child_id == id and is_saved_as_sent(db, old db, date, group_id, at, shown)
-      }
-    }
-
-    invariant every id in child_ids[..done] {
-      touches_only(saved_itinerary(db, date, id), saved_itinerary(old db, date, id), group_id, at)
-    }
+    invariant have_arrived(db, old db, date, group_id, at, child_ids[..done], arrivals)
 
     itinerary = access.itinerary(db, staff, date, arrival.child_id)
     joined = after_arrival(itinerary, group_id, at, arrival) catch unanswered {
@@ -102,20 +89,13 @@ export mutation join(
       fail calls.invalid("Choose whether {name} left at {left} or stayed on.")
     }
 
-    spec earlier = db
-    save(edit db.itineraries, date, arrival.child_id, joined)
-    prove identical(saved_itinerary(db, date, arrival.child_id), joined)
-    prove every id in child_ids[..done] {
-      identical(saved_itinerary(db, date, id), saved_itinerary(earlier, date, id))
-    }
-
-    prove child_ids[..done].has(arrival.child_id)
-      or is_saved_as_sent(db, old db, date, group_id, at, arrival)
+    save(edit db, date, arrival.child_id, joined)
   }
 
   proof locks_are_kept(db, old db, date, group_id, at, child_ids)
 }
 
+// Refuses a join that a release stands in the way of, and otherwise gives the group a new revision.
 // A join changes the group that it takes the child from too.
 fn begin_join(
   edit db: State,
@@ -235,23 +215,7 @@ export mutation leave(
   if child_ids.is_empty() { fail calls.invalid("Choose at least one child.") }
 
   for done, child_id in child_ids {
-    invariant changes_only(date, child_ids[..done], db, old db)
-    invariant every id in child_ids[..done] {
-      can_leave(old db, date, id, group_id, at)
-        and saved_itinerary(db, date, id).group_at(at) is none
-        and saved_itinerary(db, date, id).is_after_leaving(saved_itinerary(old db, date, id), at)
-    }
-
-    invariant days.only_revises(db, old db)
-    invariant if access.stays_have_groups(old db) { access.stays_have_groups(db) }
-    invariant if done > 0 {
-      days.may_change(old db, date, group_id, tx.now)
-        and days.was_revised(db, old db, date, group_id)
-    }
-
-    invariant every id in child_ids[..done] {
-      touches_only(saved_itinerary(db, date, id), saved_itinerary(old db, date, id), group_id, at)
-    }
+    invariant have_departed(db, old db, tx.now, date, group_id, at, child_ids[..done])
 
     days.begin_change(edit db, staff, tx.now, date, group_id, child_id: child_id)
     name = access.child(db, staff, child_id).full_name()
@@ -267,12 +231,7 @@ export mutation leave(
 
     left = itinerary.after_leaving(at)
     proof leaving_touches_one_group(left, itinerary, group_id, at)
-    spec earlier = db
-    save(edit db.itineraries, date, child_id, left)
-    prove identical(saved_itinerary(db, date, child_id), left)
-    prove every id in child_ids[..done] {
-      identical(saved_itinerary(db, date, id), saved_itinerary(earlier, date, id))
-    }
+    save(edit db, date, child_id, left)
   }
 
   proof locks_are_kept(db, old db, date, group_id, at, child_ids)
@@ -321,7 +280,7 @@ export mutation correct(
     )
   }
 
-  save(edit db.itineraries, date, child_id, corrected)
+  save(edit db, date, child_id, corrected)
 }
 
 // For a child who was never there.
@@ -361,7 +320,7 @@ export mutation remove(
     fail days.locked(db, others.stays[0].group_id, reason)
   }
 
-  save(edit db.itineraries, date, child_id, others)
+  save(edit db, date, child_id, others)
 }
 
 fn other_stays(db: State, staff: Staff, date: Date, child_id: Str, seen: Stay) -> Itinerary {
@@ -375,10 +334,12 @@ fn other_stays(db: State, staff: Staff, date: Date, child_id: Str, seen: Stay) -
   itinerary.without(seen)
 }
 
-fn save(edit itineraries: Itineraries, date: Date, child_id: Str, itinerary: Itinerary) {
+fn save(edit db: State, date: Date, child_id: Str, itinerary: Itinerary) {
+  claim saves_just(db, old db, date, child_id, itinerary)
+
   if itinerary.stays.is_empty() {
-    itineraries.remove((date, child_id))
+    db.itineraries.remove((date, child_id))
   } else {
-    itineraries.put((date, child_id), Private(child_id, itinerary))
+    db.itineraries.put((date, child_id), Private(child_id, itinerary))
   }
 }

@@ -11,6 +11,16 @@ spec fn changes_only(date: Date, child_ids: [Text], db: State, before: State) ->
   }
 }
 
+// Whether the child has these times, and nothing else has changed.
+spec fn saves_just(db: State, before: State, date: Date, child_id: Str, times: Itinerary) -> Bool {
+  identical(db, State { ..before, itineraries: db.itineraries })
+    and db.itineraries.differs_only_at(before.itineraries, (date, child_id))
+    and identical(saved_itinerary(db, date, child_id), times)
+    and every id: Text {
+      id == child_id or identical(saved_itinerary(db, date, id), saved_itinerary(before, date, id))
+    }
+}
+
 // Whether the child's diary is closed, and they aren't in a released group at that time.
 spec fn is_free_to_join(db: State, date: Date, child_id: Str, at: ClockTime) -> Bool {
   not access.is_open(db, date, child_id)
@@ -116,6 +126,93 @@ spec fn can_leave(db: State, date: Date, child_id: Str, group_id: Str, at: Clock
   access.saved_child(db, child_id) is not none
     and any stay in saved_itinerary(db, date, child_id).stays {
       stay.group_id == group_id and stay.joined < at and stay.covers(at)
+    }
+}
+
+// ## For the loops
+// Each says what holds once a loop has dealt with `done_ids`.
+
+spec fn are_past_locks(
+  db: State,
+  before: State,
+  now: Moment,
+  date: Date,
+  group_id: Str,
+  at: ClockTime,
+  done_ids: [Text],
+) -> Bool {
+  identical(db, State { ..before, group_days: db.group_days })
+    and days.only_revises(db, before)
+    and every id in done_ids {
+      days.may_change(before, date, group_id, now)
+        and is_free_to_join(before, date, id, at)
+        and revises_both_groups(db, before, date, group_id, at, id)
+    }
+}
+
+spec fn are_as_shown(
+  db: State,
+  date: Date,
+  group_id: Str,
+  at: ClockTime,
+  done_ids: [Text],
+  done: [Arrival],
+) -> Bool {
+  (every id in done_ids { access.saved_child(db, id)?.has_left == false })
+    and every arrival in done { is_as_shown(db, date, group_id, at, arrival) }
+}
+
+// A child who is listed twice is saved as one of their arrivals says.
+spec fn have_arrived(
+  db: State,
+  before: State,
+  date: Date,
+  group_id: Str,
+  at: ClockTime,
+  done_ids: [Text],
+  arrivals: [Arrival],
+) -> Bool {
+  moves_only(db, before, date, group_id, at, done_ids) and every id in done_ids {
+    saved_itinerary(db, date, id).group_at(at) == group_id and any arrival in arrivals {
+      arrival.child_id == id and is_saved_as_sent(db, before, date, group_id, at, arrival)
+    }
+  }
+}
+
+spec fn have_departed(
+  db: State,
+  before: State,
+  now: Moment,
+  date: Date,
+  group_id: Str,
+  at: ClockTime,
+  done_ids: [Text],
+) -> Bool {
+  moves_only(db, before, date, group_id, at, done_ids)
+    and days.only_revises(db, before)
+    and (if done_ids.size > 0 {
+      days.may_change(before, date, group_id, now) and days.was_revised(db, before, date, group_id)
+    })
+    and every id in done_ids {
+      can_leave(before, date, id, group_id, at)
+        and saved_itinerary(db, date, id).group_at(at) is none
+        and saved_itinerary(db, date, id).is_after_leaving(saved_itinerary(before, date, id), at)
+    }
+}
+
+// Whether only these children's times have changed, and only in the groups that they move between.
+spec fn moves_only(
+  db: State,
+  before: State,
+  date: Date,
+  group_id: Str,
+  at: ClockTime,
+  done_ids: [Text],
+) -> Bool {
+  changes_only(date, done_ids, db, before)
+    and (if access.stays_have_groups(before) { access.stays_have_groups(db) })
+    and every id in done_ids {
+      touches_only(saved_itinerary(db, date, id), saved_itinerary(before, date, id), group_id, at)
     }
 }
 
