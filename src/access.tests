@@ -4,7 +4,7 @@ import server/scenarios { Reply, TestClient, anonymous }
 import server/two_worlds
 import ../share/clock { time_at }
 import ../share/itinerary { Leaving, Stay }
-import ./account { joined, signed_in }
+import ./account { signed_in }
 import ./attendance { Arrival, Question }
 import ./children { ChildDetails }
 import ./club { Club, add_child, add_group, small_club, today, whole_day, yesterday }
@@ -16,8 +16,7 @@ import ./releases
 import ./days
 
 // This fails if a user can see or change what's another's, or use what's only for staff. It finds
-// each export by itself, so keep it when you replace the example. If the app is meant to share
-// something, list that here.
+// each export by itself, so list here only those that are meant for everyone.
 test "each route keeps users apart" with scenarios {
   set_time_limit(5m)
   access_test.run(play, set_up_users, [
@@ -27,8 +26,8 @@ test "each route keeps users apart" with scenarios {
 }
 
 // The test above lets a `:shared` route send anything. This one plays a scene twice, changing only
-// a secret, and fails if any route then sends an outsider something different. Copy it for each
-// thing that your app hides, such as a private title or a bid.
+// a secret, and fails if any route then sends an outsider something different. The tests after it
+// do the same for each thing that's hidden from a guardian, so add one for anything new.
 test "only a supervisor can tell what a member's email address is" with scenarios {
   set_time_limit(5m)
   two_worlds.run(play, worlds => {
@@ -184,7 +183,7 @@ const only_for_supervisors = """
 // This is called for each of two families, on one server.
 fn set_up_users(name: Str) -> Customer {
   ((guardian, guardian_id), signed_out, supervisor) =
-    (invited(name), joined("old-{name}"), signed_in("admin"))
+    (invited(name), invited("old-{name}").0, signed_in("admin"))
   expect signed_out.post("/_calls/sign_out", "").status() == 204
   (instructor, _) = invited("instructor-{name}", :instructor)
   (leaver, leaver_id) = invited("left-{name}", :instructor)
