@@ -8,6 +8,7 @@ import ../../src/days { DaySheet }
 import ../../src/groups { ListedGroup }
 import ./layout { Shell }
 import ./local_time
+import ./release_badges { DayBadge, GroupBadge }
 import ./sheets
 import ./timeline { TaggedText }
 
@@ -21,7 +22,7 @@ view BoardScreen(date: Date) at "/days/{date}" in Shell {
     <hgroup>
       <h1>{locale.date(date, :full)}</h1>
       <p>
-        <DayStatus sheet={@sheet}/>
+        <DayBadge sheet={@sheet}/>
         " {sheets.attendees(@sheet).size.with_noun("child", "children")} · "
         {@sheet.moments.size.with_noun("moment", "moments")}
       </p>
@@ -31,7 +32,7 @@ view BoardScreen(date: Date) at "/days/{date}" in Shell {
   if not @sheet.waiting_days.is_empty() { <WaitingDays dates={@sheet.waiting_days}/> }
   <div class="row">
     <h2>"Groups"</h2>
-    if @me.role is :supervisor and not sheets.is_released(@sheet) {
+    if @me.role is :supervisor and not sheets.is_day_released(@sheet) {
       <a class="button primary end" href="/days/{date}/review">"Review and release"</a>
     } else {
       <a class="button end" href="/days/{date}/review">"See the diaries"</a>
@@ -74,25 +75,6 @@ view FirstSteps() {
   </span>
 }
 
-pub view DayStatus(sheet: DaySheet) {
-  live attended = sheets.attended_groups(sheet)
-  live released = @attended.count(group => sheet.released_by.has(group.id))
-
-  if 0 < @released < @attended.size {
-    <span class="badge primary">"{@released} of {@attended.size} groups released"</span>
-  } else {
-    <ReleaseBadge is_released={@released > 0}/>
-  }
-}
-
-pub view ReleaseBadge(is_released: Bool) {
-  if is_released {
-    <span class="badge success">"Released"</span>
-  } else {
-    <span class="badge">"Not released"</span>
-  }
-}
-
 view DayPicker(date: Date) {
   <div class="row day-picker">
     if date.plus_days(-1) is some(earlier) {
@@ -125,7 +107,7 @@ view GroupCard(sheet: DaySheet, group: ListedGroup) {
       <hgroup>
         <h2><a href="/days/{sheet.date}/groups/{group.id}">{group.name}</a></h2>
         <p>
-          <ReleaseBadge is_released={sheet.released_by.has(group.id)}/>
+          <GroupBadge sheet={sheet} group_id={group.id}/>
           " {@children.size.with_noun("child", "children")} · {@written.size.with_noun("moment", "moments")}"
         </p>
       </hgroup>

@@ -6,8 +6,8 @@ import ../../share/out_of_date
 import ../../src/days { DaySheet }
 import ../../src/groups { ListedGroup }
 import ../../src/releases
-import ./board_screen { ReleaseBadge }
 import ./checks { WarningsLink }
+import ./release_badges { GroupBadge }
 import ./release_dialog { Proposal, ReleaseDialog }
 import ./seen_revisions { SeenRevisions }
 import ./sheets
@@ -22,8 +22,8 @@ pub view GroupReleases(
   var proposal: Proposal? = none
   live listed = sheets.attended_groups(sheet)
   live listed_ids = @listed.map(group => copy group.id)
-  live released_ids = @listed_ids.filter(id => sheet.released_by.has(id))
-  live remaining_ids = @listed_ids.filter(id => not sheet.released_by.has(id))
+  live released_ids = @listed_ids.filter(id => sheets.is_group_released(sheet, id))
+  live remaining_ids = @listed_ids.filter(id => not sheets.is_group_released(sheet, id))
   live chosen_ids = @remaining_ids.filter(id => @ticked_ids.has(id))
 
   fn tick(id: Str, is_ticked: Bool) {
@@ -115,7 +115,7 @@ view GroupRow(
   on.tick: Bool,
   on.take_back,
 ) {
-  live is_released = sheet.released_by.has(group.id)
+  live is_released = sheets.is_group_released(sheet, group.id)
 
   <li class="bib-{group.color.name}">
     if is_supervisor and not @is_released {
@@ -153,7 +153,7 @@ view GroupSummary(sheet: DaySheet, group: ListedGroup) {
 
   <span class="summary">
     <strong><span class="dot"></span>" {group.name}"</strong>
-    <ReleaseBadge is_released={sheet.released_by.has(group.id)}/>
+    <GroupBadge sheet={sheet} group_id={group.id}/>
     <small class="muted">"{@children} · {@moments}"</small>
   </span>
 }

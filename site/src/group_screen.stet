@@ -5,10 +5,11 @@ import time { Date }
 import ../../src/days { DaySheet }
 import ../../src/groups { ListedGroup }
 import ./attendance_dialogs { ArrivalsDialog, DeparturesDialog }
-import ./board_screen { ReleaseBadge }
 import ./layout { Shell }
 import ./moment_forms { NewMomentForm }
+import ./release_badges { GroupBadge }
 import ./roll { Roll }
+import ./sheets
 import ./timeline { Timeline }
 
 view GroupScreen(date: Date, group_id: Text) at "/days/{date}/groups/{group_id}" in Shell {
@@ -40,11 +41,11 @@ view GroupHeader(sheet: DaySheet, group: ListedGroup) {
         <h1>{group.name}</h1>
         <p>
           <a href="/days/{sheet.date}">{locale.date(sheet.date, :full)}</a> " "
-          <ReleaseBadge is_released={sheet.released_by.has(group.id)}/>
+          <GroupBadge sheet={sheet} group_id={group.id}/>
         </p>
       </hgroup>
     </div>
-    if not sheet.released_by.has(group.id) {
+    if not sheets.is_group_released(sheet, group.id) {
       <div class="row">
         if not group.is_retired {
           <button on.click={@is_noting_arrivals = true}>

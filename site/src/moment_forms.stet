@@ -18,7 +18,7 @@ pub view NewMomentForm(sheet: DaySheet, group_id: Text) {
     .preset((edit new) => new.at.set(offered_time.for_new_moment(sheet, group_id)))
 
   // If the group is released while someone is writing, their words stay where they can see them.
-  if sheet.released_by.has(group_id) and @draft.text.text().is_blank() { return }
+  if sheets.is_group_released(sheet, group_id) and @draft.text.text().is_blank() { return }
 
   <form
     class="card moment-form"

@@ -3,11 +3,11 @@ import locale
 import time { Date }
 import ../../src/account
 import ../../src/days
-import ./board_screen { DayStatus }
 import ./checks { Checks }
 import ./group_releases { GroupReleases }
 import ./journeys { JourneyTable }
 import ./layout { Shell }
+import ./release_badges { DayBadge }
 import ./seen_revisions { SeenRevisions }
 import ./sheets
 
@@ -24,7 +24,7 @@ view ReviewScreen(date: Date) at "/days/{date}/review" in Shell {
   <header>
     <hgroup>
       <h1>"The day's diaries"</h1>
-      <p><a href="/days/{date}">{locale.date(date, :full)}</a> " " <DayStatus sheet={@sheet}/></p>
+      <p><a href="/days/{date}">{locale.date(date, :full)}</a> " " <DayBadge sheet={@sheet}/></p>
     </hgroup>
   </header>
   if @attendees.is_empty() {

@@ -30,7 +30,7 @@ view RollRow(sheet: DaySheet, group_id: Str, child: ChildsDay) {
       <strong>{child.name.full_name()}</strong>
       <small class="row">
         for stay in child.itinerary.stays if stay.group_id == group_id key stay.joined {
-          if not sheet.released_by.has(group_id) {
+          if not sheets.is_group_released(sheet, group_id) {
             <button
               class="link"
               aria-label="Correct {child.name.full_name()}, {stay.times()}"

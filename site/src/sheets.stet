@@ -56,16 +56,18 @@ pub fn attended_groups(sheet: DaySheet) -> List<ListedGroup> {
   sheet.groups.filter(group => group_ids.has(group.id))
 }
 
-pub fn is_released(sheet: DaySheet) -> Bool {
+pub fn is_group_released(sheet: DaySheet, group_id: Str) -> Bool { sheet.released_by.has(group_id) }
+
+pub fn is_day_released(sheet: DaySheet) -> Bool {
   attended = attended_groups(sheet)
-  not attended.is_empty() and attended.all(group => sheet.released_by.has(group.id))
+  not attended.is_empty() and attended.all(group => is_group_released(sheet, group.id))
 }
 
 // The names of the groups that have to be released before the child's diary opens.
 pub fn waiting_for(sheet: DaySheet, child: ChildsDay) -> List<Text> {
   Set.of(child.itinerary.stays.map(stay => copy stay.group_id))
     .into_list()
-    .filter(id => not sheet.released_by.has(id))
+    .filter(id => not is_group_released(sheet, id))
     .map(id => group_with_id(sheet, id).name)
 }
 
@@ -74,7 +76,7 @@ pub fn waiting_for(sheet: DaySheet, child: ChildsDay) -> List<Text> {
 pub fn diaries_decided_by(sheet: DaySheet, group_ids: [Text]) -> Set<Text> {
   affected = sheet.children.filter(child => {
     is_in_any(child, group_ids) and child.itinerary.stays.all(stay => {
-      group_ids.has(stay.group_id) or sheet.released_by.has(stay.group_id)
+      group_ids.has(stay.group_id) or is_group_released(sheet, stay.group_id)
     })
   })
 
