@@ -110,13 +110,13 @@
 .warnings-link { display: inline-flex; align-items: center; gap: .35rem; min-height: 2.75rem }
 .warnings-link svg { color: var(--warning) }
 /* The link to these mustn't leave them under the top bar. */
-.checks { --gap: .6rem; margin-block: 1.5rem; scroll-margin-top: 4.5rem }
-.checks > p { max-width: none }
-.check { display: grid; grid-template-columns: auto minmax(0, 1fr); gap: .6rem .75rem; margin: 0; padding: 1rem }
-.check > svg { margin-top: .2rem; color: var(--warning) }
-.check ul { grid-column: -2; display: flex; flex-wrap: wrap; gap: .4rem; margin: 0; padding: 0; list-style: none }
-.check li { margin: 0 }
-@media (width > 56rem) { .check { grid-template-columns: auto 27rem minmax(0, 1fr) } }
+.warnings { --gap: .6rem; margin-block: 1.5rem; scroll-margin-top: 4.5rem }
+.warnings > p { max-width: none }
+.warning-card { display: grid; grid-template-columns: auto minmax(0, 1fr); gap: .6rem .75rem; margin: 0; padding: 1rem }
+.warning-card > svg { margin-top: .2rem; color: var(--warning) }
+.warning-card ul { grid-column: -2; display: flex; flex-wrap: wrap; gap: .4rem; margin: 0; padding: 0; list-style: none }
+.warning-card li { margin: 0 }
+@media (width > 56rem) { .warning-card { grid-template-columns: auto 27rem minmax(0, 1fr) } }
 td .status { white-space: normal }
 .track { position: relative; width: clamp(10.5rem, 36vw, 34rem); min-width: 100%; height: 1.6rem; border-radius: .4rem; background: var(--muted) }
 .track span { position: absolute; inset-block: 0; overflow: hidden; border-inline-end: 2px solid var(--background); border-radius: .4rem; box-shadow: inset 4px 0 var(--bib); background: color-mix(in srgb, var(--bib) 24%, var(--card)); font-size: .8rem; line-height: 1.6rem; text-indent: .7rem; text-align: start; text-overflow: ellipsis; white-space: nowrap }

@@ -6,11 +6,11 @@ import ../../share/out_of_date
 import ../../src/days { DaySheet }
 import ../../src/groups { ListedGroup }
 import ../../src/releases
-import ./checks { WarningsLink }
 import ./release_badges { GroupBadge }
 import ./release_dialog { Proposal, ReleaseDialog }
 import ./seen_revisions { SeenRevisions }
 import ./sheets
+import ./warnings { WarningsLink }
 
 pub view GroupReleases(
   sheet: DaySheet,

@@ -3,19 +3,19 @@ import locale
 import time { Date }
 import ../../src/account
 import ../../src/days
-import ./checks { Checks }
 import ./group_releases { GroupReleases }
 import ./journeys { JourneyTable }
 import ./layout { Shell }
 import ./release_badges { DayBadge }
 import ./seen_revisions { SeenRevisions }
 import ./sheets
+import ./warnings { WarningList }
 
 view ReviewScreen(date: Date) at "/days/{date}/review" in Shell {
   live sheet = await Server.days.sheet(date)
   live me = await Server.account.me()
   live attendees = sheets.attendees(@sheet)
-  live warnings = checks.warnings(@sheet)
+  live warnings = warnings.for_day(@sheet)
 
   // This is kept here, since the list of groups isn't drawn until a child has joined.
   var seen = SeenRevisions(@sheet)
@@ -44,7 +44,7 @@ view ReviewScreen(date: Date) at "/days/{date}/review" in Shell {
       is_supervisor={@me.role is :supervisor}
       has_warnings={not @warnings.is_empty()}
     />
-    <Checks sheet={@sheet} failed={@warnings}/>
+    <WarningList sheet={@sheet} warnings={@warnings}/>
     <JourneyTable sheet={@sheet}/>
   }
 }

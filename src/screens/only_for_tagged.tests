@@ -73,8 +73,8 @@ test "the review points out such a moment if none of the children that it tags w
     expect tab.texts(css(".timeline .muted"))[2..]
       == ["una · in 0 diaries", "una · in 1 diary", "ivo · in 3 diaries"]
     tab.visit(review_address())
-    expect tab.texts(css(".check h2")) == ["No personal mention yet", "Moments in no diary"]
-    expect tab.texts(css(".check ul")) == ["Noah Berg · Foxes", "Skiing at 12:00 · Foxes"]
+    expect tab.texts(css(".warning-card h2")) == ["No personal mention yet", "Moments in no diary"]
+    expect tab.texts(css(".warning-card ul")) == ["Noah Berg · Foxes", "Skiing at 12:00 · Foxes"]
   })
 }
 

@@ -15,13 +15,13 @@ test "a supervisor sees the day's figures, and what needs a look" {
     tab = club.supervisor.open_tab("/")
     tab.click("Review and release")
     expect tab.texts(css(".stats dd")) == ["12", "8", "1", "10"]
-    expect tab.texts(css(".check h2")) == [
+    expect tab.texts(css(".warning-card h2")) == [
       "No personal mention yet",
       "Names that aren't tagged",
       "Not noted as leaving",
       "Moments in no diary",
     ]
-    expect tab.texts(css(".check ul")) == [
+    expect tab.texts(css(".warning-card ul")) == [
       "Chloé Martin · Owls Jonas Frei · Foxes Noah Lindqvist · Owls Yuki Mori · Polar Bears",
       "Jonas at 14:00 · Foxes",
       "Ida Novak · Polar Bears Theo Brandt · Polar Bears Yuki Mori · Polar Bears",
@@ -113,7 +113,7 @@ test "a last name that a tag leaves showing is pointed out, even if it's misspel
     club.leave(club.foxes, 15, [club.mia])
     club.write(club.foxes, 10, "@Mia Kellar cried on the lift.")
     tab = open_review(club.supervisor)
-    expect tab.texts(css(".check ul")) == ["Kellar at 10:00 · Foxes"]
+    expect tab.texts(css(".warning-card ul")) == ["Kellar at 10:00 · Foxes"]
   })
 }
 
@@ -139,7 +139,7 @@ test "an untagged name is pointed out everywhere, beside an emoji or if it's one
     tab.click("Add moment")
 
     tab.visit(review_address())
-    listed = tab.texts(css(".check li", showing: " at ")).first()
+    listed = tab.texts(css(".warning-card li", showing: " at ")).first()
     expect listed == name.map(it => "{it} at 09:00 · Foxes")
     tab.click("Release the day")
     expect tab.has_text(css("dialog"), "1 moment has a name that won't be hidden.")

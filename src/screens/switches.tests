@@ -84,11 +84,11 @@ test "a child keeps her afternoon when two instructors time her switch different
     ]
 
     review = open_review(club.supervisor)
-    expect review.texts(css(".check h2")) == ["Not noted as leaving", "Moments in no diary"]
-    expect review.texts(css(".check li"))[0] == "Mia Keller · Owls"
+    expect review.texts(css(".warning-card h2")) == ["Not noted as leaving", "Moments in no diary"]
+    expect review.texts(css(".warning-card li"))[0] == "Mia Keller · Owls"
     club.leave(club.owls, 15, [club.mia])
     review.reload()
-    expect review.texts(css(".check h2")) == ["Moments in no diary"]
+    expect review.texts(css(".warning-card h2")) == ["Moments in no diary"]
   })
 }
 

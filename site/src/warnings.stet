@@ -9,10 +9,10 @@ import ./sheets
 // A child or a moment, and the group's account in which to put it right.
 pub data Finding { text: Text, group_id: Text }
 
-pub data Check { key title: Text, advice: Text, findings: List<Finding> }
+pub data Warning { key title: Text, advice: Text, findings: List<Finding> }
 
-pub fn warnings(sheet: DaySheet) -> List<Check> {
-  checks_for(sheet).filter(check => not check.findings.is_empty())
+pub fn for_day(sheet: DaySheet) -> List<Warning> {
+  possible_warnings(sheet).filter(warning => not warning.findings.is_empty())
 }
 
 // On a phone, the warnings can be several screens down.
@@ -22,21 +22,21 @@ pub view WarningsLink() {
   </a>
 }
 
-pub view Checks(sheet: DaySheet, failed: [Check]) {
+pub view WarningList(sheet: DaySheet, warnings: [Warning]) {
   live unread = sheets.attendees(sheet).filter(child => not child.has_guardian)
 
-  <div id="warnings" class="stack checks">
-    if failed.is_empty() {
+  <div id="warnings" class="stack warnings">
+    if warnings.is_empty() {
       <p class="alert success">
         "Every child has a personal mention, and nothing else needs a look."
       </p>
     }
-    for check in failed {
-      <div class="card check">
+    for warning in warnings {
+      <div class="card warning-card">
         <Icon name={icons.triangle_alert}/>
-        <hgroup><h2>{check.title}</h2><p>{check.advice}</p></hgroup>
+        <hgroup><h2>{warning.title}</h2><p>{warning.advice}</p></hgroup>
         <ul>
-          for i, finding in check.findings key i {
+          for i, finding in warning.findings key i {
             group = sheets.group_with_id(sheet, finding.group_id)
             <li class="bib-{group.color.name}">
               <a class="button small" href="/days/{sheet.date}/groups/{group.id}">
@@ -53,28 +53,28 @@ pub view Checks(sheet: DaySheet, failed: [Check]) {
   </div>
 }
 
-fn checks_for(sheet: DaySheet) -> List<Check> {
+fn possible_warnings(sheet: DaySheet) -> List<Warning> {
   (children, roster) = (sheets.attendees(sheet), sheets.roster(sheet))
   never_left = children.filter(child => child.itinerary.stays.any(stay => stay.left is none))
   in_no_diary = sheet.moments.filter(moment => sheets.audience(sheet, moment).is_empty())
   [
-    Check {
+    Warning {
       title: "No personal mention yet",
       advice: "Nothing in these children's diaries is about them.",
       findings: sheets.without_mention(children).map(about_child),
     },
-    Check {
+    Warning {
       title: "Names that aren't tagged",
       advice: "Other families would read these in place of “a friend”.",
       findings: sheets.with_untagged_names(sheet)
         .map(moment => about_moment(moment, locale.list(roster.untagged_names(moment.pieces)))),
     },
-    Check {
+    Warning {
       title: "Not noted as leaving",
       advice: "Their diaries have the group's moments until the end of the day.",
       findings: never_left.map(about_child),
     },
-    Check {
+    Warning {
       title: "Moments in no diary",
       advice: if in_no_diary.any(moment => moment.writing.is_only_for_tagged) {
         "No child that they're for was in the group at that time."
@@ -87,7 +87,7 @@ fn checks_for(sheet: DaySheet) -> List<Check> {
 }
 
 fn about_child(child: ChildsDay) -> Finding {
-  last_stay = child.itinerary.stays.last() else panic("only children who came are checked")
+  last_stay = child.itinerary.stays.last() else panic("only children who came are warned of")
   Finding { text: child.name.full_name(), group_id: last_stay.group_id }
 }
 
