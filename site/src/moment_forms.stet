@@ -1,15 +1,15 @@
 // The forms that write a moment and correct one.
 import editing { Draft }
 import widgets/toasts
-import ../../share/clock { clock_text }
 import ../../share/kinds { Kind }
 import ../../src/days { DaySheet }
 import ../../src/moments { ListedMoment, Writing }
 import ./kind_icon { KindIcon }
 import ./layout { DialogButtons }
+import ./moment_advice { MomentAdvice }
+import ./moment_textarea { MomentTextarea }
 import ./offered_time { NewMomentTimeField }
 import ./sheets
-import ./tag_field { TagField }
 
 pub view NewMomentForm(sheet: DaySheet, group_id: Text) {
   // A preset gives the form a time to start with that doesn't count as unsaved typing. It's
@@ -77,6 +77,7 @@ view MomentFields(
   group_id: Str,
   children: view(),
 ) {
+  live roster = sheets.roster(sheet)
   live present = if @writing.at.value() is some(at) {
     sheets.children_at(sheet, group_id, at)
   } else {
@@ -95,19 +96,23 @@ view MomentFields(
       }
     </fieldset>
   </div>
-  <TagField
+  <MomentTextarea
     id={id}
     label={label}
     text={edit @writing.text}
-    is_only_for_tagged={edit @writing.is_only_for_tagged}
-    sheet={sheet}
+    roster={@roster}
+    everyone={sheet.children}
     present={@present}
   />
-  if @present.is_empty()
-      and not @writing.text.text().is_blank()
-      and @writing.at.value() is some(at) {
-    <p class="alert warning">
-      "Nobody is in this group at {clock_text(at)}, so no diary would have this."
-    </p>
-  }
+  <label>
+    <input type="checkbox" checked={edit @writing.is_only_for_tagged}/>
+    "Only for the tagged children's families"
+  </label>
+  <MomentAdvice
+    text={@writing.text.text()}
+    at={@writing.at.value()}
+    is_only_for_tagged={@writing.is_only_for_tagged.value() == true}
+    roster={@roster}
+    present={@present}
+  />
 }

@@ -9,10 +9,10 @@ import ../../share/tags { Roster }
 import ../../src/days { DaySheet }
 import ../../src/moments { ListedMoment }
 import ./kind_icon { KindIcon }
+import ./moment_advice { UntaggedWarning }
 import ./moment_forms { EditMomentForm }
 import ./not_shared { NotShared }
 import ./sheets
-import ./tag_field { UntaggedWarning }
 
 // A row is a moment, or else a sentence about who came or went.
 data Row { key id: Text, at: ClockTime, moment: ListedMoment? = none, news: Text = "" }
