@@ -3,7 +3,7 @@ import calls { Edit }
 import text_search
 import server/backend { Staff, Tx }
 import server/private_rows { Private }
-import ../share/tags { Roster }
+import ../share/tag_syntax { Roster }
 import ./access
 import ./roles
 import ./state { Child, Name, State, tidy_name }

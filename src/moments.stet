@@ -6,7 +6,8 @@ import server/backend { Staff, Tx }
 import server/private_rows { Private }
 import ../share/clock { ClockTime }
 import ../share/kinds { Kind }
-import ../share/tags { Piece, Roster }
+import ../share/tag_syntax { Roster }
+import ../share/tags { Piece }
 import ./access
 import ./account
 import ./children

@@ -7,7 +7,7 @@ import ../../share/itinerary { Answer }
 import ../../src/attendance { Arrival, Question }
 import ../../src/days { ChildsDay, DaySheet }
 import ../../src/groups { ListedGroup }
-import ./layout { DialogButtons, Field }
+import ./layout { DialogButtons }
 import ./offered_time { DialogTimeField }
 import ./sheets
 

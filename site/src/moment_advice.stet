@@ -2,9 +2,11 @@
 import icons { Icon }
 import locale
 import ../../share/clock { ClockTime, clock_text }
-import ../../share/tags { Piece, Roster }
+import ../../share/tag_syntax { Roster }
+import ../../share/tags { Piece }
 import ../../src/days { ChildsDay }
 import ./prose
+import ./untagged_names { NameFinder }
 
 // `present` is who was in the group at that time. `at` is none while its field is blank.
 pub view MomentAdvice(
@@ -12,6 +14,7 @@ pub view MomentAdvice(
   at: ClockTime?,
   is_only_for_tagged: Bool,
   roster: Roster,
+  finder: NameFinder,
   present: [ChildsDay],
 ) {
   // A tag that's still being typed doesn't read yet, and the server explains one that never does.
@@ -19,6 +22,7 @@ pub view MomentAdvice(
     <TagAdvice
       pieces={pieces}
       roster={roster}
+      finder={finder}
       present={present}
       is_only_for_tagged={is_only_for_tagged}
     />
@@ -30,13 +34,19 @@ pub view MomentAdvice(
   }
 }
 
-view TagAdvice(pieces: [Piece], roster: Roster, present: [ChildsDay], is_only_for_tagged: Bool) {
+view TagAdvice(
+  pieces: [Piece],
+  roster: Roster,
+  finder: NameFinder,
+  present: [ChildsDay],
+  is_only_for_tagged: Bool,
+) {
   live tagged_ids = tags.tagged_ids(pieces)
   live absent = @tagged_ids
     .filter(id => not present.any(child => child.id == id))
     .map(id => roster.short_name(id))
   live tagged_present = present.filter(child => @tagged_ids.has(child.id))
-  live untagged = roster.untagged_names(pieces)
+  live untagged = finder.untagged_in(pieces)
 
   if is_only_for_tagged {
     if @tagged_present.first() is some(first) {

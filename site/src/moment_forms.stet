@@ -78,6 +78,7 @@ view MomentFields(
   children: view(),
 ) {
   live roster = sheets.roster(sheet)
+  live finder = sheets.name_finder(sheet)
   live present = if @writing.at.value() is some(at) {
     sheets.children_at(sheet, group_id, at)
   } else {
@@ -113,6 +114,7 @@ view MomentFields(
     at={@writing.at.value()}
     is_only_for_tagged={@writing.is_only_for_tagged.value() == true}
     roster={@roster}
+    finder={@finder}
     present={@present}
   />
 }

@@ -1,7 +1,7 @@
 // The field for a moment's text, with the list and the buttons that offer children to tag.
 import editing { Draft }
 import widgets/combobox
-import ../../share/tags { Roster }
+import ../../share/tag_syntax { Roster }
 import ../../src/days { ChildsDay }
 import ./tag_completion { Typing }
 

@@ -1,12 +1,17 @@
 // What the staff's screens work out from a day's sheet.
 import locale
 import ../../share/clock { ClockTime }
-import ../../share/tags { Roster }
+import ../../share/tag_syntax { Roster }
 import ../../src/days { ChildsDay, DaySheet }
 import ../../src/groups { ListedGroup }
 import ../../src/moments { ListedMoment }
+import ./untagged_names { NameFinder }
 
 pub fn roster(sheet: DaySheet) -> Roster { Roster(sheet.children.map(child => copy child.name)) }
+
+pub fn name_finder(sheet: DaySheet) -> NameFinder {
+  NameFinder(sheet.children.map(child => copy child.name))
+}
 
 pub fn group_with_id(sheet: DaySheet, id: Str) -> ListedGroup {
   sheet.groups.first_where(group => group.id == id) else panic("a group is never removed")
@@ -92,8 +97,8 @@ pub fn without_mention(children: [ChildsDay]) -> List<ChildsDay> {
 }
 
 pub fn with_untagged_names(sheet: DaySheet) -> List<ListedMoment> {
-  names = roster(sheet)
-  sheet.moments.filter(moment => not names.untagged_names(moment.pieces).is_empty())
+  finder = name_finder(sheet)
+  sheet.moments.filter(moment => not finder.untagged_in(moment.pieces).is_empty())
 }
 
 pub fn full_names(children: [ChildsDay]) -> Text {

@@ -1,7 +1,8 @@
 // What a moment's text becomes when a child is picked from the list, or their button is pressed.
 import text_search
 import widgets/combobox
-import ../../share/tags { NamedChild, Roster }
+import ../../share/tag_syntax { Roster }
+import ../../share/tags { NamedChild }
 import ../../src/days { ChildsDay }
 
 const max_suggestions = 8

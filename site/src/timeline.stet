@@ -5,7 +5,7 @@ import locale
 import widgets/dialog
 import ../../share/clock { ClockTime, clock_text }
 import ../../share/itinerary { Stay }
-import ../../share/tags { Roster }
+import ../../share/tag_syntax { Roster }
 import ../../src/days { DaySheet }
 import ../../src/moments { ListedMoment }
 import ./kind_icon { KindIcon }
@@ -13,12 +13,14 @@ import ./moment_advice { UntaggedWarning }
 import ./moment_forms { EditMomentForm }
 import ./not_shared { NotShared }
 import ./sheets
+import ./untagged_names { NameFinder }
 
 // A row is a moment, or else a sentence about who came or went.
 data Row { key id: Text, at: ClockTime, moment: ListedMoment? = none, news: Text = "" }
 
 pub view Timeline(sheet: DaySheet, group_id: Str) {
   live roster = sheets.roster(sheet)
+  live finder = sheets.name_finder(sheet)
   live written = sheets.moments_in(sheet, group_id)
     .map(moment => Row { id: moment.id, at: moment.writing.at, moment })
   live rows = (comings_and_goings(sheet, group_id, @roster) + @written).sorted_by(row => row.at)
@@ -28,7 +30,7 @@ pub view Timeline(sheet: DaySheet, group_id: Str) {
       <li class.news={row.moment is none}>
         <time>{clock_text(row.at)}</time>
         if row.moment is some(moment) {
-          <MomentRow sheet={sheet} roster={@roster} moment={moment}/>
+          <MomentRow sheet={sheet} roster={@roster} finder={@finder} moment={moment}/>
         } else {
           <span class="marker"></span>
           <p>{row.news}</p>
@@ -76,12 +78,12 @@ fn group_name(sheet: DaySheet, stay: Stay) -> Text {
   sheets.group_with_id(sheet, stay.group_id).name
 }
 
-view MomentRow(sheet: DaySheet, roster: Roster, moment: ListedMoment) {
+view MomentRow(sheet: DaySheet, roster: Roster, finder: NameFinder, moment: ListedMoment) {
   var is_editing = false
   live decision = calls.deciding_on(moment.writing)
   live time = clock_text(moment.writing.at)
   live audience = sheets.audience(sheet, moment).size
-  live untagged = roster.untagged_names(moment.pieces)
+  live untagged = finder.untagged_in(moment.pieces)
 
   fn delete() {
     if await dialog.confirm(

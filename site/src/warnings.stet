@@ -54,7 +54,7 @@ pub view WarningList(sheet: DaySheet, warnings: [Warning]) {
 }
 
 fn possible_warnings(sheet: DaySheet) -> List<Warning> {
-  (children, roster) = (sheets.attendees(sheet), sheets.roster(sheet))
+  (children, finder) = (sheets.attendees(sheet), sheets.name_finder(sheet))
   never_left = children.filter(child => child.itinerary.stays.any(stay => stay.left is none))
   in_no_diary = sheet.moments.filter(moment => sheets.audience(sheet, moment).is_empty())
   [
@@ -67,7 +67,7 @@ fn possible_warnings(sheet: DaySheet) -> List<Warning> {
       title: "Names that aren't tagged",
       advice: "Other families would read these in place of “a friend”.",
       findings: sheets.with_untagged_names(sheet)
-        .map(moment => about_moment(moment, locale.list(roster.untagged_names(moment.pieces)))),
+        .map(moment => about_moment(moment, locale.list(finder.untagged_in(moment.pieces)))),
     },
     Warning {
       title: "Not noted as leaving",
