@@ -182,7 +182,7 @@ test "a moment keeps the time at which its words began, or the one that its writ
 test "a time that the writer set lasts through a refusal, and only until the moment is added" {
   play(() => {
     (club, tab) = foxes_at_half_past_nine()
-    wait(30m)
+    sleep_phone(tab, 30m)
     tab.type(time_field, "09:15")
     tab.type(text_field, "@Miah fell.")
     tab.click("Add moment")
